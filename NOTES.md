@@ -1,0 +1,43 @@
+# Notes
+
+## Open questions
+- **Do the secrets outlast the game?** The brief hides weights, words and the forger, and doesn't
+  say for how long. Here they're hidden until the verdict, and then the players see everything.
+- **Why would the forger forge?** One who never did could never be found. So here the forger also
+  has to get two forged letters delivered, or the court wins whatever the vote.
+- **May a handler remember?** Here each keeps private notes of what a letter weighed when it reached
+  them. The notes never show what it has weighed since it left their hands.
+
+## Rules that must always hold
+**Who may see and do what**
+- A visitor can only join or sign in.
+- Anyone who is signed in can open a court, and is its host. With a court's code they can see its
+  name and its host's, and knock at its door. They see nothing else until they're seated.
+- Only the host seats people, removes them, orders the ring, begins a game or closes the court.
+  Anyone else can only knock or leave, and only for themselves.
+- The host knows no more about a game than any other courtier does.
+- Only a court's seated courtiers read or add to its talk, and nobody speaks in another's name.
+- Only a game's players see that game.
+
+**The game**
+- A game has a ring of 4 to 10 courtiers. Exactly one is the forger, chosen at random. Neither the
+  ring nor the forger changes during the game.
+- Nobody else is told who the forger is before the verdict.
+- There are three rounds. In each, everyone seals one letter, which names a gate and has 1 to 5
+  drams of wax. It goes through their next two neighbors, and is delivered to the third.
+- Only the courtier who holds a letter sees what it weighs now.
+- A courier sees a letter's words only by opening it. Its recipient reads it on delivery.
+- Each opening by a courier adds exactly one dram, whether or not the words were changed. Nothing
+  else changes a letter's weight.
+- Only the forger can change a letter's gate, and only after opening it.
+- Nobody is told whether someone else opened a letter, before the verdict.
+- After each round everyone tells a story, true or not. No story is shown until all are told.
+- After the third round's stories, everyone votes once, for someone else. No vote is shown until
+  all are cast.
+- Nobody moves for another courtier, though a stand-in plays for one who is away.
+- A move can't be taken back, and one that was meant for an earlier step isn't made in a later one.
+
+## Other rules
+- A courier can open a letter once. Looking at it again adds no wax.
+- Letters go clockwise in rounds 1 and 3, and the other way in round 2.
+- The court accuses whoever has the most votes. A tie accuses nobody.
