@@ -2,18 +2,27 @@ import server/access_test { Customer }
 import server/scenarios
 import ./account { joined }
 import ./main { play }
+import ./seating { Party, hall_of, party_of }
 
 with scenarios
 
 // This fails if a user can see or change what's another's. It finds each export by itself.
 test "each route keeps users apart" {
   set_time_limit(5m)
-  access_test.run(play, set_up_users, [:shared("/_calls/account/join")])
+  access_test.run(play, set_up_users, [
+    :shared("/_calls/account/join"),
+
+    // These work for whoever has a court's code. seating.tests checks how little they give.
+    :shared("/_calls/seating/visit /_calls/seating/knock /_calls/seating/leave"),
+  ])
 }
 
 // This is called for each of two users, on one server.
 fn set_up_users(name: Str) -> Customer {
-  (user, signed_out) = (joined(name), joined("old-{name}"))
+  Party { code, people } = party_of([name, "{name}-2", "{name}-3", "{name}-4"])
+  for guest in ["a", "b"] { joined("{name}-{guest}").send(Server.seating.knock(code)) }
+  people[0].send(Server.seating.dismiss(code, hall_of(people[0], code).door[0].id))
+  signed_out = joined("old-{name}")
   expect signed_out.post("/_calls/sign_out", "").status() == 204
-  Customer { people: [user], refused: [(signed_out, "/_calls/account/my_name")] }
+  Customer { people, refused: [(signed_out, "/_calls/account/my_name")] }
 }

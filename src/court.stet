@@ -1,4 +1,5 @@
 // A court is a group of friends who play together. It lasts from one game to the next.
+import calls
 import ../share/ring { max_seats }
 
 pub type CourtName = Text
@@ -7,8 +8,49 @@ pub type CourtName = Text
 // `id` is their account's.
 pub data Courtier { key id: Text, name: Text }
 
-// `seats` is in clockwise order.
-pub data Court { name: CourtName, host: Courtier, seats: List<Courtier>, opened_at: Moment }
-  where seats.size <= max_seats
+const max_at_door = 20
+
+pub data Court {
+  name: CourtName,
+  host: Courtier,
+  seats: List<Courtier>,      // in clockwise order
+  door: List<Courtier> = [],  // those who have knocked, and are waiting for the host
+  opened_at: Moment,
+} where seats.size <= max_seats
 
 pub fn Court.is_seated(self, id: Str) -> Bool { @seats.any(courtier => courtier.id == id) }
+pub fn Court.is_at_door(self, id: Str) -> Bool { @door.any(courtier => courtier.id == id) }
+
+// The same court, with this person neither seated nor waiting.
+pub fn Court.without(self, id: Str) -> Court {
+  Court {
+    ..self,
+    seats: @seats.filter(courtier => courtier.id != id),
+    door: @door.filter(courtier => courtier.id != id),
+  }
+}
+
+pub fn Court.knock(edit self, guest: Courtier) {
+  if @is_seated(guest.id) or @is_at_door(guest.id) { return }
+  if @door.size >= max_at_door {
+    fail calls.invalid("Too many people are waiting at this door.")
+  }
+
+  @door.push(guest)
+}
+
+pub fn Court.let_in(edit self, id: Str) {
+  if @is_seated(id) { return }
+  place = @door.find_where(guest => guest.id == id)
+    else fail calls.invalid("They're no longer at the door.")
+  if @seats.size >= max_seats { fail calls.invalid("The ring has only {max_seats} seats.") }
+  @seats.push(@door.remove(place))
+}
+
+// Puts a courtier just before another, or else last.
+pub fn Court.move_seat(edit self, id: Str, before_id: Str?) {
+  place = @seats.find_where(courtier => courtier.id == id)
+    else fail calls.invalid("They've left the court.")
+  moved = @seats.remove(place)
+  @seats.insert(@seats.find_where(courtier => before_id == courtier.id) else @seats.size, moved)
+}

@@ -1,4 +1,4 @@
-// Opening a court, and listing the ones that someone belongs to.
+// Opening and closing a court, and listing the ones that someone belongs to.
 import calls
 import server/backend { Now, User }
 import ./access
@@ -36,6 +36,11 @@ export mutation open(user: User, edit db: State, now: Now, name: CourtName) -> T
   code = unused_code(db)
   db.courts.insert(code, Court { name, host, seats: [host], opened_at: now })
   code
+}
+
+export mutation close(user: User, edit db: State, code: Text) {
+  _ = access.hosted_court(db, user, code)
+  db.courts.remove(code)
 }
 
 fn unused_code(db: State) -> Text {

@@ -43,5 +43,17 @@ pub State is saved_state.Stored {
     is_own_court =
       courts.all_new_values(before.courts, court => court.host.id, id => id == tx.user_id)
     tx.guard_rule("a court's host is whoever opened it", is_own_court)
+
+    host_decides = courts.all_changes(before.courts, (_, old_court, new_court) => {
+      was = old_court else return true
+      was.host.id == tx.user_id
+        or (new_court is some(now) and only_comes_or_goes(tx.user_id, was, now))
+    })
+
+    tx.guard_rule("anyone but the host can only knock or leave", host_decides)
   }
+}
+
+fn only_comes_or_goes(id: Str, was: Court, now: Court) -> Bool {
+  now.without(id) == was.without(id) and (now.seats == was.seats or not now.is_seated(id))
 }

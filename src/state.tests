@@ -10,10 +10,15 @@ fn court_of(host_id: Str) -> Court {
 }
 
 // Returns whether the rules let `user_id` make this edit, starting from a State in which Ann hosts
-// a court.
+// a court, Bo and Cy are seated, and Di is at the door.
 fn is_allowed(user_id: Str, make_edit: fn(edit State)) -> Bool {
   var before = State {}
-  before.courts.insert("FRIDAY", court_of("ann"))
+  before.courts.insert("FRIDAY", Court {
+    ..court_of("ann"),
+    seats: ["ann", "bo", "cy"].map(id => courtier(id)),
+    door: [courtier("di")],
+  })
+
   var after = copy before, tx = saved_state.fake_tx(user_id, Moment.epoch())
   make_edit(edit after)
   saved_state.run_rules(before, after, edit tx)
@@ -28,4 +33,21 @@ test "nobody sets someone else's name" {
 test "a court's host is whoever opened it" {
   expect is_allowed("bo", db => db.courts.put("MONDAY", court_of("bo")))
   expect not is_allowed("ann", db => db.courts.put(each("MONDAY", "FRIDAY"), court_of("bo")))
+}
+
+fn may_change_court(user_id: Str, make_edit: fn(edit Court)) -> Bool {
+  is_allowed(user_id, db => {
+    _ = db.courts.update("FRIDAY", court => make_edit(edit court))
+  })
+}
+
+test "anyone but the host can only knock or leave" {
+  expect may_change_court("ed", court => court.door.push(courtier("ed")))
+  expect may_change_court("bo", court => { court = court.without("bo") })
+  expect may_change_court("ann", court => { court = court.without("bo") })
+  expect not may_change_court("cy", court => { court = court.without(each("bo", "di")) })
+  expect not may_change_court("ed", court => court.seats.push(courtier("ed")))
+  expect not may_change_court("bo", court => court.seats.swap(1, 2))
+  expect not may_change_court("bo", court => { court.host = courtier("bo") })
+  expect not is_allowed("bo", db => db.courts.remove("FRIDAY"))
 }

@@ -1,0 +1,74 @@
+// Friends knock at a court's door, and its host seats them in the ring.
+import calls
+import server/backend { User }
+import ./access
+import ./account
+import ./court { Courtier }
+import ./state { State }
+
+// This is all that someone sees of a court until they're seated, when they get its `hall` too.
+pub data Visit { name: Text, host_name: Text, has_knocked: Bool, hall: Hall? }
+
+pub data Hall {
+  seats: List<Courtier>,
+  door: List<Courtier>,
+  host_id: Text,
+  my_id: Text,
+  is_host: Bool,
+}
+
+export query visit(user: User, db: State, code: Text) -> Visit {
+  court = access.court_with_code(db, code)
+  hall = Hall {
+    seats: court.seats,
+    door: court.door,
+    host_id: court.host.id,
+    my_id: user.id,
+    is_host: access.is_host(court, user),
+  }
+
+  Visit {
+    name: court.name,
+    host_name: court.host.name,
+    has_knocked: court.is_at_door(user.id),
+    hall: if access.may_enter(court, user) { hall } else { none },
+  }
+}
+
+export mutation knock(user: User, edit db: State, code: Text) {
+  var court = access.court_with_code(db, code)
+  court.knock(account.as_courtier(db, user))
+  db.courts.put(code, court)
+}
+
+// Gives up a seat, or a place at the door.
+export mutation leave(user: User, edit db: State, code: Text) {
+  court = access.court_with_code(db, code)
+  if access.is_host(court, user) {
+    fail calls.invalid("A host can't leave their court, but can close it.")
+  }
+
+  db.courts.put(code, court.without(user.id))
+}
+
+export mutation let_in(user: User, edit db: State, code: Text, guest_id: Text) {
+  var court = access.hosted_court(db, user, code)
+  court.let_in(guest_id)
+  db.courts.put(code, court)
+}
+
+// Takes someone's seat away, or turns them away at the door.
+export mutation dismiss(user: User, edit db: State, code: Text, id: Text) {
+  court = access.hosted_court(db, user, code)
+  if id == court.host.id {
+    fail calls.invalid("A host can't leave their court, but can close it.")
+  }
+
+  db.courts.put(code, court.without(id))
+}
+
+export mutation move_seat(user: User, edit db: State, code: Text, id: Text, before_id: Text?) {
+  var court = access.hosted_court(db, user, code)
+  court.move_seat(id, before_id)
+  db.courts.put(code, court)
+}

@@ -1,0 +1,100 @@
+import tasks
+import server/scenarios { TestClient }
+import ./account { joined }
+import ./main { play }
+import ./courts
+
+with scenarios
+
+// A court, and a client for each of its courtiers, in the order of their seats. The first is host.
+pub data Party { code: Text, people: List<TestClient> }
+
+pub fn party_of(names: [Str]) -> Party {
+  people = names.map(name => joined(name))
+  code = people[0].send(Server.courts.open("Friday"))
+  for guest in people[1..] { seat_guest(people[0], code, guest) }
+  Party { code, people }
+}
+
+pub fn seat_guest(host: TestClient, code: Str, guest: TestClient) {
+  guest.send(Server.seating.knock(code))
+  host.send(Server.seating.let_in(code, hall_of(host, code).door[0].id))
+}
+
+pub fn hall_of(courtier: TestClient, code: Str) -> Hall {
+  copy courtier.send(Server.seating.visit(code)).hall else panic("they aren't seated")
+}
+
+fn seated_names(courtier: TestClient, code: Str) -> List<Text> {
+  hall_of(courtier, code).seats.map(seat => seat.name)
+}
+
+test "a guest sees only the names of a court and its host, until the host seats them" {
+  play(() => {
+    (Party { code, people }, cy) = (party_of(["Ann", "Bo"]), joined("Cy"))
+    for _ in 0..2 { cy.send(Server.seating.knock(code)) }
+    expect cy.send(Server.seating.visit(code))
+      == Visit { name: "Friday", host_name: "Ann", has_knocked: true, hall: none }
+
+    [guest] = hall_of(people[0], code).door else panic("knocking twice should count once")
+    for _ in 0..2 { people[0].send(Server.seating.let_in(code, guest.id)) }
+    expect seated_names(cy, code) == ["Ann", "Bo", "Cy"] and hall_of(cy, code).door.is_empty()
+  })
+}
+
+test "only the host seats, moves or dismisses anyone, or closes the court" {
+  play(() => {
+    (Party { code, people }, cy) = (party_of(["Ann", "Bo"]), joined("Cy"))
+    cy.send(Server.seating.knock(code))
+    hall = hall_of(people[0], code)
+    (bo_id, cy_id) = (hall.seats[1].id, hall.door[0].id)
+    for caller in [copy people[1], cy] {
+      expect caller.send(Server.seating.let_in(code, cy_id)) fails e and e.kind is :forbidden
+      expect caller.send(Server.seating.dismiss(code, bo_id)) fails e and e.kind is :forbidden
+      expect caller.send(Server.seating.move_seat(code, bo_id, hall.host_id)) fails e
+        and e.kind is :forbidden
+      expect caller.send(Server.courts.close(code)) fails e and e.kind is :forbidden
+    }
+
+    expect hall_of(people[0], code) == hall
+  })
+}
+
+test "the host orders the ring, and can't be removed from it" {
+  play(() => {
+    Party { code, people } = party_of(["Ann", "Bo", "Cy", "Di"])
+    (ann, seats) = (people[0], hall_of(people[0], code).seats)
+    ann.send(Server.seating.move_seat(code, seats[3].id, seats[1].id))
+    ann.send(Server.seating.move_seat(code, seats[0].id, none))
+    expect seated_names(ann, code) == ["Di", "Bo", "Cy", "Ann"]
+
+    ann.send(Server.seating.dismiss(code, seats[1].id))
+    people[2].send(Server.seating.leave(code))
+    expect seated_names(ann, code) == ["Di", "Ann"]
+    expect people[1].send(Server.seating.visit(code)).hall is none
+    expect ann.send(Server.seating.let_in(code, seats[2].id)) fails e
+      and e.message == "They're no longer at the door."
+    expect ann.send(Server.seating.leave(code)) fails e and e.kind is :invalid
+    expect ann.send(Server.seating.dismiss(code, seats[0].id)) fails e and e.kind is :invalid
+  })
+}
+
+test "when eleven guests are let in at once, nine get the seats that are left" {
+  play(() => {
+    Party { code, people } = party_of(["Ann"])
+    for number in 0..11 { joined("Guest {number}").send(Server.seating.knock(code)) }
+    door = hall_of(people[0], code).door
+    replies = tasks.map_index(11, i => people[0].post_call(Server.seating.let_in(code, door[i].id)))
+    expect replies.count(reply => reply.contains("The ring has only 10 seats.")) == 2
+    expect hall_of(people[0], code).seats.size == 10 and hall_of(people[0], code).door.size == 2
+  })
+}
+
+test "a court that's closed is gone for everyone" {
+  play(() => {
+    Party { code, people } = party_of(["Ann", "Bo"])
+    people[0].send(Server.courts.close(code))
+    expect people[1].send(Server.courts.mine()).is_empty()
+    expect people[1].send(Server.seating.knock(code)) fails e and e.kind is :not_found
+  })
+}
