@@ -6,6 +6,8 @@
 :root {
   --background: light-dark(#f5eddc, #191412);
   --card: light-dark(#fffbf1, #241d1a);
+  --secondary: light-dark(#ede2cb, #382d28);
+  --border: light-dark(#e2d5ba, #3b302b);
   --font-heading: "Iowan Old Style", "Palatino Linotype", Palatino, Georgia, "Liberation Serif", serif;
   --font-size: 15px;
   --radius: 8px;
@@ -13,6 +15,7 @@
   --wax-shape: 52% 48% 45% 55% / 47% 54% 46% 53%;
 }
 
+h1, h2, h3 { font-family: var(--font-heading) }
 h1 { font-size: 2rem }
 h2 { font-size: 1.4rem }
 h3 { font-size: 1.15rem }
@@ -30,6 +33,7 @@ h3 { font-size: 1.15rem }
 /* Signing in */
 .welcome { display: flex; flex-wrap: wrap; align-items: center; align-content: center; justify-content: center; gap: 2rem 5rem; min-height: 100dvh; padding: 1.5rem }
 .pitch { display: grid; gap: 1rem; max-width: 28rem }
+.pitch > * { margin: 0 }
 .pitch .seal { font-size: 4rem; rotate: -8deg }
 .pitch h1 { font-size: clamp(2.5rem, 7vw, 3.75rem); line-height: 1 }
 .pitch h1 + p { font: 1.3rem/1.45 var(--font-heading) }
@@ -39,3 +43,11 @@ h3 { font-size: 1.15rem }
 .sign-in-again[open] { display: grid; gap: 1rem }
 .sign-in-again > .row { order: -1 }
 .sign-in-again::backdrop { background: var(--background) }
+
+/* The hall */
+.notice > * { margin: 0 }
+.notice .seal { font-size: 3rem }
+.court-code { font: 600 1.9rem/1.2 var(--font-heading); letter-spacing: .16em; color: var(--primary-text) }
+.seat-count { font: 600 2.6rem/1 var(--font-heading) }
+.seat-name { flex: 1; min-height: 1.9rem }
+.door { border-color: var(--primary) }

@@ -1,6 +1,7 @@
 import tasks
-import server/scenarios { TestClient }
-import ./account { joined }
+import test_tabs { css, open_tab }
+import server/scenarios { TestClient, wait }
+import ./account { join_by_form, joined }
 import ./main { play }
 import ./courts
 
@@ -96,5 +97,62 @@ test "a court that's closed is gone for everyone" {
     people[0].send(Server.courts.close(code))
     expect people[1].send(Server.courts.mine()).is_empty()
     expect people[1].send(Server.seating.knock(code)) fails e and e.kind is :not_found
+  })
+}
+
+// ## Through the page
+
+test "a newcomer follows the host's link, joins, knocks and is seated" with test_tabs {
+  play(() => {
+    host = joined("Ann").open_tab("/")
+    host.click("Open the court")
+    host.click("Copy link")
+    expect (host.copied() else "").ends_with(host.address())
+
+    guest = open_tab(host.address(), browser: "phone")
+    join_by_form(guest, "Bo")
+    guest.click("Knock at the door")
+    expect guest.is_visible("You've knocked. Ann will seat you.")
+    wait(2s)
+    host.click("Seat Bo")
+    wait(2s)
+    expect guest.texts(css(".ring .name")) == ["Ann", "Bo"]
+    expect guest.texts(css(".ring .mine .name")) == ["Bo"] and not guest.is_visible("Remove Bo")
+
+    host.click("Remove Bo")
+    wait(2s)
+    expect guest.is_visible("Knock at the door")
+  })
+}
+
+test "a code can be typed in small letters, and a wrong one is explained" with test_tabs {
+  play(() => {
+    (party, tab) = (party_of(["Ann"]), joined("Bo").open_tab("/"))
+    tab.type("The court's code", "AEIOU")
+    tab.click("Go to its door")
+    expect tab.is_visible("No court has that code. It may have been closed.")
+    tab.type("The court's code", " {party.code.lower_ascii()} ")
+    tab.click("Go to its door")
+    expect tab.is_visible("Knock at the door")
+  })
+}
+
+test "the host moves a seat, a guest leaves, and the host closes the court" with test_tabs {
+  play(() => {
+    Party { code, people } = party_of(["Ann", "Bo", "Cy"])
+    (host, guest) = (people[0].open_tab("/courts/{code}"), people[1].open_tab("/courts/{code}"))
+    host.press_in("Move Cy", "space")
+    host.press("up")
+    host.press("space")
+    wait(2s)
+    expect guest.texts(css(".ring .name")) == ["Ann", "Cy", "Bo"]
+
+    guest.click("Leave the court")
+    guest.click("Leave")
+    wait(2s)
+    expect host.texts(css(".ring .name")) == ["Ann", "Cy"]
+    host.click("Close the court")
+    host.click("Close it")
+    expect host.is_visible("You don't belong to a court yet.")
   })
 }

@@ -1,19 +1,46 @@
 // The first screen, with the courts that someone belongs to and a way into another.
+import router
 import ../../src/courts { ListedCourt }
 import ./layout { Field, Shell }
 import ../../src/account
+import ../../src/seating
 
 view Home() at "/" in Shell {
   live name = await Server.account.my_name()
   live my_courts = await Server.courts.mine()
 
+  action go_to_court(code: Text) {
+    skip if running
+
+    tidy_code = code.trim().upper_ascii()
+    _ = await Server.seating.visit(tidy_code)  // A wrong code is then refused in this form.
+    router.push("/courts/{tidy_code}")
+  }
+
   <main class="flow">
     <h1>"Welcome, {@name}"</h1>
     <div class="columns">
-      <form class="card" on.submit={_ = await Server.courts.open(form)}>
+      <form
+        class="card"
+        on.submit={
+          code = await Server.courts.open(form)
+          router.push("/courts/{code}")
+        }
+      >
         <hgroup><h2>"Host a court"</h2><p>"You'll get a code to give your friends."</p></hgroup>
         <Field label="Its name" name="name" value="{@name}'s court" required autocomplete="off"/>
         <button class="primary">"Open the court"</button>
+      </form>
+      <form class="card" on.submit={go_to_court(form)}>
+        <hgroup><h2>"Join your friends"</h2><p>"Ask the host for their six letters."</p></hgroup>
+        <Field
+          label="The court's code"
+          name="code"
+          required
+          autocomplete="off"
+          autocapitalize="characters"
+        />
+        <button>"Go to its door"</button>
       </form>
     </div>
     <section>
@@ -31,5 +58,6 @@ view Home() at "/" in Shell {
 view CourtRow(court: ListedCourt) {
   <li>
     <div><strong>{court.name}</strong><small>{court.courtiers.join(", ")}</small></div>
+    <a class="button" href="/courts/{court.code}" aria-label="Enter {court.name}">"Enter"</a>
   </li>
 }

@@ -10,7 +10,7 @@ pub view Welcome() {
       <Seal/>
       <h1>"Too Much Wax"</h1>
       <p>
-        "Every letter at court passes through two pairs of hands, and one pair belongs to a forger. A broken seal can be mended, but it always comes back a little heavier."
+        "Every letter at court passes through two pairs of hands, and either may be the forger's. A broken seal can be mended, but it always comes back a little heavier."
       </p>
       <p class="muted">"A game of secret roles for 4 to 10 courtiers, in three rounds."</p>
     </div>
