@@ -6,7 +6,7 @@
 :root {
   --background: light-dark(#f5eddc, #191412);
   --card: light-dark(#fffbf1, #241d1a);
-  --secondary: light-dark(#ede2cb, #382d28);
+  --secondary: light-dark(#f1e7d3, #382d28);
   --border: light-dark(#e2d5ba, #3b302b);
   --font-heading: "Iowan Old Style", "Palatino Linotype", Palatino, Georgia, "Liberation Serif", serif;
   --font-size: 15px;

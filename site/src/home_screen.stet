@@ -20,6 +20,7 @@ view Home() at "/" in Shell {
   <main class="flow">
     <h1>"Welcome, {@name}"</h1>
     <div class="columns">
+      // allow(unchecked-edit): The name is only a suggestion for a new court.
       <form
         class="card"
         on.submit={
