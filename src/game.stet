@@ -1,0 +1,111 @@
+// One game, from the first seal to the verdict. Its fields are private, since most are secret.
+import calls
+import ../share/letters { Gate, Handling, Letter, Original, Post }
+import ../share/ring { Round, Seat, max_seats, min_seats, round_count }
+import ../share/steps { Move, Step, final_step, phase_of, round_of }
+import ../share/stories { Story }
+import ./court { Courtier }
+
+// What one courtier did in one round.
+data Deeds {
+  original: Original? = none,
+  first: Handling = :unopened,
+  second: Handling = :unopened,
+  story: Story? = none,
+}
+
+// Everything that a courtier does is kept in their own Player, so no move touches another's.
+data Player {
+  courtier: Courtier,
+  steps_done: Step = 0,
+  rounds: [Deeds; round_count] = [Deeds {}; round_count],
+  vote: Seat? = none,
+}
+
+// `players` is by seat.
+pub type Game { players: List<Player>, forger: Seat, step: Step = 0 }
+  where min_seats <= players.size <= max_seats and forger < players.size
+
+pub fn Game.new(courtiers: [Courtier], forger: Seat) -> Game {
+  Game { players: courtiers.map(courtier => Player { courtier }), forger }
+}
+
+pub fn Game.is_over(self) -> Bool { @step == final_step }
+
+pub fn Game.seat_of(self, id: Str) -> Seat? {
+  claim if result is some(seat) { seat < @players.size and @players[seat].courtier.id == id }
+
+  Seat(try @players.find_where(player => player.courtier.id == id))
+}
+
+fn Game.has_moved(self, seat: Seat) -> Bool { @players[seat].steps_done > @step }
+
+// Puts a letter together from the deeds of its sender and its couriers. It's none until it's
+// sealed.
+fn Game.letter(self, round: Round, sender: Seat) -> Letter? {
+  first_courier = ring.handler(@players.size, round, sender, :first_courier)
+  second_courier = ring.handler(@players.size, round, sender, :second_courier)
+  Letter {
+    original: try @players[sender].rounds[round].original,
+    first: @players[first_courier].rounds[round].first,
+    second: @players[second_courier].rounds[round].second,
+  }
+}
+
+// The letter that `seat` handles at this post.
+fn Game.letter_with(self, seat: Seat, round: Round, post: Post) -> Letter? {
+  @letter(round, ring.sender_to(@players.size, round, seat, post))
+}
+
+// `step` is the one that the courtier saw. Without it, a press on an old screen could open a letter
+// that they haven't seen yet.
+pub fn Game.make_move(edit self, seat: Seat, step: Step, move: Move) {
+  require seat < @players.size
+
+  if @is_over() { fail calls.invalid("This game is over.") }
+  if step != @step {
+    fail calls.invalid("The court has moved on since you saw this.")
+  }
+
+  if @has_moved(seat) { fail calls.invalid("You've already made your move.") }
+
+  @players[seat] = @player_after(seat, move)
+  if @players.all(player => player.steps_done > step) { @step += 1 }
+}
+
+fn Game.player_after(self, seat: Seat, move: Move) -> Player {
+  var player = copy @players[seat]
+  edit deeds = player.rounds[round_of(@step)]
+  match (phase_of(@step), move) {
+    (:sealing, :seal(original)) => deeds.original = original
+    (:first_leg, :open) => deeds.first = :opened
+    (:second_leg, :open) => deeds.second = :opened
+    (:first_leg, :pass(some(gate))) => deeds.first = @forgery(seat, :first_courier, gate)
+    (:second_leg, :pass(some(gate))) => deeds.second = @forgery(seat, :second_courier, gate)
+    (:first_leg | :second_leg, :pass(none)) | (:debating, :ready) => {}
+    (:telling, :tell(story)) => deeds.story = story
+    (:voting, :vote(suspect)) => player.vote = @checked_vote(seat, suspect)
+    else => fail calls.invalid("That can't be done at this point in the game.")
+  }
+
+  if move is not :open { player.steps_done = @step + 1 }
+  player
+}
+
+// The gate is compared last, so that nobody can learn a sealed letter's words by being refused.
+fn Game.forgery(self, seat: Seat, post: Post, gate: Gate) -> Handling {
+  if seat != @forger {
+    fail calls.forbidden("Only the forger can change a letter's gate.")
+  }
+
+  letter = @letter_with(seat, round_of(@step), post) else panic("every letter has been sealed")
+  if letter.handling_at(post) is :unopened { fail calls.invalid("Open the letter first.") }
+  if letter.gate_at(post) == gate { fail calls.invalid("The letter already names that gate.") }
+  :forged(gate)
+}
+
+fn Game.checked_vote(self, seat: Seat, suspect: Seat) -> Seat {
+  if suspect == seat { fail calls.invalid("You can't vote for yourself.") }
+  if suspect >= @players.size { fail calls.invalid("Nobody sits there.") }
+  suspect
+}

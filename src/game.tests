@@ -1,0 +1,85 @@
+import ../share/letters { Account }
+
+// Five courtiers, of whom Cy, in seat 2, is the forger.
+pub fn new_game() -> Game {
+  Game(["Ann", "Bo", "Cy", "Di", "Ed"].map(name => Courtier { id: name, name }), 2)
+}
+
+fn plain_move(step: Step, seat: Seat) -> Move {
+  match phase_of(step) {
+    :sealing => :seal(Original { gate: :rose, wax: seat + 1 })
+    :first_leg | :second_leg => :pass(none)
+    :telling => :tell(Story { accounts: [Account { weight: 1, gate: :rose }; 4] })
+    :debating => :ready
+    :voting | :over => :vote(if seat == 2 { 0 } else { 2 })
+  }
+}
+
+// Those who haven't moved seal the Rose Gate with a dram more than their seat's number, pass
+// letters on as they are, and vote for Cy.
+pub fn play_until(edit game: Game, step: Step) {
+  while game.step < step {
+    seat = Seat(game.players.find_where(it => it.steps_done == game.step) else panic("stuck"))
+    game.make_move(seat, game.step, plain_move(game.step, seat))
+  }
+}
+
+pub fn game_at(step: Step) -> Game {
+  var game = new_game()
+  play_until(edit game, step)
+  game
+}
+
+fn refusal(take game: Game, seat: Seat, move: Move) -> Text? {
+  game.make_move(seat, game.step, move) catch error { return error.message }
+  none
+}
+
+test "a step ends when its last courtier has moved, and nobody moves twice in it" {
+  var game = new_game()
+  for seat in 0..4 { game.make_move(seat, 0, plain_move(0, seat)) }
+  expect game.step == 0 and refusal(game, 3, plain_move(0, 3)) == "You've already made your move."
+  game.make_move(4, 0, plain_move(0, 4))
+  expect game.step == 1
+}
+
+test "a letter that's opened, looked at again, forged and opened by another gains two drams" {
+  var game = game_at(1)
+  for _ in 0..2 { game.make_move(2, 1, :open) }
+  game.make_move(2, 1, :pass(:river))
+  play_until(edit game, 2)
+  game.make_move(3, 2, :open)
+  play_until(edit game, 3)
+
+  arrivals =
+    [0, 1, 2, 3, 4].map(seat => game.letter_with(seat, 0, :recipient)?.account_at(:recipient))
+  expect arrivals.map(account => Int(account?.weight else 0)) == [3, 4, 5, 1, 4]
+  expect arrivals.filter_map(account => account?.gate) == [:rose, :rose, :rose, :rose, :river]
+}
+
+test "only the forger changes a gate, after opening the letter, and to another gate" {
+  step = each(1, 2, 6, 12)
+  var game = game_at(step)
+  expect refusal(game, 2, :pass(each(:rose, :river))) == "Open the letter first."
+  for seat in [1, 2] { game.make_move(seat, step, :open) }
+  expect refusal(game, 1, :pass(:river)) == "Only the forger can change a letter's gate."
+  expect refusal(game, 2, :pass(:rose)) == "The letter already names that gate."
+  expect refusal(game, 2, :pass(:river)) is none
+}
+
+test "a move is refused in any phase but its own, and from an old screen" {
+  expect refusal(game_at(each(0, 3, 4, 14)), 0, :open)
+    == "That can't be done at this point in the game."
+  expect refusal(game_at(each(4, 9)), 0, :vote(1))
+    == "That can't be done at this point in the game."
+  expect refusal(game_at(15), 0, :vote(1)) == "This game is over."
+
+  var game = game_at(2)
+  expect game.make_move(0, 1, :open) fails e and e.message.contains("has moved on")
+}
+
+test "a vote is for someone else in the ring" {
+  expect refusal(game_at(14), 1, :vote(1)) == "You can't vote for yourself."
+  expect refusal(game_at(14), 1, :vote(5)) == "Nobody sits there."
+  expect refusal(game_at(14), 1, :ready) is not none
+}
