@@ -13,6 +13,8 @@ pub type RingSize = Int where min_seats <= it <= max_seats
 pub type Seat = Int where 0 <= it < max_seats
 pub type Round = Int where 0 <= it < round_count
 
+pub const all_rounds: [Round] = [0, 1, 2]
+
 // The middle round runs backward, so that everyone is watched from both sides.
 pub fn is_clockwise(round: Round) -> Bool { round != 1 }
 

@@ -25,10 +25,10 @@ pub fn step_of(round: Round, post: Post) -> Step { round * steps_in_round + Int(
 
 // The post of the letter that each courtier holds in this phase.
 pub table Phase.post(self) -> Post {
-  :sealing => :sender
-  :first_leg => :first_courier
+  :sealing    => :sender
+  :first_leg  => :first_courier
   :second_leg => :second_courier
-  else => :recipient
+  else        => :recipient
 }
 
 // Each of these finishes a courtier's step, apart from `open`.

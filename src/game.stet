@@ -1,8 +1,11 @@
 // One game, from the first seal to the verdict. Its fields are private, since most are secret.
+part secrets
+
 import calls
 import ../share/letters { Gate, Handling, Letter, Original, Post }
-import ../share/ring { Round, Seat, max_seats, min_seats, round_count }
-import ../share/steps { Move, Step, final_step, phase_of, round_of }
+import ../share/ring { Round, Seat, all_rounds, max_seats, min_seats, round_count }
+import ../share/sight { Ending, Face, Note, Sight }
+import ../share/steps { Move, Step, final_step, phase_of, round_of, step_of }
 import ../share/stories { Story }
 import ./court { Courtier }
 

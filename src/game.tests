@@ -83,3 +83,26 @@ test "a vote is for someone else in the ring" {
   expect refusal(game_at(14), 1, :vote(5)) == "Nobody sits there."
   expect refusal(game_at(14), 1, :ready) is not none
 }
+
+// ## What each courtier sees
+
+test "a courier feels a letter's weight when it comes, and reads it only by opening it" {
+  var game = game_at(1)
+  expect game.sight(3).note(0, :first_courier)?.account == Account { weight: 3, gate: none }
+  expect game.sight(3).note(0, :second_courier) is none
+  game.make_move(3, 1, :open)
+  expect game.sight(3).note(0, :first_courier)?.account == Account { weight: 3, gate: :rose }
+
+  play_until(edit game, 2)
+  expect game.sight(4).note(0, :second_courier)?.account == Account { weight: 4, gate: none }
+  expect game.sight(2).note(0, :sender)?.account == Account { weight: 3, gate: :rose }
+}
+
+test "stories come out when the last is told, and the truth when the last vote is cast" {
+  expect [3, 4, 8, 9, 13, 14].map(step => game_at(step).sight(0).stories.size) == [0, 1, 1, 2, 2, 3]
+  expect game_at(14).sight(each(0, 2)).ending is none
+  expect [0, 1, 2, 3, 4].filter(seat => new_game().sight(seat).is_forger) == [2]
+
+  ending = game_at(15).sight(0).ending else panic("the game is over")
+  expect ending.forger == 2 and ending.votes == [2, 2, 0, 2, 2] and ending.outcome() is :unmasked
+}

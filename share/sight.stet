@@ -1,0 +1,37 @@
+// All that one courtier may know of a game.
+import ./letters { Account, Gate, Letter, Post }
+import ./ring { Round, Seat }
+import ./steps { Phase, Step, phase_of, round_of }
+import ./stories { Story }
+import ./verdict { Outcome }
+
+// What everyone can see of a courtier.
+pub data Face { name: Text, has_moved: Bool }
+
+// A courtier's own memory of a letter that came to them.
+pub data Note { account: Account, forged_gate: Gate? }
+
+// The truth, which comes out with the verdict. `votes` is by seat, and `letters` by round and then
+// by sender.
+pub data Ending { forger: Seat, votes: List<Seat>, letters: List<List<Letter>> }
+
+pub data Sight {
+  step: Step,
+  faces: List<Face>,  // by seat
+  my_seat: Seat,
+  is_forger: Bool,
+  notes: List<List<Note?>>,    // by round and then by post, and none for a letter that hasn't come
+  stories: List<List<Story>>,  // by round and then by seat, for the rounds that all have told
+  ending: Ending?,
+}
+
+pub fn Sight.phase(self) -> Phase { phase_of(@step) }
+pub fn Sight.round(self) -> Round { round_of(@step) }
+pub fn Sight.note(self, round: Round, post: Post) -> Note? { @notes[round][Int(post)] }
+pub fn Sight.has_moved(self) -> Bool { @faces[@my_seat].has_moved }
+
+pub fn Ending.forgeries(self) -> Int {
+  @letters.sum(round => round.count(letter => letter.is_forged()))
+}
+
+pub fn Ending.outcome(self) -> Outcome { verdict.outcome(@forger, @votes, @forgeries()) }

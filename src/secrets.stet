@@ -1,0 +1,95 @@
+// What a game lets each courtier see. Nothing else about its letters, stories or votes gets out.
+part of game
+
+pub fn Game.sight(self, seat: Seat) -> Sight {
+  require seat < @players.size
+
+  Sight {
+    step: @step,
+    faces: @players.map(player => player.face(@step)),
+    my_seat: seat,
+    is_forger: seat == @forger,
+    notes: all_rounds.map(round => Post.all.map(post => @note(seat, round, post))),
+    stories: all_rounds.filter(round => @are_stories_out(round)).map(round => @stories(round)),
+    ending: @ending(),
+  }
+}
+
+fn Player.face(self, step: Step) -> Face {
+  Face { name: @courtier.name, has_moved: @steps_done > step }
+}
+
+// A note has the letter as it was when it came, so it says nothing of what later hands did.
+fn Game.note(self, seat: Seat, round: Round, post: Post) -> Note? {
+  if @step < step_of(round, post) { return none }
+  letter = try @letter_with(seat, round, post)
+  Note { account: letter.account_at(post), forged_gate: letter.handling_at(post).forged_gate() }
+}
+
+fn Game.are_stories_out(self, round: Round) -> Bool { @step > step_of(round, :recipient) }
+
+fn Game.stories(self, round: Round) -> List<Story> {
+  @players.map(player => player.rounds[round].story).filter_map(story => story)
+}
+
+// It's none until every vote is cast.
+pub fn Game.ending(self) -> Ending? {
+  if not @is_over() { return none }
+
+  Ending {
+    forger: @forger,
+    votes: @players.map(player => player.vote else panic("everyone has voted")),
+    letters: all_rounds.map(round => List.filled_by(@players.size, sender => {
+      @letter(round, sender) else panic("every letter has been sealed")
+    })),
+  }
+}
+
+// ## What a sight depends on
+// These say what a courtier is entitled to know, without using the code above.
+
+// Everyone sees who is in the ring and who has moved, and hears the stories once all are told.
+spec fn same_in_public(a: Game, b: Game) -> Bool {
+  a.step == b.step and a.players.size == b.players.size and every seat in 0..a.players.size {
+    (in_a, in_b) = (a.players[seat], b.players[seat])
+    in_a.courtier == in_b.courtier
+      and (in_a.steps_done > a.step) == (in_b.steps_done > b.step)
+      and every round: Round {
+        if a.step >= round * 5 + 4 { in_a.rounds[round].story == in_b.rounds[round].story }
+      }
+  }
+}
+
+// A handler feels a letter's weight as it comes to them, and knows what they did with it. They read
+// its words only if they wrote it, opened it or had it delivered.
+spec fn same_to_handler(a: Letter?, b: Letter?, post: Post) -> Bool {
+  (some(in_a), some(in_b)) = (a, b) else return a is none and b is none
+  has_read = post is :sender | :recipient or in_a.handling_at(post) is not :unopened
+  in_a.weight_at(post) == in_b.weight_at(post)
+    and in_a.handling_at(post) == in_b.handling_at(post)
+    and (not has_read or in_a.gate_at(post) == in_b.gate_at(post))
+}
+
+// Until the verdict, two games look alike to a courtier however they differ in anything else: who
+// the forger is, other people's wax, words, openings and votes, or a story that isn't out yet.
+pub proof fn sight_keeps_every_secret(a: Game, b: Game, seat: Seat) {
+  require seat < a.players.size and a.step < final_step and same_in_public(a, b)
+  require (seat == a.forger) == (seat == b.forger)
+  require every round: Round {
+    every post: Post {
+      if a.step >= round * 5 + Int(post) {
+        same_to_handler(a.letter_with(seat, round, post), b.letter_with(seat, round, post), post)
+      }
+    }
+  }
+
+  claim if a.sight(seat) returns in_a and b.sight(seat) returns in_b { in_a == in_b }
+
+  prove every round: Round {
+    every post: Post { a.note(seat, round, post) == b.note(seat, round, post) }
+  }
+
+  prove every round: Round {
+    if a.are_stories_out(round) { a.stories(round) == b.stories(round) }
+  }
+}
