@@ -30,6 +30,12 @@ pub fn Sight.round(self) -> Round { round_of(@step) }
 pub fn Sight.note(self, round: Round, post: Post) -> Note? { @notes[round][Int(post)] }
 pub fn Sight.has_moved(self) -> Bool { @faces[@my_seat].has_moved }
 
+// This round's letters as they really came to this courtier, who must have had all four.
+pub fn Sight.true_story(self) -> Story {
+  noted = @notes[@round()].filter_map(note => note?.account)
+  Story { accounts: [noted[0], noted[1], noted[2], noted[3]] }
+}
+
 pub fn Ending.forgeries(self) -> Int {
   @letters.sum(round => round.count(letter => letter.is_forged()))
 }

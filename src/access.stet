@@ -2,7 +2,11 @@
 // test the user themselves.
 import calls
 import server/backend { User }
+import server/private_rows
+import ../share/ring { Seat }
+import ../share/sight { Sight }
 import ./court { Court }
+import ./game { Game }
 import ./state { State }
 
 // Each court comes with its code.
@@ -23,4 +27,49 @@ pub fn hosted_court(db: State, user: User, code: Str) -> Court {
   court = court_with_code(db, code)
   if not is_host(court, user) { fail calls.forbidden("Only the host can do that.") }
   court
+}
+
+pub fn entered_court(db: State, user: User, code: Str) -> Court {
+  court = court_with_code(db, code)
+  if not may_enter(court, user) { fail calls.forbidden("You don't have a seat at that court.") }
+  court
+}
+
+// ## Games
+
+// Only this function and the store's rules can look inside a saved game.
+fn game_at_court(db: State, user: User, code: Str, number: Int) -> Game? {
+  claim if succeeds {
+    db.courts.row(code) is some(court) and court.seats.any(courtier => courtier.id == user.id)
+  }
+
+  _ = entered_court(db, user, code)
+  stored = try db.games.get((code, number))
+  copy stored.read(private_rows.read_as(code))
+}
+
+// Returns a game that the user plays in, and their seat.
+pub fn own_game(db: State, user: User, code: Str, number: Int) -> (Game, Seat) {
+  game = game_at_court(db, user, code, number) else fail calls.not_found("There's no such game.")
+  seat = game.seat_of(user.id) else fail calls.forbidden("You aren't in that game.")
+  (game, seat)
+}
+
+pub fn sight(db: State, user: User, code: Str, number: Int) -> Sight {
+  (game, seat) = own_game(db, user, code, number)
+  game.sight(seat)
+}
+
+// The number of the game that's under way, if any.
+pub fn game_in_play(db: State, user: User, code: Str) -> Int? {
+  number = entered_court(db, user, code).game_count
+  game = try game_at_court(db, user, code, number)
+  if game.is_over() { none } else { number }
+}
+
+// The ring stays as it is while a game is played in it.
+pub fn check_between_games(db: State, user: User, code: Str) {
+  if game_in_play(db, user, code) is not none {
+    fail calls.invalid("Wait for this game's verdict first.")
+  }
 }

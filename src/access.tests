@@ -1,8 +1,12 @@
 import server/access_test { Customer }
 import server/scenarios
+import ../share/letters { Original }
 import ./account { joined }
 import ./main { play }
-import ./seating { Party, hall_of, party_of }
+import ./parties { Party, hall_of, party_of, seat_guest }
+import ./play
+import ./seating
+import ./courts
 
 with scenarios
 
@@ -22,6 +26,11 @@ fn set_up_users(name: Str) -> Customer {
   Party { code, people } = party_of([name, "{name}-2", "{name}-3", "{name}-4"])
   for guest in ["a", "b"] { joined("{name}-{guest}").send(Server.seating.knock(code)) }
   people[0].send(Server.seating.dismiss(code, hall_of(people[0], code).door[0].id))
+  in_play = people[0].send(Server.courts.open("{name}'s other court"))
+  for guest in people[1..] { seat_guest(people[0], in_play, guest) }
+  _ = people[0].send(Server.play.begin(in_play))
+  people[0].send(Server.play.make_move(in_play, 1, 0, :seal(Original { gate: :rose, wax: 2 })))
+
   signed_out = joined("old-{name}")
   expect signed_out.post("/_calls/sign_out", "").status() == 204
   Customer { people, refused: [(signed_out, "/_calls/account/my_name")] }

@@ -15,6 +15,7 @@ pub data Court {
   host: Courtier,
   seats: List<Courtier>,      // in clockwise order
   door: List<Courtier> = [],  // those who have knocked, and are waiting for the host
+  game_count: Size = 0,       // Games are numbered from 1, so this is also the latest one's number.
   opened_at: Moment,
 } where seats.size <= max_seats
 

@@ -41,6 +41,7 @@ export mutation open(user: User, edit db: State, now: Now, name: CourtName) -> T
 export mutation close(user: User, edit db: State, code: Text) {
   _ = access.hosted_court(db, user, code)
   db.courts.remove(code)
+  for key in db.games.all().under(code).keys() { db.games.remove(key) }
 }
 
 fn unused_code(db: State) -> Text {

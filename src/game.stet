@@ -1,7 +1,9 @@
 // One game, from the first seal to the verdict. Its fields are private, since most are secret.
+part fair_play
 part secrets
 
 import calls
+import server/store
 import ../share/letters { Gate, Handling, Letter, Original, Post }
 import ../share/ring { Round, Seat, all_rounds, max_seats, min_seats, round_count }
 import ../share/sight { Ending, Face, Note, Sight }
@@ -27,7 +29,12 @@ data Player {
 
 // `players` is by seat.
 pub type Game { players: List<Player>, forger: Seat, step: Step = 0 }
-  where min_seats <= players.size <= max_seats and forger < players.size
+  where min_seats <= players.size <= max_seats
+    and forger < players.size
+    and players.all(player => player.is_in_step(step))
+    and only_forger_forges(players, forger)
+
+pub Game is store.Row
 
 pub fn Game.new(courtiers: [Courtier], forger: Seat) -> Game {
   Game { players: courtiers.map(courtier => Player { courtier }), forger }
@@ -64,6 +71,15 @@ fn Game.letter_with(self, seat: Seat, round: Round, post: Post) -> Letter? {
 // that they haven't seen yet.
 pub fn Game.make_move(edit self, seat: Seat, step: Step, move: Move) {
   require seat < @players.size
+  claim if fails { identical(self, old self) }
+  claim @follows(old self, @players[seat].courtier.id)
+  claim if succeeds {
+    every round: Round {
+      every sender in 0..@players.size {
+        letter_is_treated_fairly(old self, self, seat, move, round, sender)
+      }
+    }
+  }
 
   if @is_over() { fail calls.invalid("This game is over.") }
   if step != @step {
@@ -77,6 +93,28 @@ pub fn Game.make_move(edit self, seat: Seat, step: Step, move: Move) {
 }
 
 fn Game.player_after(self, seat: Seat, move: Move) -> Player {
+  require seat < @players.size and not @has_moved(seat) and not @is_over()
+  claim if succeeds {
+    every round: Round {
+      (was, now) = (@players[seat].rounds[round], result.rounds[round])
+      (was.original is none or now.original == was.original)
+        and is_handled(
+          was.first,
+          now.first,
+          move,
+          @step == step_of(round, :first_courier),
+          seat == @forger,
+        )
+        and is_handled(
+          was.second,
+          now.second,
+          move,
+          @step == step_of(round, :second_courier),
+          seat == @forger,
+        )
+    }
+  }
+
   var player = copy @players[seat]
   edit deeds = player.rounds[round_of(@step)]
   match (phase_of(@step), move) {

@@ -106,3 +106,31 @@ test "stories come out when the last is told, and the truth when the last vote i
   ending = game_at(15).sight(0).ending else panic("the game is over")
   expect ending.forger == 2 and ending.votes == [2, 2, 0, 2, 2] and ending.outcome() is :unmasked
 }
+
+// ## Fair play
+
+test "a game can't be saved with a forgery by an honest courtier" {
+  var players = copy game_at(5).players
+  players[2].rounds[0].first = :forged(:raven)
+  expect only_forger_forges(players, 2)
+  players[each(0, 1, 3, 4)].rounds[0].second = :forged(:raven)
+  expect not only_forger_forges(players, 2)
+}
+
+test "not even its own player can take back an opening, or change a move that's been made" {
+  var was = game_at(6)
+  was.make_move(1, 6, :open)
+  var now = copy was
+  expect now.follows(was, "Bo")
+  match each(0..5) {
+    0 => now.players[1].rounds[1].first = :unopened
+    1 => now.players[1].rounds[0].second = :opened
+    2 => now.players[1].rounds[1].original = Original { gate: :raven, wax: 2 }
+    3 => now.players[1].rounds[0].story = Story {
+      accounts: [Account { weight: 2, gate: :rose }; 4],
+    }
+    else => now.forger = 1
+  }
+
+  expect not now.follows(was, "Bo")
+}

@@ -10,9 +10,16 @@ import server/compression
 import server/config
 import server/earlier_pages
 import server/http
+import server/private_rows
 import server/saved_state
+import ./access
+import ./game
 import ./routes
 import ./state { database }
+
+// No query or mutation can get at a game's secrets except through access.stet.
+claim never uses private_rows.read_as except [access.game_at_court, state.State.rules]
+claim never uses game.Game.sight except [access.sight]
 
 fn main() {
   system.private_file_modes()  // so that this machine's other users can't read what it saves

@@ -48,11 +48,13 @@ export mutation leave(user: User, edit db: State, code: Text) {
     fail calls.invalid("A host can't leave their court, but can close it.")
   }
 
+  if court.is_seated(user.id) { access.check_between_games(db, user, code) }
   db.courts.put(code, court.without(user.id))
 }
 
 export mutation let_in(user: User, edit db: State, code: Text, guest_id: Text) {
   var court = access.hosted_court(db, user, code)
+  access.check_between_games(db, user, code)
   court.let_in(guest_id)
   db.courts.put(code, court)
 }
@@ -64,11 +66,13 @@ export mutation dismiss(user: User, edit db: State, code: Text, id: Text) {
     fail calls.invalid("A host can't leave their court, but can close it.")
   }
 
+  if court.is_seated(id) { access.check_between_games(db, user, code) }
   db.courts.put(code, court.without(id))
 }
 
 export mutation move_seat(user: User, edit db: State, code: Text, id: Text, before_id: Text?) {
   var court = access.hosted_court(db, user, code)
+  access.check_between_games(db, user, code)
   court.move_seat(id, before_id)
   db.courts.put(code, court)
 }

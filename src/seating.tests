@@ -3,28 +3,10 @@ import test_tabs { css, open_tab }
 import server/scenarios { TestClient, wait }
 import ./account { join_by_form, joined }
 import ./main { play }
+import ./parties { Party, hall_of, party_of }
 import ./courts
 
 with scenarios
-
-// A court, and a client for each of its courtiers, in the order of their seats. The first is host.
-pub data Party { code: Text, people: List<TestClient> }
-
-pub fn party_of(names: [Str]) -> Party {
-  people = names.map(name => joined(name))
-  code = people[0].send(Server.courts.open("Friday"))
-  for guest in people[1..] { seat_guest(people[0], code, guest) }
-  Party { code, people }
-}
-
-pub fn seat_guest(host: TestClient, code: Str, guest: TestClient) {
-  guest.send(Server.seating.knock(code))
-  host.send(Server.seating.let_in(code, hall_of(host, code).door[0].id))
-}
-
-pub fn hall_of(courtier: TestClient, code: Str) -> Hall {
-  copy courtier.send(Server.seating.visit(code)).hall else panic("they aren't seated")
-}
 
 fn seated_names(courtier: TestClient, code: Str) -> List<Text> {
   hall_of(courtier, code).seats.map(seat => seat.name)

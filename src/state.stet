@@ -1,8 +1,10 @@
 // What the server saves, and the rules that every change has to follow.
 import server/members
+import server/private_rows { Private }
 import server/saved_state
 import server/store
 import ./court { Court }
+import ./game { Game }
 
 pub type UserName = Text
   where not it.is_blank() and it.char_count() <= 16, "Enter a name of up to 16 characters."
@@ -19,6 +21,9 @@ pub CourtIndexes is store.Indexes<Text, Court> {
 pub type State {
   pub names: store.Table<Text, UserName> = store.Table(),  // by account id
   pub courts: store.Table<Text, Court, store.InMemory, CourtIndexes> = store.Table(),  // by code
+
+  // By the court's code and the game's number. A game's owner is that code.
+  pub games: store.Table<(Text, Int), Private<Game>> = store.Table(),
 }
 
 pub State is store.Tables
@@ -35,7 +40,7 @@ pub State is saved_state.Stored {
 
   // This runs after every change. If a rule is broken, nothing is saved.
   fn rules(before: State, after: State, edit tx: saved_state.Tx) {
-    State { names, courts } = after
+    State { names, courts, games } = after
 
     only_own_name = names.all_changes(before.names, (id, _, _) => id == tx.user_id)
     tx.guard_rule("nobody sets someone else's name", only_own_name)
@@ -51,6 +56,20 @@ pub State is saved_state.Stored {
     })
 
     tx.guard_rule("anyone but the host can only knock or leave", host_decides)
+
+    is_played_fairly = games.all_changes(before.games, ((code, _), old_row, new_row) => {
+      reader = private_rows.read_as(code)
+      match (old_row?.read(reader), new_row?.read(reader)) {
+        (some(was), some(now)) => now.follows(was, tx.user_id)
+        (none, some(_)) => courts.get(code)?.host.id == tx.user_id
+        (_, none) => not courts.has(code)
+      }
+    })
+
+    tx.guard_rule(
+      "the host begins a game, and each player adds only to their own moves",
+      is_played_fairly,
+    )
   }
 }
 

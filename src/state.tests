@@ -1,5 +1,7 @@
 // These tests break each rule in `State.rules` on purpose. The mutations never do, so nothing else
 // would notice if a rule were weakened or removed.
+import ../share/letters { Original }
+import ../share/ring { Seat }
 import ./court { Courtier }
 
 fn courtier(id: Str) -> Courtier { Courtier { id, name: id } }
@@ -19,6 +21,7 @@ fn is_allowed(user_id: Str, make_edit: fn(edit State)) -> Bool {
     door: [courtier("di")],
   })
 
+  before.games.insert(("FRIDAY", 1), Private("FRIDAY", game_so_far()))
   var after = copy before, tx = saved_state.fake_tx(user_id, Moment.epoch())
   make_edit(edit after)
   saved_state.run_rules(before, after, edit tx)
@@ -50,4 +53,34 @@ test "anyone but the host can only knock or leave" {
   expect not may_change_court("bo", court => court.seats.swap(1, 2))
   expect not may_change_court("bo", court => { court.host = courtier("bo") })
   expect not is_allowed("bo", db => db.courts.remove("FRIDAY"))
+}
+
+// Ann, Bo, Cy and Di have each sealed a letter, and Bo has opened Ann's.
+fn game_so_far() -> Game {
+  var game = fresh_game(forger: 0)
+  for seat in 0..4 {
+    game.make_move(seat, 0, :seal(Original { gate: :rose, wax: 1 }))
+  }
+
+  game.make_move(1, 1, :open)
+  game
+}
+
+fn fresh_game(forger: Seat) -> Game {
+  Game(["ann", "bo", "cy", "di"].map(id => courtier(id)), forger)
+}
+
+fn may_save_game(user_id: Str, number: Int, game: Game) -> Bool {
+  is_allowed(user_id, db => db.games.put(("FRIDAY", number), Private("FRIDAY", game)))
+}
+
+test "the host begins a game, and each player adds only to their own moves" {
+  expect may_save_game("ann", 2, fresh_game(forger: 1))
+  expect not may_save_game("bo", 2, fresh_game(forger: 1))
+  expect not may_save_game("ann", 1, fresh_game(forger: 0))
+  expect not is_allowed("ann", db => db.games.remove(("FRIDAY", 1)))
+
+  var game = game_so_far()
+  game.make_move(2, 1, :open)
+  expect may_save_game("cy", 1, game) and not may_save_game(each("ann", "bo"), 1, game)
 }

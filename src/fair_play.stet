@@ -1,0 +1,92 @@
+// What has to be true of every saved game, and of every change to one. None of this calls the code
+// that makes moves, so a mistake there can't hide here too.
+part of game
+
+fn only_forger_forges(players: [Player], forger: Seat) -> Bool {
+  every seat in 0..players.size {
+    seat == forger
+      or players[seat].rounds.all(
+        deeds => deeds.first is not :forged(_) and deeds.second is not :forged(_)
+      )
+  }
+}
+
+// A player is never behind the game or more than a move ahead, and their deeds match their steps.
+fn Player.is_in_step(self, step: Step) -> Bool {
+  step <= @steps_done <= step + 1
+    and (@vote is not none) == (@steps_done == final_step)
+    and every round in 0..round_count {
+      (deeds, done) = (@rounds[round], @steps_done - step_of(round, :sender))
+      (deeds.original is not none) == (done >= 1)
+        and (deeds.first is not :forged(_) or done >= 2)
+        and (deeds.second is not :forged(_) or done >= 3)
+        and (deeds.story is not none) == (done >= 4)
+    }
+}
+
+// Whether `user_id` may turn `was` into this game.
+pub fn Game.follows(self, was: Game, user_id: Str) -> Bool {
+  @forger == was.forger
+    and @step >= was.step
+    and @players.size == was.players.size
+    and every seat in 0..@players.size {
+      (earlier, player) = (was.players[seat], @players[seat])
+      player.keeps_past(earlier) and (player == earlier or earlier.courtier.id == user_id)
+    }
+}
+
+fn Player.keeps_past(self, was: Player) -> Bool {
+  @courtier == was.courtier
+    and @steps_done >= was.steps_done
+    and (was.vote is none or @vote == was.vote)
+    and every round in 0..round_count {
+      (earlier, deeds) = (was.rounds[round], @rounds[round])
+      done = was.steps_done - step_of(round, :sender)
+      (done < 1 or deeds.original == earlier.original)
+        and keeps_handling(earlier.first, deeds.first, is_passed: done >= 2)
+        and keeps_handling(earlier.second, deeds.second, is_passed: done >= 3)
+        and (done < 4 or deeds.story == earlier.story)
+    }
+}
+
+// Wax can't be scraped off, and a letter that's been passed on is out of reach.
+fn keeps_handling(was: Handling, now: Handling, is_passed: Bool) -> Bool {
+  now == was or (not is_passed and now is not :unopened)
+}
+
+// What one move does to the mover's own handling of one letter.
+spec fn is_handled(
+  was: Handling,
+  now: Handling,
+  move: Move,
+  is_held: Bool,
+  is_forger: Bool,
+) -> Bool {
+  if not is_held { return now == was }
+  if move is :open { return now is :opened and was is not :forged(_) }
+  now == was or (is_forger and was is :opened and now is :forged(_))
+}
+
+// What one move does to one letter. Only the courier who holds it can change it at all.
+spec fn letter_is_treated_fairly(
+  was: Game,
+  now: Game,
+  seat: Seat,
+  move: Move,
+  round: Round,
+  sender: Seat,
+) -> Bool {
+  before = was.letter(round, sender) else return true
+  after = now.letter(round, sender) else return false
+  post = phase_of(was.step).post()
+  is_held = post.is_courier()
+    and round == round_of(was.step)
+    and ring.handler(was.players.size, round, sender, post) == seat
+  is_open = before.handling_at(post) is not :unopened
+  added_wax = if is_held and not is_open and move is :open { 1 } else { 0 }
+
+  after.original == before.original
+    and after.weight_at(:recipient) == before.weight_at(:recipient) + added_wax
+    and (after.gate_at(:recipient) == before.gate_at(:recipient)
+      or (is_held and is_open and seat == was.forger))
+}

@@ -1,0 +1,66 @@
+// Helpers that gather friends and play for them, by calling the server as their pages would.
+import server/scenarios { TestClient }
+import ../share/letters { Original }
+import ../share/sight { Sight }
+import ../share/steps { Move, Step }
+import ./account { joined }
+import ./courts
+import ./play
+import ./seating { Hall }
+
+// A court, and a client for each of its courtiers, in the order of their seats. The first is host.
+pub data Party { code: Text, people: List<TestClient> }
+
+pub fn party_of(names: [Str]) -> Party {
+  people = names.map(name => joined(name))
+  code = people[0].send(Server.courts.open("Friday"))
+  for guest in people[1..] { seat_guest(people[0], code, guest) }
+  Party { code, people }
+}
+
+pub fn seat_guest(host: TestClient, code: Str, guest: TestClient) {
+  guest.send(Server.seating.knock(code))
+  host.send(Server.seating.let_in(code, hall_of(host, code).door[0].id))
+}
+
+pub fn hall_of(courtier: TestClient, code: Str) -> Hall {
+  copy courtier.send(Server.seating.visit(code)).hall else panic("they aren't seated")
+}
+
+// Ann, Bo, Cy and Di, at the start of their first game.
+pub fn begun_party() -> Party {
+  party = party_of(["Ann", "Bo", "Cy", "Di"])
+  _ = party.people[0].send(Server.play.begin(party.code))
+  party
+}
+
+pub fn Party.sight(self, seat: Int) -> Sight { @people[seat].send(Server.play.watch(@code, 1)) }
+
+pub fn Party.forger(self) -> Int {
+  @people.find_where(it => it.send(Server.play.watch(@code, 1)).is_forger) else panic("no forger")
+}
+
+pub fn Party.move(self, seat: Int, move: Move) {
+  @people[seat].send(Server.play.make_move(@code, 1, @sight(seat).step, move))
+}
+
+// Those who haven't moved seal the Rose Gate with a dram more than their seat's number, pass
+// letters on as they are, tell the truth, and vote for the next seat.
+pub fn Party.play_until(self, step: Step) {
+  for current in @sight(0).step..step {
+    for seat in 0..@people.size {
+      sight = @sight(seat)
+      if sight.step == current and not sight.has_moved() { @move(seat, plain_move(sight)) }
+    }
+  }
+}
+
+fn plain_move(sight: Sight) -> Move {
+  match sight.phase() {
+    :sealing => :seal(Original { gate: :rose, wax: sight.my_seat + 1 })
+    :first_leg | :second_leg => :pass(none)
+    :telling => :tell(sight.true_story())
+    :debating => :ready
+    :voting | :over => :vote((sight.my_seat + 1) % sight.faces.size)
+  }
+}

@@ -1,0 +1,48 @@
+// Beginning a game, watching it and making moves.
+import calls
+import server/backend { User }
+import server/private_rows { Private }
+import ../share/ring { Seat, min_seats }
+import ../share/sight { Sight }
+import ../share/steps { Move, Step }
+import ./access
+import ./game { Game }
+import ./state { State }
+
+const max_games = 100
+
+// Returns the new game's number.
+export mutation begin(user: User, edit db: State, code: Text) -> Int {
+  var court = access.hosted_court(db, user, code)
+  access.check_between_games(db, user, code)
+  if court.seats.size < min_seats {
+    fail calls.invalid("A game needs at least {min_seats} courtiers.")
+  }
+
+  if court.game_count >= max_games {
+    fail calls.invalid("This court has played its {max_games} games. Open another to go on.")
+  }
+
+  court.game_count += 1
+  forger = Seat(Random.below(court.seats.size))
+  db.games.insert((code, court.game_count), Private(code, Game(court.seats, forger)))
+  db.courts.put(code, court)
+  court.game_count
+}
+
+export query watch(user: User, db: State, code: Text, number: Int) -> Sight {
+  access.sight(db, user, code, number)
+}
+
+export mutation make_move(
+  user: User,
+  edit db: State,
+  code: Text,
+  number: Int,
+  step: Step,
+  move: Move,
+) {
+  var (game, seat) = access.own_game(db, user, code, number)
+  game.make_move(seat, step, move)
+  db.games.put((code, number), Private(code, game))
+}

@@ -1,0 +1,122 @@
+import tasks
+import server/scenarios { TestClient, anonymous, kill, start }
+import ../share/letters { Account, Original }
+import ./account { joined }
+import ./main { play }
+import ./parties { Party, begun_party, hall_of, party_of, seat_guest }
+import ./seating
+import ./courts
+
+with scenarios
+
+test "only the host begins a game, with four or more, and one at a time" {
+  play(() => {
+    Party { code, people } = party_of(["Ann", "Bo", "Cy"])
+    expect people[0].send(Server.play.begin(code)) fails e
+      and e.message == "A game needs at least 4 courtiers."
+    seat_guest(people[0], code, joined("Di"))
+    expect people[1].send(Server.play.begin(code)) fails e and e.kind is :forbidden
+    replies = tasks.map_index(3, _ => people[0].post_call(Server.play.begin(code)))
+    expect replies.count(reply => reply.contains("Wait for this game's verdict first.")) == 2
+  })
+}
+
+test "each game has one forger, and any seat can be it" {
+  play(() => {
+    Party { people, .. } = party_of(["Ann", "Bo", "Cy", "Di"])
+    var forgers = Set<Int>()
+    for _ in 0..18 {
+      code = people[0].send(Server.courts.open("Again"))
+      for guest in people[1..] { seat_guest(people[0], code, guest) }
+      _ = people[0].send(Server.play.begin(code))
+      sights = people.map(person => person.send(Server.play.watch(code, 1)))
+      [sight] = sights.filter(it => it.is_forger) else panic("there should be exactly one")
+      forgers.add(sight.my_seat)
+    }
+
+    expect forgers.size == 4
+  })
+}
+
+test "the ring can't change during a game, but can after it" {
+  play(() => {
+    (party, ed) = (begun_party(), joined("Ed"))
+    (ann, code) = (party.people[0], party.code)
+    ed.send(Server.seating.knock(code))
+    hall = hall_of(ann, code)
+    changes = [
+      Server.seating.let_in(code, hall.door[0].id),
+      Server.seating.move_seat(code, hall.seats[1].id, none),
+      Server.seating.dismiss(code, hall.seats[2].id),
+    ]
+
+    for change in changes {
+      expect ann.send(change) fails e and e.message.contains("verdict")
+    }
+
+    expect party.people[1].send(Server.seating.leave(code)) fails e
+      and e.message.contains("verdict")
+    party.play_until(15)
+    for change in changes { ann.send(change) }
+
+    // Ed wasn't in that game, and Cy is no longer of the court.
+    expect ed.send(Server.play.watch(code, 1)) fails e and e.message == "You aren't in that game."
+    expect party.sight(2) fails e and e.kind is :forbidden
+    expect ann.send(Server.play.begin(code)) == 2
+  })
+}
+
+test "someone at the door, or a visitor, can't watch or move" {
+  play(() => {
+    (party, ed) = (begun_party(), joined("Ed"))
+    ed.send(Server.seating.knock(party.code))
+    expect ed.send(Server.play.watch(party.code, 1)) fails e and e.kind is :forbidden
+    expect ed.send(Server.play.make_move(party.code, 1, 0, :ready)) fails e and e.kind is :forbidden
+    expect anonymous().send(Server.play.watch(party.code, 1)) fails e and e.kind is :signed_out
+  })
+}
+
+test "when everyone opens twice and passes twice at once, each letter gains one dram" {
+  play(() => {
+    party = begun_party()
+    party.play_until(1)
+    for move in [Move.open, Move.pass(none)] {
+      _ = tasks.map_index(
+        8,
+        i => party.people[i % 4].post_call(Server.play.make_move(party.code, 1, 1, move)),
+      )
+    }
+
+    sights = [0, 1, 2, 3].map(seat => party.sight(seat))
+    expect sights.all(sight => sight.step == 2 and not sight.has_moved())
+    expect sights
+        .filter_map(sight => sight.note(0, :second_courier))
+        .map(it => Int(it.account.weight))
+      == [4, 5, 2, 3]
+  })
+}
+
+test "an opening adds one dram, even if the server crashes or its disk fails" {
+  play(() => {
+    party = begun_party()
+    party.play_until(1)
+    opening = Server.play.make_move(party.code, 1, 1, :open)
+    _ = simulate(() => party.people[1].post_call(opening))
+    party.people[1].send(opening)
+    party.play_until(2)
+    expect party.sight(2).note(0, :second_courier)?.account == Account { weight: 2, gate: none }
+  })
+}
+
+test "a game goes on from where it was after a restart" {
+  play(() => {
+    party = begun_party()
+    party.play_until(6)
+    party.move(3, :open)
+    before = [0, 1, 2, 3].map(seat => party.sight(seat))
+    kill()
+    start([])
+    expect [0, 1, 2, 3].map(seat => party.sight(seat)) == before
+    party.play_until(15)
+  })
+}
