@@ -29,6 +29,16 @@ pub fn Sight.phase(self) -> Phase { phase_of(@step) }
 pub fn Sight.round(self) -> Round { round_of(@step) }
 pub fn Sight.note(self, round: Round, post: Post) -> Note? { @notes[round][Int(post)] }
 pub fn Sight.has_moved(self) -> Bool { @faces[@my_seat].has_moved }
+pub fn Sight.name_of(self, seat: Seat) -> Text { @faces[seat].name }
+
+// Whose letter this courtier has at that post.
+pub fn Sight.sender_to_me(self, round: Round, post: Post) -> Seat {
+  ring.sender_to(@faces.size, round, @my_seat, post)
+}
+
+pub fn Sight.my_forgeries(self) -> Int {
+  @notes.sum(round => round.count(note => note?.forged_gate is not none))
+}
 
 // This round's letters as they really came to this courtier, who must have had all four.
 pub fn Sight.true_story(self) -> Story {

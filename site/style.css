@@ -1,4 +1,5 @@
 @import "stet/look";
+@import "./letters.css";
 
 /* Sealing wax on parchment. The build works out the other colors from this one. */
 @palette { color: #9b1c24; gray: warm }
@@ -50,4 +51,14 @@ h3 { font-size: 1.15rem }
 .court-code { font: 600 1.9rem/1.2 var(--font-heading); letter-spacing: .16em; color: var(--primary-text) }
 .seat-count { font: 600 2.6rem/1 var(--font-heading) }
 .seat-name { flex: 1; min-height: 1.9rem }
+.next-game { display: grid; justify-items: center; gap: .5rem }
+.next-game > :is(button, .button) { min-height: 2.75rem; padding-inline: 1.75rem; font-size: 1.05rem }
 .door { border-color: var(--primary) }
+
+/* A game */
+.game { gap: 1rem }
+.game-board { display: grid; grid-template-columns: minmax(0, 1fr) 22rem; align-items: start; gap: 1.25rem }
+.role { padding-block: .2rem }
+.role summary svg { color: var(--primary-text) }
+.role p { margin-block: 0 .75rem }
+@media (width < 60rem) { .game-board { grid-template-columns: minmax(0, 1fr) } }

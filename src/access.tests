@@ -4,7 +4,7 @@ import ../share/letters { Original }
 import ./account { joined }
 import ./main { play }
 import ./parties { Party, hall_of, party_of, seat_guest }
-import ./play
+import ./games
 import ./seating
 import ./courts
 
@@ -28,8 +28,8 @@ fn set_up_users(name: Str) -> Customer {
   people[0].send(Server.seating.dismiss(code, hall_of(people[0], code).door[0].id))
   in_play = people[0].send(Server.courts.open("{name}'s other court"))
   for guest in people[1..] { seat_guest(people[0], in_play, guest) }
-  _ = people[0].send(Server.play.begin(in_play))
-  people[0].send(Server.play.make_move(in_play, 1, 0, :seal(Original { gate: :rose, wax: 2 })))
+  _ = people[0].send(Server.games.begin(in_play))
+  people[0].send(Server.games.make_move(in_play, 1, 0, :seal(Original { gate: :rose, wax: 2 })))
 
   signed_out = joined("old-{name}")
   expect signed_out.post("/_calls/sign_out", "").status() == 204

@@ -8,7 +8,7 @@ import ./state { State }
 
 pub type CourtName = court.CourtName
 
-pub data ListedCourt { key code: Text, name: Text, courtiers: List<Text> }
+pub data ListedCourt { key code: Text, name: Text, courtiers: List<Text>, game_in_play: Int? }
 
 const max_courts_hosted = 20
 
@@ -23,6 +23,7 @@ export query mine(user: User, db: State) -> List<ListedCourt> {
     code,
     name: court.name,
     courtiers: court.seats.map(courtier => courtier.name),
+    game_in_play: access.game_in_play(db, user, code),
   })
 }
 

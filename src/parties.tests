@@ -5,7 +5,7 @@ import ../share/sight { Sight }
 import ../share/steps { Move, Step }
 import ./account { joined }
 import ./courts
-import ./play
+import ./games
 import ./seating { Hall }
 
 // A court, and a client for each of its courtiers, in the order of their seats. The first is host.
@@ -30,18 +30,18 @@ pub fn hall_of(courtier: TestClient, code: Str) -> Hall {
 // Ann, Bo, Cy and Di, at the start of their first game.
 pub fn begun_party() -> Party {
   party = party_of(["Ann", "Bo", "Cy", "Di"])
-  _ = party.people[0].send(Server.play.begin(party.code))
+  _ = party.people[0].send(Server.games.begin(party.code))
   party
 }
 
-pub fn Party.sight(self, seat: Int) -> Sight { @people[seat].send(Server.play.watch(@code, 1)) }
+pub fn Party.sight(self, seat: Int) -> Sight { @people[seat].send(Server.games.watch(@code, 1)) }
 
 pub fn Party.forger(self) -> Int {
-  @people.find_where(it => it.send(Server.play.watch(@code, 1)).is_forger) else panic("no forger")
+  @people.find_where(it => it.send(Server.games.watch(@code, 1)).is_forger) else panic("no forger")
 }
 
 pub fn Party.move(self, seat: Int, move: Move) {
-  @people[seat].send(Server.play.make_move(@code, 1, @sight(seat).step, move))
+  @people[seat].send(Server.games.make_move(@code, 1, @sight(seat).step, move))
 }
 
 // Those who haven't moved seal the Rose Gate with a dram more than their seat's number, pass

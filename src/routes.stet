@@ -3,7 +3,7 @@ import server/backend
 import server/http
 import ./account
 import ./courts
-import ./play
+import ./games
 import ./seating
 import ./state { database }
 
@@ -13,7 +13,7 @@ pub fn config() -> http.Config { http.Config {} }
 pub fn add(edit router: backend.Router) {
   account.add_routes(edit router)
   courts.add_routes(edit router)
-  play.add_routes(edit router)
+  games.add_routes(edit router)
   seating.add_routes(edit router)
   backend.add_sign_out(edit router, database)
 }

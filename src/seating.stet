@@ -3,7 +3,7 @@ import calls
 import server/backend { User }
 import ./access
 import ./account
-import ./court { Courtier }
+import ./court { Court, Courtier }
 import ./state { State }
 
 // This is all that someone sees of a court until they're seated, when they get its `hall` too.
@@ -15,23 +15,27 @@ pub data Hall {
   host_id: Text,
   my_id: Text,
   is_host: Bool,
+  game_in_play: Int?,
 }
 
 export query visit(user: User, db: State, code: Text) -> Visit {
   court = access.court_with_code(db, code)
-  hall = Hall {
+  Visit {
+    name: court.name,
+    host_name: court.host.name,
+    has_knocked: court.is_at_door(user.id),
+    hall: if access.may_enter(court, user) { hall(db, user, code, court) } else { none },
+  }
+}
+
+fn hall(db: State, user: User, code: Str, court: Court) -> Hall {
+  Hall {
     seats: court.seats,
     door: court.door,
     host_id: court.host.id,
     my_id: user.id,
     is_host: access.is_host(court, user),
-  }
-
-  Visit {
-    name: court.name,
-    host_name: court.host.name,
-    has_knocked: court.is_at_door(user.id),
-    hall: if access.may_enter(court, user) { hall } else { none },
+    game_in_play: access.game_in_play(db, user, code),
   }
 }
 

@@ -3,6 +3,7 @@ import calls { CallError }
 import site
 import ./layout { Layout }
 import ./account_screen
+import ./game_screen
 import ./hall_screen
 import ./home_screen
 import ./sign_in { Welcome }

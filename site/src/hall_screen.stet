@@ -4,8 +4,9 @@ import icons { Icon }
 import router
 import widgets/dialog
 import widgets/toasts
-import ../../share/ring { max_seats }
+import ../../share/ring { max_seats, min_seats }
 import ../../src/courts
+import ../../src/games
 import ../../src/seating { Hall, Visit }
 import ./layout { Seal, Shell }
 import ./ring_drawing { Ring }
@@ -16,7 +17,7 @@ view CourtScreen(code: Text) at "/courts/{code}" in Shell {
 
   <title>{@visit.name}</title>
   if @visit.hall is some(hall) {
-    <GreatHall code={code} name={@visit.name} hall={hall}/>
+    <GreatHall code={code} name={@visit.name} host_name={@visit.host_name} hall={hall}/>
   } else {
     <Door code={code} visit={@visit}/>
   }
@@ -38,13 +39,17 @@ view Door(code: Str, visit: Visit) {
   </main>
 }
 
-view GreatHall(code: Str, name: Str, hall: Hall) {
+view GreatHall(code: Str, name: Str, host_name: Str, hall: Hall) {
   live my_seat = hall.seats.find_where(courtier => courtier.id == hall.my_id) else 0
 
   <main class="flow">
     <header>
       <h1>{name}</h1>
-      if hall.is_host { <CloseButton code={code}/> } else { <LeaveButton code={code}/> }
+      if hall.is_host {
+        <CloseButton code={code}/>
+      } else if hall.game_in_play is none {
+        <LeaveButton code={code}/>
+      }
     </header>
     <div class="columns">
       <div class="card stack">
@@ -52,6 +57,7 @@ view GreatHall(code: Str, name: Str, hall: Hall) {
           <strong class="seat-count">{hall.seats.size}</strong>
           <span class="muted">"of {max_seats} seats"</span>
         </Ring>
+        <NextGame code={code} hall={hall} host_name={host_name}/>
       </div>
       <div class="stack">
         <Invitation code={code}/>
@@ -60,6 +66,42 @@ view GreatHall(code: Str, name: Str, hall: Hall) {
       </div>
     </div>
   </main>
+}
+
+view NextGame(code: Str, hall: Hall, host_name: Str) {
+  live game_in_play = hall.game_in_play
+  live missing = min_seats - hall.seats.size
+
+  // Someone who comes to the hall during a game has chosen to, so only a new game calls them away.
+  var game_on_arrival = hall.game_in_play
+  task go_to_new_game {
+    restart on @game_in_play
+
+    if @game_in_play is some(number) and @game_on_arrival != number {
+      router.push("/courts/{code}/games/{number}")
+    }
+  }
+
+  <div class="next-game">
+    if @game_in_play is some(number) {
+      <a class="button primary" href="/courts/{code}/games/{number}">"Return to the game"</a>
+    } else {
+      if hall.is_host {
+        <button
+          class="primary"
+          disabled={@missing > 0}
+          on.click={_ = await Server.games.begin(code)}
+        >
+          "Begin the game"
+        </button>
+      }
+      if @missing > 0 {
+        <p class="muted">"A game needs {@missing.with_noun("more courtier", "more courtiers")}."</p>
+      } else if not hall.is_host {
+        <p class="muted">"Waiting for {host_name} to begin."</p>
+      }
+    }
+  </div>
 }
 
 view Invitation(code: Str) {

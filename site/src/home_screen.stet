@@ -59,6 +59,16 @@ view Home() at "/" in Shell {
 view CourtRow(court: ListedCourt) {
   <li>
     <div><strong>{court.name}</strong><small>{court.courtiers.join(", ")}</small></div>
-    <a class="button" href="/courts/{court.code}" aria-label="Enter {court.name}">"Enter"</a>
+    if court.game_in_play is some(number) {
+      <a
+        class="button primary"
+        href="/courts/{court.code}/games/{number}"
+        aria-label="Return to the game at {court.name}"
+      >
+        "Return to the game"
+      </a>
+    } else {
+      <a class="button" href="/courts/{court.code}" aria-label="Enter {court.name}">"Enter"</a>
+    }
   </li>
 }

@@ -21,6 +21,7 @@ pub view DoorList(code: Str, hall: Hall) {
             </button>
             <button
               class="small primary"
+              disabled={hall.game_in_play is not none}
               aria-label="Seat {guest.name}"
               on.click={await Server.seating.let_in(code, guest.id)}
             >
@@ -34,14 +35,16 @@ pub view DoorList(code: Str, hall: Hall) {
 }
 
 pub view SeatList(code: Str, hall: Hall) {
+  live may_arrange = hall.is_host and hall.game_in_play is none
+
   <div class="card stack seats">
     <hgroup>
       <h2>"Seats"</h2>
       <p>
-        if hall.is_host { "Clockwise. Drag to choose who sits by whom." } else { "Clockwise." }
+        if @may_arrange { "Clockwise. Drag to choose who sits by whom." } else { "Clockwise." }
       </p>
     </hgroup>
-    if hall.is_host {
+    if @may_arrange {
       <SeatSorter code={code} hall={hall}/>
     } else {
       <ul class="list">

@@ -12,11 +12,11 @@ with scenarios
 test "only the host begins a game, with four or more, and one at a time" {
   play(() => {
     Party { code, people } = party_of(["Ann", "Bo", "Cy"])
-    expect people[0].send(Server.play.begin(code)) fails e
+    expect people[0].send(Server.games.begin(code)) fails e
       and e.message == "A game needs at least 4 courtiers."
     seat_guest(people[0], code, joined("Di"))
-    expect people[1].send(Server.play.begin(code)) fails e and e.kind is :forbidden
-    replies = tasks.map_index(3, _ => people[0].post_call(Server.play.begin(code)))
+    expect people[1].send(Server.games.begin(code)) fails e and e.kind is :forbidden
+    replies = tasks.map_index(3, _ => people[0].post_call(Server.games.begin(code)))
     expect replies.count(reply => reply.contains("Wait for this game's verdict first.")) == 2
   })
 }
@@ -28,8 +28,8 @@ test "each game has one forger, and any seat can be it" {
     for _ in 0..18 {
       code = people[0].send(Server.courts.open("Again"))
       for guest in people[1..] { seat_guest(people[0], code, guest) }
-      _ = people[0].send(Server.play.begin(code))
-      sights = people.map(person => person.send(Server.play.watch(code, 1)))
+      _ = people[0].send(Server.games.begin(code))
+      sights = people.map(person => person.send(Server.games.watch(code, 1)))
       [sight] = sights.filter(it => it.is_forger) else panic("there should be exactly one")
       forgers.add(sight.my_seat)
     }
@@ -60,9 +60,9 @@ test "the ring can't change during a game, but can after it" {
     for change in changes { ann.send(change) }
 
     // Ed wasn't in that game, and Cy is no longer of the court.
-    expect ed.send(Server.play.watch(code, 1)) fails e and e.message == "You aren't in that game."
+    expect ed.send(Server.games.watch(code, 1)) fails e and e.message == "You aren't in that game."
     expect party.sight(2) fails e and e.kind is :forbidden
-    expect ann.send(Server.play.begin(code)) == 2
+    expect ann.send(Server.games.begin(code)) == 2
   })
 }
 
@@ -70,9 +70,10 @@ test "someone at the door, or a visitor, can't watch or move" {
   play(() => {
     (party, ed) = (begun_party(), joined("Ed"))
     ed.send(Server.seating.knock(party.code))
-    expect ed.send(Server.play.watch(party.code, 1)) fails e and e.kind is :forbidden
-    expect ed.send(Server.play.make_move(party.code, 1, 0, :ready)) fails e and e.kind is :forbidden
-    expect anonymous().send(Server.play.watch(party.code, 1)) fails e and e.kind is :signed_out
+    expect ed.send(Server.games.watch(party.code, 1)) fails e and e.kind is :forbidden
+    expect ed.send(Server.games.make_move(party.code, 1, 0, :ready)) fails e
+      and e.kind is :forbidden
+    expect anonymous().send(Server.games.watch(party.code, 1)) fails e and e.kind is :signed_out
   })
 }
 
@@ -83,7 +84,7 @@ test "when everyone opens twice and passes twice at once, each letter gains one 
     for move in [Move.open, Move.pass(none)] {
       _ = tasks.map_index(
         8,
-        i => party.people[i % 4].post_call(Server.play.make_move(party.code, 1, 1, move)),
+        i => party.people[i % 4].post_call(Server.games.make_move(party.code, 1, 1, move)),
       )
     }
 
@@ -100,7 +101,7 @@ test "an opening adds one dram, even if the server crashes or its disk fails" {
   play(() => {
     party = begun_party()
     party.play_until(1)
-    opening = Server.play.make_move(party.code, 1, 1, :open)
+    opening = Server.games.make_move(party.code, 1, 1, :open)
     _ = simulate(() => party.people[1].post_call(opening))
     party.people[1].send(opening)
     party.play_until(2)

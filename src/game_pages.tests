@@ -1,0 +1,103 @@
+// Scenes of a game, played through the page.
+import test_tabs { BrowserTab, css }
+import server/scenarios { wait }
+import ../share/letters { Account }
+import ./main { play }
+import ./parties { Party, begun_party, party_of }
+
+with scenarios, test_tabs
+
+fn game_tab(party: Party, seat: Int) -> BrowserTab {
+  party.people[seat].open_tab("/courts/{party.code}/games/1")
+}
+
+test "when the host begins, everyone in the hall goes to the game and learns their own role" {
+  play(() => {
+    party = party_of(["Ann", "Bo", "Cy", "Di"])
+    tabs = party.people.map(person => person.open_tab("/courts/{party.code}"))
+    expect not tabs[1].is_visible("Begin the game")
+    tabs[0].click("Begin the game")
+    wait(2s)
+    for seat, tab in tabs {
+      tab.click("Your secret role")
+      expect tab.is_visible("You are the forger.") == (seat == party.forger())
+      expect tab.is_visible("You are an honest courtier.") == (seat != party.forger())
+    }
+
+    tabs[1].visit("/")
+    tabs[1].click("Return to the game at Friday")
+    expect tabs[1].is_visible("Round 1 of 3")
+  })
+}
+
+test "a courtier seals a letter, and is told who is still writing" {
+  play(() => {
+    party = begun_party()
+    tab = game_tab(party, 2)
+    expect tab.texts(css(".route li")) == ["You", "Di", "Ann", "Bo"]
+    expect tab.title() == "Your move · Friday" and tab.is_disabled("Seal and send")
+    tab.click("Raven Gate")
+    tab.click("4 drams")
+    tab.click("Seal and send")
+    expect tab.is_visible("Waiting for Ann, Bo, and Di.") and tab.title() == "Friday"
+    expect party.sight(2).note(0, :sender)?.account == Account { weight: 4, gate: :raven }
+
+    party.play_until(5)
+    wait(2s)
+    expect tab.texts(css(".route li")) == ["You", "Bo", "Ann", "Di"]
+  })
+}
+
+test "an honest courier sees the weight, and the gate only once they've opened the letter" {
+  play(() => {
+    party = begun_party()
+    party.play_until(1)
+    seat = if party.forger() == 2 { 3 } else { 2 }
+    tab = game_tab(party, seat)
+    expect tab.texts(css(".scales strong")) == ["{seat} drams"]
+    expect not tab.has_text(css(".desk"), "Gate")
+    tab.click("Open it")
+    expect tab.texts(css(".desk .gate")) == ["Rose Gate"]
+    expect tab.texts(css(".scales strong")) == ["{seat + 1} drams"]
+    tab.click("Reseal and pass it on")
+    expect tab.count(css(".scales")) == 0
+
+    party.play_until(2)
+    expect game_tab(party, (seat + 1) % 4).texts(css(".scales strong")) == ["{seat + 1} drams"]
+  })
+}
+
+test "the forger changes a gate once, whatever the network does" {
+  play(() => {
+    party = begun_party()
+    party.play_until(1)
+    forger = party.forger()
+    tab = game_tab(party, forger)
+    tab.click("Open it")
+    tab.click("River Gate")
+    tab.set_network(each(:ok, :lost_request(1), :lost_reply(1), :repeat(5s)))
+    tab.click("Forge it and pass it on")
+    wait(45s)
+    tab.click("Your secret role")
+    expect tab.is_visible("The letter has left your hands")
+      and tab.is_visible("Forged so far: 1 of 2")
+
+    party.play_until(3)
+    expect party.sight((forger + 2) % 4).note(0, :recipient)?.account
+      == Account { weight: (forger + 3) % 4 + 2, gate: :river }
+  })
+}
+
+test "a press on a screen that's behind doesn't open the next letter" {
+  play(() => {
+    party = begun_party()
+    party.play_until(1)
+    tab = game_tab(party, 1)
+    tab.set_network(:late_request(5s))
+    tab.click("Open it")
+    party.play_until(2)
+    wait(20s)
+    expect tab.is_visible("The court has moved on since you saw this.")
+    expect party.sight(1).note(0, :second_courier)?.account == Account { weight: 4, gate: none }
+  })
+}
