@@ -2,7 +2,7 @@
 import ./letters { Account, Gate, Letter, Post }
 import ./ring { Round, Seat }
 import ./steps { Phase, Step, phase_of, round_of }
-import ./stories { Story }
+import ./stories { Story, Trail }
 import ./verdict { Outcome }
 
 // What everyone can see of a courtier.
@@ -34,6 +34,35 @@ pub fn Sight.name_of(self, seat: Seat) -> Text { @faces[seat].name }
 // Whose letter this courtier has at that post.
 pub fn Sight.sender_to_me(self, round: Round, post: Post) -> Seat {
   ring.sender_to(@faces.size, round, @my_seat, post)
+}
+
+pub fn Sight.handler(self, round: Round, sender: Seat, post: Post) -> Seat {
+  ring.handler(@faces.size, round, sender, post)
+}
+
+pub fn Sight.letter_title(self, round: Round, post: Post) -> Text {
+  if post is :sender { "My letter" } else { "{@name_of(@sender_to_me(round, post))}'s letter" }
+}
+
+// What the court was told about a letter, in a round whose stories are out.
+pub fn Sight.trail(self, round: Round, sender: Seat) -> Trail {
+  stories.trail(@stories[round], round, sender)
+}
+
+// The two seats in each dispute so far.
+pub fn Sight.clashes(self) -> List<(Seat, Seat)> {
+  var pairs = List<(Seat, Seat)>()
+  for round in 0..@stories.size {
+    for sender in 0..@faces.size {
+      for dispute in stories.disputes(@trail(round, sender)) {
+        pairs.push(
+          (@handler(round, sender, dispute.earlier), @handler(round, sender, dispute.later))
+        )
+      }
+    }
+  }
+
+  pairs
 }
 
 pub fn Sight.my_forgeries(self) -> Int {

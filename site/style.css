@@ -1,5 +1,6 @@
 @import "stet/look";
 @import "./letters.css";
+@import "./record.css";
 
 /* Sealing wax on parchment. The build works out the other colors from this one. */
 @palette { color: #9b1c24; gray: warm }
@@ -49,7 +50,6 @@ h3 { font-size: 1.15rem }
 .notice > * { margin: 0 }
 .notice .seal { font-size: 3rem }
 .court-code { font: 600 1.9rem/1.2 var(--font-heading); letter-spacing: .16em; color: var(--primary-text) }
-.seat-count { font: 600 2.6rem/1 var(--font-heading) }
 .seat-name { flex: 1; min-height: 1.9rem }
 .next-game { display: grid; justify-items: center; gap: .5rem }
 .next-game > :is(button, .button) { min-height: 2.75rem; padding-inline: 1.75rem; font-size: 1.05rem }

@@ -1,5 +1,5 @@
 // Scenes of a game, played through the page.
-import test_tabs { BrowserTab, css }
+import test_tabs { BrowserTab, css, role }
 import server/scenarios { wait }
 import ../share/letters { Account }
 import ./main { play }
@@ -99,5 +99,66 @@ test "a press on a screen that's behind doesn't open the next letter" {
     wait(20s)
     expect tab.is_visible("The court has moved on since you saw this.")
     expect party.sight(1).note(0, :second_courier)?.account == Account { weight: 4, gate: none }
+  })
+}
+
+test "stories start as the truth, and the record shows where a lie breaks with the others" {
+  play(() => {
+    party = begun_party()
+    party.play_until(1)
+    party.move(1, :open)  // Bo opens Ann's letter, which has one dram.
+    party.play_until(3)
+    (bo, di) = (game_tab(party, 1), game_tab(party, 3))
+    expect di.is_visible("Ann's letter has reached you")
+      and di.texts(css(".scales strong")) == ["2 drams"]
+    expect bo.value("Ann's letter: gate") == "rose" and bo.value("Di's letter: gate") == ""
+    bo.type("Ann's letter: gate", "")
+    bo.type("My letter: gate", "crown")
+    bo.type("Cy's letter: weight", "7")
+    expect bo.count(css(".untrue")) == 3
+    bo.type("Cy's letter: weight", "3")
+    bo.click("Swear to it")
+    wait(2s)
+    expect di.count(css(".trail")) == 0
+      and di.count(css(".ring .mark")) == 1
+      and di.is_visible(role(:img, "Bo has moved"))
+
+    party.play_until(4)
+    wait(2s)
+    expect di.texts(css(".trail:nth-child(1) .stops strong")) == ["Ann", "Bo", "Cy", "Di"]
+    expect di.texts(css(".trail:nth-child(1) .told")) == [
+      "1 dram", "wrote Rose Gate", "1 dram", "left it sealed", "2 drams", "left it sealed",
+      "2 drams", "received Rose Gate",
+    ]
+    expect di.texts(css(".dispute")) == [
+      "Too much wax: it left Bo at 1 dram, but reached Cy at 2.",
+      "The gate changed: Bo and Ann name different ones, and nobody opened it in between.",
+    ]
+    expect di.texts(css(".in-dispute strong")) == ["Bo", "Cy", "Bo", "Ann"]
+    expect di.texts(css(".clashes li")) == ["Bo against Cy: 1 dispute", "Ann against Bo: 1 dispute"]
+    expect di.count(css(".thread")) == 2
+
+    bo.click("Your own notes")
+    expect bo.texts(css(".notes li")) == [
+      "My letter left at 2 drams, and named the Rose Gate.",
+      "Ann's letter came at 1 dram. You opened it, and read the Rose Gate.",
+      "Di's letter came at 4 drams. You didn't open it.",
+      "Cy's letter was delivered at 3 drams, and named the Rose Gate.",
+    ]
+  })
+}
+
+test "the record moves on to each round's stories, and keeps the earlier ones" {
+  play(() => {
+    party = begun_party()
+    party.play_until(4)
+    tab = game_tab(party, 0)
+    tab.click("Ready for round 2")
+    party.play_until(9)
+    wait(2s)
+    expect tab.texts(css(".trail:nth-child(1) .stops strong")) == ["Ann", "Di", "Cy", "Bo"]
+    tab.click("Round 1")
+    expect tab.texts(css(".trail:nth-child(1) .stops strong")) == ["Ann", "Bo", "Cy", "Di"]
+    expect tab.count(css(".dispute")) == 0
   })
 }

@@ -4,6 +4,7 @@ import locale
 import ../../share/sight { Sight }
 import ../../share/steps { Move }
 import ./letter_desks { CourierDesk, SealingDesk }
+import ./story_desk { StoryDesk }
 
 pub view Desk(sight: Sight, on.move: Move) {
   <div class="card desk">
@@ -16,10 +17,26 @@ pub view Desk(sight: Sight, on.move: Move) {
           note = sight.note(sight.round(), sight.phase().post()) else return
           <CourierDesk sight={sight} note={note} on.move={await on.move(value)}/>
         }
+        :telling => <StoryDesk sight={sight} on.move={await on.move(value)}/>
+        :debating => <DebateDesk sight={sight} on.move={await on.move(value)}/>
         else => {}
       }
     }
   </div>
+}
+
+view DebateDesk(sight: Sight, on.move: Move) {
+  <hgroup>
+    <h2>"Compare your stories"</h2>
+    <p>
+      "They're set side by side below. Where two can't both be true, one of those courtiers is lying. Talk it over."
+    </p>
+  </hgroup>
+  <footer>
+    <button class="primary" on.click={await on.move(:ready)}>
+      "Ready for round {sight.round() + 2}"
+    </button>
+  </footer>
 }
 
 view Waiting(sight: Sight) {

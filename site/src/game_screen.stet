@@ -8,7 +8,8 @@ import ../../src/games
 import ../../src/seating
 import ./desk { Desk }
 import ./layout { Shell }
-import ./ring_drawing { Ring }
+import ./record { Record }
+import ./ring_drawing { GameRing }
 
 view GameScreen(code: Text, number: Int) at "/courts/{code}/games/{number}" in Shell {
   live visit = await Server.seating.visit(code)
@@ -40,11 +41,10 @@ view GameScreen(code: Text, number: Int) at "/courts/{code}/games/{number}" in S
           sight={@sight}
           on.move={await Server.games.make_move(code, number, @sight.step, value)}
         />
+        <Record key={@sight.stories.size} sight={@sight}/>
       </div>
       <aside class="stack">
-        <div class="card">
-          <Ring names={@sight.faces.map(face => face.name)} my_seat={@sight.my_seat}>""</Ring>
-        </div>
+        <div class="card ring-card"><GameRing sight={@sight}/></div>
       </aside>
     </div>
   </main>

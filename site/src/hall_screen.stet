@@ -4,12 +4,12 @@ import icons { Icon }
 import router
 import widgets/dialog
 import widgets/toasts
-import ../../share/ring { max_seats, min_seats }
+import ../../share/ring { min_seats }
 import ../../src/courts
 import ../../src/games
 import ../../src/seating { Hall, Visit }
 import ./layout { Seal, Shell }
-import ./ring_drawing { Ring }
+import ./ring_drawing { HallRing }
 import ./seating_lists { DoorList, SeatList }
 
 view CourtScreen(code: Text) at "/courts/{code}" in Shell {
@@ -53,10 +53,7 @@ view GreatHall(code: Str, name: Str, host_name: Str, hall: Hall) {
     </header>
     <div class="columns">
       <div class="card stack">
-        <Ring names={hall.seats.map(courtier => courtier.name)} my_seat={@my_seat}>
-          <strong class="seat-count">{hall.seats.size}</strong>
-          <span class="muted">"of {max_seats} seats"</span>
-        </Ring>
+        <HallRing names={hall.seats.map(courtier => courtier.name)} my_seat={@my_seat}/>
         <NextGame code={code} hall={hall} host_name={host_name}/>
       </div>
       <div class="stack">

@@ -1,7 +1,6 @@
 // What a courtier does with the letter in their hands: seal their own, or carry another's.
 import icons { Icon }
 import ../../share/letters { Gate, Original, Post, Wax, max_wax }
-import ../../share/ring
 import ../../share/sight { Note, Sight }
 import ../../share/steps { Move }
 import ./letter_parts { Drops, Envelope, GatePicker, Paper, Scales, drams }
@@ -116,7 +115,7 @@ pub view Route(sight: Sight, post: Post) {
 
   <ol class="route" aria-label="This letter's way">
     for stop in Post.all {
-      seat = ring.handler(sight.faces.size, sight.round(), @sender, stop)
+      seat = sight.handler(sight.round(), @sender, stop)
       <li aria-current={if stop == post { "step" }}>
         if stop == post { "You" } else { {sight.name_of(seat)} }
       </li>

@@ -1,0 +1,30 @@
+/* Telling a story, and the record of what was told. */
+.story { display: grid; gap: .35rem; margin: 0; padding: 0; list-style: none }
+.story li { display: grid; grid-template-columns: minmax(0, 1fr) 7.5rem 15rem 3.2rem; align-items: center; gap: .5rem; margin: 0; padding: .35rem .5rem; border-radius: var(--radius) }
+.story select { width: 100% }
+.story .badge:empty { visibility: hidden }
+.untrue { background: color-mix(in srgb, var(--primary) 9%, transparent) }
+
+.record h2, .record h3 { margin: 0 }
+.trails, .stops { margin: 0; padding: 0; list-style: none }
+.trails { display: grid; gap: 1.1rem }
+.trail { display: grid; gap: .4rem; margin: 0 }
+.stops { display: grid; grid-template-columns: repeat(4, minmax(0, 1fr)); gap: .5rem 1.1rem }
+.stops > li { position: relative; display: grid; align-content: start; gap: .1rem; margin: 0; padding: .5rem .6rem; border: 1px solid var(--border); border-radius: var(--radius); font-size: .9rem }
+.stops > li + li::before { content: "›"; position: absolute; top: 50%; left: -.55rem; translate: -60% -55%; color: var(--muted-foreground); font-size: 1.3rem }
+.stops strong { overflow: hidden; text-overflow: ellipsis; white-space: nowrap }
+.stops .in-dispute { border-color: var(--primary-text); background: color-mix(in srgb, var(--primary) 7%, transparent) }
+.told .gate { vertical-align: bottom }
+.dispute { display: flex; gap: .4rem; margin: 0; color: var(--primary-text); font-size: .92rem; font-weight: 600 }
+.dispute svg { flex: none; margin-top: .2em }
+.notes ul { margin-block: 0 .5rem }
+
+@media (width < 44rem) {
+  .story li { grid-template-columns: 6.6rem minmax(0, 1fr); padding-inline: .25rem }
+  .story li > span:first-child { grid-column: 1 / -1; grid-row: 1 }
+  .story .badge { grid-column: 2; grid-row: 1; justify-self: end }
+  .stops { grid-template-columns: 1fr; gap: .25rem }
+  .stops > li { grid-template-columns: minmax(0, 1fr) auto; padding-block: .3rem }
+  .stops > li > :nth-child(n + 3) { grid-column: 1 / -1 }
+  .stops > li + li::before { content: none }
+}

@@ -1,0 +1,111 @@
+// The record of each round: what the court was told, and the courtier's own notes.
+import icons { Icon }
+import widgets/tabs
+import ../../share/letters { Account, Post }
+import ../../share/ring { Round, Seat, all_rounds }
+import ../../share/sight { Note, Sight }
+import ../../share/stories { Dispute, Trail }
+import ./letter_parts { Drops, GateName, drams }
+
+// It starts at the latest stories, and its caller starts it over when there are new ones.
+pub view Record(sight: Sight) {
+  var round = Round(max(0, sight.stories.size - 1))
+
+  <div class="card stack record">
+    <tabs.Tabs
+      id="rounds"
+      aria-label="Rounds"
+      items={all_rounds.filter(it => it <= sight.round())}
+      selected={@round}
+      on.select={@round = value}
+    >
+      view label(it) { "Round {it + 1}" }
+    </tabs.Tabs>
+    <tabs.Panel id="rounds" class="stack">
+      if @round < sight.stories.size {
+        <h2>"What the court was told"</h2>
+        <ol class="trails">
+          for sender in 0..sight.faces.size key sender {
+            <LetterTrail sight={sight} round={@round} sender={sender}/>
+          }
+        </ol>
+      }
+      <Notes sight={sight} round={@round}/>
+    </tabs.Panel>
+  </div>
+}
+
+view LetterTrail(sight: Sight, round: Round, sender: Seat) {
+  live trail = sight.trail(round, sender)
+  live disputes = stories.disputes(@trail)
+  live names = Post.all.map(post => sight.name_of(sight.handler(round, sender, post)))
+
+  <li class="trail" class.disputed={not @disputes.is_empty()}>
+    <h3>"{@names[0]}'s letter"</h3>
+    <ol class="stops">
+      for post in Post.all {
+        <li class.in-dispute={@disputes.any(it => it.earlier == post or it.later == post)}>
+          <strong>{@names[Int(post)]}</strong>
+          <Told account={@trail[Int(post)]} post={post}/>
+        </li>
+      }
+    </ol>
+    for dispute in @disputes key (dispute.earlier, dispute.later) {
+      <p class="dispute"><Icon name={icons.triangle_alert}/>{describe(dispute, @trail, @names)}</p>
+    }
+  </li>
+}
+
+view Told(account: Account, post: Post) {
+  <span class="told">"{drams(account.weight)} " <Drops count={account.weight}/></span>
+  <span class="told">
+    match post {
+      :sender => "wrote "
+      :recipient => "received "
+      else => if account.gate is none { "left it sealed" } else { "opened it " }
+    }
+    if account.gate is some(gate) { <GateName gate={gate}/> }
+  </span>
+}
+
+fn describe(dispute: Dispute, trail: Trail, names: [Text]) -> Text {
+  (earlier, later) = (trail[Int(dispute.earlier)], trail[Int(dispute.later)])
+  (first_name, second_name) = (names[Int(dispute.earlier)], names[Int(dispute.later)])
+  match dispute.subject {
+    :wax => {
+      passed = earlier.weight_after(dispute.earlier)
+      headline = if later.weight > passed { "Too much wax" } else { "Too little wax" }
+      "{headline}: it left {first_name} at {drams(passed)}, but reached {second_name} at {later.weight}."
+    }
+    :gate => "The gate changed: {first_name} and {second_name} name different ones, and nobody opened it in between."
+  }
+}
+
+view Notes(sight: Sight, round: Round) {
+  <details class="notes">
+    <summary><Icon name={icons.notebook_pen}/>"Your own notes"</summary>
+    if sight.note(round, :sender) is none {
+      <p class="muted">"You haven't handled a letter in this round yet."</p>
+    }
+    <ul>
+      for post in Post.all {
+        note = sight.note(round, post) else continue
+        <li><strong>{sight.letter_title(round, post)}</strong> " {recollection(note, post)}"</li>
+      }
+    </ul>
+  </details>
+}
+
+fn recollection(note: Note, post: Post) -> Text {
+  weight = drams(note.account.weight)
+  gate = note.account.gate else return "came at {weight}. You didn't open it."
+  if note.forged_gate is some(forged) {
+    return "came at {weight}. You changed the {gate.title} to the {forged.title}."
+  }
+
+  match post {
+    :sender => "left at {weight}, and named the {gate.title}."
+    :recipient => "was delivered at {weight}, and named the {gate.title}."
+    else => "came at {weight}. You opened it, and read the {gate.title}."
+  }
+}

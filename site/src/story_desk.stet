@@ -1,0 +1,88 @@
+// A letter is delivered, and its recipient tells the court about the whole round.
+import icons { Icon }
+import ../../share/letters { Account, Gate, Post, Weight, max_wax }
+import ../../share/sight { Sight }
+import ../../share/steps { Move }
+import ../../share/stories { Story }
+import ./letter_parts { Paper, Scales, drams }
+
+pub view StoryDesk(sight: Sight, on.move: Move) {
+  live truth = sight.true_story()
+  live delivered = @truth.accounts[Int(Post.recipient)]
+  live sender = sight.name_of(sight.sender_to_me(sight.round(), :recipient))
+  var accounts = sight.true_story().accounts
+
+  <h2>"{@sender}'s letter has reached you"</h2>
+  <div class="desk-top">
+    <Paper gate={@delivered.gate} signer={@sender}/>
+    <div class="stack">
+      <Scales weight={@delivered.weight}/>
+      <p class="muted">
+        "Is this what {@sender} wrote? You'll hear their side once everyone has told a story."
+      </p>
+    </div>
+  </div>
+  <hgroup>
+    <h2>"Tell your story"</h2>
+    <p>
+      "This is what really happened, but you may change any of it. The court hears only what you say."
+    </p>
+  </hgroup>
+  <ul class="story">
+    for post in Post.all {
+      <AccountFields
+        sight={sight}
+        post={post}
+        account={edit @accounts[Int(post)]}
+        truth={@truth.accounts[Int(post)]}
+      />
+    }
+  </ul>
+  <footer>
+    if @accounts != @truth.accounts {
+      <button class="ghost" on.click={@accounts = @truth.accounts}>"Go back to the truth"</button>
+    }
+    <button class="primary" on.click={await on.move(:tell(Story { accounts: @accounts }))}>
+      <Icon name={icons.feather}/>
+      "Swear to it"
+    </button>
+  </footer>
+}
+
+// Only weights that a letter could have by then are offered.
+table heaviest_at(post: Post) -> Int {
+  :sender or :first_courier => max_wax
+  :second_courier           => max_wax + 1
+  :recipient                => max_wax + 2
+}
+
+view AccountFields(sight: Sight, post: Post, edit account: Account, truth: Account) {
+  live letter = sight.letter_title(sight.round(), post)
+
+  <li class.untrue={@account != truth}>
+    <span>
+      <strong>{@letter}</strong>
+      match post {
+        :sender => " left me at"
+        :first_courier | :second_courier => " came to me at"
+        :recipient => " was delivered at"
+      }
+    </span>
+    <select aria-label="{@letter}: weight" value={edit @account.weight}>
+      for weight in 1..=heaviest_at(post) key weight {
+        <option value={weight}>{drams(weight)}</option>
+      }
+    </select>
+    <select aria-label="{@letter}: gate" value={edit @account.gate}>
+      if post.is_courier() { <option value="">"I left it sealed"</option> }
+      for gate in Gate.all {
+        <option value={gate.name}>
+          if post.is_courier() { "I opened it: {gate.title}" } else { "It named the {gate.title}" }
+        </option>
+      }
+    </select>
+    <span class="badge danger">
+      if @account != truth { "A lie" }
+    </span>
+  </li>
+}
