@@ -41,3 +41,4 @@
 - A courier can open a letter once. Looking at it again adds no wax.
 - Letters go clockwise in rounds 1 and 3, and the other way in round 2.
 - The court accuses whoever has the most votes. A tie accuses nobody.
+- The ring can't be changed during a game. A host can host 20 courts, and a court plays 100 games.

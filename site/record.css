@@ -1,4 +1,4 @@
-/* Telling a story, and the record of what was told. */
+/* Telling a story, the record of what was told, and the verdict. */
 .story { display: grid; gap: .35rem; margin: 0; padding: 0; list-style: none }
 .story li { display: grid; grid-template-columns: minmax(0, 1fr) 7.5rem 15rem 3.2rem; align-items: center; gap: .5rem; margin: 0; padding: .35rem .5rem; border-radius: var(--radius) }
 .story select { width: 100% }
@@ -17,7 +17,18 @@
 .told .gate { vertical-align: bottom }
 .dispute { display: flex; gap: .4rem; margin: 0; color: var(--primary-text); font-size: .92rem; font-weight: 600 }
 .dispute svg { flex: none; margin-top: .2em }
+.truth { margin-top: .2rem; padding-top: .25rem; border-top: 1px dashed var(--input); color: var(--primary-text); font-style: italic; font-weight: 600 }
+.trail .badge { font-family: var(--font-sans); vertical-align: middle }
 .notes ul { margin-block: 0 .5rem }
+
+.suspects { grid-template-columns: repeat(auto-fill, minmax(min(100%, 11rem), 1fr)) }
+.suspects label { justify-content: start; gap: .6rem; padding: .6rem }
+.suspects strong { overflow: hidden; text-overflow: ellipsis; white-space: nowrap }
+.verdict { display: grid; justify-items: center; gap: .6rem; text-align: center }
+.verdict > * { margin: 0 }
+.verdict .seal { font-size: 2.75rem; animation: stamp .5s ease-in }
+.verdict h2 { font-size: 2rem }
+@keyframes stamp { from { scale: 2.4; opacity: 0 } }
 
 @media (width < 44rem) {
   .story li { grid-template-columns: 6.6rem minmax(0, 1fr); padding-inline: .25rem }

@@ -2,8 +2,10 @@
 import test_tabs { BrowserTab, css, role }
 import server/scenarios { wait }
 import ../share/letters { Account }
+import ../share/steps { Move }
 import ./main { play }
 import ./parties { Party, begun_party, party_of }
+import ./games
 
 with scenarios, test_tabs
 
@@ -160,5 +162,78 @@ test "the record moves on to each round's stories, and keeps the earlier ones" {
     tab.click("Round 1")
     expect tab.texts(css(".trail:nth-child(1) .stops strong")) == ["Ann", "Bo", "Cy", "Di"]
     expect tab.count(css(".dispute")) == 0
+  })
+}
+
+// The forger forges their first letter in this many rounds, and the court comes to the vote.
+fn play_to_vote(party: Party, forgeries: Int) {
+  for round in 0..forgeries {
+    party.play_until(round * 5 + 1)
+    for move in [Move.open, Move.pass(:raven)] { party.move(party.forger(), move) }
+  }
+
+  party.play_until(14)
+}
+
+fn name_at(seat: Int) -> Text { ["Ann", "Bo", "Cy", "Di"][seat % 4] }
+
+test "the court votes in secret, unmasks the forger, and sees what was forged" {
+  play(() => {
+    party = begun_party()
+    play_to_vote(party, forgeries: 3)
+    forger = party.forger()
+    (name, tab) = (name_at(forger), game_tab(party, (forger + 1) % 4))
+    expect tab.count(css(".suspects label")) == 3
+      and not tab.is_visible("Suspect {name_at(forger + 1)}")
+    tab.click("Suspect {name}")
+    tab.click("Accuse {name}")
+    for other in [2, 3] { party.move((forger + other) % 4, :vote(forger)) }
+    wait(2s)
+    expect tab.is_visible("Waiting for {name}.") and tab.count(css(".truth")) == 0
+
+    party.move(forger, :vote((forger + 2) % 4))
+    wait(2s)
+    expect tab.is_visible("You win") and game_tab(party, forger).is_visible("You lose")
+    expect tab.is_visible("The court accused {name}, who had forged 3 letters. The court wins.")
+    expect tab.texts(css(".votes strong")) == [copy name, name_at(forger + 2)]
+    expect tab.texts(css(".votes b")) == ["3 votes", "1 vote"]
+    expect tab.texts(css(".votes small"))[1] == "Named by {name}"
+    expect tab.texts(css(".truth")) == ["Forged it to the Raven Gate"]
+    expect tab.texts(css("h3:has(.badge)")) == ["{name_at(forger + 3)}'s letter Forged"]
+    expect tab.is_visible(role(:img, "{name} was the forger"))
+
+    _ = party.people[0].send(Server.games.begin(party.code))
+    wait(2s)
+    tab.click("Game 2 has begun. Take your seat")
+    expect tab.is_visible("Round 1 of 3")
+  })
+}
+
+test "after a tied vote, the forger wins only with two forgeries" {
+  (forgeries, result, sentence) = each(
+    (1, "You lose", "but the forger changed 1 letter and needed 2. The court wins."),
+    (2, "You win", "and the forger got away with 2 letters. The forger wins."),
+  )
+
+  play(() => {
+    party = begun_party()
+    play_to_vote(party, forgeries)
+    party.play_until(15)
+    tab = game_tab(party, party.forger())
+    expect tab.is_visible(result) and tab.is_visible("The vote was tied, {sentence}")
+  })
+}
+
+test "the verdict shows up each lie" {
+  play(() => {
+    party = begun_party()
+    party.play_until(13)
+    var story = party.sight(0).true_story()
+    story.accounts[1] = Account { weight: 2, gate: :rose }
+    story.accounts[3].gate = :crown
+    party.move(0, :tell(story))
+    party.play_until(15)
+    expect game_tab(party, 1).texts(css(".truth"))
+      == ["Really saw the Rose Gate", "Really 4 drams", "Really left it sealed"]
   })
 }

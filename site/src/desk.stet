@@ -5,6 +5,7 @@ import ../../share/sight { Sight }
 import ../../share/steps { Move }
 import ./letter_desks { CourierDesk, SealingDesk }
 import ./story_desk { StoryDesk }
+import ./verdict_desks { VotingDesk }
 
 pub view Desk(sight: Sight, on.move: Move) {
   <div class="card desk">
@@ -19,7 +20,8 @@ pub view Desk(sight: Sight, on.move: Move) {
         }
         :telling => <StoryDesk sight={sight} on.move={await on.move(value)}/>
         :debating => <DebateDesk sight={sight} on.move={await on.move(value)}/>
-        else => {}
+        :voting => <VotingDesk sight={sight} on.move={await on.move(value)}/>
+        :over => {}
       }
     }
   </div>

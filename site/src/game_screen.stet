@@ -10,6 +10,7 @@ import ./desk { Desk }
 import ./layout { Shell }
 import ./record { Record }
 import ./ring_drawing { GameRing }
+import ./verdict_desks { Verdict }
 
 view GameScreen(code: Text, number: Int) at "/courts/{code}/games/{number}" in Shell {
   live visit = await Server.seating.visit(code)
@@ -36,11 +37,21 @@ view GameScreen(code: Text, number: Int) at "/courts/{code}/games/{number}" in S
     if @sight.ending is none { <Role sight={@sight}/> }
     <div class="game-board">
       <div class="stack">
-        <Desk
-          key={@sight.step}
-          sight={@sight}
-          on.move={await Server.games.make_move(code, number, @sight.step, value)}
-        />
+        if @sight.ending is some(ending) {
+          <Verdict sight={@sight} ending={ending}>
+            if @visit.hall?.game_in_play is some(next) {
+              <a class="button primary" href="/courts/{code}/games/{next}">"Game {next} has begun. Take your seat"</a>
+            } else {
+              <a class="button" href="/courts/{code}">"Back to the hall, to play again"</a>
+            }
+          </Verdict>
+        } else {
+          <Desk
+            key={@sight.step}
+            sight={@sight}
+            on.move={await Server.games.make_move(code, number, @sight.step, value)}
+          />
+        }
         <Record key={@sight.stories.size} sight={@sight}/>
       </div>
       <aside class="stack">

@@ -1,7 +1,7 @@
 // The record of each round: what the court was told, and the courtier's own notes.
 import icons { Icon }
 import widgets/tabs
-import ../../share/letters { Account, Post }
+import ../../share/letters { Account, Letter, Post }
 import ../../share/ring { Round, Seat, all_rounds }
 import ../../share/sight { Note, Sight }
 import ../../share/stories { Dispute, Trail }
@@ -23,7 +23,7 @@ pub view Record(sight: Sight) {
     </tabs.Tabs>
     <tabs.Panel id="rounds" class="stack">
       if @round < sight.stories.size {
-        <h2>"What the court was told"</h2>
+        <h2>if sight.ending is none { "What the court was told" } else { "What was told, and what was true" }</h2>
         <ol class="trails">
           for sender in 0..sight.faces.size key sender {
             <LetterTrail sight={sight} round={@round} sender={sender}/>
@@ -39,14 +39,19 @@ view LetterTrail(sight: Sight, round: Round, sender: Seat) {
   live trail = sight.trail(round, sender)
   live disputes = stories.disputes(@trail)
   live names = Post.all.map(post => sight.name_of(sight.handler(round, sender, post)))
+  live letter = sight.ending.map(ending => ending.letters[round][sender])
 
   <li class="trail" class.disputed={not @disputes.is_empty()}>
-    <h3>"{@names[0]}'s letter"</h3>
+    <h3>
+      "{@names[0]}'s letter "
+      if @letter?.is_forged() == true { <span class="badge danger">"Forged"</span> }
+    </h3>
     <ol class="stops">
       for post in Post.all {
         <li class.in-dispute={@disputes.any(it => it.earlier == post or it.later == post)}>
           <strong>{@names[Int(post)]}</strong>
           <Told account={@trail[Int(post)]} post={post}/>
+          if @letter is some(real) { <Truth letter={real} post={post} told={@trail[Int(post)]}/> }
         </li>
       }
     </ol>
@@ -66,6 +71,20 @@ view Told(account: Account, post: Post) {
     }
     if account.gate is some(gate) { <GateName gate={gate}/> }
   </span>
+}
+
+// Says only what the story left out or got wrong.
+view Truth(letter: Letter, post: Post, told: Account) {
+  live real = letter.account_at(post)
+
+  if @real.weight != told.weight { <span class="truth">"Really {drams(@real.weight)}"</span> }
+  if letter.handling_at(post) is :forged(gate) {
+    <span class="truth">"Forged it to the {gate.title}"</span>
+  } else if @real.gate != told.gate {
+    <span class="truth">
+      if @real.gate is some(gate) { "Really saw the {gate.title}" } else { "Really left it sealed" }
+    </span>
+  }
 }
 
 fn describe(dispute: Dispute, trail: Trail, names: [Text]) -> Text {
