@@ -42,3 +42,5 @@
 - Letters go clockwise in rounds 1 and 3, and the other way in round 2.
 - The court accuses whoever has the most votes. A tie accuses nobody.
 - The ring can't be changed during a game. A host can host 20 courts, and a court plays 100 games.
+- The host can fill seats with automata. One knows only what a person in its seat would, tells the
+  truth unless it's the forger, and votes by the stories alone. No person can take one's name.

@@ -29,6 +29,7 @@ pub fn Sight.phase(self) -> Phase { phase_of(@step) }
 pub fn Sight.round(self) -> Round { round_of(@step) }
 pub fn Sight.note(self, round: Round, post: Post) -> Note? { @notes[round][Int(post)] }
 pub fn Sight.has_moved(self) -> Bool { @faces[@my_seat].has_moved }
+pub fn Sight.seats(self) -> List<Seat> { List.filled_by(@faces.size, seat => Seat(seat)) }
 pub fn Sight.name_of(self, seat: Seat) -> Text { @faces[seat].name }
 
 // Whose letter this courtier has at that post.

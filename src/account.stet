@@ -1,6 +1,8 @@
 // Joining, signing in, and a user's own account.
+import calls
+import unicode
 import server/backend { Password, Session, User }
-import ./court { Courtier }
+import ./court { Courtier, automaton_names }
 import ./state { database, State }
 
 pub type UserName = state.UserName
@@ -13,6 +15,10 @@ export query my_name(user: User, db: State) -> Text { as_courtier(db, user).name
 
 // The function that's passed last runs in the transaction that adds the user.
 export mutation join(edit session: Session, name: UserName, password: Password) by anyone {
+  if automaton_names.any(taken => unicode.name_key(taken) == unicode.name_key(name)) {
+    fail calls.invalid("That name is taken.").with_code("taken")
+  }
+
   backend.sign_up(edit session, name, password, database, (draft, user) => {
     draft.state.names.insert(user.id, name)
   })

@@ -5,8 +5,14 @@ import ../share/ring { max_seats }
 pub type CourtName = Text
   where not it.is_blank() and it.char_count() <= 40, "Enter a name of up to 40 characters."
 
-// `id` is their account's.
-pub data Courtier { key id: Text, name: Text }
+// A person's `id` is their account's, and an automaton's is its name.
+pub data Courtier { key id: Text, name: Text, is_automaton: Bool = false }
+
+// There's one for every seat but the host's.
+pub const automaton_names: [Str] = [
+  "Brass Owl", "Tin Herald", "Lady Cog", "Sir Sprocket", "Copper Fox", "Iron Abbot", "Dame Ratchet",
+  "Pewter Page", "Lord Pendulum",
+]
 
 const max_at_door = 20
 
@@ -44,8 +50,19 @@ pub fn Court.let_in(edit self, id: Str) {
   if @is_seated(id) { return }
   place = @door.find_where(guest => guest.id == id)
     else fail calls.invalid("They're no longer at the door.")
-  if @seats.size >= max_seats { fail calls.invalid("The ring has only {max_seats} seats.") }
+  @check_room()
   @seats.push(@door.remove(place))
+}
+
+pub fn Court.add_automaton(edit self) {
+  @check_room()
+  name =
+    automaton_names.first_where(it => not @is_seated(it)) else panic("there's one for each seat")
+  @seats.push(Courtier { id: name, name, is_automaton: true })
+}
+
+fn Court.check_room(self) {
+  if @seats.size >= max_seats { fail calls.invalid("The ring has only {max_seats} seats.") }
 }
 
 // Puts a courtier just before another, or else last.

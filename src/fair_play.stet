@@ -31,7 +31,8 @@ pub fn Game.follows(self, was: Game, user_id: Str) -> Bool {
     and @players.size == was.players.size
     and every seat in 0..@players.size {
       (earlier, player) = (was.players[seat], @players[seat])
-      player.keeps_past(earlier) and (player == earlier or earlier.courtier.id == user_id)
+      player.keeps_past(earlier)
+        and (player == earlier or earlier.courtier.id == user_id or player.has_stand_in())
     }
 }
 

@@ -48,6 +48,14 @@ pub fn Game.seat_of(self, id: Str) -> Seat? {
   Seat(try @players.find_where(player => player.courtier.id == id))
 }
 
+fn Player.has_stand_in(self) -> Bool { @courtier.is_automaton }
+
+// A seat that the server plays, and that hasn't moved yet.
+pub fn Game.waiting_stand_in(self) -> Seat? {
+  if @is_over() { return none }
+  Seat(try @players.find_where(player => player.has_stand_in() and player.steps_done == @step))
+}
+
 fn Game.has_moved(self, seat: Seat) -> Bool { @players[seat].steps_done > @step }
 
 // Puts a letter together from the deeds of its sender and its couriers. It's none until it's

@@ -7,6 +7,7 @@ import ../share/sight { Sight }
 import ../share/steps { Move, Step }
 import ./access
 import ./game { Game }
+import ./stand_in
 import ./state { State }
 
 const max_games = 100
@@ -25,7 +26,7 @@ export mutation begin(user: User, edit db: State, code: Text) -> Int {
 
   court.game_count += 1
   forger = Seat(Random.below(court.seats.size))
-  db.games.insert((code, court.game_count), Private(code, Game(court.seats, forger)))
+  save(edit db, code, court.game_count, Game(court.seats, forger))
   db.courts.put(code, court)
   court.game_count
 }
@@ -44,5 +45,11 @@ export mutation make_move(
 ) {
   var (game, seat) = access.own_game(db, user, code, number)
   game.make_move(seat, step, move)
+  save(edit db, code, number, game)
+}
+
+// Stand-ins move at once, so the game only ever waits for people.
+fn save(edit db: State, code: Str, number: Int, take game: Game) {
+  stand_in.catch_up(edit game)
   db.games.put((code, number), Private(code, game))
 }

@@ -46,6 +46,7 @@ test "the ring can't change during a game, but can after it" {
     hall = hall_of(ann, code)
     changes = [
       Server.seating.let_in(code, hall.door[0].id),
+      Server.seating.add_automaton(code),
       Server.seating.move_seat(code, hall.seats[1].id, none),
       Server.seating.dismiss(code, hall.seats[2].id),
     ]

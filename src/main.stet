@@ -15,11 +15,12 @@ import server/saved_state
 import ./access
 import ./game
 import ./routes
+import ./stand_in
 import ./state { database }
 
 // No query or mutation can get at a game's secrets except through access.stet.
 claim never uses private_rows.read_as except [access.game_at_court, state.State.rules]
-claim never uses game.Game.sight except [access.sight]
+claim never uses game.Game.sight except [access.sight, stand_in.catch_up]
 
 fn main() {
   system.private_file_modes()  // so that this machine's other users can't read what it saves

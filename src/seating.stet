@@ -63,6 +63,13 @@ export mutation let_in(user: User, edit db: State, code: Text, guest_id: Text) {
   db.courts.put(code, court)
 }
 
+export mutation add_automaton(user: User, edit db: State, code: Text) {
+  var court = access.hosted_court(db, user, code)
+  access.check_between_games(db, user, code)
+  court.add_automaton()
+  db.courts.put(code, court)
+}
+
 // Takes someone's seat away, or turns them away at the door.
 export mutation dismiss(user: User, edit db: State, code: Text, id: Text) {
   court = access.hosted_court(db, user, code)

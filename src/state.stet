@@ -14,7 +14,9 @@ pub data CourtIndexes { member: store.Index<Text>, host: store.Index<Text> }
 pub CourtIndexes is store.Indexes<Text, Court> {
   fn add_keys(edit self, _code: Text, court: Court) {
     @host.add(court.host.id)
-    for courtier in court.seats { @member.add(courtier.id) }
+    for courtier in court.seats {
+      if not courtier.is_automaton { @member.add(courtier.id) }
+    }
   }
 }
 

@@ -40,7 +40,9 @@ view GameScreen(code: Text, number: Int) at "/courts/{code}/games/{number}" in S
         if @sight.ending is some(ending) {
           <Verdict sight={@sight} ending={ending}>
             if @visit.hall?.game_in_play is some(next) {
-              <a class="button primary" href="/courts/{code}/games/{next}">"Game {next} has begun. Take your seat"</a>
+              <a class="button primary" href="/courts/{code}/games/{next}">
+                "Game {next} has begun. Take your seat"
+              </a>
             } else {
               <a class="button" href="/courts/{code}">"Back to the hall, to play again"</a>
             }

@@ -23,7 +23,13 @@ pub view Record(sight: Sight) {
     </tabs.Tabs>
     <tabs.Panel id="rounds" class="stack">
       if @round < sight.stories.size {
-        <h2>if sight.ending is none { "What the court was told" } else { "What was told, and what was true" }</h2>
+        <h2>
+          if sight.ending is none {
+            "What the court was told"
+          } else {
+            "What was told, and what was true"
+          }
+        </h2>
         <ol class="trails">
           for sender in 0..sight.faces.size key sender {
             <LetterTrail sight={sight} round={@round} sender={sender}/>
@@ -51,7 +57,9 @@ view LetterTrail(sight: Sight, round: Round, sender: Seat) {
         <li class.in-dispute={@disputes.any(it => it.earlier == post or it.later == post)}>
           <strong>{@names[Int(post)]}</strong>
           <Told account={@trail[Int(post)]} post={post}/>
-          if @letter is some(real) { <Truth letter={real} post={post} told={@trail[Int(post)]}/> }
+          if @letter is some(real) {
+            <Truth letter={real} post={post} told={@trail[Int(post)]}/>
+          }
         </li>
       }
     </ol>

@@ -71,7 +71,9 @@ pub view GameRing(sight: Sight) {
     }
     view mark(seat) {
       if sight.ending?.forger == seat {
-        <span class="mark forger" role="img" aria-label="{sight.name_of(seat)} was the forger"><Icon name={icons.feather}/></span>
+        <span class="mark forger" role="img" aria-label="{sight.name_of(seat)} was the forger">
+          <Icon name={icons.feather}/>
+        </span>
       } else if sight.faces[seat].has_moved {
         <span class="mark" role="img" aria-label="{sight.name_of(seat)} has moved">
           <Icon name={icons.check}/>

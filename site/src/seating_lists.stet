@@ -1,6 +1,7 @@
 // Who is seated and who is waiting, with the host's buttons for each.
 import icons { Icon }
 import extra/sortable { Sortable }
+import ../../share/ring { max_seats }
 import ../../src/court { Courtier }
 import ../../src/seating { Hall }
 
@@ -46,6 +47,15 @@ pub view SeatList(code: Str, hall: Hall) {
     </hgroup>
     if @may_arrange {
       <SeatSorter code={code} hall={hall}/>
+      <div class="row">
+        <button
+          disabled={hall.seats.size >= max_seats}
+          on.click={await Server.seating.add_automaton(code)}
+        >
+          <Icon name={icons.bot}/>"Add an automaton"
+        </button>
+        <small class="muted">"It fills a seat, and may be the forger."</small>
+      </div>
     } else {
       <ul class="list">
         for courtier in hall.seats { <li><SeatName courtier={courtier} hall={hall}/></li> }
@@ -92,6 +102,7 @@ view SeatSorter(code: Str, hall: Hall) {
 view SeatName(courtier: Courtier, hall: Hall) {
   <div class="row seat-name">
     <span>{courtier.name}</span>
+    if courtier.is_automaton { <span class="badge">"Automaton"</span> }
     if courtier.id == hall.host_id { <span class="badge">"Host"</span> }
   </div>
 }

@@ -13,20 +13,32 @@ pub view VotingDesk(sight: Sight, on.move: Move) {
 
   <hgroup>
     <h2>"Who is the forger?"</h2>
-    <p>"All three rounds are in the record below. Talk first, since a vote is final, and a tie accuses nobody."</p>
+    <p>
+      "All three rounds are in the record below. Talk first, since a vote is final, and a tie accuses nobody."
+    </p>
   </hgroup>
   <fieldset class="tiles suspects" aria-label="Suspects">
     for seat, face in sight.faces key seat {
       if seat == sight.my_seat { continue }
       <label>
-        <input type="radio" name="suspect" aria-label="Suspect {face.name}" checked={@suspect == seat} on.change={@suspect = Seat(seat)}/>
+        <input
+          type="radio"
+          name="suspect"
+          aria-label="Suspect {face.name}"
+          checked={@suspect == seat}
+          on.change={@suspect = Seat(seat)}
+        />
         <Avatar name={face.name} aria-hidden="true"/>
         <strong>{face.name}</strong>
       </label>
     }
   </fieldset>
   <footer>
-    <button class="primary" disabled={@suspect is none} on.click={if @suspect is some(seat) { await on.move(:vote(seat)) }}>
+    <button
+      class="primary"
+      disabled={@suspect is none}
+      on.click={if @suspect is some(seat) { await on.move(:vote(seat)) }}
+    >
       <Icon name={icons.gavel}/>
       if @suspect is some(seat) { "Accuse {sight.name_of(seat)}" } else { "Accuse" }
     </button>
@@ -36,14 +48,16 @@ pub view VotingDesk(sight: Sight, on.move: Move) {
 // `children` says where to go next.
 pub view Verdict(sight: Sight, ending: Ending, children: view()) {
   live did_i_win = ending.outcome().does_forger_win == sight.is_forger
-  live suspects = List.filled_by(sight.faces.size, seat => Seat(seat))
+  live suspects = sight.seats()
     .filter(seat => ending.votes.has(seat))
     .sorted_by(seat => -verdict.votes_for(ending.votes, seat))
 
   <div class="card desk">
     <div class="verdict">
       <Seal/>
-      <p class="badge" class.success={@did_i_win}>if @did_i_win { "You win" } else { "You lose" }</p>
+      <p class="badge" class.success={@did_i_win}>
+        if @did_i_win { "You win" } else { "You lose" }
+      </p>
       <h2>"{sight.name_of(ending.forger)} was the forger"</h2>
       <p>{account_of(sight, ending)}</p>
     </div>
@@ -63,19 +77,21 @@ fn account_of(sight: Sight, ending: Ending) -> Text {
 
   match ending.outcome() {
     :unmasked => "{vote}, who had forged {forged}. The court wins."
-    :plot_failed => "{vote}, but the forger changed {forged} and needed {forgeries_needed}. The court wins."
+    :plot_failed =>
+      "{vote}, but the forger changed {forged} and needed {forgeries_needed}. The court wins."
     :escaped => "{vote}, and the forger got away with {forged}. The forger wins."
   }
 }
 
 view Tally(sight: Sight, ending: Ending, seat: Seat) {
-  live voters = List.filled_by(sight.faces.size, voter => Seat(voter))
-    .filter(voter => ending.votes[voter] == seat)
-    .map(voter => sight.name_of(voter))
+  live voters =
+    sight.seats().filter(voter => ending.votes[voter] == seat).map(voter => sight.name_of(voter))
 
   <li>
     <Avatar name={sight.name_of(seat)} aria-hidden="true"/>
-    <div><strong>{sight.name_of(seat)}</strong><small>"Named by {locale.list(@voters)}"</small></div>
+    <div>
+      <strong>{sight.name_of(seat)}</strong><small>"Named by {locale.list(@voters)}"</small>
+    </div>
     <b>{@voters.size.with_noun("vote", "votes")}</b>
   </li>
 }

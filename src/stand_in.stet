@@ -1,0 +1,89 @@
+// How an automaton plays. It's given only its own seat's Sight, so it knows no more than a person
+// in that seat would.
+import ../share/letters { Account, Gate, Original, Post, Wax, Weight, max_wax }
+import ../share/ring { Seat, round_count }
+import ../share/sight { Note, Sight }
+import ../share/steps { Move }
+import ../share/stories { Story }
+import ../share/verdict { forgeries_needed }
+import ./game { Game }
+
+// Makes every move that isn't a person's to make, which may take the game through several steps.
+pub fn catch_up(edit game: Game) {
+  loop {
+    seat = game.waiting_stand_in() else return
+    sight = game.sight(seat)
+    game.make_move(seat, sight.step, choose_move(sight))
+  }
+}
+
+fn choose_move(sight: Sight) -> Move {
+  match sight.phase() {
+    :sealing => :seal(Original { gate: one_of(Gate.all), wax: Wax(1 + Random.below(max_wax)) })
+    :first_leg | :second_leg => carry(sight)
+    :telling => :tell(tell(sight))
+    :debating => :ready
+    :voting | :over => :vote(suspect(sight))
+  }
+}
+
+fn one_of<T: Copy + Owned>(choices: [T]) -> T { choices[Random.below(choices.size)] }
+fn coin_toss() -> Bool { Random.below(2) == 0 }
+
+// A forger opens letters as often as anyone, and forges the first ones that it opens.
+fn carry(sight: Sight) -> Move {
+  post = sight.phase().post()
+  note = sight.note(sight.round(), post) else panic("a courier holds a letter")
+  needed = if sight.is_forger { forgeries_needed - sight.my_forgeries() } else { 0 }
+  if note.account.gate is some(gate) {
+    return :pass(if needed > 0 { one_of(Gate.all.filter(other => other != gate)) } else { none })
+  }
+
+  chances_left = 2 * (round_count - sight.round()) - (if post is :first_courier { 0 } else { 1 })
+  if needed >= chances_left or coin_toss() { :open } else { :pass(none) }
+}
+
+// It tells the truth about every letter that it didn't forge.
+fn tell(sight: Sight) -> Story {
+  var accounts = sight.true_story().accounts
+  blames_earlier = should_blame_earlier(sight)
+  for post in [Post.first_courier, Post.second_courier] {
+    if sight.note(sight.round(), post) is some(note) and note.forged_gate is some(forged) {
+      accounts[Int(post)] = cover_story(note.account, forged, blames_earlier)
+    }
+  }
+
+  Story { accounts }
+}
+
+// Quarrels with two neighbors would give a forger away, so it keeps to the side that it began with.
+fn should_blame_earlier(sight: Sight) -> Bool {
+  me = sight.my_seat
+  (a, b) = sight.clashes().first_where(((a, b)) => a == me or b == me) else return coin_toss()
+  (if a == me { b } else { a }) == sight.sender_to_me(sight.round(), :first_courier)
+}
+
+// It says that the extra dram, or the new gate, was there before it had the letter or came after.
+fn cover_story(truth: Account, forged: Gate, blames_earlier: Bool) -> Account {
+  if truth.weight < max_wax and coin_toss() {
+    Account {
+      weight: if blames_earlier { Weight(truth.weight + 1) } else { truth.weight },
+      gate: none,
+    }
+  } else {
+    Account { weight: truth.weight, gate: if blames_earlier { forged } else { truth.gate } }
+  }
+}
+
+// Whoever has contradicted it is lying, if it's honest, and the best scapegoat if it isn't. Failing
+// that, it names whoever is in the most disputes.
+fn suspect(sight: Sight) -> Seat {
+  (me, clashes) = (sight.my_seat, sight.clashes())
+  others = sight.seats().filter(seat => seat != me)
+  ranked = others.map(seat => {
+    against_me = clashes.count(pair => pair == (me, seat) or pair == (seat, me))
+    (against_me, clashes.count(((a, b)) => a == seat or b == seat), Random.below(1_000), seat)
+  })
+
+  (ranked.max() else panic("a ring has other seats")).3
+}
