@@ -6,7 +6,7 @@ import ./stories { Story, Trail }
 import ./verdict { Outcome }
 
 // What everyone can see of a courtier.
-pub data Face { name: Text, has_moved: Bool }
+pub data Face { name: Text, has_moved: Bool, has_stand_in: Bool }
 
 // A courtier's own memory of a letter that came to them.
 pub data Note { account: Account, forged_gate: Gate? }
@@ -18,6 +18,7 @@ pub data Ending { forger: Seat, votes: List<Seat>, letters: List<List<Letter>> }
 pub data Sight {
   step: Step,
   faces: List<Face>,  // by seat
+  bell_ends: Moment?,
   my_seat: Seat,
   is_forger: Bool,
   notes: List<List<Note?>>,    // by round and then by post, and none for a letter that hasn't come
@@ -29,6 +30,7 @@ pub fn Sight.phase(self) -> Phase { phase_of(@step) }
 pub fn Sight.round(self) -> Round { round_of(@step) }
 pub fn Sight.note(self, round: Round, post: Post) -> Note? { @notes[round][Int(post)] }
 pub fn Sight.has_moved(self) -> Bool { @faces[@my_seat].has_moved }
+pub fn Sight.is_away(self) -> Bool { @faces[@my_seat].has_stand_in }
 pub fn Sight.seats(self) -> List<Seat> { List.filled_by(@faces.size, seat => Seat(seat)) }
 pub fn Sight.name_of(self, seat: Seat) -> Text { @faces[seat].name }
 

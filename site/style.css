@@ -58,6 +58,8 @@ h3 { font-size: 1.15rem }
 /* A game */
 .game { gap: 1rem }
 .game-board { display: grid; grid-template-columns: minmax(0, 1fr) 22rem; align-items: start; gap: 1.25rem }
+.ring-card { display: grid; justify-items: center; gap: .25rem; padding: .5rem .75rem }
+.bell-pull { justify-content: center }
 .role { padding-block: .2rem }
 .role summary svg { color: var(--primary-text) }
 .role p { margin-block: 0 .75rem }

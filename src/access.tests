@@ -1,5 +1,5 @@
 import server/access_test { Customer }
-import server/scenarios
+import server/scenarios { wait }
 import ../share/letters { Original }
 import ./account { joined }
 import ./main { play }
@@ -30,6 +30,8 @@ fn set_up_users(name: Str) -> Customer {
   for guest in people[1..] { seat_guest(people[0], in_play, guest) }
   _ = people[0].send(Server.games.begin(in_play))
   people[0].send(Server.games.make_move(in_play, 1, 0, :seal(Original { gate: :rose, wax: 2 })))
+  people[0].send(Server.games.ring_bell(in_play, 1, 0))
+  wait(1m)
 
   signed_out = joined("old-{name}")
   expect signed_out.post("/_calls/sign_out", "").status() == 204

@@ -36,6 +36,18 @@ pub fn Game.follows(self, was: Game, user_id: Str) -> Bool {
     }
 }
 
+// Whether everyone who has just been marked as away chose that, or was late for the bell.
+pub fn Game.replaces_fairly(self, was: Game, user_id: Str, now: Moment) -> Bool {
+  has_bell_ended = was.bell_ends is some(ends) and ends <= now
+  every seat in 0..min(@players.size, was.players.size) {
+    earlier = was.players[seat]
+    earlier.is_away
+      or not @players[seat].is_away
+      or earlier.courtier.id == user_id
+      or (has_bell_ended and earlier.steps_done == was.step)
+  }
+}
+
 fn Player.keeps_past(self, was: Player) -> Bool {
   @courtier == was.courtier
     and @steps_done >= was.steps_done

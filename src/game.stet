@@ -1,4 +1,5 @@
 // One game, from the first seal to the verdict. Its fields are private, since most are secret.
+part absence
 part fair_play
 part secrets
 
@@ -22,13 +23,14 @@ data Deeds {
 // Everything that a courtier does is kept in their own Player, so no move touches another's.
 data Player {
   courtier: Courtier,
+  is_away: Bool = false,
   steps_done: Step = 0,
   rounds: [Deeds; round_count] = [Deeds {}; round_count],
   vote: Seat? = none,
 }
 
 // `players` is by seat.
-pub type Game { players: List<Player>, forger: Seat, step: Step = 0 }
+pub type Game { players: List<Player>, forger: Seat, step: Step = 0, bell_ends: Moment? = none }
   where min_seats <= players.size <= max_seats
     and forger < players.size
     and players.all(player => player.is_in_step(step))
@@ -48,7 +50,7 @@ pub fn Game.seat_of(self, id: Str) -> Seat? {
   Seat(try @players.find_where(player => player.courtier.id == id))
 }
 
-fn Player.has_stand_in(self) -> Bool { @courtier.is_automaton }
+fn Player.has_stand_in(self) -> Bool { @courtier.is_automaton or @is_away }
 
 // A seat that the server plays, and that hasn't moved yet.
 pub fn Game.waiting_stand_in(self) -> Seat? {
@@ -89,15 +91,21 @@ pub fn Game.make_move(edit self, seat: Seat, step: Step, move: Move) {
     }
   }
 
+  @check_step(step)
+  if @has_moved(seat) { fail calls.invalid("You've already made your move.") }
+
+  @players[seat] = @player_after(seat, move)
+  if @players.all(player => player.steps_done > step) {
+    @step += 1
+    @bell_ends = none
+  }
+}
+
+fn Game.check_step(self, step: Step) {
   if @is_over() { fail calls.invalid("This game is over.") }
   if step != @step {
     fail calls.invalid("The court has moved on since you saw this.")
   }
-
-  if @has_moved(seat) { fail calls.invalid("You've already made your move.") }
-
-  @players[seat] = @player_after(seat, move)
-  if @players.all(player => player.steps_done > step) { @step += 1 }
 }
 
 fn Game.player_after(self, seat: Seat, move: Move) -> Player {

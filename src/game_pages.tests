@@ -1,5 +1,5 @@
 // Scenes of a game, played through the page.
-import test_tabs { BrowserTab, css, role }
+import test_tabs { css, role }
 import server/scenarios { wait }
 import ../share/letters { Account }
 import ../share/steps { Move }
@@ -8,10 +8,6 @@ import ./parties { Party, begun_party, party_of }
 import ./games
 
 with scenarios, test_tabs
-
-fn game_tab(party: Party, seat: Int) -> BrowserTab {
-  party.people[seat].open_tab("/courts/{party.code}/games/1")
-}
 
 test "when the host begins, everyone in the hall goes to the game and learns their own role" {
   play(() => {
@@ -35,7 +31,7 @@ test "when the host begins, everyone in the hall goes to the game and learns the
 test "a courtier seals a letter, and is told who is still writing" {
   play(() => {
     party = begun_party()
-    tab = game_tab(party, 2)
+    tab = party.game_tab(2)
     expect tab.texts(css(".route li")) == ["You", "Di", "Ann", "Bo"]
     expect tab.title() == "Your move · Friday" and tab.is_disabled("Seal and send")
     tab.click("Raven Gate")
@@ -55,7 +51,7 @@ test "an honest courier sees the weight, and the gate only once they've opened t
     party = begun_party()
     party.play_until(1)
     seat = if party.forger() == 2 { 3 } else { 2 }
-    tab = game_tab(party, seat)
+    tab = party.game_tab(seat)
     expect tab.texts(css(".scales strong")) == ["{seat} drams"]
     expect not tab.has_text(css(".desk"), "Gate")
     tab.click("Open it")
@@ -65,7 +61,7 @@ test "an honest courier sees the weight, and the gate only once they've opened t
     expect tab.count(css(".scales")) == 0
 
     party.play_until(2)
-    expect game_tab(party, (seat + 1) % 4).texts(css(".scales strong")) == ["{seat + 1} drams"]
+    expect party.game_tab((seat + 1) % 4).texts(css(".scales strong")) == ["{seat + 1} drams"]
   })
 }
 
@@ -74,7 +70,7 @@ test "the forger changes a gate once, whatever the network does" {
     party = begun_party()
     party.play_until(1)
     forger = party.forger()
-    tab = game_tab(party, forger)
+    tab = party.game_tab(forger)
     tab.click("Open it")
     tab.click("River Gate")
     tab.set_network(each(:ok, :lost_request(1), :lost_reply(1), :repeat(5s)))
@@ -94,7 +90,7 @@ test "a press on a screen that's behind doesn't open the next letter" {
   play(() => {
     party = begun_party()
     party.play_until(1)
-    tab = game_tab(party, 1)
+    tab = party.game_tab(1)
     tab.set_network(:late_request(5s))
     tab.click("Open it")
     party.play_until(2)
@@ -110,7 +106,7 @@ test "stories start as the truth, and the record shows where a lie breaks with t
     party.play_until(1)
     party.move(1, :open)  // Bo opens Ann's letter, which has one dram.
     party.play_until(3)
-    (bo, di) = (game_tab(party, 1), game_tab(party, 3))
+    (bo, di) = (party.game_tab(1), party.game_tab(3))
     expect di.is_visible("Ann's letter has reached you")
       and di.texts(css(".scales strong")) == ["2 drams"]
     expect bo.value("Ann's letter: gate") == "rose" and bo.value("Di's letter: gate") == ""
@@ -154,7 +150,7 @@ test "the record moves on to each round's stories, and keeps the earlier ones" {
   play(() => {
     party = begun_party()
     party.play_until(4)
-    tab = game_tab(party, 0)
+    tab = party.game_tab(0)
     tab.click("Ready for round 2")
     party.play_until(9)
     wait(2s)
@@ -182,7 +178,7 @@ test "the court votes in secret, unmasks the forger, and sees what was forged" {
     party = begun_party()
     play_to_vote(party, forgeries: 3)
     forger = party.forger()
-    (name, tab) = (name_at(forger), game_tab(party, (forger + 1) % 4))
+    (name, tab) = (name_at(forger), party.game_tab((forger + 1) % 4))
     expect tab.count(css(".suspects label")) == 3
       and not tab.is_visible("Suspect {name_at(forger + 1)}")
     tab.click("Suspect {name}")
@@ -193,7 +189,7 @@ test "the court votes in secret, unmasks the forger, and sees what was forged" {
 
     party.move(forger, :vote((forger + 2) % 4))
     wait(2s)
-    expect tab.is_visible("You win") and game_tab(party, forger).is_visible("You lose")
+    expect tab.is_visible("You win") and party.game_tab(forger).is_visible("You lose")
     expect tab.is_visible("The court accused {name}, who had forged 3 letters. The court wins.")
     expect tab.texts(css(".votes strong")) == [copy name, name_at(forger + 2)]
     expect tab.texts(css(".votes b")) == ["3 votes", "1 vote"]
@@ -219,7 +215,7 @@ test "after a tied vote, the forger wins only with two forgeries" {
     party = begun_party()
     play_to_vote(party, forgeries)
     party.play_until(15)
-    tab = game_tab(party, party.forger())
+    tab = party.game_tab(party.forger())
     expect tab.is_visible(result) and tab.is_visible("The vote was tied, {sentence}")
   })
 }
@@ -233,7 +229,7 @@ test "the verdict shows up each lie" {
     story.accounts[3].gate = :crown
     party.move(0, :tell(story))
     party.play_until(15)
-    expect game_tab(party, 1).texts(css(".truth"))
+    expect party.game_tab(1).texts(css(".truth"))
       == ["Really saw the Rose Gate", "Really 4 drams", "Really left it sealed"]
   })
 }

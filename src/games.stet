@@ -1,6 +1,6 @@
 // Beginning a game, watching it and making moves.
 import calls
-import server/backend { User }
+import server/backend { Now, User }
 import server/private_rows { Private }
 import ../share/ring { Seat, min_seats }
 import ../share/sight { Sight }
@@ -45,6 +45,37 @@ export mutation make_move(
 ) {
   var (game, seat) = access.own_game(db, user, code, number)
   game.make_move(seat, step, move)
+  save(edit db, code, number, game)
+}
+
+export mutation ring_bell(
+  user: User,
+  edit db: State,
+  now: Now,
+  code: Text,
+  number: Int,
+  step: Step,
+) {
+  var (game, seat) = access.own_game(db, user, code, number)
+  game.ring_bell(seat, step, now)
+  save(edit db, code, number, game)
+}
+
+export mutation answer_bell(user: User, edit db: State, code: Text, number: Int) {
+  var (game, seat) = access.own_game(db, user, code, number)
+  game.answer_bell(seat)
+  save(edit db, code, number, game)
+}
+
+export mutation go_on(user: User, edit db: State, now: Now, code: Text, number: Int, step: Step) {
+  var (game, seat) = access.own_game(db, user, code, number)
+  game.go_on(seat, step, now)
+  save(edit db, code, number, game)
+}
+
+export mutation set_away(user: User, edit db: State, code: Text, number: Int, is_away: Bool) {
+  var (game, seat) = access.own_game(db, user, code, number)
+  game.set_away(seat, is_away)
   save(edit db, code, number, game)
 }
 

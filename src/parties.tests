@@ -1,4 +1,5 @@
 // Helpers that gather friends and play for them, by calling the server as their pages would.
+import test_tabs { BrowserTab }
 import server/scenarios { TestClient }
 import ../share/letters { Original }
 import ../share/sight { Sight }
@@ -35,6 +36,10 @@ pub fn begun_party() -> Party {
 }
 
 pub fn Party.sight(self, seat: Int) -> Sight { @people[seat].send(Server.games.watch(@code, 1)) }
+
+pub fn Party.game_tab(self, seat: Int) -> BrowserTab {
+  @people[seat].open_tab("/courts/{@code}/games/1")
+}
 
 pub fn Party.forger(self) -> Int {
   @people.find_where(it => it.send(Server.games.watch(@code, 1)).is_forger) else panic("no forger")

@@ -7,6 +7,7 @@ pub fn Game.sight(self, seat: Seat) -> Sight {
   Sight {
     step: @step,
     faces: @players.map(player => player.face(@step)),
+    bell_ends: @bell_ends,
     my_seat: seat,
     is_forger: seat == @forger,
     notes: all_rounds.map(round => Post.all.map(post => @note(seat, round, post))),
@@ -16,7 +17,7 @@ pub fn Game.sight(self, seat: Seat) -> Sight {
 }
 
 fn Player.face(self, step: Step) -> Face {
-  Face { name: @courtier.name, has_moved: @steps_done > step }
+  Face { name: @courtier.name, has_moved: @steps_done > step, has_stand_in: @has_stand_in() }
 }
 
 // A note has the letter as it was when it came, so it says nothing of what later hands did.
@@ -48,16 +49,21 @@ pub fn Game.ending(self) -> Ending? {
 // ## What a sight depends on
 // These say what a courtier is entitled to know, without using the code above.
 
-// Everyone sees who is in the ring and who has moved, and hears the stories once all are told.
+// Everyone sees who is there and who has moved. They hear the bell, and the stories once all are
+// told.
 spec fn same_in_public(a: Game, b: Game) -> Bool {
-  a.step == b.step and a.players.size == b.players.size and every seat in 0..a.players.size {
-    (in_a, in_b) = (a.players[seat], b.players[seat])
-    in_a.courtier == in_b.courtier
-      and (in_a.steps_done > a.step) == (in_b.steps_done > b.step)
-      and every round: Round {
-        if a.step >= round * 5 + 4 { in_a.rounds[round].story == in_b.rounds[round].story }
-      }
-  }
+  a.step == b.step
+    and a.bell_ends == b.bell_ends
+    and a.players.size == b.players.size
+    and every seat in 0..a.players.size {
+      (in_a, in_b) = (a.players[seat], b.players[seat])
+      in_a.courtier == in_b.courtier
+        and in_a.is_away == in_b.is_away
+        and (in_a.steps_done > a.step) == (in_b.steps_done > b.step)
+        and every round: Round {
+          if a.step >= round * 5 + 4 { in_a.rounds[round].story == in_b.rounds[round].story }
+        }
+    }
 }
 
 // A handler feels a letter's weight as it comes to them, and knows what they did with it. They read

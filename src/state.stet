@@ -62,7 +62,8 @@ pub State is saved_state.Stored {
     is_played_fairly = games.all_changes(before.games, ((code, _), old_row, new_row) => {
       reader = private_rows.read_as(code)
       match (old_row?.read(reader), new_row?.read(reader)) {
-        (some(was), some(now)) => now.follows(was, tx.user_id)
+        (some(was), some(now)) =>
+          now.follows(was, tx.user_id) and now.replaces_fairly(was, tx.user_id, tx.now)
         (none, some(_)) => courts.get(code)?.host.id == tx.user_id
         (_, none) => not courts.has(code)
       }

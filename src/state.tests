@@ -84,3 +84,9 @@ test "the host begins a game, and each player adds only to their own moves" {
   game.make_move(2, 1, :open)
   expect may_save_game("cy", 1, game) and not may_save_game(each("ann", "bo"), 1, game)
 }
+
+test "nobody is replaced by a stand-in unless they chose that, or were late for the bell" {
+  var game = game_so_far()
+  game.set_away(2, true)
+  expect may_save_game("cy", 1, game) and not may_save_game("ann", 1, game)
+}

@@ -3,28 +3,43 @@ import icons { Icon }
 import locale
 import ../../share/sight { Sight }
 import ../../share/steps { Move }
+import ../../src/games
+import ./absence_notices { AwayDesk, BellPull, BellWarning }
 import ./letter_desks { CourierDesk, SealingDesk }
 import ./story_desk { StoryDesk }
 import ./verdict_desks { VotingDesk }
 
-pub view Desk(sight: Sight, on.move: Move) {
-  <div class="card desk">
-    if sight.has_moved() {
+pub view Desk(code: Str, number: Int, sight: Sight) {
+  if sight.is_away() {
+    <AwayDesk code={code} number={number}/>
+  } else if sight.has_moved() {
+    <div class="card desk">
       <Waiting sight={sight}/>
-    } else {
-      match sight.phase() {
-        :sealing => <SealingDesk sight={sight} on.move={await on.move(value)}/>
-        :first_leg | :second_leg => {
-          note = sight.note(sight.round(), sight.phase().post()) else return
-          <CourierDesk sight={sight} note={note} on.move={await on.move(value)}/>
-        }
-        :telling => <StoryDesk sight={sight} on.move={await on.move(value)}/>
-        :debating => <DebateDesk sight={sight} on.move={await on.move(value)}/>
-        :voting => <VotingDesk sight={sight} on.move={await on.move(value)}/>
-        :over => {}
-      }
+      <BellPull code={code} number={number} sight={sight}/>
+    </div>
+  } else {
+    if sight.bell_ends is some(ends) { <BellWarning code={code} number={number} ends={ends}/> }
+    <div class="card desk">
+      <NextMove
+        sight={sight}
+        on.move={await Server.games.make_move(code, number, sight.step, value)}
+      />
+    </div>
+  }
+}
+
+view NextMove(sight: Sight, on.move: Move) {
+  match sight.phase() {
+    :sealing => <SealingDesk sight={sight} on.move={await on.move(value)}/>
+    :first_leg | :second_leg => {
+      note = sight.note(sight.round(), sight.phase().post()) else return
+      <CourierDesk sight={sight} note={note} on.move={await on.move(value)}/>
     }
-  </div>
+    :telling => <StoryDesk sight={sight} on.move={await on.move(value)}/>
+    :debating => <DebateDesk sight={sight} on.move={await on.move(value)}/>
+    :voting => <VotingDesk sight={sight} on.move={await on.move(value)}/>
+    :over => {}
+  }
 }
 
 view DebateDesk(sight: Sight, on.move: Move) {

@@ -6,6 +6,7 @@ import ../../share/steps { Phase }
 import ../../share/verdict { forgeries_needed }
 import ../../src/games
 import ../../src/seating
+import ./absence_notices { StepAwayButton }
 import ./desk { Desk }
 import ./layout { Shell }
 import ./record { Record }
@@ -48,16 +49,17 @@ view GameScreen(code: Text, number: Int) at "/courts/{code}/games/{number}" in S
             }
           </Verdict>
         } else {
-          <Desk
-            key={@sight.step}
-            sight={@sight}
-            on.move={await Server.games.make_move(code, number, @sight.step, value)}
-          />
+          <Desk key={@sight.step} code={code} number={number} sight={@sight}/>
         }
         <Record key={@sight.stories.size} sight={@sight}/>
       </div>
       <aside class="stack">
-        <div class="card ring-card"><GameRing sight={@sight}/></div>
+        <div class="card ring-card">
+          <GameRing sight={@sight}/>
+          if @sight.ending is none and not @sight.is_away() {
+            <StepAwayButton code={code} number={number}/>
+          }
+        </div>
       </aside>
     </div>
   </main>

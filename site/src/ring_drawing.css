@@ -20,6 +20,7 @@ li :global(.avatar) { width: var(--face); height: var(--face); font-size: calc(v
   position: absolute; top: -.3rem; right: -.4rem; display: grid; place-items: center; width: 1.15rem; height: 1.15rem;
   border-radius: 50%; background: #2f7040; color: white; box-shadow: 0 0 0 2px var(--card);
 }
+.mark.stand-in { background: #6b5f55 }
 .mark.forger { background: var(--wax) }
 .mark :global(svg) { width: .8rem; height: .8rem; color: inherit; stroke-width: 3 }
 .clashes { margin: .5rem 0 0; padding: 0; list-style: none; color: var(--primary-text); font-size: .88rem; text-align: center }

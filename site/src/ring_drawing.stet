@@ -74,6 +74,14 @@ pub view GameRing(sight: Sight) {
         <span class="mark forger" role="img" aria-label="{sight.name_of(seat)} was the forger">
           <Icon name={icons.feather}/>
         </span>
+      } else if sight.faces[seat].has_stand_in {
+        <span
+          class="mark stand-in"
+          role="img"
+          aria-label="A stand-in plays for {sight.name_of(seat)}"
+        >
+          <Icon name={icons.bot}/>
+        </span>
       } else if sight.faces[seat].has_moved {
         <span class="mark" role="img" aria-label="{sight.name_of(seat)} has moved">
           <Icon name={icons.check}/>

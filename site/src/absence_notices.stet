@@ -1,0 +1,78 @@
+// The bell, and what a courtier sees while a stand-in plays for them.
+import icons { Icon }
+import widgets/dialog
+import ../../share/sight { Sight }
+import ../../src/games
+
+// For a courtier who has moved, and is waiting for the rest.
+pub view BellPull(code: Str, number: Int, sight: Sight) {
+  <div class="row bell-pull">
+    if sight.bell_ends is some(ends) {
+      <Countdown ends={ends}/>
+      <button class="small" on.click={await Server.games.go_on(code, number, sight.step)}>
+        "Go on without them"
+      </button>
+    } else {
+      <span class="muted">"Has someone wandered off?"</span>
+      <button class="small" on.click={await Server.games.ring_bell(code, number, sight.step)}>
+        <Icon name={icons.bell}/>"Ring the bell"
+      </button>
+    }
+  </div>
+}
+
+pub view BellWarning(code: Str, number: Int, ends: Moment) {
+  <div class="alert warning row">
+    <strong role="alert">"Answer the bell or move, or a stand-in may play for you."</strong>
+    <Countdown ends={ends}/>
+    <button class="end" on.click={await Server.games.answer_bell(code, number)}>
+      "I'm still here"
+    </button>
+  </div>
+}
+
+// This goes by the device's clock, so it's only a guide, and the server decides when time is up.
+view Countdown(ends: Moment) {
+  var now = Clock.now()
+  live seconds = (ends - @now).ms().ceil_div(1_000)
+
+  task tick {
+    loop {
+      await sleep(1s)
+      @now = Clock.now()
+    }
+  }
+
+  <span role="timer">
+    if @seconds > 0 {
+      "The bell rings for {@seconds.with_noun("more second", "more seconds")}."
+    } else {
+      "Nobody has answered the bell."
+    }
+  </span>
+}
+
+pub view AwayDesk(code: Str, number: Int) {
+  <div class="card waiting">
+    <Icon name={icons.bot}/>
+    <h2>"A stand-in is playing for you"</h2>
+    <p>"Your notes show what it has done with your letters."</p>
+    <button class="primary" on.click={await Server.games.set_away(code, number, false)}>
+      "Take my seat back"
+    </button>
+  </div>
+}
+
+pub view StepAwayButton(code: Str, number: Int) {
+  <button
+    class="small ghost"
+    on.click={
+      detail = "It will make your moves, and may vote for you, until you come back."
+      if await dialog.confirm("Let a stand-in play?", detail: detail, accept: "Let it play") {
+        await Server.games.set_away(code, number, true)
+      }
+    }
+  >
+    "Step away"
+  </button>
+}

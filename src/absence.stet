@@ -1,0 +1,46 @@
+// What keeps a game going when someone has wandered off. A courtier who is waiting rings the bell.
+// If a minute passes and nobody answers it, stand-ins take over for those who are late.
+part of game
+
+const bell_time = 60s
+
+pub fn Game.ring_bell(edit self, seat: Seat, step: Step, now: Moment) {
+  @check_waiting(seat, step)
+  if @bell_ends is none { @bell_ends = now + bell_time }
+}
+
+// Someone who is only thinking can always answer, so the bell can't be used to rush a vote.
+pub fn Game.answer_bell(edit self, seat: Seat) {
+  if not @has_moved(seat) { @bell_ends = none }
+}
+
+pub fn Game.go_on(edit self, seat: Seat, step: Step, now: Moment) {
+  @check_waiting(seat, step)
+  ends = @bell_ends else fail calls.invalid("Ring the bell first, and give them a minute.")
+  if now < ends {
+    fail calls.invalid("The bell is still ringing. Give them their minute.")
+  }
+
+  @players = @players.map(player => Player {
+    ..player,
+    is_away: player.is_away or player.steps_done == step,
+  })
+}
+
+fn Game.check_waiting(self, seat: Seat, step: Step) {
+  @check_step(step)
+  if @players[seat].is_away { fail calls.invalid("Take your seat back first.") }
+  if not @has_moved(seat) { fail calls.invalid("Make your own move first.") }
+}
+
+// One person always stays, or the stand-ins would play out the whole game in an instant.
+pub fn Game.set_away(edit self, seat: Seat, is_away: Bool) {
+  if @is_over() { fail calls.invalid("This game is over.") }
+
+  is_last = not @players[seat].has_stand_in() and @players.count(it => not it.has_stand_in()) == 1
+  if is_away and is_last {
+    fail calls.invalid("Nobody else is playing, so the game will wait for you.")
+  }
+
+  @players[seat].is_away = is_away
+}

@@ -1,0 +1,91 @@
+import test_tabs { css, role }
+import server/scenarios { kill, start, wait }
+import ./games
+import ./main { play }
+import ./parties { Party, begun_party }
+
+with scenarios
+
+// Everyone but Di has sealed a letter.
+fn waiting_for_di() -> Party {
+  party = begun_party()
+  for seat in 0..3 { party.move(seat, :seal(Original { gate: :rose, wax: 1 })) }
+  party
+}
+
+test "the court goes on without someone who ignores the bell, and they can come back"
+    with test_tabs {
+  play(() => {
+    party = waiting_for_di()
+    (ann, di) = (party.game_tab(0), party.game_tab(3))
+    ann.click("Ring the bell")
+    wait(20.5s)  // This falls between two of the countdown's ticks.
+    expect di.texts(role(:timer)) == ["The bell rings for 40 more seconds."]
+    ann.click("Go on without them")
+    expect ann.is_visible("The bell is still ringing. Give them their minute.")
+
+    wait(41s)
+    ann.click("Go on without them")
+    wait(2s)
+    expect ann.is_visible("You're carrying Di's letter")
+      and ann.is_visible(role(:img, "A stand-in plays for Di"))
+    expect party.sight(0).bell_ends is none
+    di.click("Take my seat back")
+    party.play_until(2)
+    wait(2s)
+    expect di.is_visible("You're carrying Bo's letter")
+  })
+}
+
+test "someone who answers the bell can't be replaced, however long they think" with test_tabs {
+  play(() => {
+    party = waiting_for_di()
+    party.people[0].send(Server.games.ring_bell(party.code, 1, 0))
+    party.game_tab(3).click("I'm still here")
+    wait(2h)
+    expect party.people[0].send(Server.games.go_on(party.code, 1, 0)) fails e
+      and e.message == "Ring the bell first, and give them a minute."
+  })
+}
+
+test "a bell lasts through a restart, isn't silenced by those who wait, and ends with its step" {
+  play(() => {
+    party = waiting_for_di()
+    (ann, code) = (party.people[0], party.code)
+    expect party.people[3].send(Server.games.ring_bell(code, 1, 0)) fails e
+      and e.message == "Make your own move first."
+    ann.send(Server.games.ring_bell(code, 1, 0))
+    party.people[1].send(Server.games.answer_bell(code, 1))
+    kill()
+    start([])
+    expect party.sight(3).bell_ends is not none
+
+    wait(2m)
+    party.play_until(1)
+    party.move(0, :pass(none))
+    expect ann.send(Server.games.go_on(code, 1, 0)) fails e and e.message.contains("moved on")
+    expect ann.send(Server.games.go_on(code, 1, 1)) fails e
+      and e.message.contains("Ring the bell first")
+  })
+}
+
+test "everyone but the last person can step away, and those who have can't hurry them"
+    with test_tabs {
+  play(() => {
+    party = begun_party()
+    tab = party.game_tab(1)
+    tab.click("Step away")
+    tab.click("Let it play")
+    expect tab.is_visible("A stand-in is playing for you")
+    for seat in [2, 3] {
+      party.people[seat].send(Server.games.set_away(party.code, 1, true))
+    }
+
+    expect party.people[0].send(Server.games.set_away(party.code, 1, true)) fails e
+      and e.message == "Nobody else is playing, so the game will wait for you."
+    expect party.people[1].send(Server.games.ring_bell(party.code, 1, 0)) fails e
+      and e.message == "Take your seat back first."
+    party.play_until(15)
+    expect party.sight(1).ending is not none
+  })
+}
