@@ -47,3 +47,4 @@
 - A courtier who has moved can ring the bell. If nobody who is late answers it within a minute, the
   court can go on without them. A stand-in then plays as an automaton does, until they come back.
   Anyone but the last person playing can also step away.
+- A court keeps its latest 200 remarks, and a courtier who is seated later can read them.

@@ -64,3 +64,12 @@ h3 { font-size: 1.15rem }
 .role summary svg { color: var(--primary-text) }
 .role p { margin-block: 0 .75rem }
 @media (width < 60rem) { .game-board { grid-template-columns: minmax(0, 1fr) } }
+
+/* Talk */
+.talk { --gap: .6rem }
+.talk form { flex-wrap: nowrap; align-items: start }
+.talk form > div { flex: 1; min-width: 0 }
+.remarks { height: 11rem; overflow-y: auto; overflow-wrap: anywhere }
+.remarks p { margin: 0 0 .35rem }
+.remark strong { margin-inline-end: .2rem }
+.remark.mine strong { color: var(--primary-text) }

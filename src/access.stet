@@ -7,7 +7,7 @@ import ../share/ring { Seat }
 import ../share/sight { Sight }
 import ./court { Court }
 import ./game { Game }
-import ./state { State }
+import ./state { Remark, State }
 
 // Each court comes with its code.
 pub fn own_courts(db: State, user: User) -> List<(Text, Court)> {
@@ -33,6 +33,12 @@ pub fn entered_court(db: State, user: User, code: Str) -> Court {
   court = court_with_code(db, code)
   if not may_enter(court, user) { fail calls.forbidden("You don't have a seat at that court.") }
   court
+}
+
+// The oldest is first, and each comes with its key.
+pub fn remarks(db: State, user: User, code: Str) -> List<((Text, Text), Remark)> {
+  _ = entered_court(db, user, code)
+  db.remarks.all().under(code).to_list()
 }
 
 // ## Games

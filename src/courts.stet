@@ -43,6 +43,7 @@ export mutation close(user: User, edit db: State, code: Text) {
   _ = access.hosted_court(db, user, code)
   db.courts.remove(code)
   for key in db.games.all().under(code).keys() { db.games.remove(key) }
+  for key in db.remarks.all().under(code).keys() { db.remarks.remove(key) }
 }
 
 fn unused_code(db: State) -> Text {

@@ -6,6 +6,7 @@ import ./courts
 import ./games
 import ./seating
 import ./state { database }
+import ./talk
 
 pub fn config() -> http.Config { http.Config {} }
 
@@ -15,6 +16,7 @@ pub fn add(edit router: backend.Router) {
   courts.add_routes(edit router)
   games.add_routes(edit router)
   seating.add_routes(edit router)
+  talk.add_routes(edit router)
   backend.add_sign_out(edit router, database)
 }
 

@@ -3,11 +3,16 @@ import server/members
 import server/private_rows { Private }
 import server/saved_state
 import server/store
-import ./court { Court }
+import ./court { Court, Courtier }
 import ./game { Game }
 
 pub type UserName = Text
   where not it.is_blank() and it.char_count() <= 16, "Enter a name of up to 16 characters."
+
+pub type Words = Text
+  where not it.is_blank() and it.char_count() <= 300, "Say something, in up to 300 characters."
+
+pub data Remark { speaker: Courtier, words: Words }
 
 pub data CourtIndexes { member: store.Index<Text>, host: store.Index<Text> }
 
@@ -26,6 +31,9 @@ pub type State {
 
   // By the court's code and the game's number. A game's owner is that code.
   pub games: store.Table<(Text, Int), Private<Game>> = store.Table(),
+
+  // By the court's code and an id, which puts them in the order that they were made.
+  pub remarks: store.Table<(Text, Text), Remark> = store.Table(),
 }
 
 pub State is store.Tables
@@ -42,7 +50,7 @@ pub State is saved_state.Stored {
 
   // This runs after every change. If a rule is broken, nothing is saved.
   fn rules(before: State, after: State, edit tx: saved_state.Tx) {
-    State { names, courts, games } = after
+    State { names, courts, games, remarks } = after
 
     only_own_name = names.all_changes(before.names, (id, _, _) => id == tx.user_id)
     tx.guard_rule("nobody sets someone else's name", only_own_name)
@@ -73,6 +81,13 @@ pub State is saved_state.Stored {
       "the host begins a game, and each player adds only to their own moves",
       is_played_fairly,
     )
+
+    is_own_remark = remarks.all_changes(before.remarks, ((code, _), _, new_remark) => {
+      remark = new_remark else return true
+      remark.speaker.id == tx.user_id and courts.get(code)?.is_seated(tx.user_id) == true
+    })
+
+    tx.guard_rule("only a seated courtier speaks, and only as themselves", is_own_remark)
   }
 }
 

@@ -90,3 +90,15 @@ test "nobody is replaced by a stand-in unless they chose that, or were late for 
   game.set_away(2, true)
   expect may_save_game("cy", 1, game) and not may_save_game("ann", 1, game)
 }
+
+fn may_speak(user_id: Str, as_id: Str) -> Bool {
+  is_allowed(user_id, db => db.remarks.put(("FRIDAY", "1"), Remark {
+    speaker: courtier(as_id),
+    words: "Aye",
+  }))
+}
+
+test "only a seated courtier speaks, and only as themselves" {
+  expect may_speak("bo", as_id: "bo")
+  expect not may_speak("ann", as_id: "bo") and not may_speak("di", as_id: "di")
+}

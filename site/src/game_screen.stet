@@ -11,6 +11,7 @@ import ./desk { Desk }
 import ./layout { Shell }
 import ./record { Record }
 import ./ring_drawing { GameRing }
+import ./talk_panel { TalkPanel }
 import ./verdict_desks { Verdict }
 
 view GameScreen(code: Text, number: Int) at "/courts/{code}/games/{number}" in Shell {
@@ -60,6 +61,7 @@ view GameScreen(code: Text, number: Int) at "/courts/{code}/games/{number}" in S
             <StepAwayButton code={code} number={number}/>
           }
         </div>
+        <TalkPanel code={code}/>
       </aside>
     </div>
   </main>

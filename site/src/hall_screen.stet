@@ -11,6 +11,7 @@ import ../../src/seating { Hall, Visit }
 import ./layout { Seal, Shell }
 import ./ring_drawing { HallRing }
 import ./seating_lists { DoorList, SeatList }
+import ./talk_panel { TalkPanel }
 
 view CourtScreen(code: Text) at "/courts/{code}" in Shell {
   live visit = await Server.seating.visit(code)
@@ -52,9 +53,12 @@ view GreatHall(code: Str, name: Str, host_name: Str, hall: Hall) {
       }
     </header>
     <div class="columns">
-      <div class="card stack">
-        <HallRing names={hall.seats.map(courtier => courtier.name)} my_seat={@my_seat}/>
-        <NextGame code={code} hall={hall} host_name={host_name}/>
+      <div class="stack">
+        <div class="card stack">
+          <HallRing names={hall.seats.map(courtier => courtier.name)} my_seat={@my_seat}/>
+          <NextGame code={code} hall={hall} host_name={host_name}/>
+        </div>
+        <TalkPanel code={code}/>
       </div>
       <div class="stack">
         <Invitation code={code}/>

@@ -1,0 +1,27 @@
+// What the courtiers say to one another, during a game and between games.
+import server/backend { Tx, User }
+import ./access
+import ./account
+import ./state { Remark, State }
+
+pub type Words = state.Words
+
+pub data HeardRemark { key id: Text, speaker: Text, words: Text, is_mine: Bool }
+
+const remarks_kept = 200
+
+// The oldest is first.
+export query listen(user: User, db: State, code: Text) -> List<HeardRemark> {
+  access.remarks(db, user, code).map((((_, id), remark)) => HeardRemark {
+    id,
+    speaker: remark.speaker.name,
+    words: remark.words,
+    is_mine: remark.speaker.id == user.id,
+  })
+}
+
+export mutation say(user: User, edit db: State, edit tx: Tx, code: Text, words: Words) {
+  earlier = access.remarks(db, user, code)
+  if earlier.size >= remarks_kept { db.remarks.remove(earlier[0].0) }
+  db.remarks.insert((code, tx.new_id()), Remark { speaker: account.as_courtier(db, user), words })
+}
