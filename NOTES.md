@@ -17,7 +17,8 @@
   Anyone else can only knock or leave, and only for themselves.
 - The host knows no more about a game than any other courtier does.
 - Only a court's seated courtiers read or add to its talk, and nobody speaks in another's name.
-- Only a game's players see that game.
+- Only a game's players see that game. Once it's over, the rest of their court sees who the forger
+  was and which side won.
 
 **The game**
 - A game has a ring of 4 to 10 courtiers. Exactly one is the forger, chosen at random. Neither the

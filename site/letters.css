@@ -39,7 +39,7 @@
 .waiting { display: grid; justify-items: center; gap: .5rem; padding-block: 1rem; text-align: center }
 .waiting > * { margin: 0 }
 .waiting > svg { width: 2rem; height: 2rem; color: var(--primary-text) }
-@keyframes arrive { from { opacity: 0; pointer-events: none } 95% { pointer-events: none } }
+@keyframes arrive { from { opacity: .2; pointer-events: none } 95% { pointer-events: none } }
 @keyframes unfold { from { scale: 1 .35; opacity: .4 } }
 
 /* Radio buttons drawn as tiles. */

@@ -5,7 +5,8 @@ import server/backend { User }
 import server/private_rows
 import ../share/ring { Seat }
 import ../share/sight { Sight }
-import ./court { Court }
+import ../share/verdict { Outcome }
+import ./court { Court, Courtier }
 import ./game { Game }
 import ./state { Remark, State }
 
@@ -71,6 +72,26 @@ pub fn game_in_play(db: State, user: User, code: Str) -> Int? {
   number = entered_court(db, user, code).game_count
   game = try game_at_court(db, user, code, number)
   if game.is_over() { none } else { number }
+}
+
+// What the whole court may know of a game once it's over, even those who didn't play in it.
+pub data FinishedGame { number: Int, courtiers: List<Courtier>, forger: Seat, outcome: Outcome }
+
+// The oldest is first.
+pub fn finished_games(db: State, user: User, code: Str) -> List<FinishedGame> {
+  var finished = List<FinishedGame>()
+  for number in 1..=entered_court(db, user, code).game_count {
+    game = game_at_court(db, user, code, number) else panic("a court keeps all of its games")
+    ending = game.ending() else continue
+    finished.push(FinishedGame {
+      number,
+      courtiers: game.courtiers(),
+      forger: ending.forger,
+      outcome: ending.outcome(),
+    })
+  }
+
+  finished
 }
 
 // The ring stays as it is while a game is played in it.

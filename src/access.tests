@@ -1,12 +1,13 @@
 import server/access_test { Customer }
-import server/scenarios { wait }
+import server/scenarios { TestClient, wait }
 import ../share/letters { Original }
 import ./account { joined }
+import ./chronicle
+import ./courts
+import ./games
 import ./main { play }
 import ./parties { Party, hall_of, party_of, seat_guest }
-import ./games
 import ./seating
-import ./courts
 
 with scenarios
 
@@ -21,19 +22,34 @@ test "each route keeps users apart" {
   ])
 }
 
-// This is called for each of two users, on one server.
+// This is called for each of two hosts, on one server. Each gets a court in every state.
 fn set_up_users(name: Str) -> Customer {
   Party { code, people } = party_of([name, "{name}-2", "{name}-3", "{name}-4"])
   for guest in ["a", "b"] { joined("{name}-{guest}").send(Server.seating.knock(code)) }
   people[0].send(Server.seating.dismiss(code, hall_of(people[0], code).door[0].id))
-  in_play = people[0].send(Server.courts.open("{name}'s other court"))
-  for guest in people[1..] { seat_guest(people[0], in_play, guest) }
-  _ = people[0].send(Server.games.begin(in_play))
-  people[0].send(Server.games.make_move(in_play, 1, 0, :seal(Original { gate: :rose, wax: 2 })))
-  people[0].send(Server.games.ring_bell(in_play, 1, 0))
-  wait(1m)
+  finish_a_game(people[0], name)
+  stall_a_game(people, name)
 
   signed_out = joined("old-{name}")
   expect signed_out.post("/_calls/sign_out", "").status() == 204
   Customer { people, refused: [(signed_out, "/_calls/account/my_name")] }
+}
+
+fn finish_a_game(host: TestClient, name: Str) {
+  code = host.send(Server.courts.open("{name}'s old court"))
+  for _ in 0..3 { host.send(Server.seating.add_automaton(code)) }
+  _ = host.send(Server.games.begin(code))
+  Party { code, people: [host] }.play_until(15)
+  expect host.send(Server.chronicle.read(code)).games.size == 1
+}
+
+// Only the host has moved, and the bell has run out.
+fn stall_a_game(people: [TestClient], name: Str) {
+  host = people[0]
+  code = host.send(Server.courts.open("{name}'s slow court"))
+  for guest in people[1..] { seat_guest(host, code, guest) }
+  _ = host.send(Server.games.begin(code))
+  host.send(Server.games.make_move(code, 1, 0, :seal(Original { gate: :rose, wax: 2 })))
+  host.send(Server.games.ring_bell(code, 1, 0))
+  wait(1m)
 }

@@ -44,6 +44,8 @@ pub fn Game.new(courtiers: [Courtier], forger: Seat) -> Game {
 
 pub fn Game.is_over(self) -> Bool { @step == final_step }
 
+pub fn Game.courtiers(self) -> List<Courtier> { @players.map(player => player.courtier) }
+
 pub fn Game.seat_of(self, id: Str) -> Seat? {
   claim if result is some(seat) { seat < @players.size and @players[seat].courtier.id == id }
 

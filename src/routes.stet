@@ -2,6 +2,7 @@
 import server/backend
 import server/http
 import ./account
+import ./chronicle
 import ./courts
 import ./games
 import ./seating
@@ -13,6 +14,7 @@ pub fn config() -> http.Config { http.Config {} }
 // A file's add_routes serves its queries and mutations.
 pub fn add(edit router: backend.Router) {
   account.add_routes(edit router)
+  chronicle.add_routes(edit router)
   courts.add_routes(edit router)
   games.add_routes(edit router)
   seating.add_routes(edit router)

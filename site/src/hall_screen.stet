@@ -8,10 +8,12 @@ import ../../share/ring { min_seats }
 import ../../src/courts
 import ../../src/games
 import ../../src/seating { Hall, Visit }
+import ./chronicle_section { ChronicleSection }
 import ./layout { Seal, Shell }
 import ./ring_drawing { HallRing }
 import ./seating_lists { DoorList, SeatList }
 import ./talk_panel { TalkPanel }
+import ../../src/chronicle
 
 view CourtScreen(code: Text) at "/courts/{code}" in Shell {
   live visit = await Server.seating.visit(code)
@@ -42,6 +44,7 @@ view Door(code: Str, visit: Visit) {
 
 view GreatHall(code: Str, name: Str, host_name: Str, hall: Hall) {
   live my_seat = hall.seats.find_where(courtier => courtier.id == hall.my_id) else 0
+  live chronicle = Server.chronicle.read(code)
 
   <main class="flow">
     <header>
@@ -66,6 +69,9 @@ view GreatHall(code: Str, name: Str, host_name: Str, hall: Hall) {
         <SeatList code={code} hall={hall}/>
       </div>
     </div>
+    if @chronicle is some(chronicle) and not chronicle.games.is_empty() {
+      <ChronicleSection code={code} chronicle={chronicle}/>
+    }
   </main>
 }
 

@@ -1,0 +1,55 @@
+import test_tabs { css }
+import server/scenarios
+import ../share/steps { Move }
+import ./account { joined }
+import ./court { Courtier }
+import ./main { play }
+import ./parties { begun_party, seat_guest }
+
+with scenarios
+
+fn finished(forger: Int, outcome: Outcome, names: [Str]) -> FinishedGame {
+  FinishedGame {
+    number: 1,
+    courtiers: names.map(name => Courtier { id: name, name }),
+    forger,
+    outcome,
+  }
+}
+
+test "standings follow people from seat to seat, and give a win to the whole winning side" {
+  rows = standings([
+    finished(0, :escaped, ["Ann", "Bo", "Cy", "Di"]),
+    finished(0, :unmasked, ["Bo", "Ann", "Cy", "Di"]),
+    finished(2, :plot_failed, ["Ann", "Ed", "Cy", "Di"]),
+  ])
+
+  expect rows.map(row => "{row.name} {row.wins}/{row.games} {row.escapes}")
+    == ["Ann 3/3 1", "Bo 0/2 0", "Cy 1/3 0", "Di 2/3 0", "Ed 1/1 0"]
+}
+
+test "the hall lists a game once it's over, and links to it only for its players" with test_tabs {
+  play(() => {
+    (party, ed) = (begun_party(), joined("Ed"))
+    forger = party.forger()
+    for step in [1, 2] {
+      party.play_until(step)
+      for move in [Move.open, Move.pass(:raven)] { party.move(forger, move) }
+    }
+
+    party.play_until(14)
+    expect party.people[0].send(Server.chronicle.read(party.code))
+      == Chronicle { standings: [], games: [] }
+    party.play_until(15)
+    expect ed.send(Server.chronicle.read(party.code)) fails e and e.kind is :forbidden
+    seat_guest(party.people[0], party.code, ed)
+
+    (tab, name) = (party.people[1].open_tab("/courts/{party.code}"), party.sight(0).name_of(forger))
+    expect tab.texts(css(".standings tbody td"))[..4] == [copy name, "1", "1", "1"]
+    expect tab.texts(css(".standings tbody td"))[5..8] == ["0", "1", "0"]
+    expect tab.texts(css(".past-games strong")) == ["{name} got away with it"]
+    expect not ed.open_tab("/courts/{party.code}").is_visible("Read the record of game 1")
+    tab.click("Read the record of game 1")
+    expect tab.is_visible("{name} was the forger")
+  })
+}
