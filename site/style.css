@@ -73,3 +73,9 @@ h3 { font-size: 1.15rem }
 .remarks p { margin: 0 0 .35rem }
 .remark strong { margin-inline-end: .2rem }
 .remark.mine strong { color: var(--primary-text) }
+
+/* The rules */
+.rules { width: min(100vw, 30rem) }
+.rules li { margin-block: .4rem }
+.pitch .ghost { margin-inline-start: -.75rem }
+@media (width < 40rem) { header .rules-label { display: none } }

@@ -1,4 +1,4 @@
-import test_tabs { BrowserTab, open_tab }
+import test_tabs { BrowserTab, css, open_tab }
 import server/scenarios { TestClient, anonymous, as_user }
 import ./main { play }
 
@@ -47,5 +47,15 @@ test "nobody can join under a name that's taken, even in other capitals" with te
     tab.type("Name", "Lady Ann")
     tab.click("Join")
     expect tab.is_visible("Welcome, Lady Ann")
+  })
+}
+
+test "a visitor can read the rules before joining" with test_tabs {
+  play(() => {
+    tab = open_tab("/")
+    tab.click("How to play")
+    expect tab.has_text(css("dialog"), "The forger wins by changing at least 2 letters")
+    tab.click("Close the rules")
+    expect tab.count(css("dialog")) == 0
   })
 }

@@ -4,6 +4,7 @@ import icons { Icon }
 import widgets/dialog
 import widgets/toasts
 import ../../src/account
+import ./how_to_play { HowToPlay }
 import ./sign_in { SignInAgain }
 
 // Goes around every screen, including the sign-in form.
@@ -28,6 +29,7 @@ pub view Shell(children: view()) in Layout {
     <header>
       <a class="brand" href="/"><Seal/>"Too Much Wax"</a>
       <div class="row end">
+        <HowToPlay/>
         <a class="button ghost" href="/account" aria-label="Your account">
           <Avatar name={@name}/>
           <span class="wide-only">{@name}</span>

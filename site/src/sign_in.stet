@@ -2,6 +2,7 @@
 // follows an invitation arrives at that court.
 import calls
 import ../../src/account
+import ./how_to_play { HowToPlay }
 import ./layout { Field, Seal }
 
 pub view Welcome() {
@@ -13,6 +14,7 @@ pub view Welcome() {
         "Every letter at court passes through two pairs of hands, and either may be the forger's. A broken seal can be mended, but it always comes back a little heavier."
       </p>
       <p class="muted">"A game of secret roles for 4 to 10 courtiers, in three rounds."</p>
+      <div><HowToPlay/></div>
     </div>
     <AccountForms/>
   </main>
