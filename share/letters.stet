@@ -1,10 +1,10 @@
 // A letter, and what its couriers can do to it. Weights are in drams of wax.
 
-pub table Gate | title: Str {
-  crown        | "Crown Gate"
-  raven        | "Raven Gate"
-  river        | "River Gate"
-  rose         | "Rose Gate"
+pub table Gate | emblem: Str | title: Str {
+  crown        | "Crown"     | "Crown Gate"
+  raven        | "Raven"     | "Raven Gate"
+  river        | "River"     | "River Gate"
+  rose         | "Rose"      | "Rose Gate"
 }
 
 pub const max_wax = 5

@@ -25,6 +25,8 @@
   font: italic 1.1rem var(--font-heading); animation: unfold .4s ease-out;
 }
 .paper p { margin: 0 }
+.summons { text-align: center }
+.summons h3 { margin: 0; color: #9b1c24; font-size: 1.45rem }
 .words { display: grid; justify-items: center; font-size: 1.8rem }
 .words del { font-size: 1.1rem; text-decoration-color: #9b1c24; text-decoration-thickness: 2px }
 .signature { text-align: end }
@@ -32,7 +34,8 @@
 
 /* A new step fades in, and takes no clicks meanwhile, so a double click can't make two moves. */
 .desk { display: grid; gap: 1.25rem; animation: arrive .45s ease-out }
-.desk > * { margin: 0; min-width: 0 }
+.desk > * { margin-block: 0; min-width: 0 }
+.summons + footer { animation: arrive .45s ease-out }
 .desk > footer { display: flex; flex-wrap: wrap; justify-content: end; gap: .6rem; padding-top: 1rem; border-top: 1px solid var(--border) }
 .desk > footer button { min-height: 2.6rem; padding-inline: 1.1rem }
 .desk-top { display: grid; grid-template-columns: repeat(auto-fit, minmax(min(100%, 16rem), 1fr)); align-items: center; gap: 1.75rem }

@@ -1,8 +1,9 @@
 /* Telling a story, the record of what was told, and the verdict. */
 .story { display: grid; gap: .35rem; margin: 0; padding: 0; list-style: none }
-.story li { display: grid; grid-template-columns: minmax(0, 1fr) 7.5rem 15rem 3.2rem; align-items: center; gap: .5rem; margin: 0; padding: .35rem .5rem; border-radius: var(--radius) }
+.story li { display: grid; grid-template-columns: minmax(0, 1fr) 7.5rem 13.5rem 2.9rem; align-items: center; gap: .5rem; margin: 0; padding: .35rem .5rem; border-radius: var(--radius) }
 .story select { width: 100% }
 .story .badge:empty { visibility: hidden }
+.story .hint { grid-column: 1 / -1; color: var(--primary-text) }
 .untrue { background: color-mix(in srgb, var(--primary) 9%, transparent) }
 
 .record h2, .record h3 { margin: 0 }
@@ -35,7 +36,8 @@
   .story li > span:first-child { grid-column: 1 / -1; grid-row: 1 }
   .story .badge { grid-column: 2; grid-row: 1; justify-self: end }
   .stops { grid-template-columns: 1fr; gap: .25rem }
-  .stops > li { grid-template-columns: minmax(0, 1fr) auto; padding-block: .3rem }
-  .stops > li > :nth-child(n + 3) { grid-column: 1 / -1 }
+  .stops > li { grid-template-columns: minmax(0, 1fr) auto 8.2rem; align-items: center; column-gap: .6rem; padding-block: .3rem; font-size: .85rem }
+  .stops .drops { display: none }
+  .stops .truth { grid-column: 1 / -1 }
   .stops > li + li::before { content: none }
 }

@@ -8,6 +8,7 @@
 :root {
   --background: light-dark(#f5eddc, #191412);
   --card: light-dark(#fffbf1, #241d1a);
+  --popover: var(--card);
   --secondary: light-dark(#f1e7d3, #382d28);
   --border: light-dark(#e2d5ba, #3b302b);
   --font-heading: "Iowan Old Style", "Palatino Linotype", Palatino, Georgia, "Liberation Serif", serif;
@@ -62,8 +63,17 @@ h3 { font-size: 1.15rem }
 .bell-pull { justify-content: center }
 .role { padding-block: .2rem }
 .role summary svg { color: var(--primary-text) }
+.role h3 { margin-block: 0 .25rem }
 .role p { margin-block: 0 .75rem }
+#game-heading { scroll-margin-top: 5rem }
+
+/* It floats, so that it's seen wherever they've scrolled to, and doesn't move their buttons. */
+.bell-warning { position: fixed; z-index: 100; inset: .5rem .5rem auto; align-items: center; max-width: 58rem; margin-inline: auto; border: 1px solid var(--input); box-shadow: 0 6px 24px #0004 }
+
 @media (width < 60rem) { .game-board { grid-template-columns: minmax(0, 1fr) } }
+
+/* The talk stays in view beside a long record, even in a short window. */
+@media (width >= 60rem) { .game-board > aside { position: sticky; top: min(4rem, 100dvh - 52rem) } }
 
 /* Talk */
 .talk { --gap: .6rem }
@@ -75,7 +85,9 @@ h3 { font-size: 1.15rem }
 .remark.mine strong { color: var(--primary-text) }
 
 /* The rules */
-.rules { width: min(100vw, 30rem) }
+.rules { width: min(100vw, 30rem); white-space: normal }
+.rules h3 { margin-block: .5rem -.75rem }
+.rules ol { margin-block: -.5rem }
 .rules li { margin-block: .4rem }
 .pitch .ghost { margin-inline-start: -.75rem }
 @media (width < 40rem) { header .rules-label { display: none } }

@@ -1,7 +1,7 @@
 // Scenes of a game, played through the page.
 import test_tabs { css, role }
 import server/scenarios { wait }
-import ../share/letters { Account }
+import ../share/letters { Account, Original }
 import ../share/steps { Move }
 import ./main { play }
 import ./parties { Party, begun_party, party_of }
@@ -17,7 +17,8 @@ test "when the host begins, everyone in the hall goes to the game and learns the
     tabs[0].click("Begin the game")
     wait(2s)
     for seat, tab in tabs {
-      tab.click("Your secret role")
+      expect not tab.has_text(css(".desk"), "You are")
+      tab.click("Break the seal")
       expect tab.is_visible("You are the forger.") == (seat == party.forger())
       expect tab.is_visible("You are an honest courtier.") == (seat != party.forger())
     }
@@ -32,6 +33,7 @@ test "a courtier seals a letter, and is told who is still writing" {
   play(() => {
     party = begun_party()
     tab = party.game_tab(2)
+    for button in ["Break the seal", "Burn it, and begin"] { tab.click(button) }
     expect tab.texts(css(".route li")) == ["You", "Di", "Ann", "Bo"]
     expect tab.title() == "Your move · Friday" and tab.is_disabled("Seal and send")
     tab.click("Raven Gate")
@@ -125,23 +127,23 @@ test "stories start as the truth, and the record shows where a lie breaks with t
     wait(2s)
     expect di.texts(css(".trail:nth-child(1) .stops strong")) == ["Ann", "Bo", "Cy", "Di"]
     expect di.texts(css(".trail:nth-child(1) .told")) == [
-      "1 dram", "wrote Rose Gate", "1 dram", "left it sealed", "2 drams", "left it sealed",
-      "2 drams", "received Rose Gate",
+      "1 dram", "wrote Rose", "1 dram", "left it sealed", "2 drams", "left it sealed",
+      "2 drams", "received Rose",
     ]
     expect di.texts(css(".dispute")) == [
       "Too much wax: it left Bo at 1 dram, but reached Cy at 2.",
-      "The gate changed: Bo and Ann name different ones, and nobody opened it in between.",
+      "Bo and Ann name different gates, and nobody opened it in between.",
     ]
     expect di.texts(css(".in-dispute strong")) == ["Bo", "Cy", "Bo", "Ann"]
     expect di.texts(css(".clashes li")) == ["Bo against Cy: 1 dispute", "Ann against Bo: 1 dispute"]
-    expect di.count(css(".thread")) == 2
+    expect di.count(css(".thread")) == 2 and di.texts(role(:tab)) == ["Round 1 2"]
 
     bo.click("Your own notes")
     expect bo.texts(css(".notes li")) == [
       "My letter left at 2 drams, and named the Rose Gate.",
       "Ann's letter came at 1 dram. You opened it, and read the Rose Gate.",
       "Di's letter came at 4 drams. You didn't open it.",
-      "Cy's letter was delivered at 3 drams, and named the Rose Gate.",
+      "Cy's letter arrived at 3 drams, and named the Rose Gate.",
     ]
   })
 }
@@ -196,6 +198,7 @@ test "the court votes in secret, unmasks the forger, and sees what was forged" {
     expect tab.texts(css(".votes small"))[1] == "Named by {name}"
     expect tab.texts(css(".truth")) == ["Forged it to the Raven Gate"]
     expect tab.texts(css("h3:has(.badge)")) == ["{name_at(forger + 3)}'s letter Forged"]
+    expect tab.count(css(".trail:first-child .dispute")) == 1
     expect tab.is_visible(role(:img, "{name} was the forger"))
 
     _ = party.people[0].send(Server.games.begin(party.code))
@@ -231,5 +234,17 @@ test "the verdict shows up each lie" {
     party.play_until(15)
     expect party.game_tab(1).texts(css(".truth"))
       == ["Really saw the Rose Gate", "Really 4 drams", "Really left it sealed"]
+  })
+}
+
+test "a hidden tab's title says when it's time to move" {
+  play(() => {
+    party = begun_party()
+    party.move(0, :seal(Original { gate: :rose, wax: 1 }))
+    tab = party.game_tab(0)
+    tab.hide()
+    party.play_until(1)
+    wait(20s)
+    expect tab.title() == "Your move · Friday"
   })
 }

@@ -49,7 +49,7 @@ test "one person can play a whole game with three automata" with scenarios, test
     expect tab.is_disabled("Begin the game") and tab.is_visible("A game needs 3 more courtiers.")
     for _ in 0..3 { tab.click("Add an automaton") }
     expect tab.texts(css(".ring .name")) == ["Ann", "Brass Owl", "Tin Herald", "Lady Cog"]
-    tab.click("Begin the game")
+    for button in ["Begin the game", "Break the seal", "Burn it, and begin"] { tab.click(button) }
     for ending in ["Ready for round 2", "Ready for round 3", "Suspect Lady Cog"] {
       for button in [
         "Crown Gate",

@@ -22,7 +22,7 @@ pub view BellPull(code: Str, number: Int, sight: Sight) {
 }
 
 pub view BellWarning(code: Str, number: Int, ends: Moment) {
-  <div class="alert warning row">
+  <div class="alert warning row bell-warning">
     <strong role="alert">"Answer the bell or move, or a stand-in may play for you."</strong>
     <Countdown ends={ends}/>
     <button class="end" on.click={await Server.games.answer_bell(code, number)}>

@@ -14,7 +14,7 @@ pub view ChronicleSection(code: Str, chronicle: Chronicle) {
     chronicle.standings,
     standing => standing.id,
     @columns,
-    default_sort: "-wins,name",
+    default_sort: "-wins",
     is_paged: false,
   )
 

@@ -6,6 +6,7 @@ import ../../share/steps { Move }
 import ../../src/games
 import ./absence_notices { AwayDesk, BellPull, BellWarning }
 import ./letter_desks { CourierDesk, SealingDesk }
+import ./secret_role { Summons }
 import ./story_desk { StoryDesk }
 import ./verdict_desks { VotingDesk }
 
@@ -29,7 +30,10 @@ pub view Desk(code: Str, number: Int, sight: Sight) {
 }
 
 view NextMove(sight: Sight, on.move: Move) {
+  var knows_role = sight.step > 0
+
   match sight.phase() {
+    :sealing if not @knows_role => <Summons sight={sight} on.accept={@knows_role = true}/>
     :sealing => <SealingDesk sight={sight} on.move={await on.move(value)}/>
     :first_leg | :second_leg => {
       note = sight.note(sight.round(), sight.phase().post()) else return

@@ -1,9 +1,8 @@
 // A game as one of its players sees it.
-import icons { Icon }
+import tab
 import ../../share/ring { round_count }
 import ../../share/sight { Sight }
 import ../../share/steps { Phase }
-import ../../share/verdict { forgeries_needed }
 import ../../src/games
 import ../../src/seating
 import ./absence_notices { StepAwayButton }
@@ -11,6 +10,7 @@ import ./desk { Desk }
 import ./layout { Shell }
 import ./record { Record }
 import ./ring_drawing { GameRing }
+import ./secret_role { RoleReminder }
 import ./talk_panel { TalkPanel }
 import ./verdict_desks { Verdict }
 
@@ -18,12 +18,30 @@ view GameScreen(code: Text, number: Int) at "/courts/{code}/games/{number}" in S
   live visit = await Server.seating.visit(code)
   live sight = await Server.games.watch(code, number)
   live is_my_move = @sight.ending is none and not @sight.has_moved()
+  live step = @sight.step
+
+  // They may have scrolled down to the record, or to the talk.
+  task show_new_step {
+    restart on @step
+
+    Window.scroll_into_view("game-heading")
+  }
+
+  // A hidden tab doesn't follow changes, and its title should still say when to come back.
+  task check_while_hidden {
+    run while not tab.visible and @sight.ending is none
+
+    loop {
+      await sleep(15s)
+      Server.refresh()
+    }
+  }
 
   <title>
     {if @is_my_move { "Your move · {@visit.name}" } else { @visit.name }}
   </title>
   <main class="flow game">
-    <header>
+    <header id="game-heading">
       <hgroup>
         <p><a href="/courts/{code}">{@visit.name}</a> " · Game {number}"</p>
         <h1>
@@ -36,18 +54,11 @@ view GameScreen(code: Text, number: Int) at "/courts/{code}/games/{number}" in S
       </hgroup>
       if @sight.ending is none { <Progress sight={@sight}/> }
     </header>
-    if @sight.ending is none { <Role sight={@sight}/> }
     <div class="game-board">
       <div class="stack">
         if @sight.ending is some(ending) {
           <Verdict sight={@sight} ending={ending}>
-            if @visit.hall?.game_in_play is some(next) {
-              <a class="button primary" href="/courts/{code}/games/{next}">
-                "Game {next} has begun. Take your seat"
-              </a>
-            } else {
-              <a class="button" href="/courts/{code}">"Back to the hall, to play again"</a>
-            }
+            <WayOn code={code} next_game={@visit.hall?.game_in_play}/>
           </Verdict>
         } else {
           <Desk key={@sight.step} code={code} number={number} sight={@sight}/>
@@ -55,6 +66,7 @@ view GameScreen(code: Text, number: Int) at "/courts/{code}/games/{number}" in S
         <Record key={@sight.stories.size} sight={@sight}/>
       </div>
       <aside class="stack">
+        if @sight.ending is none { <RoleReminder key={@step} sight={@sight}/> }
         <div class="card ring-card">
           <GameRing sight={@sight}/>
           if @sight.ending is none and not @sight.is_away() {
@@ -65,6 +77,16 @@ view GameScreen(code: Text, number: Int) at "/courts/{code}/games/{number}" in S
       </aside>
     </div>
   </main>
+}
+
+view WayOn(code: Str, next_game: Int?) {
+  if next_game is some(number) {
+    <a class="button primary" href="/courts/{code}/games/{number}">
+      "Game {number} has begun. Take your seat"
+    </a>
+  } else {
+    <a class="button" href="/courts/{code}">"Back to the hall, to play again"</a>
+  }
 }
 
 table phase_title(phase: Phase) -> Str {
@@ -86,23 +108,4 @@ view Progress(sight: Sight) {
       </li>
     }
   </ol>
-}
-
-// Friends may be sitting side by side, so this starts folded, and looks the same for both roles.
-view Role(sight: Sight) {
-  <details class="card role">
-    <summary><Icon name={icons.venetian_mask}/>"Your secret role"</summary>
-    if sight.is_forger {
-      <p>
-        <strong>"You are the forger."</strong>
-        " Open the letters that you carry and change their gates. To win, forge {forgeries_needed} and survive the vote."
-      </p>
-      <p class="muted">"Forged so far: {sight.my_forgeries()} of {forgeries_needed}"</p>
-    } else {
-      <p>
-        <strong>"You are an honest courtier."</strong>
-        " Watch the wax, compare everyone's stories, and vote out the forger after the third round."
-      </p>
-    }
-  </details>
 }

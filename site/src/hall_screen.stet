@@ -57,16 +57,16 @@ view GreatHall(code: Str, name: Str, host_name: Str, hall: Hall) {
     </header>
     <div class="columns">
       <div class="stack">
+        <Invitation code={code}/>
+        if not hall.door.is_empty() { <DoorList code={code} hall={hall}/> }
+        <SeatList code={code} hall={hall}/>
+      </div>
+      <div class="stack">
         <div class="card stack">
           <HallRing names={hall.seats.map(courtier => courtier.name)} my_seat={@my_seat}/>
           <NextGame code={code} hall={hall} host_name={host_name}/>
         </div>
         <TalkPanel code={code}/>
-      </div>
-      <div class="stack">
-        <Invitation code={code}/>
-        if not hall.door.is_empty() { <DoorList code={code} hall={hall}/> }
-        <SeatList code={code} hall={hall}/>
       </div>
     </div>
     if @chronicle is some(chronicle) and not chronicle.games.is_empty() {

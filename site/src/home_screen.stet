@@ -44,7 +44,7 @@ view Home() at "/" in Shell {
         <button>"Go to its door"</button>
       </form>
     </div>
-    <section>
+    <div class="card stack">
       <h2>"Your courts"</h2>
       if @my_courts.is_empty() {
         <p class="empty">"You don't belong to a court yet."</p>
@@ -52,7 +52,7 @@ view Home() at "/" in Shell {
       <ul class="list courts">
         for court in @my_courts { <CourtRow court={court}/> }
       </ul>
-    </section>
+    </div>
   </main>
 }
 

@@ -16,7 +16,9 @@ pub view HowToPlay() {
       <div class="stack">
         <div class="row">
           <h2>"How to play"</h2>
-          <button class="icon ghost end" aria-label="Close the rules" on.click={@is_open = false}><Icon name={icons.x}/></button>
+          <button class="icon ghost end" aria-label="Close the rules" on.click={@is_open = false}>
+            <Icon name={icons.x}/>
+          </button>
         </div>
         <Rules/>
       </div>
@@ -25,15 +27,26 @@ pub view HowToPlay() {
 }
 
 view Rules() {
-  <p>"The court sits in a ring, and one of you is secretly a forger. Each of three rounds goes like this:"</p>
+  <p>
+    "The court sits in a ring, and one of you is secretly a forger. Each of three rounds goes like this:"
+  </p>
   <ol>
-    <li><strong>"Seal."</strong> " Write the name of a castle gate, and seal it with 1 to {max_wax} drams of wax."</li>
+    <li>
+      <strong>"Seal."</strong>
+      " Write the name of a castle gate, and seal it with 1 to {max_wax} drams of wax."
+    </li>
     <li>
       <strong>"Carry."</strong>
       " Each letter passes through the next two courtiers. They feel its weight, and may open it. Every opening adds one dram. Only the forger can change the gate."
     </li>
-    <li><strong>"Tell."</strong> " The third courtier receives the letter and reads it. Then everyone says what they weighed and read. Anyone may lie."</li>
-    <li><strong>"Debate."</strong> " The stories are set side by side, and any two that can't both be true are marked."</li>
+    <li>
+      <strong>"Tell."</strong>
+      " The third courtier receives the letter and reads it. Then everyone says what they weighed and read. Anyone may lie."
+    </li>
+    <li>
+      <strong>"Debate."</strong>
+      " The stories are set side by side, and any two that can't both be true are marked."
+    </li>
   </ol>
   <p>"The second round runs the other way around the ring. After the third, everyone votes."</p>
   <h3>"Who wins"</h3>
@@ -41,6 +54,10 @@ view Rules() {
     "The forger wins by changing at least {forgeries_needed} letters and not being accused. Otherwise the court wins. The most votes accuse, and a tie accuses nobody."
   </p>
   <h3>"Advice"</h3>
-  <p>"If you're honest, tell the truth. The forger is then one side of every dispute, and you only have to work out which."</p>
-  <p>"If you're the forger, every forgery will start a dispute. Try to have them all with the same neighbor, and be more convincing than they are."</p>
+  <p>
+    "If you're honest, tell the truth. The forger is then one side of every dispute, and you only have to work out which."
+  </p>
+  <p>
+    "If you're the forger, every forgery will start a dispute. Try to have them all with the same neighbor, and be more convincing than they are."
+  </p>
 }

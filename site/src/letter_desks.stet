@@ -11,7 +11,7 @@ pub view SealingDesk(sight: Sight, on.move: Move) {
 
   <hgroup>
     <h2>"Seal your letter"</h2>
-    <p>"Name any gate. Only you know how much wax you used, so you'll know if more turns up."</p>
+    <p>"Name any gate, and choose your wax in private. Each opening on the way will add a dram."</p>
   </hgroup>
   <Route sight={sight} post={:sender}/>
   <div class="desk-top">

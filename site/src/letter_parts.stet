@@ -12,8 +12,10 @@ pub view GateIcon(gate: Gate) {
   }
 }
 
-pub view GateName(gate: Gate) {
-  <span class="gate gate-{gate.name}"><GateIcon gate={gate}/>{gate.title}</span>
+pub view GateName(gate: Gate, is_short: Bool = false) {
+  <span class="gate gate-{gate.name}">
+    <GateIcon gate={gate}/>{if is_short { gate.emblem } else { gate.title }}
+  </span>
 }
 
 pub fn drams(weight: Int) -> Text { weight.with_noun("dram", "drams") }

@@ -10,6 +10,7 @@ import ./letter_parts { Drops, GateName, drams }
 // It starts at the latest stories, and its caller starts it over when there are new ones.
 pub view Record(sight: Sight) {
   var round = Round(max(0, sight.stories.size - 1))
+  live senders = if @round < sight.stories.size { disputed_first(sight, @round) } else { [] }
 
   <div class="card stack record">
     <tabs.Tabs
@@ -19,10 +20,10 @@ pub view Record(sight: Sight) {
       selected={@round}
       on.select={@round = value}
     >
-      view label(it) { "Round {it + 1}" }
+      view label(it) { <RoundLabel sight={sight} round={it}/> }
     </tabs.Tabs>
     <tabs.Panel id="rounds" class="stack">
-      if @round < sight.stories.size {
+      if not @senders.is_empty() {
         <h2>
           if sight.ending is none {
             "What the court was told"
@@ -31,7 +32,7 @@ pub view Record(sight: Sight) {
           }
         </h2>
         <ol class="trails">
-          for sender in 0..sight.faces.size key sender {
+          for sender in @senders {
             <LetterTrail sight={sight} round={@round} sender={sender}/>
           }
         </ol>
@@ -41,13 +42,27 @@ pub view Record(sight: Sight) {
   </div>
 }
 
+fn disputed_first(sight: Sight, round: Round) -> List<Seat> {
+  sight.seats().sorted_by(sender => stories.disputes(sight.trail(round, sender)).is_empty())
+}
+
+view RoundLabel(sight: Sight, round: Round) {
+  "Round {round + 1}"
+  if round < sight.stories.size {
+    count = sight.seats().sum(sender => stories.disputes(sight.trail(round, sender)).size)
+    if count > 0 {
+      " " <span class="badge danger" title="Disputes">{count}</span>
+    }
+  }
+}
+
 view LetterTrail(sight: Sight, round: Round, sender: Seat) {
   live trail = sight.trail(round, sender)
   live disputes = stories.disputes(@trail)
   live names = Post.all.map(post => sight.name_of(sight.handler(round, sender, post)))
   live letter = sight.ending.map(ending => ending.letters[round][sender])
 
-  <li class="trail" class.disputed={not @disputes.is_empty()}>
+  <li class="trail">
     <h3>
       "{@names[0]}'s letter "
       if @letter?.is_forged() == true { <span class="badge danger">"Forged"</span> }
@@ -75,9 +90,9 @@ view Told(account: Account, post: Post) {
     match post {
       :sender => "wrote "
       :recipient => "received "
-      else => if account.gate is none { "left it sealed" } else { "opened it " }
+      else => if account.gate is none { "left it sealed" } else { "opened it: " }
     }
-    if account.gate is some(gate) { <GateName gate={gate}/> }
+    if account.gate is some(gate) { <GateName gate={gate} is_short={true}/> }
   </span>
 }
 
@@ -104,7 +119,7 @@ fn describe(dispute: Dispute, trail: Trail, names: [Text]) -> Text {
       headline = if later.weight > passed { "Too much wax" } else { "Too little wax" }
       "{headline}: it left {first_name} at {drams(passed)}, but reached {second_name} at {later.weight}."
     }
-    :gate => "The gate changed: {first_name} and {second_name} name different ones, and nobody opened it in between."
+    :gate => "{first_name} and {second_name} name different gates, and nobody opened it in between."
   }
 }
 
@@ -132,7 +147,7 @@ fn recollection(note: Note, post: Post) -> Text {
 
   match post {
     :sender => "left at {weight}, and named the {gate.title}."
-    :recipient => "was delivered at {weight}, and named the {gate.title}."
+    :recipient => "arrived at {weight}, and named the {gate.title}."
     else => "came at {weight}. You opened it, and read the {gate.title}."
   }
 }

@@ -56,6 +56,12 @@ table heaviest_at(post: Post) -> Int {
   :recipient                => max_wax + 2
 }
 
+table how_known(post: Post) -> Str {
+  :sender                           => "I wrote"
+  :first_courier or :second_courier => "I opened"
+  :recipient                        => "I read"
+}
+
 view AccountFields(sight: Sight, post: Post, edit account: Account, truth: Account) {
   live letter = sight.letter_title(sight.round(), post)
 
@@ -65,7 +71,7 @@ view AccountFields(sight: Sight, post: Post, edit account: Account, truth: Accou
       match post {
         :sender => " left me at"
         :first_courier | :second_courier => " came to me at"
-        :recipient => " was delivered at"
+        :recipient => " arrived at"
       }
     </span>
     <select aria-label="{@letter}: weight" value={edit @account.weight}>
@@ -76,13 +82,16 @@ view AccountFields(sight: Sight, post: Post, edit account: Account, truth: Accou
     <select aria-label="{@letter}: gate" value={edit @account.gate}>
       if post.is_courier() { <option value="">"I left it sealed"</option> }
       for gate in Gate.all {
-        <option value={gate.name}>
-          if post.is_courier() { "I opened it: {gate.title}" } else { "It named the {gate.title}" }
-        </option>
+        <option value={gate.name}>"{how_known(post)}: {gate.title}"</option>
       }
     </select>
     <span class="badge danger">
       if @account != truth { "A lie" }
     </span>
+    if sight.note(sight.round(), post)?.forged_gate is some(forged) {
+      <small class="hint">
+        "You forged this one to the {forged.title}. No story admits that, but yours decides whose it will clash with."
+      </small>
+    }
   </li>
 }

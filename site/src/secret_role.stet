@@ -1,0 +1,50 @@
+// Tells a courtier their role. Friends may be sitting side by side, so it shows only when asked
+// for.
+import icons { Icon }
+import ../../share/sight { Sight }
+import ../../share/verdict { forgeries_needed }
+import ./letter_parts { Envelope }
+
+// This comes before a game's first move.
+pub view Summons(sight: Sight, on.accept) {
+  var is_open = false
+
+  <hgroup>
+    <h2>"A summons has come for you"</h2>
+    <p>"It holds your secret role. Open it where nobody else can see your screen."</p>
+  </hgroup>
+  if @is_open {
+    <div class="paper summons"><RoleText sight={sight}/></div>
+  } else {
+    <Envelope weight={4}/>
+  }
+  <footer>
+    <button class="primary" on.click={if @is_open { on.accept() } else { @is_open = true }}>
+      if @is_open { "Burn it, and begin" } else { "Break the seal" }
+    </button>
+  </footer>
+}
+
+pub view RoleReminder(sight: Sight) {
+  <details class="card role">
+    <summary><Icon name={icons.venetian_mask}/>"Your secret role"</summary>
+    <RoleText sight={sight}/>
+    if sight.is_forger {
+      <p class="muted">"Forged so far: {sight.my_forgeries()} of {forgeries_needed}"</p>
+    }
+  </details>
+}
+
+view RoleText(sight: Sight) {
+  if sight.is_forger {
+    <h3>"You are the forger."</h3>
+    <p>
+      "Open the letters that you carry, and change their gates. To win, forge {forgeries_needed} and survive the vote."
+    </p>
+  } else {
+    <h3>"You are an honest courtier."</h3>
+    <p>
+      "Watch the wax, compare everyone's stories, and vote out the forger after the third round."
+    </p>
+  }
+}
