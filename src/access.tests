@@ -1,8 +1,8 @@
 import server/access_test { Customer }
+import server/request_search
 import server/scenarios { TestClient, wait }
 import ../share/letters { Original }
 import ./account { joined }
-import ./chronicle
 import ./courts
 import ./games
 import ./main { play }
@@ -22,12 +22,20 @@ test "each route keeps users apart" {
   ])
 }
 
-// This is called for each of two hosts, on one server. Each gets a court in every state.
+// A seed takes half a minute, so all 128 would hold up every release.
+test "no request panics or breaks a rule" {
+  set_time_limit(10m)
+  request_search.run(play, u8(each(0..3)), set_up_users)
+}
+
+// This is called for each of two hosts, on one server. Each has a court that's between games, and
+// one that's in the middle of one.
 fn set_up_users(name: Str) -> Customer {
-  Party { code, people } = party_of([name, "{name}-2", "{name}-3", "{name}-4"])
+  party = party_of([name, "{name}-2", "{name}-3", "{name}-4"])
+  finish_a_game(party)
+  Party { code, people } = party
   for guest in ["a", "b"] { joined("{name}-{guest}").send(Server.seating.knock(code)) }
   people[0].send(Server.seating.dismiss(code, hall_of(people[0], code).door[0].id))
-  finish_a_game(people[0], name)
   stall_a_game(people, name)
 
   signed_out = joined("old-{name}")
@@ -35,12 +43,11 @@ fn set_up_users(name: Str) -> Customer {
   Customer { people, refused: [(signed_out, "/_calls/account/my_name")] }
 }
 
-fn finish_a_game(host: TestClient, name: Str) {
-  code = host.send(Server.courts.open("{name}'s old court"))
-  for _ in 0..3 { host.send(Server.seating.add_automaton(code)) }
-  _ = host.send(Server.games.begin(code))
-  Party { code, people: [host] }.play_until(15)
-  expect host.send(Server.chronicle.read(code)).games.size == 1
+// Stand-ins play for all but the host, which takes far fewer calls.
+fn finish_a_game(party: Party) {
+  _ = party.people[0].send(Server.games.begin(party.code))
+  for guest in party.people[1..] { guest.send(Server.games.set_away(party.code, 1, true)) }
+  Party { code: party.code, people: [party.people[0]] }.play_until(15)
 }
 
 // Only the host has moved, and the bell has run out.

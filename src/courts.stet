@@ -42,8 +42,8 @@ export mutation open(user: User, edit db: State, now: Now, name: CourtName) -> T
 export mutation close(user: User, edit db: State, code: Text) {
   _ = access.hosted_court(db, user, code)
   db.courts.remove(code)
-  for key in db.games.all().under(code).keys() { db.games.remove(key) }
-  for key in db.remarks.all().under(code).keys() { db.remarks.remove(key) }
+  _ = db.games.remove_range(:under(code))
+  _ = db.remarks.remove_range(:under(code))
 }
 
 fn unused_code(db: State) -> Text {

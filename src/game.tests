@@ -1,4 +1,5 @@
 import ../share/letters { Account }
+import ../share/ring { RingSize }
 
 // Five courtiers, of whom Cy, in seat 2, is the forger.
 pub fn new_game() -> Game {
@@ -7,7 +8,7 @@ pub fn new_game() -> Game {
 
 fn plain_move(step: Step, seat: Seat) -> Move {
   match phase_of(step) {
-    :sealing => :seal(Original { gate: :rose, wax: seat + 1 })
+    :sealing => :seal(Original { gate: :rose, wax: seat % 5 + 1 })
     :first_leg | :second_leg => :pass(none)
     :telling => :tell(Story { accounts: [Account { weight: 1, gate: :rose }; 4] })
     :debating => :ready
@@ -133,4 +134,73 @@ test "not even its own player can take back an opening, or change a move that's 
   }
 
   expect not now.follows(was, "Bo")
+}
+
+// ## A plain model
+
+// A letter as a thing that's handed around, and gets heavier.
+data Parcel { gate: Gate, weight: Int }
+
+// What one courtier would like to do in a round. A gate is only forged if they're the forger.
+data Plan { original: Original, first: Handling, second: Handling }
+
+fn hand_on(edit parcels: List<Parcel>, round: Int) {
+  if round == 1 {
+    parcels.push(parcels.remove(0))
+  } else {
+    parcels.insert(0, parcels.remove(parcels.size - 1))
+  }
+}
+
+// Does the same to the game and to the parcel, and checks what the courier is shown.
+fn carry(edit game: Game, seat: Seat, wish: Handling, edit parcel: Parcel) {
+  (step, round, post) = (game.step, round_of(game.step), phase_of(game.step).post())
+  expect game.sight(seat).note(round, post)?.account
+    == Account { weight: parcel.weight, gate: none }
+  if wish is not :unopened {
+    game.make_move(seat, step, :open)
+    expect game.sight(seat).note(round, post)?.account.gate == parcel.gate
+    parcel.weight += 1
+  }
+
+  forged = if seat == game.forger and wish != :forged(parcel.gate) {
+    wish.forged_gate()
+  } else {
+    none
+  }
+
+  game.make_move(seat, step, :pass(forged))
+  parcel.gate = forged else parcel.gate
+}
+
+test "a round matches letters that are passed from hand to hand" (
+  size: RingSize,
+  round: Round,
+  pick: u8,
+  plans: [Plan; 10],
+) {
+  var game = Game(
+    List.filled_by(size, seat => Courtier { id: "{seat}", name: "{seat}" }),
+    Seat(Int(pick) % size),
+  )
+  play_until(edit game, round * 5)
+  for seat in 0..size { game.make_move(seat, round * 5, :seal(plans[seat].original)) }
+
+  var parcels =
+    plans[..size].map(plan => Parcel { gate: plan.original.gate, weight: plan.original.wax })
+  hand_on(edit parcels, round)
+  for seat in 0..size {
+    carry(edit game, seat, plans[seat].first, edit parcels[seat])
+  }
+
+  hand_on(edit parcels, round)
+  for seat in 0..size {
+    carry(edit game, seat, plans[seat].second, edit parcels[seat])
+  }
+
+  hand_on(edit parcels, round)
+  for seat, parcel in parcels {
+    expect game.sight(seat).note(round, :recipient)?.account
+      == Account { weight: parcel.weight, gate: parcel.gate }
+  }
 }

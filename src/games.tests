@@ -1,10 +1,12 @@
 import tasks
-import server/scenarios { TestClient, anonymous, kill, start }
+import test_tabs
+import server/scenarios { TestClient, anonymous, kill, start, wait }
 import ../share/letters { Account, Original }
 import ./account { joined }
 import ./main { play }
 import ./parties { Party, begun_party, hall_of, party_of, seat_guest }
 import ./seating
+import ./talk
 import ./courts
 
 with scenarios
@@ -120,5 +122,39 @@ test "a game goes on from where it was after a restart" {
     start([])
     expect [0, 1, 2, 3].map(seat => party.sight(seat)) == before
     party.play_until(15)
+  })
+}
+
+test "a caller without the page can't send too much wax, a story with no gate, or a forgery" {
+  play(() => {
+    party = begun_party()
+    honest = party.people[(party.forger() + 1) % 4]
+    for (move, reason) in [
+      (`{"seal":{"gate":"rose","wax":6}}`, "Use from 1 to 5 drams of wax."),
+      (`{"seal":{"gate":"rose","wax":0}}`, "Use from 1 to 5 drams of wax."),
+      (
+        `{"tell":{"accounts":[{"weight":1},{"weight":1},{"weight":1},{"weight":1}]}}`,
+        "Name the gate",
+      ),
+    ] {
+      body: Text = "\{\"code\":\"{party.code}\",\"number\":1,\"step\":0,\"move\":{move}}"
+      expect honest.post("/_calls/games/make_move", body).contains(reason)
+    }
+
+    party.play_until(1)
+    honest.send(Server.games.make_move(party.code, 1, 1, :open))
+    expect honest.send(Server.games.make_move(party.code, 1, 1, :pass(:raven))) fails e
+      and e.message == "Only the forger can change a letter's gate."
+  })
+}
+
+test "a player is told when the host closes the court in the middle of a game" with test_tabs {
+  play(() => {
+    party = begun_party()
+    party.people[1].send(Server.talk.say(party.code, "Hello"))
+    tab = party.game_tab(1)
+    party.people[0].send(Server.courts.close(party.code))
+    wait(5s)
+    expect tab.is_visible("No court has that code. It may have been closed.")
   })
 }

@@ -73,6 +73,15 @@ test "when eleven guests are let in at once, nine get the seats that are left" {
   })
 }
 
+test "at most twenty people wait at a door" {
+  play(() => {
+    knocking = Server.seating.knock(party_of(["Ann"]).code)
+    for number in 0..20 { joined("Guest {number}").send(knocking) }
+    expect joined("Late").send(knocking) fails e
+      and e.message == "Too many people are waiting at this door."
+  })
+}
+
 test "a court that's closed is gone for everyone" {
   play(() => {
     Party { code, people } = party_of(["Ann", "Bo"])

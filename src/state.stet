@@ -53,11 +53,13 @@ pub State is saved_state.Stored {
     State { names, courts, games, remarks } = after
 
     only_own_name = names.all_changes(before.names, (id, _, _) => id == tx.user_id)
-    tx.guard_rule("nobody sets someone else's name", only_own_name)
+    kept_only_own_name = tx.keeps_rule("nobody sets someone else's name", only_own_name)
+    proved require kept_only_own_name
 
     is_own_court =
       courts.all_new_values(before.courts, court => court.host.id, id => id == tx.user_id)
-    tx.guard_rule("a court's host is whoever opened it", is_own_court)
+    kept_is_own_court = tx.keeps_rule("a court's host is whoever opened it", is_own_court)
+    proved require kept_is_own_court
 
     host_decides = courts.all_changes(before.courts, (_, old_court, new_court) => {
       was = old_court else return true
@@ -65,29 +67,47 @@ pub State is saved_state.Stored {
         or (new_court is some(now) and only_comes_or_goes(tx.user_id, was, now))
     })
 
-    tx.guard_rule("anyone but the host can only knock or leave", host_decides)
+    kept_host_decides = tx.keeps_rule("anyone but the host can only knock or leave", host_decides)
+    proved require kept_host_decides
+
+    // Otherwise a later court that got the same code could read them.
+    leaves_nothing = courts.all_changes(before.courts, (code, _, new_court) => {
+      new_court is not none or (games.count_under(code) == 0 and remarks.count_under(code) == 0)
+    })
+
+    kept_leaves_nothing =
+      tx.keeps_rule("a closed court's games and talk go with it", leaves_nothing)
+    proved require kept_leaves_nothing
+
+    host_begins = games.all_changes(before.games, ((code, _), old_row, new_row) => {
+      if new_row is none { return not courts.has(code) }
+      old_row is not none or courts.get(code)?.host.id == tx.user_id
+    })
+
+    kept_host_begins =
+      tx.keeps_rule("only the host begins a game, and it lasts as long as its court", host_begins)
+    proved require kept_host_begins
 
     is_played_fairly = games.all_changes(before.games, ((code, _), old_row, new_row) => {
       reader = private_rows.read_as(code)
-      match (old_row?.read(reader), new_row?.read(reader)) {
-        (some(was), some(now)) =>
-          now.follows(was, tx.user_id) and now.replaces_fairly(was, tx.user_id, tx.now)
-        (none, some(_)) => courts.get(code)?.host.id == tx.user_id
-        (_, none) => not courts.has(code)
-      }
+      was = old_row?.read(reader) else return true
+      row = new_row else return true
+      row.read(reader) is some(now)
+        and now.follows(was, tx.user_id)
+        and now.replaces_fairly(was, tx.user_id, tx.now)
     })
 
-    tx.guard_rule(
-      "the host begins a game, and each player adds only to their own moves",
-      is_played_fairly,
-    )
+    // This one is checked on each save. That a single move keeps it is proved in game.stet.
+    tx.guard_rule("each player adds only to their own moves", is_played_fairly)
 
     is_own_remark = remarks.all_changes(before.remarks, ((code, _), _, new_remark) => {
       remark = new_remark else return true
       remark.speaker.id == tx.user_id and courts.get(code)?.is_seated(tx.user_id) == true
     })
 
-    tx.guard_rule("only a seated courtier speaks, and only as themselves", is_own_remark)
+    kept_is_own_remark =
+      tx.keeps_rule("only a seated courtier speaks, and only as themselves", is_own_remark)
+    proved require kept_is_own_remark
   }
 }
 

@@ -52,7 +52,10 @@ test "anyone but the host can only knock or leave" {
   expect not may_change_court("ed", court => court.seats.push(courtier("ed")))
   expect not may_change_court("bo", court => court.seats.swap(1, 2))
   expect not may_change_court("bo", court => { court.host = courtier("bo") })
-  expect not is_allowed("bo", db => db.courts.remove("FRIDAY"))
+  expect not is_allowed("bo", db => {
+    db.courts.remove("FRIDAY")
+    db.games.remove(("FRIDAY", 1))
+  })
 }
 
 // Ann, Bo, Cy and Di have each sealed a letter, and Bo has opened Ann's.
@@ -74,11 +77,22 @@ fn may_save_game(user_id: Str, number: Int, game: Game) -> Bool {
   is_allowed(user_id, db => db.games.put(("FRIDAY", number), Private("FRIDAY", game)))
 }
 
-test "the host begins a game, and each player adds only to their own moves" {
+test "only the host begins a game, and it lasts as long as its court" {
   expect may_save_game("ann", 2, fresh_game(forger: 1))
   expect not may_save_game("bo", 2, fresh_game(forger: 1))
-  expect not may_save_game("ann", 1, fresh_game(forger: 0))
   expect not is_allowed("ann", db => db.games.remove(("FRIDAY", 1)))
+}
+
+test "a closed court's games and talk go with it" {
+  expect not is_allowed("ann", db => db.courts.remove("FRIDAY"))
+  expect is_allowed("ann", db => {
+    db.courts.remove("FRIDAY")
+    db.games.remove(("FRIDAY", 1))
+  })
+}
+
+test "each player adds only to their own moves" {
+  expect not may_save_game("ann", 1, fresh_game(forger: 0))
 
   var game = game_so_far()
   game.make_move(2, 1, :open)

@@ -30,6 +30,7 @@ pub view StoryDesk(sight: Sight, on.move: Move) {
   </hgroup>
   <ul class="story">
     for post in Post.all {
+      // allow(old-index): A story always has the same four accounts, in the same order.
       <AccountFields
         sight={sight}
         post={post}
