@@ -13,21 +13,22 @@ pub fn as_courtier(db: State, user: User) -> Courtier {
 
 export query my_name(user: User, db: State) -> Text { as_courtier(db, user).name }
 
-// The function that's passed last runs in the transaction that adds the user.
+// A phone's keyboard often puts a space after a name, so names are trimmed here and in `sign_in`.
 export mutation join(edit session: Session, name: UserName, password: Password) by anyone {
-  if automaton_names.any(taken => unicode.name_key(taken) == unicode.name_key(name)) {
+  trimmed = UserName.of(unicode.trim(name)) else fail calls.invalid("Enter a name.", field: "name")
+  if automaton_names.any(taken => unicode.name_key(taken) == unicode.name_key(trimmed)) {
     fail calls.invalid("That name is taken.").with_code("taken")
   }
 
-  backend.sign_up(edit session, name, password, database, (draft, user) => {
-    draft.state.names.insert(user.id, name)
+  backend.sign_up(edit session, trimmed, password, database, (draft, user) => {
+    draft.state.names.insert(user.id, trimmed)
   })
 }
 
 export mutation sign_in(edit session: Session, name: Text, password: Password) by anyone {
   safe to repeat
 
-  backend.sign_in(edit session, name, password, database)
+  backend.sign_in(edit session, unicode.trim(name), password, database)
 }
 
 export mutation change_password(

@@ -59,3 +59,15 @@ test "a visitor can read the rules before joining" with test_tabs {
     expect tab.count(css("dialog")) == 0
   })
 }
+
+test "a space around a name is ignored, and a name that can't be used is explained" with test_tabs {
+  play(() => {
+    tab = open_tab("/")
+    join_by_form(tab, "Ann/Bo")
+    expect tab.is_visible("Try a plainer name, with no slashes.")
+    tab.type("Name", "Ann ")
+    tab.click("Join")
+    expect tab.is_visible("Welcome, Ann")
+    anonymous().send(Server.account.sign_in(" Ann", "a-password"))
+  })
+}
