@@ -30,6 +30,11 @@ pub fn Court.is_at_door(self, id: Str) -> Bool { @door.any(courtier => courtier.
 
 // The same court, with this person neither seated nor waiting.
 pub fn Court.without(self, id: Str) -> Court {
+  // The store's rules use this too, so only these claims would notice if it removed anyone else.
+  claim result == Court { ..self, seats: result.seats, door: result.door }
+  claim every courtier in @seats { result.seats.has(courtier) == (courtier.id != id) }
+  claim every guest in @door { result.door.has(guest) == (guest.id != id) }
+
   Court {
     ..self,
     seats: @seats.filter(courtier => courtier.id != id),

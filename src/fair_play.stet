@@ -12,6 +12,7 @@ fn only_forger_forges(players: [Player], forger: Seat) -> Bool {
 }
 
 // A player is never behind the game or more than a move ahead, and their deeds match their steps.
+// In a round, those are sealing, carrying one letter, carrying another, and telling a story.
 fn Player.is_in_step(self, step: Step) -> Bool {
   step <= @steps_done <= step + 1
     and (@vote is not none) == (@steps_done == final_step)
@@ -67,7 +68,19 @@ fn keeps_handling(was: Handling, now: Handling, is_passed: Bool) -> Bool {
   now == was or (not is_passed and now is not :unopened)
 }
 
-// What one move does to the mover's own handling of one letter.
+// What one move does to the mover's own deeds.
+spec fn only_held_letter_changes(game: Game, seat: Seat, move: Move, moved: Player) -> Bool {
+  is_forger = seat == game.forger
+  every round: Round {
+    (was, now) = (game.players[seat].rounds[round], moved.rounds[round])
+    holds_first = game.step == step_of(round, :first_courier)
+    holds_second = game.step == step_of(round, :second_courier)
+    (was.original is none or now.original == was.original)
+      and is_handled(was.first, now.first, move, holds_first, is_forger)
+      and is_handled(was.second, now.second, move, holds_second, is_forger)
+  }
+}
+
 spec fn is_handled(
   was: Handling,
   now: Handling,

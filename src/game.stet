@@ -112,26 +112,7 @@ fn Game.check_step(self, step: Step) {
 
 fn Game.player_after(self, seat: Seat, move: Move) -> Player {
   require seat < @players.size and not @has_moved(seat) and not @is_over()
-  claim if succeeds {
-    every round: Round {
-      (was, now) = (@players[seat].rounds[round], result.rounds[round])
-      (was.original is none or now.original == was.original)
-        and is_handled(
-          was.first,
-          now.first,
-          move,
-          @step == step_of(round, :first_courier),
-          seat == @forger,
-        )
-        and is_handled(
-          was.second,
-          now.second,
-          move,
-          @step == step_of(round, :second_courier),
-          seat == @forger,
-        )
-    }
-  }
+  claim if succeeds { only_held_letter_changes(self, seat, move, result) }
 
   var player = copy @players[seat]
   edit deeds = player.rounds[round_of(@step)]

@@ -47,7 +47,7 @@ pub fn Game.ending(self) -> Ending? {
 }
 
 // ## What a sight depends on
-// These say what a courtier is entitled to know, without using the code above.
+// These say what a courtier is entitled to know, without using `sight` or `note`.
 
 // Everyone sees who is there and who has moved. They hear the bell, and the stories once all are
 // told.
@@ -91,6 +91,7 @@ pub proof fn sight_keeps_every_secret(a: Game, b: Game, seat: Seat) {
 
   claim if a.sight(seat) returns in_a and b.sight(seat) returns in_b { in_a == in_b }
 
+  // The two parts of a sight that are drawn from secrets agree, and the rest follows.
   prove every round: Round {
     every post: Post { a.note(seat, round, post) == b.note(seat, round, post) }
   }

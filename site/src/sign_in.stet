@@ -56,7 +56,10 @@ view JoinForm() {
       }
 
       if error.code == "taken" { fail calls.invalid("That name is taken.", field: "name") }
-      if error.code == "bad-name" { fail calls.invalid("Try a plainer name, with no slashes.", field: "name") }
+      if error.code == "bad-name" {
+        fail calls.invalid("Try a plainer name, with no slashes.", field: "name")
+      }
+
       fail error
     }
   }
