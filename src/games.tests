@@ -27,13 +27,15 @@ test "each game has one forger, and any seat can be it" {
   play(() => {
     Party { people, .. } = party_of(["Ann", "Bo", "Cy", "Di"])
     var forgers = Set<Int>()
-    for _ in 0..18 {
+    for _ in 0..100 {
+      if forgers.size == 4 { break }
       code = people[0].send(Server.courts.open("Again"))
       for guest in people[1..] { seat_guest(people[0], code, guest) }
       _ = people[0].send(Server.games.begin(code))
       sights = people.map(person => person.send(Server.games.watch(code, 1)))
       [sight] = sights.filter(it => it.is_forger) else panic("there should be exactly one")
       forgers.add(sight.my_seat)
+      people[0].send(Server.courts.close(code))
     }
 
     expect forgers.size == 4
