@@ -73,8 +73,8 @@ spec fn only_held_letter_changes(game: Game, seat: Seat, move: Move, moved: Play
   is_forger = seat == game.forger
   every round: Round {
     (was, now) = (game.players[seat].rounds[round], moved.rounds[round])
-    holds_first = game.step == step_of(round, :first_courier)
-    holds_second = game.step == step_of(round, :second_courier)
+    holds_first = game.step == step_at(round, 1)
+    holds_second = game.step == step_at(round, 2)
     (was.original is none or now.original == was.original)
       and is_handled(was.first, now.first, move, holds_first, is_forger)
       and is_handled(was.second, now.second, move, holds_second, is_forger)
@@ -102,17 +102,16 @@ spec fn letter_is_treated_fairly(
   round: Round,
   sender: Seat,
 ) -> Bool {
-  before = was.letter(round, sender) else return true
-  after = now.letter(round, sender) else return false
-  post = phase_of(was.step).post()
-  is_held = post.is_courier()
-    and round == round_of(was.step)
-    and ring.handler(was.players.size, round, sender, post) == seat
-  is_open = before.handling_at(post) is not :unopened
+  if was.sealed(round, sender) is none { return true }
+
+  place = was.step - step_at(round, 0)
+  is_held = 1 <= place <= 2 and was.along(round, sender, place) == seat
+  is_open = was.done_to(round, sender, place) is not :unopened
   added_wax = if is_held and not is_open and move is :open { 1 } else { 0 }
 
-  after.original == before.original
-    and after.weight_at(:recipient) == before.weight_at(:recipient) + added_wax
-    and (after.gate_at(:recipient) == before.gate_at(:recipient)
+  now.sealed(round, sender) == was.sealed(round, sender)
+    and now.weight_on_arrival(round, sender, 3)
+      == was.weight_on_arrival(round, sender, 3) + added_wax
+    and (now.gate_on_arrival(round, sender, 3) == was.gate_on_arrival(round, sender, 3)
       or (is_held and is_open and seat == was.forger))
 }

@@ -1,6 +1,7 @@
 // One game, from the first seal to the verdict. Its fields are private, since most are secret.
 part absence
 part fair_play
+part rule_book
 part secrets
 
 import calls
@@ -65,6 +66,10 @@ fn Game.has_moved(self, seat: Seat) -> Bool { @players[seat].steps_done > @step 
 // Puts a letter together from the deeds of its sender and its couriers. It's none until it's
 // sealed.
 fn Game.letter(self, round: Round, sender: Seat) -> Letter? {
+  require sender < @players.size
+  claim (result is none) == (@sealed(round, sender) is none)
+  claim if result is some(letter) { @is_letter_of(round, sender, letter) }
+
   first_courier = ring.handler(@players.size, round, sender, :first_courier)
   second_courier = ring.handler(@players.size, round, sender, :second_courier)
   Letter {

@@ -3,6 +3,12 @@ part of game
 
 pub fn Game.sight(self, seat: Seat) -> Sight {
   require seat < @players.size
+  claim result.my_seat == seat and result.is_forger == (seat == @forger) and result.step == @step
+  claim every round: Round {
+    every post: Post {
+      @is_true_note(seat, round, Int(post), result.notes[round][Int(post)])
+    }
+  }
 
   Sight {
     step: @step,
@@ -22,6 +28,9 @@ fn Player.face(self, step: Step) -> Face {
 
 // A note has the letter as it was when it came, so it says nothing of what later hands did.
 fn Game.note(self, seat: Seat, round: Round, post: Post) -> Note? {
+  require seat < @players.size
+  claim @is_true_note(seat, round, Int(post), result)
+
   if @step < step_of(round, post) { return none }
   letter = try @letter_with(seat, round, post)
   Note { account: letter.account_at(post), forged_gate: letter.handling_at(post).forged_gate() }
@@ -61,34 +70,49 @@ spec fn same_in_public(a: Game, b: Game) -> Bool {
         and in_a.is_away == in_b.is_away
         and (in_a.steps_done > a.step) == (in_b.steps_done > b.step)
         and every round: Round {
-          if a.step >= round * 5 + 4 { in_a.rounds[round].story == in_b.rounds[round].story }
+          if a.step >= step_at(round, 4) { in_a.rounds[round].story == in_b.rounds[round].story }
         }
     }
 }
 
 // A handler feels a letter's weight as it comes to them, and knows what they did with it. They read
 // its words only if they wrote it, opened it or had it delivered.
-spec fn same_to_handler(a: Letter?, b: Letter?, post: Post) -> Bool {
-  (some(in_a), some(in_b)) = (a, b) else return a is none and b is none
-  has_read = post is :sender | :recipient or in_a.handling_at(post) is not :unopened
-  in_a.weight_at(post) == in_b.weight_at(post)
-    and in_a.handling_at(post) == in_b.handling_at(post)
-    and (not has_read or in_a.gate_at(post) == in_b.gate_at(post))
+spec fn same_to_handler(a: Game, b: Game, seat: Seat, round: Round, place: Int) -> Bool {
+  sender = a.along(round, seat, -place)
+  a.weight_on_arrival(round, sender, place) == b.weight_on_arrival(round, sender, place)
+    and a.done_to(round, sender, place) == b.done_to(round, sender, place)
+    and a.words_read(round, sender, place) == b.words_read(round, sender, place)
 }
 
-// Until the verdict, two games look alike to a courtier however they differ in anything else: who
-// the forger is, other people's wax, words, openings and votes, or a story that isn't out yet.
-pub proof fn sight_keeps_every_secret(a: Game, b: Game, seat: Seat) {
-  require seat < a.players.size and a.step < final_step and same_in_public(a, b)
-  require (seat == a.forger) == (seat == b.forger)
-  require every round: Round {
-    every post: Post {
-      if a.step >= round * 5 + Int(post) {
-        same_to_handler(a.letter_with(seat, round, post), b.letter_with(seat, round, post), post)
+// Two games that haven't ended, and that agree in all that this courtier is entitled to know. They
+// can differ in anything else: who the forger is, other people's wax, words, openings and votes, or
+// a story that isn't out yet.
+spec fn look_alike(a: Game, b: Game, seat: Seat) -> Bool {
+  seat < a.players.size
+    and a.step < 15
+    and same_in_public(a, b)
+    and (seat == a.forger) == (seat == b.forger)
+    and every round: Round {
+      every post: Post {
+        if a.step >= step_at(round, Int(post)) { same_to_handler(a, b, seat, round, Int(post)) }
       }
     }
-  }
+}
 
+// A courier is told the truth about a letter as soon as it has come to them.
+spec fn Game.is_true_note(self, seat: Seat, round: Round, place: Int, note: Note?) -> Bool {
+  sender = @along(round, seat, -place)
+  if @step < step_at(round, place) or @sealed(round, sender) is none { return note is none }
+
+  note is some(it)
+    and it.account.weight == @weight_on_arrival(round, sender, place)
+    and it.account.gate == @words_read(round, sender, place)
+    and it.forged_gate
+      == (if @done_to(round, sender, place) is :forged(gate) { some(gate) } else { none })
+}
+
+pub proof fn sight_keeps_every_secret(a: Game, b: Game, seat: Seat) {
+  require look_alike(a, b, seat)
   claim if a.sight(seat) returns in_a and b.sight(seat) returns in_b { in_a == in_b }
 
   // The two parts of a sight that are drawn from secrets agree, and the rest follows.
