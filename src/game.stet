@@ -88,7 +88,12 @@ fn Game.letter_with(self, seat: Seat, round: Round, post: Post) -> Letter? {
 // that they haven't seen yet.
 pub fn Game.make_move(edit self, seat: Seat, step: Step, move: Move) {
   require seat < @players.size
+  claim succeeds == (old self).allows(seat, step, move)
   claim if fails { identical(self, old self) }
+  claim if succeeds {
+    @records(seat, step, move) and @has_taken_turn(old self, seat, move)
+  }
+
   claim @follows(old self, @players[seat].courtier.id)
   claim if succeeds {
     every round: Round {

@@ -54,3 +54,53 @@ spec fn Game.is_letter_of(self, round: Round, sender: Int, letter: Letter) -> Bo
     and @done_to(round, sender, 1) == letter.first
     and @done_to(round, sender, 2) == letter.second
 }
+
+// ## Moves
+
+// Whether this courtier may make this move, from a screen that showed `step`.
+spec fn Game.allows(self, seat: Seat, step: Step, move: Move) -> Bool {
+  if step != @step or step == 15 or @players[seat].steps_done != step { return false }
+
+  (round, place) = (Round(step / 5), step % 5)
+  match move {
+    :seal(_) => place == 0
+    :open | :pass(none) => place == 1 or place == 2
+    :pass(some(gate)) => (place == 1 or place == 2)
+      and seat == @forger
+      and @words_read(round, @along(round, seat, -place), place) is some(written)
+      and written != gate
+    :tell(_) => place == 3
+    :ready => step == 4 or step == 9
+    :vote(suspect) => step == 14 and suspect != seat and suspect < @players.size
+  }
+}
+
+// Whether this game has that move in it, just as the courtier made it.
+spec fn Game.records(self, seat: Seat, step: Step, move: Move) -> Bool {
+  (round, place) = (Round(min(step / 5, 2)), step % 5)
+  sender = @along(round, seat, -place)
+  match move {
+    :seal(original) => @sealed(round, seat) == original
+    :open => @done_to(round, sender, place) is :opened
+    :pass(none) => @done_to(round, sender, place) is not :forged(_)
+    :pass(some(gate)) => @done_to(round, sender, place) == :forged(gate)
+    :tell(story) => @players[seat].rounds[round].story == story
+    :ready => true
+    :vote(suspect) => @players[seat].vote == suspect
+  }
+}
+
+// Any move but an opening ends the mover's turn. The last turn ends the step, and stops the bell.
+spec fn Game.has_taken_turn(self, was: Game, seat: Seat, move: Move) -> Bool {
+  is_last = move is not :open and every other in 0..was.players.size {
+    other == seat or was.players[other].steps_done > was.step
+  }
+
+  @players[seat].steps_done == (if move is :open { was.step } else { was.step + 1 })
+    and @players[seat].is_away == was.players[seat].is_away
+    and @step == (if is_last { was.step + 1 } else { was.step })
+    and @bell_ends == (if is_last { none } else { was.bell_ends })
+    and every other in 0..was.players.size {
+      other == seat or @players[other] == was.players[other]
+    }
+}
