@@ -5,16 +5,36 @@ part of game
 const bell_time = 60s
 
 pub fn Game.ring_bell(edit self, seat: Seat, step: Step, now: Moment) {
+  require seat < @players.size
+  claim succeeds == (old self).is_waiting(seat, step)
+  claim identical(self, Game { ..old self, bell_ends: @bell_ends })
+
+  // Ringing it again neither shortens the minute nor stretches it.
+  claim @bell_ends
+    == if succeeds and old @bell_ends is none { some(now + 60s) } else { old @bell_ends }
+
   @check_waiting(seat, step)
   if @bell_ends is none { @bell_ends = now + bell_time }
 }
 
 // Someone who is only thinking can always answer, so the bell can't be used to rush a vote.
 pub fn Game.answer_bell(edit self, seat: Seat) {
+  require seat < @players.size
+  claim identical(self, Game { ..old self, bell_ends: @bell_ends })
+  claim @bell_ends == if @players[seat].steps_done == @step { none } else { old @bell_ends }
+
   if not @has_moved(seat) { @bell_ends = none }
 }
 
 pub fn Game.go_on(edit self, seat: Seat, step: Step, now: Moment) {
+  require seat < @players.size
+  claim succeeds
+    == ((old self).is_waiting(seat, step) and old @bell_ends is some(end) and end <= now)
+  claim @only_absences_differ(old self)
+  claim every other, was in old @players {
+    @players[other].is_away == (was.is_away or (succeeds and was.steps_done == step))
+  }
+
   @check_waiting(seat, step)
   ends = @bell_ends else fail calls.invalid("Ring the bell first, and give them a minute.")
   if now < ends {
@@ -35,6 +55,13 @@ fn Game.check_waiting(self, seat: Seat, step: Step) {
 
 // One person always stays, or the stand-ins would play out the whole game in an instant.
 pub fn Game.set_away(edit self, seat: Seat, is_away: Bool) {
+  require seat < @players.size
+  claim succeeds == (@step < 15 and not (is_away and (old self).is_last_person(seat)))
+  claim @only_absences_differ(old self)
+  claim every other, was in old @players {
+    @players[other].is_away == if succeeds and other == seat { is_away } else { was.is_away }
+  }
+
   if @is_over() { fail calls.invalid("This game is over.") }
 
   is_last = not @players[seat].has_stand_in() and @players.count(it => not it.has_stand_in()) == 1

@@ -104,3 +104,24 @@ spec fn Game.has_taken_turn(self, was: Game, seat: Seat, move: Move) -> Bool {
       other == seat or @players[other] == was.players[other]
     }
 }
+
+// ## Absence
+
+// Whether this courtier is at the table, has made this step's move, and is waiting for the others.
+spec fn Game.is_waiting(self, seat: Seat, step: Step) -> Bool {
+  step == @step and @players[seat].steps_done > step and not @players[seat].is_away
+}
+
+spec fn Game.is_last_person(self, seat: Seat) -> Bool {
+  every other, player in @players {
+    (other == seat) == (not player.is_away and not player.courtier.is_automaton)
+  }
+}
+
+spec fn Game.only_absences_differ(self, was: Game) -> Bool {
+  identical(self, Game { ..was, players: @players })
+    and @players.size == was.players.size
+    and every seat, player in @players {
+      player == Player { ..was.players[seat], is_away: player.is_away }
+    }
+}
