@@ -2,6 +2,7 @@
 part absence
 part fair_play
 part rule_book
+part secrecy
 part secrets
 
 import calls

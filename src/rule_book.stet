@@ -55,6 +55,18 @@ spec fn Game.is_letter_of(self, round: Round, sender: Int, letter: Letter) -> Bo
     and @done_to(round, sender, 2) == letter.second
 }
 
+// A handler is told the truth about a letter as soon as it has come to them.
+spec fn Game.is_true_note(self, seat: Seat, round: Round, place: Int, note: Note?) -> Bool {
+  sender = @along(round, seat, -place)
+  if @step < step_at(round, place) or @sealed(round, sender) is none { return note is none }
+
+  note is some(it)
+    and it.account.weight == @weight_on_arrival(round, sender, place)
+    and it.account.gate == @words_read(round, sender, place)
+    and it.forged_gate
+      == (if @done_to(round, sender, place) is :forged(gate) { some(gate) } else { none })
+}
+
 // ## Moves
 
 // Whether this courtier may make this move, from a screen that showed `step`.

@@ -1,0 +1,174 @@
+// Proves that a game's secrets can't be learned from a sight, from a refusal, or from what a call
+// does in public. Nothing calls this code.
+part of game
+
+// ## What a courtier is entitled to know
+
+// Everyone sees who is there and who has moved, and hears the bell.
+spec fn same_in_public(a: Game, b: Game) -> Bool {
+  a.step == b.step
+    and a.bell_ends == b.bell_ends
+    and a.players.size == b.players.size
+    and every seat in 0..a.players.size {
+      (in_a, in_b) = (a.players[seat], b.players[seat])
+      in_a.courtier == in_b.courtier
+        and in_a.is_away == in_b.is_away
+        and (in_a.steps_done > a.step) == (in_b.steps_done > b.step)
+    }
+}
+
+// A round's stories are heard once they've all been told.
+spec fn same_stories_out(a: Game, b: Game) -> Bool {
+  every seat in 0..a.players.size {
+    every round: Round {
+      if a.step >= step_at(round, 4) {
+        a.players[seat].rounds[round].story == b.players[seat].rounds[round].story
+      }
+    }
+  }
+}
+
+// A handler feels a letter's weight as it comes to them, and knows what they did with it. They read
+// its words only if they wrote it, opened it or had it delivered.
+spec fn same_to_handler(a: Game, b: Game, seat: Seat, round: Round, place: Int) -> Bool {
+  sender = a.along(round, seat, -place)
+  a.weight_on_arrival(round, sender, place) == b.weight_on_arrival(round, sender, place)
+    and a.done_to(round, sender, place) == b.done_to(round, sender, place)
+    and a.words_read(round, sender, place) == b.words_read(round, sender, place)
+}
+
+// Two games that haven't ended, and that agree in all that this courtier is entitled to know. They
+// can differ in anything else: who the forger is, other people's wax, words, openings and votes, or
+// a story that isn't out yet.
+spec fn look_alike(a: Game, b: Game, seat: Seat) -> Bool {
+  seat < a.players.size
+    and a.step < 15
+    and same_in_public(a, b)
+    and same_stories_out(a, b)
+    and (seat == a.forger) == (seat == b.forger)
+    and every round: Round {
+      every post: Post {
+        if a.step >= step_at(round, Int(post)) { same_to_handler(a, b, seat, round, Int(post)) }
+      }
+    }
+}
+
+// ## Sights
+
+pub proof fn sight_keeps_every_secret(a: Game, b: Game, seat: Seat) {
+  require look_alike(a, b, seat)
+  claim if a.sight(seat) returns in_a and b.sight(seat) returns in_b { in_a == in_b }
+
+  // The two parts of a sight that are drawn from secrets agree, and the rest follows.
+  prove every round: Round {
+    every post: Post { a.note(seat, round, post) == b.note(seat, round, post) }
+  }
+
+  prove every round: Round {
+    if a.are_stories_out(round) { a.stories(round) == b.stories(round) }
+  }
+}
+
+// ## Refusals
+
+// Everything that a courtier can ask of a game. Add a case for each new method that changes one.
+pub type Request =
+  | make_move(Step, Move)
+  | ring_bell(Step, Moment)
+  | answer_bell
+  | go_on(Step, Moment)
+  | set_away(Bool)
+
+// Returns the refusal, if there is one.
+fn Game.attempt(edit self, seat: Seat, request: Request) -> calls.CallError? {
+  require seat < @players.size
+
+  {
+    match request {
+      :make_move(step, move) => @make_move(seat, step, move)
+      :ring_bell(step, now) => @ring_bell(seat, step, now)
+      :answer_bell => @answer_bell(seat)
+      :go_on(step, now) => @go_on(seat, step, now)
+      :set_away(is_away) => @set_away(seat, is_away)
+    }
+  } catch refusal {
+    return refusal
+  }
+
+  none
+}
+
+// In two games that look alike to a courtier, whatever they ask is either refused in the same
+// words, or is done with the same effect in public.
+pub fn requests_keep_every_secret(
+  take a: Game,
+  take b: Game,
+  seat: Seat,
+  request: Request,
+) -> ProofOnly<Bool> fails nothing {
+  proved require look_alike(a, b, seat)
+  claim result
+
+  (in_a, in_b) = (a.attempt(seat, request), b.attempt(seat, request))
+  proof_only(identical(in_a, in_b) and same_in_public(a, b))
+}
+
+// ## Other people's choices
+// These two also show that `look_alike` doesn't take a secret to be something that others may know.
+
+// Nobody else can tell that a courier has opened a letter.
+pub fn an_opening_goes_unseen(was: Game, courier: Seat, watcher: Seat) -> ProofOnly<Bool>
+    fails nothing {
+  proved require courier < was.players.size and watcher < was.players.size and watcher != courier
+  claim result
+
+  var now = copy was
+  now.make_move(courier, was.step, :open) catch _ { return proof_only(true) }
+  proof this_step_is_hidden(was, now, watcher)
+  proof_only(look_alike(was, now, watcher))
+}
+
+// Until the step ends, nobody else can tell which move a courtier finished their turn with.
+pub fn a_choice_goes_unseen(
+  was: Game,
+  mover: Seat,
+  watcher: Seat,
+  one: Move,
+  another: Move,
+) -> ProofOnly<Bool> fails nothing {
+  proved require mover < was.players.size and watcher < was.players.size and watcher != mover
+  proved require one is not :open and another is not :open
+  claim result
+
+  var a = copy was, b = copy was
+  a.make_move(mover, was.step, one) catch _ { return proof_only(true) }
+  b.make_move(mover, was.step, another) catch _ { return proof_only(true) }
+  if a.step > was.step { return proof_only(true) }
+
+  proof this_step_is_hidden(a, b, watcher)
+  proof_only(look_alike(a, b, watcher))
+}
+
+// Games look alike to a watcher if they differ only in what others have done during this step.
+proof fn this_step_is_hidden(a: Game, b: Game, watcher: Seat) {
+  require watcher < a.players.size and a.step < 15 and a.forger == b.forger
+  require same_in_public(a, b)
+    and same_stories_out(a, b)
+    and a.players[watcher] == b.players[watcher]
+  require every seat in 0..a.players.size {
+    every round: Round {
+      (in_a, in_b) = (a.players[seat].rounds[round], b.players[seat].rounds[round])
+      (a.step <= step_at(round, 0) or in_a.original == in_b.original)
+        and (a.step <= step_at(round, 1) or in_a.first == in_b.first)
+        and (a.step <= step_at(round, 2) or in_a.second == in_b.second)
+    }
+  }
+
+  claim look_alike(a, b, watcher)
+
+  prove every round: Round {
+    every place in 0..4 {
+      a.along(round, a.along(round, watcher, -place), place) == watcher
+    }
+  }
+}
