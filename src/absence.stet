@@ -31,6 +31,8 @@ pub fn Game.go_on(edit self, seat: Seat, step: Step, now: Moment) {
   claim succeeds
     == ((old self).is_waiting(seat, step) and old @bell_ends is some(end) and end <= now)
   claim @only_absences_differ(old self)
+  claim @follows(old self, @players[seat].courtier.id)
+  claim @replaces_fairly(old self, @players[seat].courtier.id, now)
   claim every other, was in old @players {
     @players[other].is_away == (was.is_away or (succeeds and was.steps_done == step))
   }

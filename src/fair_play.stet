@@ -49,6 +49,19 @@ pub fn Game.replaces_fairly(self, was: Game, user_id: Str, now: Moment) -> Bool 
   }
 }
 
+// Whether `was` turns into this game by stand-ins' moves alone.
+pub spec fn Game.only_stand_ins_moved(self, was: Game) -> Bool {
+  @forger == was.forger
+    and @step >= was.step
+    and @players.size == was.players.size
+    and every seat in 0..@players.size {
+      (earlier, player) = (was.players[seat], @players[seat])
+      player.keeps_past(earlier)
+        and player.is_away == earlier.is_away
+        and (player == earlier or earlier.is_away or earlier.courtier.is_automaton)
+    }
+}
+
 fn Player.keeps_past(self, was: Player) -> Bool {
   @courtier == was.courtier
     and @steps_done >= was.steps_done

@@ -1,5 +1,6 @@
 import ../share/letters { Account }
 import ../share/ring { RingSize }
+import ./stand_in
 
 // Five courtiers, of whom Cy, in seat 2, is the forger.
 pub fn new_game() -> Game {
@@ -203,4 +204,19 @@ test "a round matches letters that are passed from hand to hand" (
     expect game.sight(seat).note(round, :recipient)?.account
       == Account { weight: parcel.weight, gate: parcel.gate }
   }
+}
+
+// ## Stand-ins
+
+// Their moves are proved to be accepted, but not that they never panic, or that they come to an
+// end.
+test "stand-ins finish a game from wherever its people leave it" (wishes: List<(Seat, Move)>) {
+  var game = game_at(each(0..15))
+  for (seat, move) in wishes {
+    _ = game.make_move(seat % 5, game.step, move) catch _ { continue }
+  }
+
+  for seat in 0..5 { game.players[seat].is_away = true }
+  stand_in.catch_up(edit game)
+  expect game.is_over()
 }

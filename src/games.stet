@@ -25,6 +25,7 @@ export mutation begin(user: User, edit db: State, code: Text) -> Int {
   }
 
   court.game_count += 1
+  if db.games.has((code, court.game_count)) { panic("each game has a number of its own") }
   forger = Seat(Random.below(court.seats.size))
   save(edit db, code, court.game_count, Game(court.seats, forger))
   db.courts.put(code, court)

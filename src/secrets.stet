@@ -4,6 +4,7 @@ part of game
 pub fn Game.sight(self, seat: Seat) -> Sight {
   require seat < @players.size
   claim result.my_seat == seat and result.is_forger == (seat == @forger) and result.step == @step
+  claim result.faces.size == @players.size
   claim every round: Round {
     every post: Post {
       @is_true_note(seat, round, Int(post), result.notes[round][Int(post)])

@@ -10,7 +10,22 @@ import ./game { Game }
 
 // Makes every move that isn't a person's to make, which may take the game through several steps.
 pub fn catch_up(edit game: Game) {
+  // If a stand-in's move were refused, the person whose call set it off would be told why.
+  claim succeeds
+
+  // It only adds moves, and only for the seats that it's meant to play.
+  claim game.only_stand_ins_moved(old game)
+
+  // So a change that was fair before they caught up is still fair.
+  claim every was: Game {
+    every id: Text {
+      if (old game).follows(was, id) { game.follows(was, id) }
+    }
+  }
+
   loop {
+    invariant game.only_stand_ins_moved(old game)
+
     seat = game.waiting_stand_in() else return
     sight = game.sight(seat)
     game.make_move(seat, sight.step, choose_move(sight))
@@ -32,6 +47,13 @@ fn coin_toss() -> Bool { Random.below(2) == 0 }
 
 // A forger opens letters as often as anyone, and forges the first ones that it opens.
 fn carry(sight: Sight) -> Move {
+  claim result is :open | :pass(_)
+  claim if result is :pass(some(forged)) {
+    sight.is_forger
+      and sight.note(sight.round(), sight.phase().post())?.account.gate is some(written)
+      and written != forged
+  }
+
   post = sight.phase().post()
   note = sight.note(sight.round(), post) else panic("a courier holds a letter")
   needed = if sight.is_forger { forgeries_needed - sight.my_forgeries() } else { 0 }
@@ -78,6 +100,8 @@ fn cover_story(truth: Account, forged: Gate, blames_earlier: Bool) -> Account {
 // Whoever has contradicted it is lying, if it's honest, and the best scapegoat if it isn't. Failing
 // that, it names whoever is in the most disputes.
 fn suspect(sight: Sight) -> Seat {
+  claim result != sight.my_seat and result < sight.faces.size
+
   (me, clashes) = (sight.my_seat, sight.clashes())
   others = sight.seats().filter(seat => seat != me)
   ranked = others.map(seat => {

@@ -97,8 +97,9 @@ pub State is saved_state.Stored {
         and now.replaces_fairly(was, tx.user_id, tx.now)
     })
 
-    // This one is checked on each save. That a single move keeps it is proved in game.stet.
-    tx.guard_rule("each player adds only to their own moves", is_played_fairly)
+    kept_is_played_fairly =
+      tx.keeps_rule("each player adds only to their own moves", is_played_fairly)
+    proved require kept_is_played_fairly
 
     is_own_remark = remarks.all_changes(before.remarks, ((code, _), _, new_remark) => {
       remark = new_remark else return true
