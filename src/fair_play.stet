@@ -25,6 +25,14 @@ fn Player.is_in_step(self, step: Step) -> Bool {
     }
 }
 
+// Whether these courtiers are its ring, and none of the people among them has done anything yet.
+pub fn Game.begins_with(self, seats: [Courtier]) -> Bool {
+  @players.size == seats.size and every seat in 0..seats.size {
+    (player, courtier) = (@players[seat], seats[seat])
+    player.courtier == courtier and (courtier.is_automaton or player == Player { courtier })
+  }
+}
+
 // Whether `user_id` may turn `was` into this game.
 pub fn Game.follows(self, was: Game, user_id: Str) -> Bool {
   @forger == was.forger

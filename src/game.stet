@@ -44,7 +44,11 @@ pub fn Game.new(courtiers: [Courtier], forger: Seat) -> Game {
   Game { players: courtiers.map(courtier => Player { courtier }), forger }
 }
 
-pub fn Game.is_over(self) -> Bool { @step == final_step }
+pub fn Game.is_over(self) -> Bool {
+  claim result == (@step == 15)
+
+  @step == final_step
+}
 
 pub fn Game.courtiers(self) -> List<Courtier> { @players.map(player => player.courtier) }
 

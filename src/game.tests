@@ -7,7 +7,7 @@ pub fn new_game() -> Game {
   Game(["Ann", "Bo", "Cy", "Di", "Ed"].map(name => Courtier { id: name, name }), 2)
 }
 
-fn plain_move(step: Step, seat: Seat) -> Move {
+pub fn plain_move(step: Step, seat: Seat) -> Move {
   match phase_of(step) {
     :sealing => :seal(Original { gate: :rose, wax: seat % 5 + 1 })
     :first_leg | :second_leg => :pass(none)

@@ -3,11 +3,13 @@ import test_tabs
 import server/scenarios { TestClient, anonymous, kill, start, wait }
 import ../share/letters { Account, Original }
 import ./account { joined }
+import ./game { plain_move }
 import ./main { play }
 import ./parties { Party, begun_party, hall_of, party_of, seat_guest }
 import ./seating
 import ./talk
 import ./courts
+import ./chronicle
 
 with scenarios
 
@@ -39,6 +41,25 @@ test "each game has one forger, and any seat can be it" {
     }
 
     expect forgers.size == 4
+  })
+}
+
+test "a court plays its hundredth game, and no more" {
+  set_time_limit(5m)
+  play(() => {
+    Party { code, people } = party_of(["Ann"])
+    ann = people[0]
+    for _ in 0..3 { ann.send(Server.seating.add_automaton(code)) }
+    for number in 1..=100 {
+      expect ann.send(Server.games.begin(code)) == number
+      for step in 0..15 {
+        ann.send(Server.games.make_move(code, number, step, plain_move(step, 0)))
+      }
+    }
+
+    expect ann.send(Server.games.begin(code)) fails e
+      and e.message == "This court has played its 100 games. Open another to go on."
+    expect ann.send(Server.chronicle.read(code)).games.size == 100
   })
 }
 

@@ -88,6 +88,38 @@ pub State is saved_state.Stored {
       tx.keeps_rule("only the host begins a game, and it lasts as long as its court", host_begins)
     proved require kept_host_begins
 
+    is_next_game = games.all_changes(before.games, ((code, number), old_row, new_row) => {
+      (none, some(row)) = (old_row, new_row) else return true
+      courts.get(code) is some(court)
+        and court.game_count == number
+        and before.courts.get(code)?.game_count == number - 1
+        and row.read(private_rows.read_as(code)) is some(game)
+        and game.begins_with(court.seats)
+    })
+
+    kept_is_next_game =
+      tx.keeps_rule("a new game is its court's next, and begins with its ring", is_next_game)
+    proved require kept_is_next_game
+
+    // The limit is written out, so that a slip in games.stet's own can't move this one too.
+    is_within_limit = games.all_changes(before.games, ((_, number), old_row, _) => {
+      old_row is not none or 1 <= number <= 100
+    })
+
+    kept_is_within_limit = tx.keeps_rule("a court plays at most 100 games", is_within_limit)
+    proved require kept_is_within_limit
+
+    waits_for_verdict = courts.all_changes(before.courts, (code, old_court, new_court) => {
+      (some(was), some(now)) = (old_court, new_court) else return true
+      if now.seats == was.seats and now.game_count == was.game_count { return true }
+      latest = before.games.get((code, was.game_count)) else return true
+      latest.read(private_rows.read_as(code))?.is_over() != false
+    })
+
+    kept_waits_for_verdict =
+      tx.keeps_rule("during a game, the ring stays and no other game begins", waits_for_verdict)
+    proved require kept_waits_for_verdict
+
     is_played_fairly = games.all_changes(before.games, ((code, _), old_row, new_row) => {
       reader = private_rows.read_as(code)
       was = old_row?.read(reader) else return true
@@ -103,7 +135,9 @@ pub State is saved_state.Stored {
 
     is_own_remark = remarks.all_changes(before.remarks, ((code, _), _, new_remark) => {
       remark = new_remark else return true
-      remark.speaker.id == tx.user_id and courts.get(code)?.is_seated(tx.user_id) == true
+      remark.speaker.id == tx.user_id
+        and names.get(tx.user_id) == remark.speaker.name
+        and courts.get(code)?.is_seated(tx.user_id) == true
     })
 
     kept_is_own_remark =

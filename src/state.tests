@@ -3,6 +3,7 @@
 import ../share/letters { Original }
 import ../share/ring { Seat }
 import ./court { Courtier }
+import ./game { play_until }
 
 fn courtier(id: Str) -> Courtier { Courtier { id, name: id } }
 
@@ -12,16 +13,23 @@ fn court_of(host_id: Str) -> Court {
 }
 
 // Returns whether the rules let `user_id` make this edit, starting from a State in which Ann hosts
-// a court, Bo and Cy are seated, and Di is at the door.
+// a court, Bo, Cy and Di are seated, and Flo is at the door. Their latest game is over.
 fn is_allowed(user_id: Str, make_edit: fn(edit State)) -> Bool {
+  is_allowed_after(finished_game(), 1, user_id, make_edit)
+}
+
+// The same, where this is their latest game and its number.
+fn is_allowed_after(latest: Game, number: Size, user_id: Str, make_edit: fn(edit State)) -> Bool {
   var before = State {}
+  for id in ["ann", "bo", "cy", "di", "flo"] { before.names.insert(id, UserName(id)) }
   before.courts.insert("FRIDAY", Court {
     ..court_of("ann"),
-    seats: ["ann", "bo", "cy"].map(id => courtier(id)),
-    door: [courtier("di")],
+    seats: latest.courtiers(),
+    door: [courtier("flo")],
+    game_count: number,
   })
 
-  before.games.insert(("FRIDAY", 1), Private("FRIDAY", game_so_far()))
+  before.games.insert(("FRIDAY", number), Private("FRIDAY", latest))
   var after = copy before, tx = saved_state.fake_tx(user_id, Moment.epoch())
   make_edit(edit after)
   saved_state.run_rules(before, after, edit tx)
@@ -48,7 +56,7 @@ test "anyone but the host can only knock or leave" {
   expect may_change_court("ed", court => court.door.push(courtier("ed")))
   expect may_change_court("bo", court => { court = court.without("bo") })
   expect may_change_court("ann", court => { court = court.without("bo") })
-  expect not may_change_court("cy", court => { court = court.without(each("bo", "di")) })
+  expect not may_change_court("cy", court => { court = court.without(each("bo", "flo")) })
   expect not may_change_court("ed", court => court.seats.push(courtier("ed")))
   expect not may_change_court("bo", court => court.seats.swap(1, 2))
   expect not may_change_court("bo", court => { court.host = courtier("bo") })
@@ -73,14 +81,54 @@ fn fresh_game(forger: Seat) -> Game {
   Game(["ann", "bo", "cy", "di"].map(id => courtier(id)), forger)
 }
 
-fn may_save_game(user_id: Str, number: Int, game: Game) -> Bool {
-  is_allowed(user_id, db => db.games.put(("FRIDAY", number), Private("FRIDAY", game)))
+fn finished_game() -> Game {
+  var game = fresh_game(forger: 0)
+  play_until(edit game, 15)
+  game
+}
+
+fn begin_game(edit db: State, number: Size, game: Game) {
+  _ = db.courts.update("FRIDAY", court => { court.game_count = number })
+  db.games.put(("FRIDAY", number), Private("FRIDAY", game))
 }
 
 test "only the host begins a game, and it lasts as long as its court" {
-  expect may_save_game("ann", 2, fresh_game(forger: 1))
-  expect not may_save_game("bo", 2, fresh_game(forger: 1))
+  expect is_allowed("ann", db => begin_game(edit db, 2, fresh_game(forger: 1)))
+  expect not is_allowed("bo", db => begin_game(edit db, 2, fresh_game(forger: 1)))
   expect not is_allowed("ann", db => db.games.remove(("FRIDAY", 1)))
+}
+
+test "a new game is its court's next, and begins with its ring" {
+  other_ring = Game(["ann", "bo", "di", each("cy", "flo")].map(id => courtier(id)), 0)
+  expect not is_allowed("ann", db => begin_game(edit db, 2, other_ring))
+  expect not is_allowed("ann", db => begin_game(edit db, 2, game_so_far()))
+  expect not is_allowed("ann", db => begin_game(edit db, 3, fresh_game(forger: 1)))
+
+  uncounted = Private("FRIDAY", fresh_game(forger: 1))
+  expect not is_allowed("ann", db => db.games.put(("FRIDAY", 2), uncounted))
+}
+
+test "a court plays at most 100 games" {
+  (latest, next) = (finished_game(), fresh_game(forger: 1))
+  expect is_allowed_after(latest, 99, "ann", db => begin_game(edit db, 100, next))
+  expect not is_allowed_after(latest, 100, "ann", db => begin_game(edit db, 101, next))
+}
+
+fn is_allowed_in_game(user_id: Str, make_edit: fn(edit State)) -> Bool {
+  is_allowed_after(game_so_far(), 1, user_id, make_edit)
+}
+
+test "during a game, the ring stays and no other game begins" {
+  expect may_change_court("ann", court => court.seats.swap(1, 2))
+  expect not is_allowed_in_game("ann", db => {
+    _ = db.courts.update("FRIDAY", court => court.seats.swap(1, 2))
+  })
+
+  expect is_allowed_in_game("ann", db => {
+    _ = db.courts.update("FRIDAY", court => court.door.clear())
+  })
+
+  expect not is_allowed_in_game("ann", db => begin_game(edit db, 2, fresh_game(forger: 1)))
 }
 
 test "a closed court's games and talk go with it" {
@@ -91,28 +139,31 @@ test "a closed court's games and talk go with it" {
   })
 }
 
+fn may_save_game(user_id: Str, game: Game) -> Bool {
+  is_allowed_in_game(user_id, db => db.games.put(("FRIDAY", 1), Private("FRIDAY", game)))
+}
+
 test "each player adds only to their own moves" {
-  expect not may_save_game("ann", 1, fresh_game(forger: 0))
+  expect not may_save_game("ann", fresh_game(forger: 0))
 
   var game = game_so_far()
   game.make_move(2, 1, :open)
-  expect may_save_game("cy", 1, game) and not may_save_game(each("ann", "bo"), 1, game)
+  expect may_save_game("cy", game) and not may_save_game(each("ann", "bo"), game)
 }
 
 test "nobody is replaced by a stand-in unless they chose that, or were late for the bell" {
   var game = game_so_far()
   game.set_away(2, true)
-  expect may_save_game("cy", 1, game) and not may_save_game("ann", 1, game)
+  expect may_save_game("cy", game) and not may_save_game("ann", game)
 }
 
-fn may_speak(user_id: Str, as_id: Str) -> Bool {
-  is_allowed(user_id, db => db.remarks.put(("FRIDAY", "1"), Remark {
-    speaker: courtier(as_id),
-    words: "Aye",
-  }))
+fn may_speak(user_id: Str, speaker: Courtier) -> Bool {
+  is_allowed(user_id, db => db.remarks.put(("FRIDAY", "1"), Remark { speaker, words: "Aye" }))
 }
 
 test "only a seated courtier speaks, and only as themselves" {
-  expect may_speak("bo", as_id: "bo")
-  expect not may_speak("ann", as_id: "bo") and not may_speak("di", as_id: "di")
+  expect may_speak("bo", courtier("bo"))
+  expect not may_speak("ann", courtier("bo")) and not may_speak("flo", courtier("flo"))
+  expect not may_speak("ann", Courtier { id: "ann", name: "bo" })
+  expect not may_speak("ann", Courtier { id: "bo", name: "ann" })
 }
