@@ -6,6 +6,7 @@ part secrecy
 part secrets
 
 import calls
+import server/backend { Now }
 import server/store
 import ../share/letters { Gate, Handling, Letter, Original, Post }
 import ../share/ring { Round, Seat, all_rounds, max_seats, min_seats, round_count }

@@ -14,13 +14,21 @@ import server/private_rows
 import server/saved_state
 import ./access
 import ./game
+import ./replies
 import ./routes
 import ./stand_in
 import ./state { database }
+import ./games
 
 // No query or mutation can get at a game's secrets except through access.stet.
 claim never uses private_rows.read_as except [access.game_at_court, state.State.rules]
 claim never uses game.Game.sight except [access.sight, stand_in.catch_up]
+
+// Each of these could tell one game's secrets from another's, so nothing else may try them out.
+claim never uses game.Game.after
+claim never uses game.Game.make_move except [games.make_move, stand_in.catch_up]
+claim never uses game.Game.follows except [state.State.rules]
+claim never uses game.Game.begins_with except [state.State.rules]
 
 fn main() {
   system.private_file_modes()  // so that this machine's other users can't read what it saves

@@ -53,6 +53,20 @@ spec fn look_alike(a: Game, b: Game, seat: Seat) -> Bool {
     }
 }
 
+// The same, for anyone who is signed in. Someone who isn't playing is entitled to none of its
+// secrets.
+pub spec fn look_alike_to(a: Game, b: Game, user_id: Str) -> Bool {
+  a.step < 15 and same_in_public(a, b) and every seat in 0..a.players.size {
+    if a.players[seat].courtier.id == user_id { look_alike(a, b, Seat(seat)) }
+  }
+}
+
+pub proof fn seats_are_public(a: Game, b: Game, user_id: Str) {
+  require look_alike_to(a, b, user_id)
+  claim a.seat_of(user_id) == b.seat_of(user_id)
+  claim if a.seat_of(user_id) is some(seat) { look_alike(a, b, seat) }
+}
+
 // ## Sights
 
 pub proof fn sight_keeps_every_secret(a: Game, b: Game, seat: Seat) {
@@ -74,43 +88,38 @@ pub proof fn sight_keeps_every_secret(a: Game, b: Game, seat: Seat) {
 // Everything that a courtier can ask of a game. Add a case for each new method that changes one.
 pub type Request =
   | make_move(Step, Move)
-  | ring_bell(Step, Moment)
+  | ring_bell(Step, Now)
   | answer_bell
-  | go_on(Step, Moment)
+  | go_on(Step, Now)
   | set_away(Bool)
 
-// Returns the refusal, if there is one.
-fn Game.attempt(edit self, seat: Seat, request: Request) -> calls.CallError? {
+// The game as this request would leave it, and the refusal if there is one.
+pub fn Game.after(self, seat: Seat, request: Request) -> (Game, calls.CallError?) {
   require seat < @players.size
 
+  var game = copy self
   {
     match request {
-      :make_move(step, move) => @make_move(seat, step, move)
-      :ring_bell(step, now) => @ring_bell(seat, step, now)
-      :answer_bell => @answer_bell(seat)
-      :go_on(step, now) => @go_on(seat, step, now)
-      :set_away(is_away) => @set_away(seat, is_away)
+      :make_move(step, move) => game.make_move(seat, step, move)
+      :ring_bell(step, now) => game.ring_bell(seat, step, now)
+      :answer_bell => game.answer_bell(seat)
+      :go_on(step, now) => game.go_on(seat, step, now)
+      :set_away(is_away) => game.set_away(seat, is_away)
     }
   } catch refusal {
-    return refusal
+    return (game, refusal)
   }
 
-  none
+  (game, none)
 }
 
 // In two games that look alike to a courtier, whatever they ask is either refused in the same
 // words, or is done with the same effect in public.
-pub fn requests_keep_every_secret(
-  take a: Game,
-  take b: Game,
-  seat: Seat,
-  request: Request,
-) -> ProofOnly<Bool> fails nothing {
-  proved require look_alike(a, b, seat)
-  claim result
-
-  (in_a, in_b) = (a.attempt(seat, request), b.attempt(seat, request))
-  proof_only(identical(in_a, in_b) and same_in_public(a, b))
+pub proof fn requests_keep_every_secret(a: Game, b: Game, seat: Seat, request: Request) {
+  require look_alike(a, b, seat)
+  claim if a.after(seat, request) returns in_a and b.after(seat, request) returns in_b {
+    identical(in_a.1, in_b.1) and same_in_public(in_a.0, in_b.0)
+  }
 }
 
 // ## Other people's choices
