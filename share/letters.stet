@@ -68,7 +68,16 @@ pub fn Letter.gate_at(self, post: Post) -> Gate {
   }
 }
 
-pub fn Letter.is_forged(self) -> Bool { @gate_at(:recipient) != @original.gate }
+pub fn Letter.is_forged(self) -> Bool {
+  // Only the last gate that was written in it counts.
+  claim result == match (@first, @second) {
+    (_, :forged(gate)) => gate != @original.gate
+    (:forged(gate), _) => gate != @original.gate
+    else => false
+  }
+
+  @gate_at(:recipient) != @original.gate
+}
 
 // What one handler knows of a letter, or says that they know. `weight` is what it weighed when it
 // came to them. `gate` is what they read, so it's none for a courier who didn't open it.

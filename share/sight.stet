@@ -82,4 +82,10 @@ pub fn Ending.forgeries(self) -> Int {
   @letters.sum(round => round.count(letter => letter.is_forged()))
 }
 
-pub fn Ending.outcome(self) -> Outcome { verdict.outcome(@forger, @votes, @forgeries()) }
+pub fn Ending.outcome(self) -> Outcome {
+  spec delivered = @letters.sum(round => round.count(letter => letter.is_forged()))
+  claim (result is :unmasked) == (verdict.accused(@votes) == @forger)
+  claim result.does_forger_win == (result is not :unmasked and delivered >= 2)
+
+  verdict.outcome(@forger, @votes, @forgeries())
+}

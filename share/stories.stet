@@ -12,6 +12,11 @@ pub type Trail = [Account; 4]
 
 // `stories` has one for each seat.
 pub fn trail(stories: [Story], round: Round, sender: Seat) -> Trail {
+  claim every place in 0..4 {
+    teller = (if round == 1 { sender - place } else { sender + place }).floor_mod(stories.size)
+    result[place] == stories[teller].accounts[place]
+  }
+
   size = RingSize(stories.size)
   told = Post.all.map(post => stories[ring.handler(size, round, sender, post)].accounts[Int(post)])
   [told[0], told[1], told[2], told[3]]

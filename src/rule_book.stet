@@ -55,6 +55,8 @@ spec fn Game.is_letter_of(self, round: Round, sender: Int, letter: Letter) -> Bo
     and @done_to(round, sender, 2) == letter.second
 }
 
+// ## What courtiers are shown
+
 // A handler is told the truth about a letter as soon as it has come to them.
 spec fn Game.is_true_note(self, seat: Seat, round: Round, place: Int, note: Note?) -> Bool {
   sender = @along(round, seat, -place)
@@ -65,6 +67,35 @@ spec fn Game.is_true_note(self, seat: Seat, round: Round, place: Int, note: Note
     and it.account.gate == @words_read(round, sender, place)
     and it.forged_gate
       == (if @done_to(round, sender, place) is :forged(gate) { some(gate) } else { none })
+}
+
+spec fn Game.are_true_faces(self, faces: [Face]) -> Bool {
+  faces.size == @players.size and every seat, player in @players {
+    faces[seat].name == player.courtier.name
+      and faces[seat].has_moved == (player.steps_done > @step)
+      and faces[seat].has_stand_in == (player.is_away or player.courtier.is_automaton)
+  }
+}
+
+// A round's stories are shown once all are told, each at its teller's seat and just as they told
+// it.
+spec fn Game.are_true_stories(self, shown: [List<Story>]) -> Bool {
+  shown.size == (@step + 1) / 5 and every round in 0..shown.size {
+    shown[round].size == @players.size
+      and every seat, player in @players { player.rounds[round].story == shown[round][seat] }
+  }
+}
+
+spec fn Game.is_true_ending(self, ending: Ending) -> Bool {
+  ending.forger == @forger
+    and ending.votes.size == @players.size
+    and (every seat, player in @players { player.vote == ending.votes[seat] })
+    and ending.letters.size == 3
+    and every round: Round {
+      ending.letters[round].size == @players.size and every sender in 0..@players.size {
+        @is_letter_of(round, sender, ending.letters[round][sender])
+      }
+    }
 }
 
 // ## Moves

@@ -4,7 +4,14 @@ part of game
 pub fn Game.sight(self, seat: Seat) -> Sight {
   require seat < @players.size
   claim result.my_seat == seat and result.is_forger == (seat == @forger) and result.step == @step
-  claim result.faces.size == @players.size
+  claim @are_true_faces(result.faces) and result.bell_ends == @bell_ends
+  claim @are_true_stories(result.stories)
+  claim if result.ending is some(ending) {
+    @step == 15 and @is_true_ending(ending)
+  } else {
+    @step < 15
+  }
+
   claim every round: Round {
     every post: Post {
       @is_true_note(seat, round, Int(post), result.notes[round][Int(post)])
@@ -40,11 +47,19 @@ fn Game.note(self, seat: Seat, round: Round, post: Post) -> Note? {
 fn Game.are_stories_out(self, round: Round) -> Bool { @step > step_of(round, :recipient) }
 
 fn Game.stories(self, round: Round) -> List<Story> {
+  claim if @step >= step_at(round, 4) {
+    result.size == @players.size
+      and every seat, player in @players { player.rounds[round].story == result[seat] }
+  }
+
   @players.map(player => player.rounds[round].story).filter_map(story => story)
 }
 
 // It's none until every vote is cast.
 pub fn Game.ending(self) -> Ending? {
+  claim (result is none) == (@step < 15)
+  claim if result is some(ending) { @is_true_ending(ending) }
+
   if not @is_over() { return none }
 
   Ending {
