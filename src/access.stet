@@ -21,6 +21,11 @@ pub fn court_with_code(db: State, code: Str) -> Court {
   db.courts.get(code) else fail calls.not_found("No court has that code. It may have been closed.")
 }
 
+// For claims. It doesn't call `may_enter`, so a slip there can't hide here too.
+pub spec fn has_seat(db: State, user: User, code: Str) -> Bool {
+  db.courts.row(code) is some(court) and court.seats.any(courtier => courtier.id == user.id)
+}
+
 pub fn may_enter(court: Court, user: User) -> Bool { court.is_seated(user.id) }
 pub fn is_host(court: Court, user: User) -> Bool { court.host.id == user.id }
 
@@ -38,6 +43,10 @@ pub fn entered_court(db: State, user: User, code: Str) -> Court {
 
 // The oldest is first, and each comes with its key.
 pub fn remarks(db: State, user: User, code: Str) -> List<((Text, Text), Remark)> {
+  claim if succeeds {
+    every (key, _) in result { key.0 == code }
+  }
+
   _ = entered_court(db, user, code)
   db.remarks.all().under(code).to_list()
 }
@@ -46,9 +55,7 @@ pub fn remarks(db: State, user: User, code: Str) -> List<((Text, Text), Remark)>
 
 // Only this function and the store's rules can look inside a saved game.
 fn game_at_court(db: State, user: User, code: Str, number: Int) -> Game? {
-  claim if succeeds {
-    db.courts.row(code) is some(court) and court.seats.any(courtier => courtier.id == user.id)
-  }
+  claim succeeds == has_seat(db, user, code)
 
   _ = entered_court(db, user, code)
   stored = try db.games.get((code, number))

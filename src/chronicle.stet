@@ -16,6 +16,8 @@ pub data PastGame { key number: Int, forger: Text, outcome: Outcome, did_i_play:
 pub data Chronicle { standings: List<Standing>, games: List<PastGame> }
 
 export query read(user: User, db: State, code: Text) -> Chronicle {
+  claim succeeds == access.has_seat(db, user, code)
+
   finished = access.finished_games(db, user, code)
   games = finished.reversed().map(game => PastGame {
     number: game.number,

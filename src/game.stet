@@ -54,6 +54,7 @@ pub fn Game.is_over(self) -> Bool {
 pub fn Game.courtiers(self) -> List<Courtier> { @players.map(player => player.courtier) }
 
 pub fn Game.seat_of(self, id: Str) -> Seat? {
+  claim (result is none) == every player in @players { player.courtier.id != id }
   claim if result is some(seat) { seat < @players.size and @players[seat].courtier.id == id }
 
   Seat(try @players.find_where(player => player.courtier.id == id))

@@ -33,6 +33,15 @@ export mutation begin(user: User, edit db: State, code: Text) -> Int {
 }
 
 export query watch(user: User, db: State, code: Text, number: Int) -> Sight {
+  // A player is sent the sight from their own seat, and anyone else is refused.
+  spec saved = db.games.row((code, number))?.read(private_rows.read_as(code))
+  claim succeeds == (access.has_seat(db, user, code) and saved?.seat_of(user.id) is not none)
+  claim if succeeds {
+    saved is some(game)
+      and game.seat_of(user.id) == result.my_seat
+      and game.sight(result.my_seat) == result
+  }
+
   access.sight(db, user, code, number)
 }
 

@@ -38,6 +38,12 @@ pub fn watching_keeps_every_secret(
   claim result
 
   (with_a, with_b) = (holding(db, code, number, a), holding(db, code, number, b))
+
+  // These keep the search short.
+  prove access.has_seat(with_a, user, code) == access.has_seat(with_b, user, code)
+  prove with_a.games.row((code, number))?.read(private_rows.read_as(code)) == a
+  prove with_b.games.row((code, number))?.read(private_rows.read_as(code)) == b
+
   in_a = reply(() => games.watch(user, with_a, code, number))
   in_b = reply(() => games.watch(user, with_b, code, number))
   proof game.seats_are_public(a, b, user.id)

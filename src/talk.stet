@@ -12,6 +12,8 @@ const remarks_kept = 200
 
 // The oldest is first.
 export query listen(user: User, db: State, code: Text) -> List<HeardRemark> {
+  claim succeeds == access.has_seat(db, user, code)
+
   access.remarks(db, user, code).map((((_, id), remark)) => HeardRemark {
     id,
     speaker: remark.speaker.name,
