@@ -1,7 +1,8 @@
 // Each of these plays a scene twice, changing only a secret. Then the other courtiers, who include
 // the host, call every export, and the test fails if any of them is sent anything different.
-import server/scenarios { Reply }
+import server/scenarios { Reply, wait }
 import server/two_worlds { Worlds }
+import ../share/letters { Account }
 import ./games
 import ./main { play }
 import ./parties { Party, begun_party }
@@ -10,6 +11,30 @@ with scenarios
 
 fn post_move(party: Party, seat: Int, step: Step, move: Move) -> Reply {
   party.people[seat].post_call(Server.games.make_move(party.code, 1, step, move))
+}
+
+// Sends each kind of move that doesn't belong in this step, and tries to go on without the others.
+// The two worlds compare the refusals.
+fn try_wrong_calls(party: Party, seat: Int) {
+  sight = party.sight(seat)
+  story = Story { accounts: [Account { weight: 5, gate: :rose }; 4] }
+  var moves = List<Move>()
+  if sight.phase() is not :sealing { moves.push(:seal(Original { gate: :rose, wax: 5 })) }
+  if not sight.phase().post().is_courier() { moves.extend([:open, :pass(none)]) }
+  if not sight.is_forger { moves.extend(Gate.all.map(gate => Move.pass(gate))) }
+  if sight.phase() is not :telling { moves.push(:tell(story)) }
+  if sight.phase() is not :debating { moves.push(:ready) }
+  for suspect in 0..=4 {
+    if sight.phase() is not :voting or suspect == seat or suspect == 4 {
+      moves.push(:vote(suspect))
+    }
+  }
+
+  for move in moves {
+    expect post_move(party, seat, sight.step, move).status() >= 400
+  }
+
+  expect party.people[seat].send(Server.games.go_on(party.code, 1, sight.step)) fails _
 }
 
 // Only the courtier in `seat` may know which of the two moves they made.
@@ -37,21 +62,55 @@ test "nobody can tell what gate or wax someone else chose" {
   })
 }
 
+// The others move, and Ann rings the bell and goes on.
+fn go_on_without(party: Party, late: Int) {
+  step = party.sight(0).step
+  for seat in 0..4 {
+    if seat != late { party.move(seat, plain_move(step, seat)) }
+  }
+
+  party.people[0].send(Server.games.ring_bell(party.code, 1, step))
+  wait(1m)
+  party.people[0].send(Server.games.go_on(party.code, 1, step))
+}
+
+// Cy may or may not open Ann's letter, which Bo has carried. Di gets it next.
+fn hide_opening(edit worlds: Worlds, party: Party, outsiders: [Int]) {
+  party.play_until(2)
+  _ = worlds.secretly(
+    owner: party.people[2],
+    outsiders: outsiders.map(seat => party.people[seat]),
+    () => post_move(party, 2, 2, :open),
+  )
+}
+
 test "nobody can tell whether a letter that they don't hold was opened, or what it now weighs" {
   set_time_limit(5m)
   two_worlds.run(play, worlds => {
     party = begun_party()
-    party.play_until(2)
 
-    // Cy has Ann's letter, which Bo has carried. Di, who gets it next, hasn't had it yet.
-    outsiders = [0, 1, 3].map(seat => party.people[seat])
-    _ = worlds.secretly(
-      owner: party.people[2],
-      outsiders: outsiders,
-      () => post_move(party, 2, 2, :open),
-    )
+    // two_worlds only tries a mutation that it has seen work.
+    go_on_without(party, 3)
+    party.people[3].send(Server.games.set_away(party.code, 1, false))
+
+    hide_opening(edit worlds, party, outsiders: [0, 1, 3])
     party.move(2, :pass(none))
-    for outsider in outsiders { _ = outsider.post_call(Server.games.go_on(party.code, 1, 2)) }
+    for seat in [0, 1, 3] { try_wrong_calls(party, seat) }
+
+    // Di can't end the step, which would bring her the letter, while the bell is still ringing.
+    party.move(3, :pass(none))
+    party.people[3].send(Server.games.ring_bell(party.code, 1, 2))
+    for seat in [0, 1, 3] { try_wrong_calls(party, seat) }
+  })
+}
+
+test "going on without a courier doesn't show whether they had opened their letter" {
+  set_time_limit(5m)
+  two_worlds.run(play, worlds => {
+    party = begun_party()
+    hide_opening(edit worlds, party, outsiders: [0, 1])
+    go_on_without(party, 2)
+    expect party.sight(0).step == 3
   })
 }
 
