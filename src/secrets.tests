@@ -5,9 +5,27 @@ import server/two_worlds { Worlds }
 import ../share/letters { Account }
 import ./games
 import ./main { play }
-import ./parties { Party, begun_party }
+import ./parties { Party, begun_party, party_of }
+import ./courts
+import ./talk
 
 with scenarios
+
+// Lets a scene choose how the server's next draw from this many choices comes out.
+port Lots {
+  fix(choices: Int, drawn: Int)
+}
+
+shared type FixedLots { next: Map<Int, Int> = Map() }
+
+FixedLots is Lots {
+  fn fix(edit self, choices: Int, drawn: Int) { @next[choices] = drawn }
+}
+
+FixedLots is Random {
+  forward bytes
+  fn below(edit self, n: Int) -> Int { @next.swap_remove(n) else Random.below(n) }
+}
 
 fn post_move(party: Party, seat: Int, step: Step, move: Move) -> Reply {
   party.people[seat].post_call(Server.games.make_move(party.code, 1, step, move))
@@ -74,6 +92,12 @@ fn go_on_without(party: Party, late: Int) {
   party.people[0].send(Server.games.go_on(party.code, 1, step))
 }
 
+// two_worlds only tries a mutation that it has seen work, so a scene goes on once, at its start.
+fn seal_without_bo(party: Party) {
+  go_on_without(party, 1)
+  party.people[1].send(Server.games.set_away(party.code, 1, false))
+}
+
 // Cy may or may not open Ann's letter, which Bo has carried. Di gets it next.
 fn hide_opening(edit worlds: Worlds, party: Party, outsiders: [Int]) {
   party.play_until(2)
@@ -88,11 +112,7 @@ test "nobody can tell whether a letter that they don't hold was opened, or what 
   set_time_limit(5m)
   two_worlds.run(play, worlds => {
     party = begun_party()
-
-    // two_worlds only tries a mutation that it has seen work.
-    go_on_without(party, 3)
-    party.people[3].send(Server.games.set_away(party.code, 1, false))
-
+    seal_without_bo(party)
     hide_opening(edit worlds, party, outsiders: [0, 1, 3])
     party.move(2, :pass(none))
     for seat in [0, 1, 3] { try_wrong_calls(party, seat) }
@@ -106,12 +126,15 @@ test "nobody can tell whether a letter that they don't hold was opened, or what 
 
 test "going on without a courier doesn't show whether they had opened their letter" {
   set_time_limit(5m)
-  two_worlds.run(play, worlds => {
-    party = begun_party()
-    hide_opening(edit worlds, party, outsiders: [0, 1])
-    go_on_without(party, 2)
-    expect party.sight(0).step == 3
-  })
+  with Lots, Random = FixedLots {} {
+    two_worlds.run(play, worlds => {
+      party = begun_party()
+      hide_opening(edit worlds, party, outsiders: [0, 1])
+      Lots.fix(choices: 2, drawn: 1)  // Cy's stand-in leaves it sealed, if Cy has.
+      go_on_without(party, 2)
+      expect party.sight(0).step == 3
+    })
+  }
 }
 
 test "the next courier can't tell a forgery from an honest look, without opening the letter" {
@@ -125,4 +148,78 @@ test "the next courier can't tell a forgery from an honest look, without opening
     party.play_until(2)
     party.move((forger + 1) % 4, :pass(none))
   })
+}
+
+// Cy makes one move or the other in this step, and then the others try every wrong call.
+fn hide_testimony(edit worlds: Worlds, step: Step, first: Move, second: Move) {
+  party = begun_party()
+  seal_without_bo(party)
+  for earlier in 1..step {
+    for seat in 0..4 {
+      _ = post_move(party, seat, earlier, plain_move(earlier, seat))
+    }
+  }
+
+  // A secret's owner has to be able to tell the worlds apart, but not even Cy is shown his story or
+  // his vote until they're out. So he says which it was, in a court where he sits alone.
+  study = party.people[2].send(Server.courts.open("Study"))
+  _ = worlds.secretly_either(
+    owner: party.people[2],
+    outsiders: [0, 1, 3].map(seat => party.people[seat]),
+    () => {
+      party.move(2, first)
+      party.people[2].post_call(Server.talk.say(study, "The first"))
+    },
+    () => {
+      party.move(2, second)
+      party.people[2].post_call(Server.talk.say(study, "The second"))
+    },
+  )
+
+  for seat in [0, 1, 3] { try_wrong_calls(party, seat) }
+}
+
+test "nobody can tell what story someone else has sworn to, until all are told" {
+  set_time_limit(10m)
+  light = Story { accounts: [Account { weight: 1, gate: :rose }; 4] }
+  heavy = Story { accounts: [Account { weight: 5, gate: :crown }; 4] }
+  two_worlds.run(play, worlds => hide_testimony(edit worlds, 3, :tell(light), :tell(heavy)))
+}
+
+test "nobody can tell who someone else has voted for, until all have voted" {
+  set_time_limit(10m)
+  two_worlds.run(play, worlds => hide_testimony(edit worlds, 14, :vote(0), :vote(1)))
+}
+
+// ## Who the forger is
+
+fn begin_with_forger(party: Party, seat: Int) -> Reply {
+  Lots.fix(choices: 4, drawn: seat)
+  reply = party.people[0].post_call(Server.games.begin(party.code))
+  expect party.forger() == seat
+  reply
+}
+
+test "neither the host nor another honest courtier can tell who the forger is" {
+  set_time_limit(10m)
+  with Lots, Random = FixedLots {} {
+    two_worlds.run(play, worlds => {
+      party = party_of(["Ann", "Bo", "Cy", "Di"])
+      _ = worlds.secretly_either(
+        owner: party.people[2],
+        outsiders: party.people[..2],
+        () => begin_with_forger(party, 2),
+        () => begin_with_forger(party, 3),
+      )
+
+      // This goes on to the first debate, and leaves Bo to move in it.
+      for seat in [0, 1] { try_wrong_calls(party, seat) }
+      seal_without_bo(party)
+      for step in 1..=4 {
+        party.play_until(step)
+        party.move(0, plain_move(step, 0))
+        for seat in [0, 1] { try_wrong_calls(party, seat) }
+      }
+    })
+  }
 }
