@@ -117,8 +117,9 @@ test "nobody can tell whether a letter that they don't hold was opened, or what 
     party.move(2, :pass(none))
     for seat in [0, 1, 3] { try_wrong_calls(party, seat) }
 
-    // Di can't end the step, which would bring her the letter, while the bell is still ringing.
+    // Di can't end the step, which would bring her the letter, with no bell or while it's ringing.
     party.move(3, :pass(none))
+    try_wrong_calls(party, 3)
     party.people[3].send(Server.games.ring_bell(party.code, 1, 2))
     for seat in [0, 1, 3] { try_wrong_calls(party, seat) }
   })
