@@ -42,6 +42,8 @@ pub type Game { players: List<Player>, forger: Seat, step: Step = 0, bell_ends: 
 pub Game is store.Row
 
 pub fn Game.new(courtiers: [Courtier], forger: Seat) -> Game {
+  claim result.forger == forger
+
   Game { players: courtiers.map(courtier => Player { courtier }), forger }
 }
 

@@ -12,8 +12,23 @@ import ./state { State }
 
 const max_games = 100
 
+spec fn may_begin(db: State, user: User, code: Str) -> Bool {
+  court = db.courts.row(code) else return false
+  latest = db.games.row((code, court.game_count))?.read(private_rows.read_as(code))
+  court.host.id == user.id
+    and access.has_seat(db, user, code)
+    and court.seats.size >= 4
+    and court.game_count < 100
+    and latest?.is_over() != false
+}
+
 // Returns the new game's number.
 export mutation begin(user: User, edit db: State, code: Text) -> Int {
+  claim succeeds == may_begin(old db, user, code)
+
+  // The forger is drawn from the whole ring.
+  claim before Game.new(courtiers, drawn) { last Random.below(courtiers.size) returned drawn }
+
   var court = access.hosted_court(db, user, code)
   access.check_between_games(db, user, code)
   if court.seats.size < min_seats {
