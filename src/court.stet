@@ -35,6 +35,10 @@ pub fn Court.without(self, id: Str) -> Court {
   claim every courtier in @seats { result.seats.has(courtier) == (courtier.id != id) }
   claim every guest in @door { result.door.has(guest) == (guest.id != id) }
 
+  // It adds nobody, and keeps the others in their order.
+  claim result.seats == @seats.filter(it => it.id != id)
+  claim result.door == @door.filter(it => it.id != id)
+
   Court {
     ..self,
     seats: @seats.filter(courtier => courtier.id != id),
