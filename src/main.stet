@@ -14,11 +14,11 @@ import server/private_rows
 import server/saved_state
 import ./access
 import ./game
-import ./replies
+import ./games
+import ./replies  // Its claims are only proved if the program imports it.
 import ./routes
 import ./stand_in
 import ./state { database }
-import ./games
 
 // No query or mutation can get at a game's secrets except through access.stet.
 claim never uses private_rows.read_as except [access.game_at_court, state.State.rules]
