@@ -19,6 +19,7 @@ pub data Hall {
 }
 
 export query visit(user: User, db: State, code: Text) -> Visit {
+  claim succeeds == (db.courts.row(code) is not none)
   claim if succeeds { (result.hall is not none) == access.has_seat(db, user, code) }
 
   court = access.court_with_code(db, code)
