@@ -21,7 +21,11 @@ pub fn phase_of(step: Step) -> Phase {
 pub fn round_of(step: Step) -> Round { min(step / steps_in_round, round_count - 1) }
 
 // The step during which a round's letters are with the handlers who have this post.
-pub fn step_of(round: Round, post: Post) -> Step { round * steps_in_round + Int(post) }
+pub fn step_of(round: Round, post: Post) -> Step {
+  claim result == round * 5 + Int(post)
+
+  round * steps_in_round + Int(post)
+}
 
 // The post of the letter that each courtier holds in this phase.
 pub table Phase.post(self) -> Post {

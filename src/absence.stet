@@ -7,6 +7,7 @@ const bell_time = 60s
 pub fn Game.ring_bell(edit self, seat: Seat, step: Step, now: Moment) {
   require seat < @players.size
   claim succeeds == (old self).is_waiting(seat, step)
+  claim @is_fair_change(old self, @players[seat].courtier.id, now)
   claim identical(self, Game { ..old self, bell_ends: @bell_ends })
 
   // Ringing it again neither shortens the minute nor stretches it.
@@ -21,6 +22,7 @@ pub fn Game.ring_bell(edit self, seat: Seat, step: Step, now: Moment) {
 pub fn Game.answer_bell(edit self, seat: Seat) {
   require seat < @players.size
   claim identical(self, Game { ..old self, bell_ends: @bell_ends })
+  claim every now: Moment { @is_fair_change(old self, @players[seat].courtier.id, now) }
   claim @bell_ends == if @players[seat].steps_done == @step { none } else { old @bell_ends }
 
   if not @has_moved(seat) { @bell_ends = none }
@@ -31,8 +33,7 @@ pub fn Game.go_on(edit self, seat: Seat, step: Step, now: Moment) {
   claim succeeds
     == ((old self).is_waiting(seat, step) and old @bell_ends is some(end) and end <= now)
   claim @only_absences_differ(old self)
-  claim @follows(old self, @players[seat].courtier.id)
-  claim @replaces_fairly(old self, @players[seat].courtier.id, now)
+  claim @is_fair_change(old self, @players[seat].courtier.id, now)
   claim every other, was in old @players {
     @players[other].is_away == (was.is_away or (succeeds and was.steps_done == step))
   }
@@ -59,6 +60,7 @@ fn Game.check_waiting(self, seat: Seat, step: Step) {
 pub fn Game.set_away(edit self, seat: Seat, is_away: Bool) {
   require seat < @players.size
   claim succeeds == (@step < 15 and not (is_away and (old self).is_last_person(seat)))
+  claim every now: Moment { @is_fair_change(old self, @players[seat].courtier.id, now) }
   claim @only_absences_differ(old self)
   claim every other, was in old @players {
     @players[other].is_away == if succeeds and other == seat { is_away } else { was.is_away }

@@ -65,6 +65,9 @@ fn game_at_court(db: State, user: User, code: Str, number: Int) -> Game? {
 // Returns a game that the user plays in, and their seat.
 pub fn own_game(db: State, user: User, code: Str, number: Int) -> (Game, Seat) {
   claim if succeeds { result.0.seat_of(user.id) == result.1 }
+  claim if succeeds {
+    db.games.row((code, number))?.read(private_rows.read_as(code)) == result.0
+  }
 
   game = game_at_court(db, user, code, number) else fail calls.not_found("There's no such game.")
   seat = game.seat_of(user.id) else fail calls.forbidden("You aren't in that game.")

@@ -33,8 +33,22 @@ pub fn Game.begins_with(self, seats: [Courtier]) -> Bool {
   }
 }
 
-// Whether `user_id` may turn `was` into this game.
-pub fn Game.follows(self, was: Game, user_id: Str) -> Bool {
+// Whether `user_id` may turn `was` into this game, at that time.
+pub fn Game.may_follow(self, was: Game, user_id: Str, now: Moment) -> Bool {
+  claim result == @is_fair_change(was, user_id, now)
+
+  @follows(was, user_id) and @replaces_fairly(was, user_id, now)
+}
+
+// The same, for claims. A proof about a whole mutation is only quick if it needn't look inside.
+pub spec fn Game.is_fair_change(self, was: Game, user_id: Str, now: Moment) -> Bool {
+  opaque
+
+  @follows(was, user_id) and @replaces_fairly(was, user_id, now)
+}
+
+// Whether nothing has been taken back, and only `user_id` and the stand-ins have moved.
+fn Game.follows(self, was: Game, user_id: Str) -> Bool {
   @forger == was.forger
     and @step >= was.step
     and @players.size == was.players.size
@@ -46,7 +60,7 @@ pub fn Game.follows(self, was: Game, user_id: Str) -> Bool {
 }
 
 // Whether everyone who has just been marked as away chose that, or was late for the bell.
-pub fn Game.replaces_fairly(self, was: Game, user_id: Str, now: Moment) -> Bool {
+fn Game.replaces_fairly(self, was: Game, user_id: Str, now: Moment) -> Bool {
   has_bell_ended = was.bell_ends is some(ends) and ends <= now
   every seat in 0..min(@players.size, was.players.size) {
     earlier = was.players[seat]
@@ -59,6 +73,8 @@ pub fn Game.replaces_fairly(self, was: Game, user_id: Str, now: Moment) -> Bool 
 
 // Whether `was` turns into this game by stand-ins' moves alone.
 pub spec fn Game.only_stand_ins_moved(self, was: Game) -> Bool {
+  opaque
+
   @forger == was.forger
     and @step >= was.step
     and @players.size == was.players.size
@@ -68,6 +84,20 @@ pub spec fn Game.only_stand_ins_moved(self, was: Game) -> Bool {
         and player.is_away == earlier.is_away
         and (player == earlier or earlier.is_away or earlier.courtier.is_automaton)
     }
+}
+
+// A fair change is still fair once the stand-ins have caught up with it.
+pub proof fn stand_ins_keep_it_fair(
+  changed: Game,
+  caught_up: Game,
+  was: Game,
+  user_id: Str,
+  now: Moment,
+) {
+  require caught_up.only_stand_ins_moved(changed) and changed.is_fair_change(was, user_id, now)
+
+  about caught_up.only_stand_ins_moved(changed), changed.is_fair_change(was, user_id, now)
+  claim caught_up.is_fair_change(was, user_id, now)
 }
 
 fn Player.keeps_past(self, was: Player) -> Bool {
@@ -123,6 +153,8 @@ spec fn letter_is_treated_fairly(
   round: Round,
   sender: Seat,
 ) -> Bool {
+  opaque
+
   if was.sealed(round, sender) is none { return true }
 
   place = was.step - step_at(round, 0)

@@ -104,7 +104,7 @@ pub fn Game.make_move(edit self, seat: Seat, step: Step, move: Move) {
   }
 
   claim @follows(old self, @players[seat].courtier.id)
-  claim every other, was in old @players { @players[other].is_away == was.is_away }
+  claim every now: Moment { @is_fair_change(old self, @players[seat].courtier.id, now) }
   claim if succeeds {
     every round: Round {
       every sender in 0..@players.size {

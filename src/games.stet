@@ -60,6 +60,15 @@ export query watch(user: User, db: State, code: Text, number: Int) -> Sight {
   access.sight(db, user, code, number)
 }
 
+// The store's rule of fair play, for one game. Claiming it here keeps that rule's proof short.
+spec fn is_saved_fairly(before: State, after: State, user: User, code: Text, number: Int) -> Bool {
+  reader = private_rows.read_as(code)
+  after.games.differs_only_at(before.games, (code, number))
+    and before.games.row((code, number))?.read(reader) is some(was)
+    and after.games.row((code, number))?.read(reader) is some(saved)
+    and every now: Moment { saved.is_fair_change(was, user.id, now) }
+}
+
 export mutation make_move(
   user: User,
   edit db: State,
@@ -68,6 +77,8 @@ export mutation make_move(
   step: Step,
   move: Move,
 ) {
+  claim if succeeds { is_saved_fairly(old db, db, user, code, number) }
+
   var (game, seat) = access.own_game(db, user, code, number)
   game.make_move(seat, step, move)
   save(edit db, code, number, game)
@@ -106,6 +117,10 @@ export mutation set_away(user: User, edit db: State, code: Text, number: Int, is
 
 // Stand-ins move at once, so the game only ever waits for people.
 fn save(edit db: State, code: Str, number: Int, take game: Game) {
+  claim succeeds and db.games.differs_only_at(old db.games, (code, number))
+  claim db.games.row((code, number))?.read(private_rows.read_as(code)) is some(saved)
+    and saved.only_stand_ins_moved(old game)
+
   stand_in.catch_up(edit game)
   db.games.put((code, number), Private(code, game))
 }

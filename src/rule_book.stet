@@ -120,6 +120,8 @@ spec fn Game.allows(self, seat: Seat, step: Step, move: Move) -> Bool {
 
 // Whether this game has that move in it, just as the courtier made it.
 spec fn Game.records(self, seat: Seat, step: Step, move: Move) -> Bool {
+  opaque
+
   (round, place) = (Round(min(step / 5, 2)), step % 5)
   sender = @along(round, seat, -place)
   match move {

@@ -119,6 +119,17 @@ pub proof fn requests_keep_every_secret(a: Game, b: Game, seat: Seat, request: R
   require look_alike(a, b, seat)
   claim if a.after(seat, request) returns in_a and b.after(seat, request) returns in_b {
     identical(in_a.1, in_b.1) and same_in_public(in_a.0, in_b.0)
+  } by {
+    cases request
+  }
+
+  // This is the one refusal that looks at a letter, and only at what its courier has read.
+  prove every round: Round {
+    every post: Post {
+      if a.step == step_at(round, Int(post)) {
+        a.note(seat, round, post) == b.note(seat, round, post)
+      }
+    }
   }
 }
 

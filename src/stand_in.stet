@@ -19,7 +19,9 @@ pub fn catch_up(edit game: Game) {
   // So a change that was fair before they caught up is still fair.
   claim every was: Game {
     every id: Text {
-      if (old game).follows(was, id) { game.follows(was, id) }
+      every now: Moment {
+        if (old game).is_fair_change(was, id, now) { game.is_fair_change(was, id, now) }
+      }
     }
   }
 

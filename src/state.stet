@@ -124,9 +124,7 @@ pub State is saved_state.Stored {
       reader = private_rows.read_as(code)
       was = old_row?.read(reader) else return true
       row = new_row else return true
-      row.read(reader) is some(now)
-        and now.follows(was, tx.user_id)
-        and now.replaces_fairly(was, tx.user_id, tx.now)
+      row.read(reader) is some(now) and now.may_follow(was, tx.user_id, tx.now)
     })
 
     kept_is_played_fairly =
