@@ -71,3 +71,22 @@ test "a space around a name is ignored, and a name that can't be used is explain
     anonymous().send(Server.account.sign_in(" Ann", "a-password"))
   })
 }
+
+test "a second space doesn't let someone pass for another person, or for an automaton" {
+  play(() => {
+    _ = joined("Lady Ann")
+    twin = each("Lady  Ann", "Brass  Owl")
+    expect anonymous().send(Server.account.join(twin, "a-password")) fails e and e.kind is :invalid
+  })
+}
+
+test "a space after a name doesn't count toward its 16 characters" with test_tabs {
+  play(() => {
+    tab = open_tab("/")
+    join_by_form(tab, "Lady Annabel Grey")
+    expect tab.is_visible("Enter a name of up to 16 characters.")
+    tab.type("Name", "Lady Annabel Fox ")
+    tab.click("Join")
+    expect tab.is_visible("Welcome, Lady Annabel Fox")
+  })
+}
