@@ -90,3 +90,41 @@ test "a space after a name doesn't count toward its 16 characters" with test_tab
     expect tab.is_visible("Welcome, Lady Annabel Fox")
   })
 }
+
+// Every kind of space, and some characters that are drawn as nothing.
+fn gaps() -> List<Char> {
+  var found: List<Char> = ['\u{ad}', '\u{200b}', '\u{200c}', '\u{200d}', '\u{2060}', '\u{feff}']
+  for code in 0..=0x3000 {
+    if Char.of(u32(code)) is some(char) and char.is_space() { found.push(char) }
+  }
+
+  found
+}
+
+test "however a name is spaced, it's still taken" {
+  (first, last) = each(("Lady", "Ann"), ("Tin", "Herald"))
+  play(() => {
+    _ = joined("Lady Ann")
+    for gap in gaps() {
+      for twin in [
+        "{gap}{first} {last}",
+        "{first} {last}{gap}",
+        "{first}{gap} {last}",
+        "{first} {gap}{last}",
+        if gap.is_space() { "{first}{gap}{last}" } else { "{gap}{first} {last}{gap}" },
+      ] {
+        expect anonymous().send(Server.account.join(twin, "a-password")) fails e
+          and e.kind is :invalid
+      }
+    }
+  })
+}
+
+test "whatever spaces are around a name of any length, it's saved without them" {
+  play(() => {
+    for index, gap in gaps().filter(it => it.is_space()) {
+      name = "{index.zero_pad(2)} Annabel Foxglove".first_bytes(if index % 2 == 0 { 16 } else { 6 })
+      expect joined("{gap}{name}{gap}{gap}").send(Server.account.my_name()) == name
+    }
+  })
+}
