@@ -45,6 +45,8 @@
 - The ring can't be changed during a game. A host can host 20 courts, and a court plays 100 games.
 - The host can fill seats with automata. One knows only what a person in its seat would, tells the
   truth unless it's the forger, and votes by the stories alone. No person can take one's name.
+- A name has up to 16 characters, with single spaces between its words. Capitals, and spaces around
+  it, don't make it another name.
 - A courtier who has moved can ring the bell. If nobody who is late answers it within a minute, the
   court can go on without them. A stand-in then plays as an automaton does, until they come back.
   Anyone but the last person playing can also step away.

@@ -3,9 +3,7 @@ import calls
 import unicode
 import server/backend { Password, Session, User }
 import ./court { Courtier, automaton_names }
-import ./state { database, State }
-
-pub type UserName = state.UserName
+import ./state { database, State, UserName }
 
 pub fn as_courtier(db: State, user: User) -> Courtier {
   Courtier { id: user.id, name: db.names.get(user.id) else panic("joining saves a name") }
@@ -14,8 +12,15 @@ pub fn as_courtier(db: State, user: User) -> Courtier {
 export query my_name(user: User, db: State) -> Text { as_courtier(db, user).name }
 
 // A phone's keyboard often puts a space after a name, so names are trimmed here and in `sign_in`.
-export mutation join(edit session: Session, name: UserName, password: Password) by anyone {
-  trimmed = UserName.of(unicode.trim(name)) else fail calls.invalid("Enter a name.", field: "name")
+export mutation join(edit session: Session, name: Text, password: Password) by anyone {
+  trimmed = UserName.of(unicode.trim(name))
+    else fail calls.invalid("Enter a name of up to 16 characters.", field: "name")
+
+  // A browser draws two spaces as one. `sign_up` refuses the other kinds of space.
+  if trimmed.contains("  ") {
+    fail calls.invalid("Put just one space between words.", field: "name")
+  }
+
   if automaton_names.any(taken => unicode.name_key(taken) == unicode.name_key(trimmed)) {
     fail calls.invalid("That name is taken.").with_code("taken")
   }

@@ -47,7 +47,7 @@ view SignInForm() {
 }
 
 view JoinForm() {
-  action join(name: account.UserName, password: Text) {
+  action join(name: Text, password: Text) {
     skip if running
 
     await Server.account.join(name, password) catch error {
