@@ -89,3 +89,15 @@ test "everyone but the last person can step away, and those who have can't hurry
     expect party.sight(1).ending is not none
   })
 }
+
+test "a newcomer who is reading the rules can answer the bell" with test_tabs {
+  play(() => {
+    party = waiting_for_di()
+    di = party.game_tab(3)
+    di.click("How to play")
+    party.people[0].send(Server.games.ring_bell(party.code, 1, 0))
+    wait(2s)
+    di.click("I'm still here")
+    expect party.sight(0).bell_ends is none
+  })
+}
