@@ -101,3 +101,20 @@ test "a newcomer who is reading the rules can answer the bell" with test_tabs {
     expect party.sight(0).bell_ends is none
   })
 }
+
+test "each ringing of the bell can be answered, whatever is open over the game" with test_tabs {
+  (opener, width) = (each("How to play", "Step away", "Your secret role"), each(390, 1280))
+  play(() => {
+    party = waiting_for_di()
+    di = party.game_tab(3)
+    di.resize(width, 700)
+    di.click(opener)
+    for _ in 0..2 {
+      party.people[0].send(Server.games.ring_bell(party.code, 1, 0))
+      wait(2s)
+      di.click("I'm still here")
+      wait(2s)
+      expect party.sight(0).bell_ends is none and not di.is_visible("I'm still here")
+    }
+  })
+}
