@@ -67,9 +67,6 @@ h3 { font-size: 1.15rem }
 .role p { margin-block: 0 .75rem }
 #game-heading { scroll-margin-top: 5rem }
 
-/* It floats, so that it's seen wherever they've scrolled to, and doesn't move their buttons. */
-.bell-warning { position: fixed; z-index: 100; inset: .5rem .5rem auto; align-items: center; max-width: 58rem; margin-inline: auto; border: 1px solid var(--input); box-shadow: 0 6px 24px #0004 }
-
 @media (width < 60rem) { .game-board { grid-template-columns: minmax(0, 1fr) } }
 
 /* The talk stays in view beside a long record, even in a short window. */

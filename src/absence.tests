@@ -118,3 +118,22 @@ test "each ringing of the bell can be answered, whatever is open over the game" 
     }
   })
 }
+
+test "the bell's toast asks again if an answer is lost, and goes when they move" with test_tabs {
+  play(() => {
+    party = waiting_for_di()
+    di = party.game_tab(3)
+    party.people[0].send(Server.games.ring_bell(party.code, 1, 0))
+    wait(2s)
+    di.set_network(:offline)
+    di.click("I'm still here")
+    wait(45s)
+    di.set_network(:ok)
+    wait(10s)
+    expect di.is_visible("I'm still here") and party.sight(0).bell_ends is not none
+
+    party.play_until(1)
+    wait(2s)
+    expect not di.is_visible("I'm still here")
+  })
+}

@@ -1,6 +1,7 @@
 // The bell, and what a courtier sees while a stand-in plays for them.
 import icons { Icon }
 import widgets/dialog
+import widgets/toasts
 import ../../share/sight { Sight }
 import ../../src/games
 
@@ -21,14 +22,26 @@ pub view BellPull(code: Str, number: Int, sight: Sight) {
   </div>
 }
 
+// For a courtier who is late. It asks in a toast, since nothing else can be seen and pressed
+// wherever they've scrolled to and whatever dialog is open.
 pub view BellWarning(code: Str, number: Int, ends: Moment) {
-  <div class="alert warning row bell-warning">
-    <strong role="alert">"Answer the bell or move, or a stand-in may play for you."</strong>
-    <Countdown ends={ends}/>
-    <button class="end" on.click={await Server.games.answer_bell(code, number)}>
-      "I'm still here"
-    </button>
-  </div>
+  task ask_for_answer {
+    // The answer takes this view away, so the loop only goes round if that didn't arrive.
+    loop {
+      // Someone who dismisses the toast is there too, so that counts as an answer.
+      _ = await toasts.show_with_button(
+        "The bell is ringing. Answer it or move, or a stand-in may play for you.",
+        "I'm still here",
+        kind: :warning,
+        duration: 0s,
+      )
+      await Server.games.answer_bell(code, number) catch error {
+        toasts.show(error.message, kind: :error)
+      }
+    }
+  }
+
+  <div class="alert warning"><Countdown ends={ends}/></div>
 }
 
 // This goes by the device's clock, so it's only a guide, and the server decides when time is up.

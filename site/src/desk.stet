@@ -19,13 +19,15 @@ pub view Desk(code: Str, number: Int, sight: Sight) {
       <BellPull code={code} number={number} sight={sight}/>
     </div>
   } else {
-    if sight.bell_ends is some(ends) { <BellWarning code={code} number={number} ends={ends}/> }
     <div class="card desk">
       <NextMove
         sight={sight}
         on.move={await Server.games.make_move(code, number, sight.step, value)}
       />
     </div>
+
+    // This follows the desk, so that it doesn't move their buttons.
+    if sight.bell_ends is some(ends) { <BellWarning code={code} number={number} ends={ends}/> }
   }
 }
 
