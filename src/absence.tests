@@ -1,5 +1,5 @@
 import test_tabs { css, role }
-import server/scenarios { kill, start, wait }
+import server/scenarios { kill, move_clock, start, wait }
 import ./games
 import ./main { play }
 import ./parties { Party, begun_party }
@@ -135,5 +135,23 @@ test "the bell's toast asks again if an answer is lost, and goes when they move"
     party.play_until(1)
     wait(2s)
     expect not di.is_visible("I'm still here")
+  })
+}
+
+// Ann rings while the server's clock is this far ahead. A scene's tabs share that clock, so it's
+// put back before they hear of it.
+fn ring_with_server_ahead(party: Party, by: Duration) {
+  move_clock(by)
+  party.people[0].send(Server.games.ring_bell(party.code, 1, 0))
+  move_clock(0s - by)
+}
+
+test "a device whose clock is slow doesn't promise more than the bell's minute" with test_tabs {
+  play(() => {
+    party = waiting_for_di()
+    di = party.game_tab(3)
+    ring_with_server_ahead(party, 5m)
+    wait(20.5s)
+    expect di.texts(role(:timer)) == ["The bell rings for 40 more seconds."]
   })
 }
