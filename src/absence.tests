@@ -155,3 +155,22 @@ test "a device whose clock is slow doesn't promise more than the bell's minute" 
     expect di.texts(role(:timer)) == ["The bell rings for 40 more seconds."]
   })
 }
+
+test "everyone's countdown starts at a minute each time, however slow their clock" with test_tabs {
+  lag = each(0s, 3s, 24h)
+  play(() => {
+    party = waiting_for_di()
+    tabs = [party.game_tab(1), party.game_tab(3)]
+    for _ in 0..2 {
+      party.people[3].send(Server.games.answer_bell(party.code, 1))
+      ring_with_server_ahead(party, lag)
+      for (time, shown) in [
+        (50.5s, "The bell rings for 10 more seconds."),
+        (11s, "Nobody has answered the bell."),
+      ] {
+        wait(time)
+        for tab in tabs { expect tab.texts(role(:timer)) == [shown] }
+      }
+    }
+  })
+}
