@@ -10,6 +10,9 @@ pub const final_step = round_count * steps_in_round
 
 pub type Step = Int where 0 <= it <= final_step
 
+// How long those who are late for a step have to answer the bell.
+pub const bell_time = 60s
+
 // In the last round, the vote takes the debate's place.
 pub type Phase = sealing | first_leg | second_leg | telling | debating | voting | over
 

@@ -2,8 +2,6 @@
 // If a minute passes and nobody answers it, stand-ins take over for those who are late.
 part of game
 
-const bell_time = 60s
-
 pub fn Game.ring_bell(edit self, seat: Seat, step: Step, now: Moment) {
   require seat < @players.size
   claim succeeds == (old self).is_waiting(seat, step)

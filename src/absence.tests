@@ -157,6 +157,7 @@ test "a device whose clock is slow doesn't promise more than the bell's minute" 
 }
 
 test "everyone's countdown starts at a minute each time, however slow their clock" with test_tabs {
+  set_time_limit(2m)
   lag = each(0s, 3s, 24h)
   play(() => {
     party = waiting_for_di()

@@ -11,7 +11,7 @@ import server/store
 import ../share/letters { Gate, Handling, Letter, Original, Post }
 import ../share/ring { Round, Seat, all_rounds, max_seats, min_seats, round_count }
 import ../share/sight { Ending, Face, Note, Sight }
-import ../share/steps { Move, Step, final_step, phase_of, round_of, step_of }
+import ../share/steps { Move, Step, bell_time, final_step, phase_of, round_of, step_of }
 import ../share/stories { Story }
 import ./court { Courtier }
 

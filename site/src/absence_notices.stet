@@ -3,13 +3,14 @@ import icons { Icon }
 import widgets/dialog
 import widgets/toasts
 import ../../share/sight { Sight }
+import ../../share/steps { bell_time }
 import ../../src/games
 
 // For a courtier who has moved, and is waiting for the rest.
 pub view BellPull(code: Str, number: Int, sight: Sight) {
   <div class="row bell-pull">
     if sight.bell_ends is some(ends) {
-      <Countdown ends={ends}/>
+      <Countdown key={ends.ms()} ends={ends}/>
       <button class="small" on.click={await Server.games.go_on(code, number, sight.step)}>
         "Go on without them"
       </button>
@@ -41,13 +42,15 @@ pub view BellWarning(code: Str, number: Int, ends: Moment) {
     }
   }
 
-  <div class="alert warning"><Countdown ends={ends}/></div>
+  <div class="alert warning"><Countdown key={ends.ms()} ends={ends}/></div>
 }
 
 // This goes by the device's clock, so it's only a guide, and the server decides when time is up.
+// If that clock is slow, it counts a minute from when the bell was first heard.
 view Countdown(ends: Moment) {
   var now = Clock.now()
-  live seconds = (ends - @now).ms().ceil_div(1_000)
+  var latest_end = Clock.now() + bell_time
+  live seconds = (min(ends, @latest_end) - @now).ms().ceil_div(1_000)
 
   task tick {
     loop {
