@@ -4,8 +4,10 @@ import server/scenarios { wait }
 import ../share/letters { Account, Original }
 import ../share/steps { Move }
 import ./main { play }
-import ./parties { Party, begun_party, party_of }
+import ./account { joined }
+import ./parties { Party, begun_party, hall_of, party_of }
 import ./games
+import ./seating
 
 with scenarios, test_tabs
 
@@ -26,6 +28,20 @@ test "when the host begins, everyone in the hall goes to the game and learns the
     tabs[1].visit("/")
     tabs[1].click("Return to the game at Friday")
     expect tabs[1].is_visible("Round 1 of 3")
+  })
+}
+
+test "a guest who knocks and puts their phone away finds the game when they look again" {
+  play(() => {
+    Party { code, people } = party_of(["Ann", "Bo", "Cy"])
+    tab = joined("Di").open_tab("/courts/{code}")
+    tab.click("Knock at the door")
+    tab.hide()
+    people[0].send(Server.seating.let_in(code, hall_of(people[0], code).door[0].id))
+    _ = people[0].send(Server.games.begin(code))
+    tab.show()
+    wait(2s)
+    expect tab.address() == "/courts/{code}/games/1"
   })
 }
 
