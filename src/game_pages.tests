@@ -45,6 +45,35 @@ test "a guest who knocks and puts their phone away finds the game when they look
   })
 }
 
+test "a court's page goes to each game that begins after it was opened, whatever it missed" {
+  set_time_limit(2m)
+  (opened_before, hidden_before) = each((0, 0), (0, 1), (0, 2), (0, 3), (1, 1), (1, 2), (2, 2))
+  play(() => {
+    (Party { code, people }, di) = (party_of(["Ann", "Bo", "Cy"]), joined("Di"))
+    tab = di.open_tab("/")
+    for event in 0..3 {
+      if event == opened_before { tab.visit("/courts/{code}") }
+      if event == hidden_before { tab.hide() }
+      match event {
+        0 => di.send(Server.seating.knock(code))
+        1 => people[0].send(Server.seating.let_in(code, hall_of(people[0], code).door[0].id))
+        else => _ = people[0].send(Server.games.begin(code))
+      }
+
+      wait(2s)
+    }
+
+    tab.show()
+    wait(2s)
+    expect tab.address() == "/courts/{code}/games/1"
+
+    // Someone who goes to the hall during a game is left there.
+    tab.click("Friday")
+    wait(2s)
+    expect tab.is_visible("Return to the game")
+  })
+}
+
 test "a courtier seals a letter, and is told who is still writing" {
   play(() => {
     party = begun_party()
