@@ -17,6 +17,17 @@ import ../../src/chronicle
 
 view CourtScreen(code: Text) at "/courts/{code}" in Shell {
   live visit = await Server.seating.visit(code)
+  live game_in_play = @visit.hall?.game_in_play
+
+  // Someone who comes to the hall during a game has chosen to, so only a new game calls them away.
+  var game_on_arrival = @game_in_play
+  task go_to_new_game {
+    restart on @game_in_play
+
+    if @game_in_play is some(number) and @game_on_arrival != number {
+      router.push("/courts/{code}/games/{number}")
+    }
+  }
 
   <title>{@visit.name}</title>
   if @visit.hall is some(hall) {
@@ -76,21 +87,10 @@ view GreatHall(code: Str, name: Str, host_name: Str, hall: Hall) {
 }
 
 view NextGame(code: Str, hall: Hall, host_name: Str) {
-  live game_in_play = hall.game_in_play
   live missing = min_seats - hall.seats.size
 
-  // Someone who comes to the hall during a game has chosen to, so only a new game calls them away.
-  var game_on_arrival = hall.game_in_play
-  task go_to_new_game {
-    restart on @game_in_play
-
-    if @game_in_play is some(number) and @game_on_arrival != number {
-      router.push("/courts/{code}/games/{number}")
-    }
-  }
-
   <div class="next-game">
-    if @game_in_play is some(number) {
+    if hall.game_in_play is some(number) {
       <a class="button primary" href="/courts/{code}/games/{number}">"Return to the game"</a>
     } else {
       if hall.is_host {
