@@ -25,9 +25,9 @@ fn Player.is_in_step(self, step: Step) -> Bool {
     }
 }
 
-// Whether these courtiers are its ring, and none of the people among them has done anything yet.
+// Whether these courtiers are its ring, and no person has made a move or rung the bell yet.
 pub fn Game.begins_with(self, seats: [Courtier]) -> Bool {
-  @players.size == seats.size and every seat in 0..seats.size {
+  @bell_ends is none and @players.size == seats.size and every seat in 0..seats.size {
     (player, courtier) = (@players[seat], seats[seat])
     player.courtier == courtier and (courtier.is_automaton or player == Player { courtier })
   }
@@ -37,14 +37,14 @@ pub fn Game.begins_with(self, seats: [Courtier]) -> Bool {
 pub fn Game.may_follow(self, was: Game, user_id: Str, now: Moment) -> Bool {
   claim result == @is_fair_change(was, user_id, now)
 
-  @follows(was, user_id) and @replaces_fairly(was, user_id, now)
+  @follows(was, user_id) and @replaces_fairly(was, user_id, now) and @rings_fairly(was, user_id, now)
 }
 
 // The same, for claims. A proof about a whole mutation is only quick if it needn't look inside.
 pub spec fn Game.is_fair_change(self, was: Game, user_id: Str, now: Moment) -> Bool {
   opaque
 
-  @follows(was, user_id) and @replaces_fairly(was, user_id, now)
+  @follows(was, user_id) and @replaces_fairly(was, user_id, now) and @rings_fairly(was, user_id, now)
 }
 
 // Whether nothing has been taken back, and only `user_id` and the stand-ins have moved.
@@ -71,12 +71,25 @@ fn Game.replaces_fairly(self, was: Game, user_id: Str, now: Moment) -> Bool {
   }
 }
 
+// Whether a new bell gives a full minute, and a bell stops only with its step or for someone late.
+fn Game.rings_fairly(self, was: Game, user_id: Str, now: Moment) -> Bool {
+  if @step > was.step { return @bell_ends is none }
+
+  match (was.bell_ends, @bell_ends) {
+    (none, some(ends)) => ends == now + 60s
+    (some(_), none) =>
+      was.players.any(player => player.courtier.id == user_id and player.steps_done == was.step)
+    else => @bell_ends == was.bell_ends
+  }
+}
+
 // Whether `was` turns into this game by stand-ins' moves alone.
 pub spec fn Game.only_stand_ins_moved(self, was: Game) -> Bool {
   opaque
 
   @forger == was.forger
     and @step >= was.step
+    and @bell_ends == (if @step == was.step { was.bell_ends } else { none })
     and @players.size == was.players.size
     and every seat in 0..@players.size {
       (earlier, player) = (was.players[seat], @players[seat])

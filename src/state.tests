@@ -157,6 +157,25 @@ test "nobody is replaced by a stand-in unless they chose that, or were late for 
   expect may_save_game("cy", game) and not may_save_game("ann", game)
 }
 
+test "a bell gives a full minute, and only someone who is late stops it" {
+  var silent = game_so_far()
+  silent.make_move(0, 1, :pass(none))
+  var ringing = copy silent, hurried = copy silent
+  ringing.ring_bell(0, 1, Moment.epoch())
+  hurried.ring_bell(0, 1, Moment.epoch() - 1s)
+  for (was, user_id, now, is_fair) in [
+    (silent, "ann", ringing, true),
+    (silent, "ann", hurried, false),
+    (ringing, "ann", hurried, false),
+    (ringing, "bo", silent, true),
+    (ringing, "ann", silent, false),
+  ] {
+    expect is_fair == is_allowed_after(was, 1, user_id, db => {
+      db.games.put(("FRIDAY", 1), Private("FRIDAY", now))
+    })
+  }
+}
+
 fn may_speak(user_id: Str, speaker: Courtier) -> Bool {
   is_allowed(user_id, db => db.remarks.put(("FRIDAY", "1"), Remark { speaker, words: "Aye" }))
 }
