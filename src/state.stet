@@ -3,7 +3,7 @@ import server/members
 import server/private_rows { Private }
 import server/saved_state
 import server/store
-import ./court { Court, Courtier }
+import ./court { Court, Courtier, automaton_names }
 import ./game { Game }
 
 pub type UserName = Text
@@ -69,6 +69,17 @@ pub State is saved_state.Stored {
 
     kept_host_decides = tx.keeps_rule("anyone but the host can only knock or leave", host_decides)
     proved require kept_host_decides
+
+    came_in_person = courts.all_changes(before.courts, (_, old_court, new_court) => {
+      now = new_court else return true
+      name = names.get(tx.user_id)
+      now.seats.all(courtier => may_be_at(old_court, courtier, tx.user_id, name))
+        and now.door.all(guest => may_be_at(old_court, guest, tx.user_id, name))
+    })
+
+    kept_came_in_person =
+      tx.keeps_rule("a person only comes to a court by choice, and as themselves", came_in_person)
+    proved require kept_came_in_person
 
     // Otherwise a later court that got the same code could read them.
     leaves_nothing = courts.all_changes(before.courts, (code, _, new_court) => {
@@ -146,4 +157,15 @@ pub State is saved_state.Stored {
 
 fn only_comes_or_goes(id: Str, was: Court, now: Court) -> Bool {
   now.without(id) == was.without(id) and (now.seats == was.seats or not now.is_seated(id))
+}
+
+// Whether this courtier was at the court already, or is the caller, or is one of the automata.
+fn may_be_at(old_court: Court?, courtier: Courtier, user_id: Str, user_name: UserName?) -> Bool {
+  if old_court is some(was) and (was.seats.has(courtier) or was.door.has(courtier)) { return true }
+
+  if courtier.is_automaton {
+    courtier.id == courtier.name and automaton_names.any(name => name == courtier.name)
+  } else {
+    courtier.id == user_id and user_name == courtier.name
+  }
 }

@@ -21,7 +21,7 @@ fn is_allowed(user_id: Str, make_edit: fn(edit State)) -> Bool {
 // The same, where this is their latest game and its number.
 fn is_allowed_after(latest: Game, number: Size, user_id: Str, make_edit: fn(edit State)) -> Bool {
   var before = State {}
-  for id in ["ann", "bo", "cy", "di", "flo"] { before.names.insert(id, UserName(id)) }
+  for id in ["ann", "bo", "cy", "di", "ed", "flo"] { before.names.insert(id, UserName(id)) }
   before.courts.insert("FRIDAY", Court {
     ..court_of("ann"),
     seats: latest.courtiers(),
@@ -64,6 +64,15 @@ test "anyone but the host can only knock or leave" {
     db.courts.remove("FRIDAY")
     db.games.remove(("FRIDAY", 1))
   })
+}
+
+test "a person only comes to a court by choice, and as themselves" {
+  expect may_change_court("ann", court => court.let_in("flo"))
+  expect may_change_court("ann", court => court.add_automaton())
+  expect not may_change_court("ann", court => court.seats.push(courtier("ed")))
+  expect not may_change_court("ann", court => { court.seats[1].is_automaton = true })
+  expect not may_change_court("ann", court => { court.seats[1].name = "cy" })
+  expect not may_change_court("ed", court => court.knock(Courtier { id: "ed", name: "bo" }))
 }
 
 // Ann, Bo, Cy and Di have each sealed a letter, and Bo has opened Ann's.
