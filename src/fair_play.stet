@@ -37,14 +37,18 @@ pub fn Game.begins_with(self, seats: [Courtier]) -> Bool {
 pub fn Game.may_follow(self, was: Game, user_id: Str, now: Moment) -> Bool {
   claim result == @is_fair_change(was, user_id, now)
 
-  @follows(was, user_id) and @replaces_fairly(was, user_id, now) and @rings_fairly(was, user_id, now)
+  @follows(was, user_id)
+    and @replaces_fairly(was, user_id, now)
+    and @rings_fairly(was, user_id, now)
 }
 
 // The same, for claims. A proof about a whole mutation is only quick if it needn't look inside.
 pub spec fn Game.is_fair_change(self, was: Game, user_id: Str, now: Moment) -> Bool {
   opaque
 
-  @follows(was, user_id) and @replaces_fairly(was, user_id, now) and @rings_fairly(was, user_id, now)
+  @follows(was, user_id)
+    and @replaces_fairly(was, user_id, now)
+    and @rings_fairly(was, user_id, now)
 }
 
 // Whether nothing has been taken back, and only `user_id` and the stand-ins have moved.

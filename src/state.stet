@@ -152,6 +152,15 @@ pub State is saved_state.Stored {
     kept_is_own_remark =
       tx.keeps_rule("only a seated courtier speaks, and only as themselves", is_own_remark)
     proved require kept_is_own_remark
+
+    is_talk_kept = remarks.all_changes(before.remarks, ((code, _), old_remark, new_remark) => {
+      old_remark is none
+        or (new_remark is none and (not courts.has(code) or remarks.count_under(code) >= 200))
+    })
+
+    kept_is_talk_kept =
+      tx.keeps_rule("a remark is never changed, and only goes to make room", is_talk_kept)
+    proved require kept_is_talk_kept
   }
 }
 

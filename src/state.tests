@@ -30,6 +30,10 @@ fn is_allowed_after(latest: Game, number: Size, user_id: Str, make_edit: fn(edit
   })
 
   before.games.insert(("FRIDAY", number), Private("FRIDAY", latest))
+  passes_rules(before, user_id, make_edit)
+}
+
+fn passes_rules(before: State, user_id: Str, make_edit: fn(edit State)) -> Bool {
   var after = copy before, tx = saved_state.fake_tx(user_id, Moment.epoch())
   make_edit(edit after)
   saved_state.run_rules(before, after, edit tx)
@@ -194,4 +198,26 @@ test "only a seated courtier speaks, and only as themselves" {
   expect not may_speak("ann", courtier("bo")) and not may_speak("flo", courtier("flo"))
   expect not may_speak("ann", Courtier { id: "ann", name: "bo" })
   expect not may_speak("ann", Courtier { id: "bo", name: "ann" })
+}
+
+// Returns whether Ann may make this edit, when Bo has made this many remarks.
+fn may_edit_talk(remark_count: Int, make_edit: fn(edit State)) -> Bool {
+  var before = State {}
+  before.names.insert("ann", "ann")
+  before.courts.insert("FRIDAY", court_of("ann"))
+  for id in 0..remark_count {
+    before.remarks.insert(("FRIDAY", "{id}"), Remark { speaker: courtier("bo"), words: "Aye" })
+  }
+
+  passes_rules(before, "ann", make_edit)
+}
+
+test "a remark is never changed, and only goes to make room" {
+  own = Remark { speaker: courtier("ann"), words: "Nay" }
+  expect not may_edit_talk(each(1, 200), db => db.remarks.remove(("FRIDAY", "0")))
+  expect not may_edit_talk(1, db => db.remarks.put(("FRIDAY", "0"), own))
+  expect may_edit_talk(200, db => {
+    db.remarks.remove(("FRIDAY", "0"))
+    db.remarks.insert(("FRIDAY", "200"), own)
+  })
 }

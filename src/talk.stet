@@ -24,6 +24,6 @@ export query listen(user: User, db: State, code: Text) -> List<HeardRemark> {
 
 export mutation say(user: User, edit db: State, edit tx: Tx, code: Text, words: Words) {
   earlier = access.remarks(db, user, code)
-  if earlier.size >= remarks_kept { db.remarks.remove(earlier[0].0) }
   db.remarks.insert((code, tx.new_id()), Remark { speaker: account.as_courtier(db, user), words })
+  if db.remarks.count_under(code) > remarks_kept { db.remarks.remove(earlier[0].0) }
 }
