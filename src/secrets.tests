@@ -1,5 +1,6 @@
 // Each of these plays a scene twice, changing only a secret. Then the other courtiers, who include
 // the host, call every export, and the test fails if any of them is sent anything different.
+import test_tabs
 import server/scenarios { Reply, wait }
 import server/two_worlds { Worlds }
 import ../share/letters { Account }
@@ -223,4 +224,31 @@ test "neither the host nor another honest courtier can tell who the forger is" {
       }
     })
   }
+}
+
+// ## Live updates
+// two_worlds doesn't follow these, so this scene reads what reaches the other courtiers' browsers.
+
+test "an opening sends nobody else's page anything, though passing the letter on does"
+    with test_tabs {
+  step = each(1, 7)
+  play(() => {
+    party = begun_party()
+    party.play_until(step)
+    tabs = [
+      party.game_tab(0),
+      party.people[2].open_tab("/courts/{party.code}"),
+      party.people[3].open_tab("/"),
+    ]
+
+    wait(3s)
+    before = tabs.map(tab => tab.received_text())
+    party.move(1, :open)
+    wait(3s)
+    expect tabs.map(tab => tab.received_text()) == before
+
+    party.move(1, :pass(none))
+    wait(3s)
+    expect tabs[0].received_text() != before[0]
+  })
 }
