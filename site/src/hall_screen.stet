@@ -54,7 +54,8 @@ view Door(code: Str, visit: Visit) {
 }
 
 view GreatHall(code: Str, name: Str, host_name: Str, hall: Hall) {
-  live my_seat = hall.seats.find_where(courtier => courtier.id == hall.my_id) else 0
+  live my_seat = hall.seats.find_where(courtier => courtier.id == hall.my_id)
+    else panic("only someone who is seated is given the hall")
   live chronicle = Server.chronicle.read(code)
 
   <main class="flow">
