@@ -5,6 +5,7 @@ import error
 import server/backend { User }
 import server/private_rows { Private }
 import ./access
+import ./courts
 import ./game { Game, Request }
 import ./games
 import ./seating
@@ -65,6 +66,23 @@ pub fn visiting_keeps_every_secret(
   (with_a, with_b) = (holding(db, code, number, a), holding(db, code, number, b))
   in_a = reply(() => seating.visit(user, with_a, code))
   in_b = reply(() => seating.visit(user, with_b, code))
+  proof_only(identical(in_a, in_b))
+}
+
+pub fn listing_keeps_every_secret(
+  db: State,
+  user: User,
+  code: Text,
+  number: Int,
+  a: Game,
+  b: Game,
+) -> ProofOnly<Bool> fails nothing {
+  proved require game.look_alike_to(a, b, user.id)
+  claim result
+
+  (with_a, with_b) = (holding(db, code, number, a), holding(db, code, number, b))
+  in_a = reply(() => courts.mine(user, with_a))
+  in_b = reply(() => courts.mine(user, with_b))
   proof_only(identical(in_a, in_b))
 }
 

@@ -38,8 +38,7 @@ view NextMove(sight: Sight, on.move: Move) {
     :sealing if not @knows_role => <Summons sight={sight} on.accept={@knows_role = true}/>
     :sealing => <SealingDesk sight={sight} on.move={await on.move(value)}/>
     :first_leg | :second_leg => {
-      note = sight.note(sight.round(), sight.phase().post())
-        else panic("a courier holds a letter")
+      note = sight.note(sight.round(), sight.phase().post()) else panic("a courier holds a letter")
       <CourierDesk sight={sight} note={note} on.move={await on.move(value)}/>
     }
     :telling => <StoryDesk sight={sight} on.move={await on.move(value)}/>
