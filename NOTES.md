@@ -7,6 +7,18 @@
   has to get two forged letters delivered, or the court wins whatever the vote.
 - **May a handler remember?** Here each keeps private notes of what a letter weighed when it reached
   them. The notes never show what it has weighed since it left their hands.
+- **Should the time that a move takes be hidden?** Here everyone sees at once who has moved. Opening
+  a letter takes another press, and forging it a third, so a quick pass hints at a sealed letter.
+  The alternative is to show nobody's move until the step ends.
+- **May one player hold up a game for ever?** Here someone who keeps answering the bell can, and
+  nobody can leave the court until the verdict. The host can only close it, with all its games. The
+  alternative is a limit on answers, or letting the host call off one game.
+- **Should the bell follow a player around the app?** Here it's only shown on the game's own screen,
+  so someone in the hall or in another tab can miss it. Their stand-in then moves at once, so one
+  who is late with the last story loses their vote too.
+- **How alike may two names be?** Here "Ann" with a Cyrillic A, or "lron Abbot" with a small L, is a
+  new name, and only the host's care keeps it out. Refusing look-alikes would refuse some real
+  names.
 
 ## Rules that must always hold
 **Who may see and do what**
@@ -15,6 +27,7 @@
   name and its host's, and knock at its door. They see nothing else until they're seated.
 - Only the host seats people, removes them, orders the ring, begins a game or closes the court.
   Anyone else can only knock or leave, and only for themselves.
+- No person but the host is seated without knocking, and nobody under another's name.
 - The host knows no more about a game than any other courtier does.
 - Only a court's seated courtiers read or add to its talk, and nobody speaks in another's name.
 - Only a game's players see that game. Once it's over, the rest of their court sees who the forger
@@ -50,4 +63,7 @@
 - A courtier who has moved can ring the bell. If nobody who is late answers it within a minute, the
   court can go on without them. A stand-in then plays as an automaton does, until they come back.
   Anyone but the last person playing can also step away.
+- The bell can be answered over any dialog on the game's screen, and dismissing its notice answers
+  it. Its countdown goes by the device's clock, but never shows more than a minute.
+- A court's page goes to any game that begins after it was opened, even from the door.
 - A court keeps its latest 200 remarks, and a courtier who is seated later can read them.
