@@ -1,24 +1,12 @@
 # Notes
 
 ## Open questions
-- **Do the secrets outlast the game?** The brief hides weights, words and the forger, and doesn't
-  say for how long. Here they're hidden until the verdict, and then the players see everything.
-- **Why would the forger forge?** One who never did could never be found. So here the forger also
-  has to get two forged letters delivered, or the court wins whatever the vote.
-- **May a handler remember?** Here each keeps private notes of what a letter weighed when it reached
-  them. The notes never show what it has weighed since it left their hands.
-- **Should the time that a move takes be hidden?** Here everyone sees at once who has moved. Opening
-  a letter takes another press, and forging it a third, so a quick pass hints at a sealed letter.
-  The alternative is to show nobody's move until the step ends.
 - **May one player hold up a game for ever?** Here someone who keeps answering the bell can, and
   nobody can leave the court until the verdict. The host can only close it, with all its games. The
   alternative is a limit on answers, or letting the host call off one game.
 - **Should the bell follow a player around the app?** Here it's only shown on the game's own screen,
   so someone in the hall or in another tab can miss it. Their stand-in then moves at once, so one
   who is late with the last story loses their vote too.
-- **How alike may two names be?** Here "Ann" with a Cyrillic A, or "lron Abbot" with a small L, is a
-  new name, and only the host's care keeps it out. Refusing look-alikes would refuse some real
-  names.
 
 ## Rules that must always hold
 **Who may see and do what**
@@ -36,10 +24,13 @@
 **The game**
 - A game has a ring of 4 to 10 courtiers. Exactly one is the forger, chosen at random. Neither the
   ring nor the forger changes during the game.
-- Nobody else is told who the forger is before the verdict.
+- Nobody else is told who the forger is before the verdict. Secrets end there, and the players then
+  see everything.
+- The forger wins only by getting two forged letters delivered, and not being accused.
 - There are three rounds. In each, everyone seals one letter, which names a gate and has 1 to 5
   drams of wax. It goes through their next two neighbors, and is delivered to the third.
-- Only the courtier who holds a letter sees what it weighs now.
+- Only the courtier who holds a letter sees what it weighs now. Each handler keeps private notes of
+  what it weighed when it reached them, which never show what it has weighed since.
 - A courier sees a letter's words only by opening it. Its recipient reads it on delivery.
 - Each opening by a courier adds exactly one dram, whether or not the words were changed. Nothing
   else changes a letter's weight.
@@ -54,12 +45,14 @@
 ## Other rules
 - A courier can open a letter once. Looking at it again adds no wax.
 - Letters go clockwise in rounds 1 and 3, and the other way in round 2.
+- Everyone sees at once who has moved, though a quick pass can hint at a letter left sealed.
 - The court accuses whoever has the most votes. A tie accuses nobody.
 - The ring can't be changed during a game. A host can host 20 courts, and a court plays 100 games.
 - The host can fill seats with automata. One knows only what a person in its seat would, tells the
   truth unless it's the forger, and votes by the stories alone. No person can take one's name.
 - A name has up to 16 characters, with single spaces between its words. Capitals, and spaces around
-  it, don't make it another name.
+  it, don't make it another name. A look-alike, such as "Ann" with a Cyrillic A, is another name,
+  and it's left to the host to keep it out.
 - A courtier who has moved can ring the bell. If nobody who is late answers it within a minute, the
   court can go on without them. A stand-in then plays as an automaton does, until they come back.
   Anyone but the last person playing can also step away.
