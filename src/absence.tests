@@ -2,7 +2,8 @@ import test_tabs { css, role }
 import server/scenarios { kill, move_clock, start, wait }
 import ./games
 import ./main { play }
-import ./parties { Party, begun_party }
+import ./parties { Party, begun_party, party_of }
+import ./seating
 
 with scenarios
 
@@ -87,6 +88,91 @@ test "everyone but the last person can step away, and those who have can't hurry
       and e.message == "Take your seat back first."
     party.play_until(15)
     expect party.sight(1).ending is not none
+  })
+}
+
+// Di has missed the bell on the last story, and Ann and Bo have voted since.
+fn voting_without_di() -> Party {
+  party = begun_party()
+  party.play_until(13)
+  for seat in 0..3 { party.move(seat, :tell(party.sight(seat).true_story())) }
+  party.people[0].send(Server.games.ring_bell(party.code, 1, 13))
+  wait(1m)
+  party.people[0].send(Server.games.go_on(party.code, 1, 13))
+  expect party.sight(3).phase() is :voting and not party.sight(3).has_moved()
+
+  for seat in 0..2 { party.move(seat, :vote(2)) }
+  party
+}
+
+test "someone who misses the last story, and comes back in time, casts their own vote"
+    with test_tabs {
+  play(() => {
+    party = voting_without_di()
+    (ann, di) = (party.game_tab(0), party.game_tab(3))
+    expect ann.is_visible("Waiting for Cy.") and di.title() == "Friday"
+    di.click("Take my seat back")
+    party.move(2, :vote(0))
+    wait(2s)
+    expect ann.is_visible("Waiting for Di.") and di.title() == "Your move · Friday"
+
+    di.click("Suspect Bo")
+    di.click("Accuse Bo")
+    expect party.sight(0).ending?.votes == [2, 2, 0, 1]
+    expect di.texts(css(".votes small")).has("Named by Di")
+  })
+}
+
+test "someone who stays away can't answer the bell or move, and their stand-in votes last" {
+  play(() => {
+    party = voting_without_di()
+    party.people[0].send(Server.games.ring_bell(party.code, 1, 14))
+    party.people[3].send(Server.games.answer_bell(party.code, 1))
+    expect party.sight(0).bell_ends is not none
+    expect party.move(3, :vote(1)) fails e and e.message == "Take your seat back first."
+
+    party.move(2, :vote(0))
+    expect party.sight(0).ending is not none
+  })
+}
+
+test "someone who steps away from the vote for a second keeps it, and can be late for it" {
+  play(() => {
+    party = begun_party()
+    party.play_until(14)
+    party.move(0, :vote(2))
+    for is_away in [true, false] {
+      party.people[3].send(Server.games.set_away(party.code, 1, is_away))
+    }
+
+    party.people[0].send(Server.games.ring_bell(party.code, 1, 14))
+    party.people[3].send(Server.games.answer_bell(party.code, 1))
+    expect party.sight(0).bell_ends is none
+    party.move(3, :vote(1))
+  })
+}
+
+fn who_has_moved(party: Party) -> List<Text> {
+  party.sight(0).faces.filter(face => face.has_moved).map(face => face.name)
+}
+
+test "automata move at once, and a person's stand-in waits for those who are present" {
+  play(() => {
+    party = party_of(["Ann", "Bo"])
+    for _ in 0..2 {
+      party.people[0].send(Server.seating.add_automaton(party.code))
+    }
+
+    _ = party.people[0].send(Server.games.begin(party.code))
+    expect who_has_moved(party) == ["Brass Owl", "Tin Herald"]
+    party.people[1].send(Server.games.set_away(party.code, 1, true))
+    expect party.sight(1).note(0, :sender) is none
+
+    party.move(0, :seal(Original { gate: :rose, wax: 1 }))
+    expect party.sight(1).note(0, :sender) is not none
+    expect party.sight(0).phase() is :first_leg
+      and who_has_moved(party) == ["Brass Owl", "Tin Herald"]
+    expect party.sight(1).note(0, :first_courier)?.account.gate is none
   })
 }
 
