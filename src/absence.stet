@@ -21,7 +21,7 @@ pub fn Game.answer_bell(edit self, seat: Seat) {
   require seat < @players.size
   claim identical(self, Game { ..old self, bell_ends: @bell_ends })
   claim every now: Moment { @is_fair_change(old self, @players[seat].courtier.id, now) }
-  claim @bell_ends == if @players[seat].steps_done == @step { none } else { old @bell_ends }
+  claim @bell_ends == if @is_awaited(@players[seat]) { none } else { old @bell_ends }
 
   if not @has_moved(seat) { @bell_ends = none }
 }

@@ -38,6 +38,7 @@ pub fn Game.may_follow(self, was: Game, user_id: Str, now: Moment) -> Bool {
   claim result == @is_fair_change(was, user_id, now)
 
   @follows(was, user_id)
+    and @stand_ins_wait(was)
     and @replaces_fairly(was, user_id, now)
     and @rings_fairly(was, user_id, now)
 }
@@ -47,6 +48,7 @@ pub spec fn Game.is_fair_change(self, was: Game, user_id: Str, now: Moment) -> B
   opaque
 
   @follows(was, user_id)
+    and @stand_ins_wait(was)
     and @replaces_fairly(was, user_id, now)
     and @rings_fairly(was, user_id, now)
 }
@@ -61,6 +63,18 @@ fn Game.follows(self, was: Game, user_id: Str) -> Bool {
       player.keeps_past(earlier)
         and (player == earlier or earlier.courtier.id == user_id or player.has_stand_in())
     }
+}
+
+// Whether no move has been made for someone who is away, ahead of a person who is present.
+fn Game.stand_ins_wait(self, was: Game) -> Bool {
+  every seat in 0..min(@players.size, was.players.size) {
+    player = @players[seat]
+    not player.is_away
+      or player.steps_done == was.players[seat].steps_done
+      or @players.all(other => {
+        other.is_away or other.courtier.is_automaton or other.steps_done >= player.steps_done
+      })
+  }
 }
 
 // Whether everyone who has just been marked as away chose that, or was late for the bell.
@@ -81,8 +95,9 @@ fn Game.rings_fairly(self, was: Game, user_id: Str, now: Moment) -> Bool {
 
   match (was.bell_ends, @bell_ends) {
     (none, some(ends)) => ends == now + 60s
-    (some(_), none) =>
-      was.players.any(player => player.courtier.id == user_id and player.steps_done == was.step)
+    (some(_), none) => was.players.any(player => {
+      player.courtier.id == user_id and player.steps_done == was.step and not player.is_away
+    })
     else => @bell_ends == was.bell_ends
   }
 }
@@ -94,6 +109,7 @@ pub spec fn Game.only_stand_ins_moved(self, was: Game) -> Bool {
   @forger == was.forger
     and @step >= was.step
     and @bell_ends == (if @step == was.step { was.bell_ends } else { none })
+    and @stand_ins_wait(was)
     and @players.size == was.players.size
     and every seat in 0..@players.size {
       (earlier, player) = (was.players[seat], @players[seat])

@@ -103,6 +103,7 @@ spec fn Game.is_true_ending(self, ending: Ending) -> Bool {
 // Whether this courtier may make this move, from a screen that showed `step`.
 spec fn Game.allows(self, seat: Seat, step: Step, move: Move) -> Bool {
   if step != @step or step == 15 or @players[seat].steps_done != step { return false }
+  if @players[seat].is_away and @waits_for_someone_present() { return false }
 
   (round, place) = (Round(step / 5), step % 5)
   match move {
@@ -151,6 +152,15 @@ spec fn Game.has_taken_turn(self, was: Game, seat: Seat, move: Move) -> Bool {
 }
 
 // ## Absence
+
+// Whether this is a person who is at the table, and hasn't made this step's move.
+spec fn Game.is_awaited(self, player: Player) -> Bool {
+  not player.is_away and not player.courtier.is_automaton and player.steps_done == @step
+}
+
+spec fn Game.waits_for_someone_present(self) -> Bool {
+  any player in @players { @is_awaited(player) }
+}
 
 // Whether this courtier is at the table, has made this step's move, and is waiting for the others.
 spec fn Game.is_waiting(self, seat: Seat, step: Step) -> Bool {
