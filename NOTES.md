@@ -5,8 +5,7 @@
   nobody can leave the court until the verdict. The host can only close it, with all its games. The
   alternative is a limit on answers, or letting the host call off one game.
 - **Should the bell follow a player around the app?** Here it's only shown on the game's own screen,
-  so someone in the hall or in another tab can miss it. Their stand-in then moves at once, so one
-  who is late with the last story loses their vote too.
+  so someone in the hall or in another tab can miss it.
 
 ## Rules that must always hold
 **Who may see and do what**
@@ -40,6 +39,7 @@
 - After the third round's stories, everyone votes once, for someone else. No vote is shown until
   all are cast.
 - Nobody moves for another courtier, though a stand-in plays for one who is away.
+- No stand-in moves for a person while the game is still waiting for someone who is present.
 - A move can't be taken back, and one that was meant for an earlier step isn't made in a later one.
 
 ## Other rules
@@ -56,6 +56,10 @@
 - A courtier who has moved can ring the bell. If nobody who is late answers it within a minute, the
   court can go on without them. A stand-in then plays as an automaton does, until they come back.
   Anyone but the last person playing can also step away.
+- Automata move at once. A person's stand-in moves once everyone who is present has, and someone who
+  comes back before then makes their own move.
+- Someone who is away isn't late. "Waiting for" doesn't name them, and they can't move or answer the
+  bell until they take their seat back. Doing that neither stops nor lengthens a bell.
 - The bell can be answered over any dialog on the game's screen, and dismissing its notice answers
   it. Its countdown goes by the device's clock, but never shows more than a minute.
 - A court's page goes to any game that begins after it was opened, even from the door.

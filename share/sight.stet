@@ -8,6 +8,9 @@ import ./verdict { Outcome }
 // What everyone can see of a courtier.
 pub data Face { name: Text, has_moved: Bool, has_stand_in: Bool }
 
+// Whether the court is waiting for their move. It doesn't wait for someone who is away.
+pub fn Face.is_late(self) -> Bool { not @has_moved and not @has_stand_in }
+
 // A courtier's own memory of a letter that came to them.
 pub data Note { account: Account, forged_gate: Gate? }
 
@@ -30,6 +33,7 @@ pub fn Sight.phase(self) -> Phase { phase_of(@step) }
 pub fn Sight.round(self) -> Round { round_of(@step) }
 pub fn Sight.note(self, round: Round, post: Post) -> Note? { @notes[round][Int(post)] }
 pub fn Sight.has_moved(self) -> Bool { @faces[@my_seat].has_moved }
+pub fn Sight.is_late(self) -> Bool { @ending is none and @faces[@my_seat].is_late() }
 pub fn Sight.is_away(self) -> Bool { @faces[@my_seat].has_stand_in }
 pub fn Sight.seats(self) -> List<Seat> { List.filled_by(@faces.size, seat => Seat(seat)) }
 pub fn Sight.name_of(self, seat: Seat) -> Text { @faces[seat].name }

@@ -23,7 +23,7 @@ pub fn Game.answer_bell(edit self, seat: Seat) {
   claim every now: Moment { @is_fair_change(old self, @players[seat].courtier.id, now) }
   claim @bell_ends == if @is_awaited(@players[seat]) { none } else { old @bell_ends }
 
-  if not @has_moved(seat) { @bell_ends = none }
+  if @players[seat].is_late(@step) { @bell_ends = none }
 }
 
 pub fn Game.go_on(edit self, seat: Seat, step: Step, now: Moment) {

@@ -64,10 +64,19 @@ pub fn Game.seat_of(self, id: Str) -> Seat? {
 
 fn Player.has_stand_in(self) -> Bool { @courtier.is_automaton or @is_away }
 
-// A seat that the server plays, and that hasn't moved yet.
+fn Player.is_late(self, step: Step) -> Bool { not @has_stand_in() and @steps_done == step }
+
+// Someone who is away moves last, so that they can still come back and make the move themselves.
+fn Game.is_held_back(self, player: Player) -> Bool {
+  player.is_away and @players.any(other => other.is_late(@step))
+}
+
+// A seat that the server plays, and that should move now.
 pub fn Game.waiting_stand_in(self) -> Seat? {
   if @is_over() { return none }
-  Seat(try @players.find_where(player => player.has_stand_in() and player.steps_done == @step))
+  Seat(try @players.find_where(player => {
+    player.has_stand_in() and player.steps_done == @step and not @is_held_back(player)
+  }))
 }
 
 fn Game.has_moved(self, seat: Seat) -> Bool { @players[seat].steps_done > @step }
@@ -115,6 +124,7 @@ pub fn Game.make_move(edit self, seat: Seat, step: Step, move: Move) {
 
   @check_step(step)
   if @has_moved(seat) { fail calls.invalid("You've already made your move.") }
+  if @is_held_back(@players[seat]) { fail calls.invalid("Take your seat back first.") }
 
   @players[seat] = @player_after(seat, move)
   if @players.all(player => player.steps_done > step) {

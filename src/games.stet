@@ -115,7 +115,7 @@ export mutation set_away(user: User, edit db: State, code: Text, number: Int, is
   save(edit db, code, number, game)
 }
 
-// Stand-ins move at once, so the game only ever waits for people.
+// Stand-ins move as soon as they may, so the game only ever waits for people who are present.
 fn save(edit db: State, code: Str, number: Int, take game: Game) {
   claim succeeds and db.games.differs_only_at(old db.games, (code, number))
   claim db.games.row((code, number))?.read(private_rows.read_as(code)) is some(saved)

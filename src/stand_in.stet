@@ -8,7 +8,7 @@ import ../share/stories { Story }
 import ../share/verdict { forgeries_needed }
 import ./game { Game }
 
-// Makes every move that isn't a person's to make, which may take the game through several steps.
+// Makes every move that's due from a stand-in, which may take the game through several steps.
 pub fn catch_up(edit game: Game) {
   // If a stand-in's move were refused, the person whose call set it off would be told why.
   claim succeeds

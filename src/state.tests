@@ -170,9 +170,20 @@ test "nobody is replaced by a stand-in unless they chose that, or were late for 
   expect may_save_game("cy", game) and not may_save_game("ann", game)
 }
 
+test "nothing is saved in which a stand-in has moved ahead of someone who is present" {
+  var was = game_so_far(), moved = game_so_far()
+  was.set_away(2, true)
+  moved.make_move(2, 1, :pass(none))
+  moved.set_away(2, true)
+  expect not is_allowed_after(was, 1, each("ann", "cy"), db => {
+    db.games.put(("FRIDAY", 1), Private("FRIDAY", moved))
+  })
+}
+
 test "a bell gives a full minute, and only someone who is late stops it" {
   var silent = game_so_far()
   silent.make_move(0, 1, :pass(none))
+  silent.set_away(3, true)
   var ringing = copy silent, hurried = copy silent
   ringing.ring_bell(0, 1, Moment.epoch())
   hurried.ring_bell(0, 1, Moment.epoch() - 1s)
@@ -182,6 +193,7 @@ test "a bell gives a full minute, and only someone who is late stops it" {
     (ringing, "ann", hurried, false),
     (ringing, "bo", silent, true),
     (ringing, "ann", silent, false),
+    (ringing, "di", silent, false),
   ] {
     expect is_fair == is_allowed_after(was, 1, user_id, db => {
       db.games.put(("FRIDAY", 1), Private("FRIDAY", now))

@@ -72,7 +72,7 @@ pub view AwayDesk(code: Str, number: Int) {
   <div class="card waiting">
     <Icon name={icons.bot}/>
     <h2>"A stand-in is playing for you"</h2>
-    <p>"Your notes show what it has done with your letters."</p>
+    <p>"It moves last in each step. Your notes show what it has done with your letters."</p>
     <button class="primary" on.click={await Server.games.set_away(code, number, false)}>
       "Take my seat back"
     </button>

@@ -63,7 +63,7 @@ view DebateDesk(sight: Sight, on.move: Move) {
 }
 
 view Waiting(sight: Sight) {
-  live late = sight.faces.filter(face => not face.has_moved).map(face => face.name)
+  live late = sight.faces.filter(face => face.is_late()).map(face => face.name)
 
   <div class="waiting">
     <Icon name={icons.hourglass}/>

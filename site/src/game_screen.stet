@@ -17,7 +17,6 @@ import ./verdict_desks { Verdict }
 view GameScreen(code: Text, number: Int) at "/courts/{code}/games/{number}" in Shell {
   live visit = await Server.seating.visit(code)
   live sight = await Server.games.watch(code, number)
-  live is_my_move = @sight.ending is none and not @sight.has_moved()
   live step = @sight.step
 
   // They may have scrolled down to the record, or to the talk.
@@ -38,7 +37,7 @@ view GameScreen(code: Text, number: Int) at "/courts/{code}/games/{number}" in S
   }
 
   <title>
-    {if @is_my_move { "Your move · {@visit.name}" } else { @visit.name }}
+    {if @sight.is_late() { "Your move · {@visit.name}" } else { @visit.name }}
   </title>
   <main class="flow game">
     <header id="game-heading">
