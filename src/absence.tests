@@ -224,6 +224,110 @@ test "the bell's toast asks again if an answer is lost, and goes when they move"
   })
 }
 
+// ## The last bell
+
+fn Party.ring(self, seat: Int) {
+  @people[seat].send(Server.games.ring_bell(@code, 1, @sight(seat).step))
+}
+
+// Returns whether their answer stopped the bell.
+fn Party.answer(self, seat: Int) -> Bool {
+  expect @sight(seat).bell_ends is not none
+  @people[seat].send(Server.games.answer_bell(@code, 1))
+  @sight(seat).bell_ends is none
+}
+
+test "a bell that's rung ten minutes after the first can't be answered, even after a restart" {
+  play(() => {
+    party = waiting_for_di()
+    for pause in [9m + 55s, 35s] {
+      party.ring(0)
+      expect party.answer(3)
+      wait(pause)
+    }
+
+    kill()
+    start([])
+    party.ring(1)
+    expect not party.answer(3)
+
+    going_on = Server.games.go_on(party.code, 1, 0)
+    wait(59s)
+    expect party.people[0].send(going_on) fails e and e.message.contains("still ringing")
+    wait(1s)
+    expect not party.answer(3)
+    party.people[0].send(going_on)
+    expect party.sight(3).step == 1 and party.sight(3).is_away()
+  })
+}
+
+// Di has answered a bell, which was rung ten minutes ago.
+fn stalled_by_di() -> Party {
+  party = waiting_for_di()
+  party.ring(0)
+  expect party.answer(3)
+  wait(10m)
+  party
+}
+
+const last_warning = "This is the last bell. Make your move now, or a stand-in may play for you."
+
+test "everyone is told that a bell is the last, and dismissing its notice doesn't stop it"
+    with test_tabs {
+  set_time_limit(2m)
+  button = each("Dismiss", "Go to my move")
+  play(() => {
+    party = stalled_by_di()
+    tabs = [0, 1, 2, 3].map(seat => party.game_tab(seat))
+    tabs[1].click("Ring the bell")
+    wait(20.5s)
+    for seat, tab in tabs {
+      expect tab.texts(role(:timer)) == ["The last bell rings for 40 more seconds."]
+      expect tab.is_visible(last_warning) == (seat == 3) and not tab.is_visible("I'm still here")
+    }
+
+    tabs[3].click(button)
+    wait(41s)
+    expect tabs[0].texts(role(:timer)) == ["The last bell has rung."]
+    expect not tabs[3].is_visible(last_warning) and tabs[3].is_visible("Make your move now.")
+    tabs[0].click("Go on without them")
+    expect party.sight(3).is_away()
+  })
+}
+
+test "a page that missed the quiet between two bells stops offering an answer to the last"
+    with test_tabs {
+  play(() => {
+    party = waiting_for_di()
+    party.ring(0)
+    wait(10m)
+    di = party.game_tab(3)
+    expect di.is_visible("I'm still here")
+    di.hide()
+    expect party.answer(3)
+    party.ring(0)
+    di.show()
+    wait(2s)
+    expect di.is_visible(last_warning) and not di.is_visible("I'm still here")
+  })
+}
+
+test "someone who moves during the last bell keeps their seat, and the next step starts afresh" {
+  play(() => {
+    party = stalled_by_di()
+    party.ring(0)
+    expect not party.answer(3)
+    wait(30s)
+    party.move(3, :seal(Original { gate: :rose, wax: 1 }))
+    party.move(0, :pass(none))
+    wait(30s)
+    party.ring(0)
+    expect not party.sight(3).is_away() and party.answer(3)
+  })
+}
+
+// ## The countdown
+
 // Ann rings while the server's clock is this far ahead. A scene's tabs share that clock, so it's
 // put back before they hear of it.
 fn ring_with_server_ahead(party: Party, by: Duration) {
