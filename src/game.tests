@@ -220,3 +220,54 @@ test "stand-ins finish a game from wherever its people leave it" (wishes: List<(
   stand_in.catch_up(edit game)
   expect game.is_over()
 }
+
+// ## Stalling
+
+// What someone can do in a step without finishing their move, apart from answering the bell.
+type Dodge = step_away | come_back | open | ring | go_on
+
+fn dodge(edit game: Game, seat: Seat, how: Dodge, now: Moment) {
+  {
+    match how {
+      :step_away => game.set_away(seat, true)
+      :come_back => game.set_away(seat, false)
+      :open => game.make_move(seat, game.step, :open)
+      :ring => game.ring_bell(seat, game.step, now)
+      :go_on => game.go_on(seat, game.step, now)
+    }
+  } catch _ {
+    return
+  }
+
+  stand_in.catch_up(edit game)
+}
+
+// Ann and Bo have moved, and the other three never do. Ann rings whenever the bell is silent. Each
+// time, the others dodge, and then all of them answer after this long.
+test "bells can be answered for just ten minutes, and then the step ends, whatever anyone does" (
+  dodges: List<(Seat, Dodge)>,
+) {
+  (step, pause) = (each(0, 7, 14), each(50s, 59s))
+  var game = game_at(step), now = Moment.epoch()
+  for seat in 0..2 { game.make_move(seat, step, plain_move(step, seat)) }
+
+  loop {
+    rung = now
+    game.ring_bell(0, step, rung)
+    now += pause
+    for (seat, how) in dodges {
+      dodge(edit game, 1 + seat % 4, how, now)
+      if game.step > step { return }  // All three have stepped away.
+    }
+
+    for seat in 1..5 { game.answer_bell(seat) }
+    expect (game.bell_ends is none) == (rung < Moment.epoch() + 10m)
+    if game.bell_ends is none { continue }
+
+    expect game.go_on(0, step, rung + 60s - 1ms) fails _
+    game.go_on(0, step, rung + 60s)
+    stand_in.catch_up(edit game)
+    expect game.step == step + 1
+    return
+  }
+}
