@@ -1,9 +1,6 @@
 # Notes
 
 ## Open questions
-- **May one player hold up a game for ever?** Here someone who keeps answering the bell can, and
-  nobody can leave the court until the verdict. The host can only close it, with all its games. The
-  alternative is a limit on answers, or letting the host call off one game.
 - **Should the bell follow a player around the app?** Here it's only shown on the game's own screen,
   so someone in the hall or in another tab can miss it.
 
@@ -40,6 +37,8 @@
   all are cast.
 - Nobody moves for another courtier, though a stand-in plays for one who is away.
 - No stand-in moves for a person while the game is still waiting for someone who is present.
+- Every bell gives a full minute, and someone who is late can answer any but the last.
+- Nobody who refuses to move can keep the others in one step for ever.
 - A move can't be taken back, and one that was meant for an earlier step isn't made in a later one.
 
 ## Other rules
@@ -56,6 +55,11 @@
 - A courtier who has moved can ring the bell. If nobody who is late answers it within a minute, the
   court can go on without them. A stand-in then plays as an automaton does, until they come back.
   Anyone but the last person playing can also step away.
+- A bell that's rung ten minutes or more after its step's first is the last. It can't be answered,
+  and dismissing its notice doesn't stop it. Everyone who sees it is told so, and those who are late
+  are told to move. Each step starts afresh, and a restart changes nothing. A game that was saved
+  with no time for its first bell counts from the next.
+- Ringing while a bell is unanswered does nothing, and so doesn't make that bell the last.
 - Automata move at once. A person's stand-in moves once everyone who is present has, and someone who
   comes back before then makes their own move.
 - Someone who is away isn't late. "Waiting for" doesn't name them, and they can't move or answer the

@@ -22,6 +22,7 @@ pub data Sight {
   step: Step,
   faces: List<Face>,  // by seat
   bell_ends: Moment?,
+  is_last_bell: Bool,
   my_seat: Seat,
   is_forger: Bool,
   notes: List<List<Note?>>,    // by round and then by post, and none for a letter that hasn't come

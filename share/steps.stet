@@ -13,6 +13,9 @@ pub type Step = Int where 0 <= it <= final_step
 // How long those who are late for a step have to answer the bell.
 pub const bell_time = 60s
 
+// A bell that's rung this long after its step's first is the last, and can't be answered.
+pub const last_bell_after = 10m
+
 // In the last round, the vote takes the debate's place.
 pub type Phase = sealing | first_leg | second_leg | telling | debating | voting | over
 

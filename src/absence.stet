@@ -1,29 +1,46 @@
 // What keeps a game going when someone has wandered off. A courtier who is waiting rings the bell.
-// If a minute passes and nobody answers it, stand-ins take over for those who are late.
+// If a minute passes and nobody answers it, stand-ins take over for those who are late. So that
+// nobody can stall for ever, a step's last bell can't be answered.
 part of game
 
-pub fn Game.ring_bell(edit self, seat: Seat, step: Step, now: Moment) {
+pub fn Game.ring_bell(edit self, seat: Seat, step: Step, now: Now) {
   require seat < @players.size
   claim succeeds == (old self).is_waiting(seat, step)
   claim @is_fair_change(old self, @players[seat].courtier.id, now)
-  claim identical(self, Game { ..old self, bell_ends: @bell_ends })
+  claim identical(self, Game { ..old self, bell_ends: @bell_ends, first_rung: @first_rung })
 
-  // Ringing it again neither shortens the minute nor stretches it.
-  claim @bell_ends
-    == if succeeds and old @bell_ends is none { some(now + 60s) } else { old @bell_ends }
+  // Ringing it again neither shortens the minute nor stretches it, nor makes that bell the last.
+  claim if succeeds and old @bell_ends is none {
+    @bell_ends == now + 60s
+      and @first_rung == (old @first_rung else now)
+      and @is_past_answering() == (old @first_rung is some(first) and now - first >= 10m)
+  } else {
+    identical(self, old self)
+  }
 
   @check_waiting(seat, step)
-  if @bell_ends is none { @bell_ends = now + bell_time }
+  if @bell_ends is not none { return }
+  @bell_ends = now + bell_time
+  if @first_rung is none { @first_rung = now }
 }
 
-// Someone who is only thinking can always answer, so the bell can't be used to rush a vote.
+fn Game.is_last_bell(self) -> Bool {
+  claim result == @is_past_answering()
+
+  (some(first), some(ends)) = (@first_rung, @bell_ends) else return false
+  ends - first >= last_bell_after + bell_time
+}
+
+// Someone who is only thinking can answer for ten minutes, so the bell can't be used to rush a
+// vote.
 pub fn Game.answer_bell(edit self, seat: Seat) {
   require seat < @players.size
   claim identical(self, Game { ..old self, bell_ends: @bell_ends })
   claim every now: Moment { @is_fair_change(old self, @players[seat].courtier.id, now) }
-  claim @bell_ends == if @is_awaited(@players[seat]) { none } else { old @bell_ends }
+  spec may_answer = (old self).is_awaited(old @players[seat]) and not (old self).is_past_answering()
+  claim @bell_ends == if may_answer { none } else { old @bell_ends }
 
-  if @players[seat].is_late(@step) { @bell_ends = none }
+  if @players[seat].is_late(@step) and not @is_last_bell() { @bell_ends = none }
 }
 
 pub fn Game.go_on(edit self, seat: Seat, step: Step, now: Moment) {

@@ -27,10 +27,13 @@ fn Player.is_in_step(self, step: Step) -> Bool {
 
 // Whether these courtiers are its ring, and no person has made a move or rung the bell yet.
 pub fn Game.begins_with(self, seats: [Courtier]) -> Bool {
-  @bell_ends is none and @players.size == seats.size and every seat in 0..seats.size {
-    (player, courtier) = (@players[seat], seats[seat])
-    player.courtier == courtier and (courtier.is_automaton or player == Player { courtier })
-  }
+  @bell_ends is none
+    and @first_rung is none
+    and @players.size == seats.size
+    and every seat in 0..seats.size {
+      (player, courtier) = (@players[seat], seats[seat])
+      player.courtier == courtier and (courtier.is_automaton or player == Player { courtier })
+    }
 }
 
 // Whether `user_id` may turn `was` into this game, at that time.
@@ -90,15 +93,18 @@ fn Game.replaces_fairly(self, was: Game, user_id: Str, now: Moment) -> Bool {
 }
 
 // Whether a new bell gives a full minute, and a bell stops only with its step or for someone late.
+// Nobody can stop the last one, or put it off by changing when the first was rung.
 fn Game.rings_fairly(self, was: Game, user_id: Str, now: Moment) -> Bool {
-  if @step > was.step { return @bell_ends is none }
+  if @step > was.step { return @bell_ends is none and @first_rung is none }
 
   match (was.bell_ends, @bell_ends) {
-    (none, some(ends)) => ends == now + 60s
-    (some(_), none) => was.players.any(player => {
-      player.courtier.id == user_id and player.steps_done == was.step and not player.is_away
-    })
-    else => @bell_ends == was.bell_ends
+    (none, some(ends)) => ends == now + 60s and @first_rung == (was.first_rung else now)
+    (some(ends), none) => @first_rung == was.first_rung
+      and not (was.first_rung is some(first) and ends - first >= 11m)
+      and was.players.any(player => {
+        player.courtier.id == user_id and player.steps_done == was.step and not player.is_away
+      })
+    else => @bell_ends == was.bell_ends and @first_rung == was.first_rung
   }
 }
 
@@ -109,6 +115,7 @@ pub spec fn Game.only_stand_ins_moved(self, was: Game) -> Bool {
   @forger == was.forger
     and @step >= was.step
     and @bell_ends == (if @step == was.step { was.bell_ends } else { none })
+    and @first_rung == (if @step == was.step { was.first_rung } else { none })
     and @stand_ins_wait(was)
     and @players.size == was.players.size
     and every seat in 0..@players.size {

@@ -11,7 +11,9 @@ import server/store
 import ../share/letters { Gate, Handling, Letter, Original, Post }
 import ../share/ring { Round, Seat, all_rounds, max_seats, min_seats, round_count }
 import ../share/sight { Ending, Face, Note, Sight }
-import ../share/steps { Move, Step, bell_time, final_step, phase_of, round_of, step_of }
+import ../share/steps {
+  Move, Step, bell_time, final_step, last_bell_after, phase_of, round_of, step_of,
+}
 import ../share/stories { Story }
 import ./court { Courtier }
 
@@ -33,7 +35,13 @@ data Player {
 }
 
 // `players` is by seat.
-pub type Game { players: List<Player>, forger: Seat, step: Step = 0, bell_ends: Moment? = none }
+pub type Game {
+  players: List<Player>,
+  forger: Seat,
+  step: Step = 0,
+  bell_ends: Moment? = none,
+  first_rung: Moment? = none,  // when this step's first bell was rung
+}
   where min_seats <= players.size <= max_seats
     and forger < players.size
     and players.all(player => player.is_in_step(step))
@@ -130,6 +138,7 @@ pub fn Game.make_move(edit self, seat: Seat, step: Step, move: Move) {
   if @players.all(player => player.steps_done > step) {
     @step += 1
     @bell_ends = none
+    @first_rung = none
   }
 }
 

@@ -271,3 +271,15 @@ test "bells can be answered for just ten minutes, and then the step ends, whatev
     return
   }
 }
+
+test "a game that was saved with no time for its first bell counts from the next one" {
+  var game = new_game()
+  game.make_move(0, 0, plain_move(0, 0))
+  game.bell_ends = Moment.epoch()
+  for (time, is_last) in [(1h, false), (2h, false), (2h + 10m - 1ms, false), (2h + 10m, true)] {
+    game.ring_bell(0, 0, Moment.epoch() + time)
+    expect game.sight(1).is_last_bell == is_last
+    game.answer_bell(1)
+    expect (game.bell_ends is not none) == is_last
+  }
+}

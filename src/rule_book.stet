@@ -146,6 +146,7 @@ spec fn Game.has_taken_turn(self, was: Game, seat: Seat, move: Move) -> Bool {
     and @players[seat].is_away == was.players[seat].is_away
     and @step == (if is_last { was.step + 1 } else { was.step })
     and @bell_ends == (if is_last { none } else { was.bell_ends })
+    and @first_rung == (if is_last { none } else { was.first_rung })
     and every other in 0..was.players.size {
       other == seat or @players[other] == was.players[other]
     }
@@ -160,6 +161,11 @@ spec fn Game.is_awaited(self, player: Player) -> Bool {
 
 spec fn Game.waits_for_someone_present(self) -> Bool {
   any player in @players { @is_awaited(player) }
+}
+
+// Whether the bell's minute began ten minutes or more after this step's first bell was rung.
+spec fn Game.is_past_answering(self) -> Bool {
+  @first_rung is some(first) and @bell_ends is some(ends) and ends - first >= 11m
 }
 
 // Whether this courtier is at the table, has made this step's move, and is waiting for the others.

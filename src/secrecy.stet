@@ -8,6 +8,7 @@ part of game
 spec fn same_in_public(a: Game, b: Game) -> Bool {
   a.step == b.step
     and a.bell_ends == b.bell_ends
+    and a.first_rung == b.first_rung
     and a.players.size == b.players.size
     and every seat in 0..a.players.size {
       (in_a, in_b) = (a.players[seat], b.players[seat])

@@ -5,6 +5,7 @@ pub fn Game.sight(self, seat: Seat) -> Sight {
   require seat < @players.size
   claim result.my_seat == seat and result.is_forger == (seat == @forger) and result.step == @step
   claim @are_true_faces(result.faces) and result.bell_ends == @bell_ends
+  claim result.is_last_bell == @is_past_answering()
   claim @are_true_stories(result.stories)
   claim if result.ending is some(ending) {
     @step == 15 and @is_true_ending(ending)
@@ -22,6 +23,7 @@ pub fn Game.sight(self, seat: Seat) -> Sight {
     step: @step,
     faces: @players.map(player => player.face(@step)),
     bell_ends: @bell_ends,
+    is_last_bell: @is_last_bell(),
     my_seat: seat,
     is_forger: seat == @forger,
     notes: all_rounds.map(round => Post.all.map(post => @note(seat, round, post))),

@@ -187,15 +187,41 @@ test "a bell gives a full minute, and only someone who is late stops it" {
   var ringing = copy silent, hurried = copy silent
   ringing.ring_bell(0, 1, Moment.epoch())
   hurried.ring_bell(0, 1, Moment.epoch() - 1s)
+  var answered = copy ringing
+  answered.answer_bell(1)
   for (was, user_id, now, is_fair) in [
     (silent, "ann", ringing, true),
     (silent, "ann", hurried, false),
     (ringing, "ann", hurried, false),
-    (ringing, "bo", silent, true),
-    (ringing, "ann", silent, false),
-    (ringing, "di", silent, false),
+    (ringing, "bo", answered, true),
+    (ringing, "ann", answered, false),
+    (ringing, "di", answered, false),
   ] {
     expect is_fair == is_allowed_after(was, 1, user_id, db => {
+      db.games.put(("FRIDAY", 1), Private("FRIDAY", now))
+    })
+  }
+}
+
+test "nobody stops the last bell, or changes when the first was rung" {
+  (is_last, first) = each((false, Moment.epoch() - 10m + 1ms), (true, Moment.epoch() - 10m))
+  var silent = game_so_far()
+  silent.make_move(0, 1, :pass(none))
+  var answered = copy silent, afresh = copy silent
+  answered.ring_bell(0, 1, first)
+  answered.answer_bell(1)
+  var ringing = copy answered
+  ringing.ring_bell(0, 1, Moment.epoch())
+  afresh.ring_bell(0, 1, Moment.epoch())
+  for (was, now, is_fair) in [
+    (answered, ringing, true),
+    (ringing, answered, not is_last),
+    (ringing, silent, false),
+    (answered, silent, false),
+    (answered, afresh, false),
+    (ringing, afresh, false),
+  ] {
+    expect is_fair == is_allowed_after(was, 1, "bo", db => {
       db.games.put(("FRIDAY", 1), Private("FRIDAY", now))
     })
   }

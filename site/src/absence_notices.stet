@@ -10,7 +10,7 @@ import ../../src/games
 pub view BellPull(code: Str, number: Int, sight: Sight) {
   <div class="row bell-pull">
     if sight.bell_ends is some(ends) {
-      <Countdown key={ends.ms()} ends={ends}/>
+      <Countdown key={ends.ms()} ends={ends} is_last={sight.is_last_bell}/>
       <button class="small" on.click={await Server.games.go_on(code, number, sight.step)}>
         "Go on without them"
       </button>
@@ -25,8 +25,10 @@ pub view BellPull(code: Str, number: Int, sight: Sight) {
 
 // For a courtier who is late. It asks in a toast, since nothing else can be seen and pressed
 // wherever they've scrolled to and whatever dialog is open.
-pub view BellWarning(code: Str, number: Int, ends: Moment) {
+pub view BellWarning(code: Str, number: Int, ends: Moment, is_last: Bool) {
   task ask_for_answer {
+    run while not is_last
+
     // The answer takes this view away, so the loop only goes round if that didn't arrive.
     loop {
       // Someone who dismisses the toast is there too, so that counts as an answer.
@@ -42,12 +44,28 @@ pub view BellWarning(code: Str, number: Int, ends: Moment) {
     }
   }
 
-  <div class="alert warning"><Countdown key={ends.ms()} ends={ends}/></div>
+  task ask_for_move {
+    run while is_last
+
+    if await toasts.show_with_button(
+      "This is the last bell. Make your move now, or a stand-in may play for you.",
+      "Go to my move",
+      kind: :warning,
+      duration: 0s,
+    ) {
+      Window.scroll_into_view("game-heading")
+    }
+  }
+
+  <div class="alert warning row">
+    <Countdown key={ends.ms()} ends={ends} is_last={is_last}/>
+    if is_last { <strong>"Make your move now."</strong> }
+  </div>
 }
 
 // This goes by the device's clock, so it's only a guide, and the server decides when time is up.
 // If that clock is slow, it counts a minute from when the bell was first heard.
-view Countdown(ends: Moment) {
+view Countdown(ends: Moment, is_last: Bool) {
   var now = Clock.now()
   var latest_end = Clock.now() + bell_time
   live seconds = (min(ends, @latest_end) - @now).ms().ceil_div(1_000)
@@ -61,7 +79,10 @@ view Countdown(ends: Moment) {
 
   <span role="timer">
     if @seconds > 0 {
-      "The bell rings for {@seconds.with_noun("more second", "more seconds")}."
+      bell = if is_last { "The last bell" } else { "The bell" }
+      "{bell} rings for {@seconds.with_noun("more second", "more seconds")}."
+    } else if is_last {
+      "The last bell has rung."
     } else {
       "Nobody has answered the bell."
     }

@@ -27,7 +27,9 @@ pub view Desk(code: Str, number: Int, sight: Sight) {
     </div>
 
     // This follows the desk, so that it doesn't move their buttons.
-    if sight.bell_ends is some(ends) { <BellWarning code={code} number={number} ends={ends}/> }
+    if sight.bell_ends is some(ends) {
+      <BellWarning code={code} number={number} ends={ends} is_last={sight.is_last_bell}/>
+    }
   }
 }
 
