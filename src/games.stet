@@ -104,6 +104,14 @@ export mutation answer_bell(user: User, edit db: State, code: Text, number: Int)
 }
 
 export mutation go_on(user: User, edit db: State, now: Now, code: Text, number: Int, step: Step) {
+  // Whoever was late, going on ends the step.
+  spec reader = private_rows.read_as(code)
+  claim if succeeds
+      and (old db).games.row((code, number))?.read(reader) is some(was)
+      and was.waits_for_someone_present() {
+    db.games.row((code, number))?.read(reader)?.is_further_on(was) == true
+  }
+
   var (game, seat) = access.own_game(db, user, code, number)
   game.go_on(seat, step, now)
   save(edit db, code, number, game)
@@ -120,6 +128,7 @@ fn save(edit db: State, code: Str, number: Int, take game: Game) {
   claim succeeds and db.games.differs_only_at(old db.games, (code, number))
   claim db.games.row((code, number))?.read(private_rows.read_as(code)) is some(saved)
     and saved.only_stand_ins_moved(old game)
+    and if (old game).waits_only_for_stand_ins() { saved.is_further_on(old game) }
 
   stand_in.catch_up(edit game)
   db.games.put((code, number), Private(code, game))

@@ -159,9 +159,17 @@ spec fn Game.is_awaited(self, player: Player) -> Bool {
   not player.is_away and not player.courtier.is_automaton and player.steps_done == @step
 }
 
-spec fn Game.waits_for_someone_present(self) -> Bool {
+pub spec fn Game.waits_for_someone_present(self) -> Bool {
   any player in @players { @is_awaited(player) }
 }
+
+pub spec fn Game.waits_only_for_stand_ins(self) -> Bool {
+  @step < 15
+    and not @waits_for_someone_present()
+    and any player in @players { player.steps_done == @step }
+}
+
+pub spec fn Game.is_further_on(self, was: Game) -> Bool { @step > was.step }
 
 // Whether the bell's minute began ten minutes or more after this step's first bell was rung.
 spec fn Game.is_past_answering(self) -> Bool {

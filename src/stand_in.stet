@@ -25,8 +25,14 @@ pub fn catch_up(edit game: Game) {
     }
   }
 
+  // They never hold up a step.
+  claim if (old game).waits_only_for_stand_ins() { game.is_further_on(old game) }
+
   loop {
     invariant game.only_stand_ins_moved(old game)
+    invariant if (old game).waits_only_for_stand_ins() {
+      game.is_further_on(old game) or game.waits_only_for_stand_ins()
+    }
 
     seat = game.waiting_stand_in() else return
     sight = game.sight(seat)
