@@ -326,6 +326,25 @@ test "someone who moves during the last bell keeps their seat, and the next step
   })
 }
 
+// ## The hall
+
+test "someone who is late hears the bell in the hall, and can answer it there" with test_tabs {
+  play(() => {
+    party = waiting_for_di()
+    (cy, di) = (party.hall_tab(2), party.hall_tab(3))
+    party.ring(0)
+    wait(2s)
+    expect di.is_visible("I'm still here") and not cy.is_visible("I'm still here")
+    di.click("I'm still here")
+    expect party.sight(0).bell_ends is none and di.address() == "/courts/{party.code}"
+
+    party.ring(0)
+    wait(2s)
+    di.click("Back to my move")
+    expect di.is_visible("A summons has come for you") and di.count("I'm still here") == 1
+  })
+}
+
 // ## The countdown
 
 // Ann rings while the server's clock is this far ahead. A scene's tabs share that clock, so it's

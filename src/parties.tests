@@ -41,6 +41,8 @@ pub fn Party.game_tab(self, seat: Int) -> BrowserTab {
   @people[seat].open_tab("/courts/{@code}/games/1")
 }
 
+pub fn Party.hall_tab(self, seat: Int) -> BrowserTab { @people[seat].open_tab("/courts/{@code}") }
+
 pub fn Party.forger(self) -> Int {
   @people.find_where(it => it.send(Server.games.watch(@code, 1)).is_forger) else panic("no forger")
 }
