@@ -261,12 +261,16 @@ test "a bell that's rung ten minutes after the first can't be answered, even aft
   })
 }
 
-// Di has answered a bell, which was rung ten minutes ago.
-fn stalled_by_di() -> Party {
-  party = waiting_for_di()
+// Di answers a bell, and ten minutes pass.
+fn answer_and_stall(party: Party) {
   party.ring(0)
   expect party.answer(3)
   wait(10m)
+}
+
+fn stalled_by_di() -> Party {
+  party = waiting_for_di()
+  answer_and_stall(party)
   party
 }
 
@@ -342,6 +346,49 @@ test "someone who is late hears the bell in the hall, and can answer it there" w
     wait(2s)
     di.click("Back to my move")
     expect di.is_visible("A summons has come for you") and di.count("I'm still here") == 1
+  })
+}
+
+test "just those who are late get a bell's notice, on either screen and whenever they opened it"
+    with test_tabs {
+  set_time_limit(3m)
+  (screen, is_last, is_open_first) = (each("", "/games/1"), each(false, true), each(false, true))
+  play(() => {
+    // Bo has moved, Cy is away, and Di is late.
+    party = begun_party()
+    for seat in 0..2 { party.move(seat, :seal(Original { gate: :rose, wax: 1 })) }
+    party.people[2].send(Server.games.set_away(party.code, 1, true))
+    if is_last { answer_and_stall(party) }
+
+    if not is_open_first { party.ring(0) }
+    tabs = party.people[1..].map(person => person.open_tab("/courts/{party.code}{screen}"))
+    (bo, cy, di) = (tabs[0], tabs[1], tabs[2])
+    di.click("How to play")
+    if is_open_first { party.ring(0) }
+    wait(2s)
+    notice = if is_last { last_warning } else { "I'm still here" }
+    expect di.is_visible(notice) and not bo.is_visible(notice) and not cy.is_visible(notice)
+    expect di.count(role(:timer)) == 1
+
+    di.click("Dismiss")
+    wait(2s)
+    expect (party.sight(0).bell_ends is not none) == is_last and not di.is_visible(notice)
+  })
+}
+
+test "the last bell's notice leads from the hall to the move, and goes once that's made"
+    with test_tabs {
+  play(() => {
+    party = stalled_by_di()
+    party.ring(0)
+    (di, other_tab) = (party.hall_tab(3), party.hall_tab(3))
+    wait(1s)
+    di.click("Go to my move")
+    expect di.is_visible("A summons has come for you") and other_tab.is_visible(last_warning)
+
+    party.move(3, :seal(Original { gate: :rose, wax: 1 }))
+    wait(2s)
+    expect not di.is_visible(last_warning) and not other_tab.is_visible(last_warning)
   })
 }
 
