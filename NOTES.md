@@ -1,8 +1,7 @@
 # Notes
 
 ## Open questions
-- **Should the bell follow a player around the app?** Here it's only shown on the game's own screen,
-  so someone in the hall or in another tab can miss it.
+None.
 
 ## Rules that must always hold
 **Who may see and do what**
@@ -64,7 +63,8 @@
   comes back before then makes their own move.
 - Someone who is away isn't late. "Waiting for" doesn't name them, and they can't move or answer the
   bell until they take their seat back. Doing that neither stops nor lengthens a bell.
-- The bell can be answered over any dialog on the game's screen, and dismissing its notice answers
-  it. Its countdown goes by the device's clock, but never shows more than a minute.
+- A late player gets the bell's notice over any dialog, in the hall as on the game's screen.
+  Dismissing it answers any bell but the last.
+- The bell's countdown goes by the device's clock, but never shows more than a minute.
 - A court's page goes to any game that begins after it was opened, even from the door.
 - A court keeps its latest 200 remarks, and a courtier who is seated later can read them.

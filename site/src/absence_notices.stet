@@ -1,5 +1,6 @@
 // The bell, and what a courtier sees while a stand-in plays for them.
 import icons { Icon }
+import router
 import widgets/dialog
 import widgets/toasts
 import ../../share/sight { Sight }
@@ -25,7 +26,14 @@ pub view BellPull(code: Str, number: Int, sight: Sight) {
 
 // For a courtier who is late. It asks in a toast, since nothing else can be seen and pressed
 // wherever they've scrolled to and whatever dialog is open.
-pub view BellWarning(code: Str, number: Int, ends: Moment, is_last: Bool) {
+pub view BellWarning(
+  code: Str,
+  number: Int,
+  ends: Moment,
+  is_last: Bool,
+  children: view(),
+  on.go_to_move,
+) {
   task ask_for_answer {
     run while not is_last
 
@@ -53,14 +61,32 @@ pub view BellWarning(code: Str, number: Int, ends: Moment, is_last: Bool) {
       kind: :warning,
       duration: 0s,
     ) {
-      Window.scroll_into_view("game-heading")
+      await on.go_to_move()
     }
   }
 
   <div class="alert warning row">
     <Countdown key={ends.ms()} ends={ends} is_last={is_last}/>
     if is_last { <strong>"Make your move now."</strong> }
+    children()
   </div>
+}
+
+// The same, for a player who has gone to the hall.
+pub view BellInHall(code: Str, number: Int) {
+  live sight = Server.games.watch(code, number)
+
+  if @sight is some(sight) and sight.is_late() and sight.bell_ends is some(ends) {
+    <BellWarning
+      code={code}
+      number={number}
+      ends={ends}
+      is_last={sight.is_last_bell}
+      on.go_to_move={router.push("/courts/{code}/games/{number}")}
+    >
+      <a class="button small end" href="/courts/{code}/games/{number}">"Back to my move"</a>
+    </BellWarning>
+  }
 }
 
 // This goes by the device's clock, so it's only a guide, and the server decides when time is up.

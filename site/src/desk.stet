@@ -28,7 +28,13 @@ pub view Desk(code: Str, number: Int, sight: Sight) {
 
     // This follows the desk, so that it doesn't move their buttons.
     if sight.bell_ends is some(ends) {
-      <BellWarning code={code} number={number} ends={ends} is_last={sight.is_last_bell}/>
+      <BellWarning
+        code={code}
+        number={number}
+        ends={ends}
+        is_last={sight.is_last_bell}
+        on.go_to_move={Window.scroll_into_view("game-heading")}
+      />
     }
   }
 }

@@ -8,6 +8,7 @@ import ../../share/ring { min_seats }
 import ../../src/courts
 import ../../src/games
 import ../../src/seating { Hall, Visit }
+import ./absence_notices { BellInHall }
 import ./chronicle_section { ChronicleSection }
 import ./layout { Seal, Shell }
 import ./ring_drawing { HallRing }
@@ -67,6 +68,7 @@ view GreatHall(code: Str, name: Str, host_name: Str, hall: Hall) {
         <LeaveButton code={code}/>
       }
     </header>
+    if hall.game_in_play is some(number) { <BellInHall code={code} number={number}/> }
     <div class="columns">
       <div class="stack">
         <Invitation code={code}/>
