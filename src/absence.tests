@@ -1,7 +1,7 @@
 import test_tabs { css, role }
 import server/scenarios { kill, move_clock, start, wait }
 import ./games
-import ./main { play }
+import ./main { play, play_with_slow_clocks }
 import ./parties { Party, begun_party, party_of }
 import ./seating
 
@@ -429,5 +429,17 @@ test "everyone's countdown starts at a minute each time, however slow their cloc
         for tab in tabs { expect tab.texts(role(:timer)) == [shown] }
       }
     }
+  })
+}
+
+test "someone who opens the game 50 seconds into a bell is shown 10, whatever their clock says"
+    with test_tabs {
+  play_with_slow_clocks(each(0s, 5m, -5m), () => {
+    party = waiting_for_di()
+    party.ring(0)
+    wait(50s)
+    di = party.game_tab(3)
+    wait(100ms)
+    expect di.texts(role(:timer)) == ["The bell rings for 10 more seconds."]
   })
 }

@@ -3,3 +3,17 @@ import server/scenarios
 
 // Starts the server, with no settings and no data, and runs a scene.
 pub fn play(scene: fn()) { scenarios.run(main, scene) }
+
+shared type ClockAhead { lead: Duration }
+
+ClockAhead is Clock {
+  forward monotonic, monotonic_micros
+  fn now(edit self) -> Moment { Clock.now() + @lead }
+}
+
+// The same, where every device's clock is this far behind the server's.
+pub fn play_with_slow_clocks(lag: Duration, scene: fn()) {
+  scenarios.run(() => {
+    with Clock = ClockAhead { lead: lag } { main() }
+  }, scene)
+}
