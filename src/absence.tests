@@ -1,5 +1,5 @@
-import test_tabs { css, role }
-import server/scenarios { kill, move_clock, start, wait }
+import test_tabs { BrowserTab, css, role }
+import server/scenarios { kill, start, wait }
 import ./games
 import ./main { play, play_with_slow_clocks }
 import ./parties { Party, begun_party, party_of }
@@ -394,19 +394,11 @@ test "the last bell's notice leads from the hall to the move, and goes once that
 
 // ## The countdown
 
-// Ann rings while the server's clock is this far ahead. A scene's tabs share that clock, so it's
-// put back before they hear of it.
-fn ring_with_server_ahead(party: Party, by: Duration) {
-  move_clock(by)
-  party.people[0].send(Server.games.ring_bell(party.code, 1, 0))
-  move_clock(0s - by)
-}
-
 test "a device whose clock is slow doesn't promise more than the bell's minute" with test_tabs {
-  play(() => {
+  play_with_slow_clocks(5m, () => {
     party = waiting_for_di()
     di = party.game_tab(3)
-    ring_with_server_ahead(party, 5m)
+    party.ring(0)
     wait(20.5s)
     expect di.texts(role(:timer)) == ["The bell rings for 40 more seconds."]
   })
@@ -414,13 +406,12 @@ test "a device whose clock is slow doesn't promise more than the bell's minute" 
 
 test "everyone's countdown starts at a minute each time, however slow their clock" with test_tabs {
   set_time_limit(2m)
-  lag = each(0s, 3s, 24h)
-  play(() => {
+  play_with_slow_clocks(each(0s, 3s, 24h), () => {
     party = waiting_for_di()
     tabs = [party.game_tab(1), party.game_tab(3)]
     for _ in 0..2 {
       party.people[3].send(Server.games.answer_bell(party.code, 1))
-      ring_with_server_ahead(party, lag)
+      party.ring(0)
       for (time, shown) in [
         (50.5s, "The bell rings for 10 more seconds."),
         (11s, "Nobody has answered the bell."),
@@ -441,5 +432,30 @@ test "someone who opens the game 50 seconds into a bell is shown 10, whatever th
     di = party.game_tab(3)
     wait(100ms)
     expect di.texts(role(:timer)) == ["The bell rings for 10 more seconds."]
+  })
+}
+
+// The seconds that this tab's countdown shows, which are 0 once it says that they've run out.
+fn seconds_shown(tab: BrowserTab) -> Int {
+  [text] = tab.texts(role(:timer)) else panic("there should be one countdown")
+  if text == "Nobody has answered the bell." { return 0 }
+  text.words().list().filter_map(word => word.to_int()).first() else panic("there's no number")
+}
+
+test "every countdown stays within two seconds of the truth, with any clock and from any moment"
+    with test_tabs {
+  set_time_limit(5m)
+  (lag, opened_after) = (each(-24h, -3s, 3s, 24h), each(900ms, 57.2s, 70s))
+  play_with_slow_clocks(lag, () => {
+    party = waiting_for_di()
+    party.ring(0)
+    rung = Clock.monotonic()
+    wait(opened_after)
+    tabs = [party.game_tab(1), party.game_tab(3), party.hall_tab(3)]
+    for pause in [100ms, 1.45s, 30.7s] {
+      wait(pause)
+      left = max(60s - (Clock.monotonic() - rung), 0s)
+      for tab in tabs { expect left - 2s <= 1s * seconds_shown(tab) <= left + 2s }
+    }
   })
 }
