@@ -65,6 +65,7 @@ None.
   bell until they take their seat back. Doing that neither stops nor lengthens a bell.
 - A late player gets the bell's notice over any dialog, in the hall as on the game's screen.
   Dismissing it answers any bell but the last.
-- The bell's countdown goes by the device's clock, but never shows more than a minute.
+- On a prompt connection, the bell's countdown is within two seconds of the time that's really left,
+  whatever the device's clock says. It shows no number until the server has told it the time.
 - A court's page goes to any game that begins after it was opened, even from the door.
 - A court keeps its latest 200 remarks, and a courtier who is seated later can read them.

@@ -459,3 +459,16 @@ test "every countdown stays within two seconds of the truth, with any clock and 
     }
   })
 }
+
+test "a countdown comes right after its question is lost or held up" with test_tabs {
+  play_with_slow_clocks(5m, () => {
+    party = waiting_for_di()
+    di = party.game_tab(3)
+    di.set_network(each(:lost_request(1), :late_request(4s), :late_reply(4s)), only: "GET /time")
+    party.ring(0)
+    wait(200ms)
+    expect di.texts(role(:timer)) == ["The bell is ringing."] and di.is_visible("I'm still here")
+    wait(20.3s)
+    expect di.texts(role(:timer)) == ["The bell rings for 40 more seconds."]
+  })
+}

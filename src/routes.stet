@@ -1,6 +1,8 @@
 // The server's routes.
-import server/backend
+import json
+import server/backend { Now, User }
 import server/http
+import server/verbs { Verbs }
 import ./account
 import ./chronicle
 import ./courts
@@ -20,6 +22,13 @@ pub fn add(edit router: backend.Router) {
   seating.add_routes(edit router)
   talk.add_routes(edit router)
   backend.add_sign_out(edit router, database)
+  router.read("GET /time", tell_time)
+}
+
+// For the bell's countdown. This mustn't be a query. A page can have a query run again after every
+// save, so one that gave the time would tell it when a letter was opened.
+fn tell_time(_user: User, now: Now) -> http.Response {
+  http.json(200, json.encode(now)).header("cache-control", "no-store")
 }
 
 // Says who sent each request.

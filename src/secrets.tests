@@ -231,10 +231,15 @@ test "neither the host nor another honest courtier can tell who the forger is" {
 
 test "an opening sends nobody else's page anything, though passing the letter on does"
     with test_tabs {
-  step = each(1, 7)
+  (step, is_ringing) = (each(1, 7), each(false, true))
   play(() => {
     party = begun_party()
     party.play_until(step)
+    if is_ringing {
+      party.move(0, :pass(none))
+      party.people[0].send(Server.games.ring_bell(party.code, 1, step))
+    }
+
     tabs = [
       party.game_tab(0),
       party.people[2].open_tab("/courts/{party.code}"),

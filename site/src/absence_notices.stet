@@ -1,10 +1,10 @@
 // The bell, and what a courtier sees while a stand-in plays for them.
 import icons { Icon }
 import router
+import tab
 import widgets/dialog
 import widgets/toasts
 import ../../share/sight { Sight }
-import ../../share/steps { bell_time }
 import ../../src/games
 
 // For a courtier who has moved, and is waiting for the rest.
@@ -89,28 +89,50 @@ pub view BellInHall(code: Str, number: Int) {
   }
 }
 
-// This goes by the device's clock, so it's only a guide, and the server decides when time is up.
-// If that clock is slow, it counts a minute from when the bell was first heard.
+port ServerClock at "/" {
+  now() -> Moment at "GET /time"
+}
+
+// A device's date may be wrong, so this asks the server for the time and counts on from there.
 view Countdown(ends: Moment, is_last: Bool) {
-  var now = Clock.now()
-  var latest_end = Clock.now() + bell_time
-  live seconds = (min(ends, @latest_end) - @now).ms().ceil_div(1_000)
+  var now = Clock.monotonic()
+  var deadline: MonotonicTime? = none
+  live seconds = @deadline.map(deadline => (deadline - @now).ms().ceil_div(1_000))
+  live bell = if is_last { "The last bell" } else { "The bell" }
+
+  task find_deadline {
+    // It asks again whenever the tab is shown, since the count may stop while a device sleeps.
+    run while tab.visible
+
+    loop {
+      // Counting from the question, and not the reply, never promises time that isn't there.
+      asked = Clock.monotonic()
+      {
+        server_time = await ServerClock.now()
+        @now = Clock.monotonic()
+        @deadline = asked + (ends - server_time)
+        if @now - asked < 1s { return }
+      } catch _ {}
+
+      // The reply was slow or never came, so try for a better one.
+      await sleep(5s)
+    }
+  }
 
   task tick {
     loop {
-      await sleep(1s)
-      @now = Clock.now()
+      await sleep(250ms)
+      @now = Clock.monotonic()
     }
   }
 
   <span role="timer">
-    if @seconds > 0 {
-      bell = if is_last { "The last bell" } else { "The bell" }
-      "{bell} rings for {@seconds.with_noun("more second", "more seconds")}."
-    } else if is_last {
-      "The last bell has rung."
-    } else {
-      "Nobody has answered the bell."
+    match @seconds {
+      none => "{@bell} is ringing."
+      some(seconds)
+        if seconds > 0 => "{@bell} rings for {seconds.with_noun("more second", "more seconds")}."
+      some(_) if is_last => "The last bell has rung."
+      some(_) => "Nobody has answered the bell."
     }
   </span>
 }
