@@ -1,0 +1,39 @@
+#!/bin/sh
+# Adds a mutation that gives the forger away to a copy of the program, and expects it to be refused.
+project=$(cd "$(dirname "$0")/.." && pwd) || exit
+copy=$(mktemp -d) || exit
+trap 'rm -rf "$copy"' EXIT
+cd "$copy" || exit
+
+# Starts again from the program, with a new method of Game and a new mutation that has this body.
+add_nudge() {
+  rm -rf src site share saved
+  mkdir site
+  for part in package.stet src site/src share saved; do cp -R "$project/$part" "$part" || exit; done
+  cat >> src/game.stet <<'END'
+
+pub fn Game.nudge(self, step: Step, other: Seat) {
+  if step == 9 and other == @forger { fail calls.invalid("They won't be nudged.") }
+}
+END
+  cat >> src/games.stet <<END
+
+export mutation nudge(user: User, edit db: State, code: Text, number: Int, step: Step, other: Seat) {
+  $1
+}
+END
+}
+
+# It has to be refused for breaking the claim about this function, and not for some other mistake.
+expect_refused() {
+  if stet check src/main.stet > report 2>&1 || ! grep -q "claim never uses $1.*games.nudge" report; then
+    cat report
+    echo "games.nudge should have been refused for using $1"
+    exit 1
+  fi
+}
+
+add_nudge 'var (game, _) = access.own_game(db, user, code, number)
+  game.nudge(step, other)
+  save(edit db, code, number, game)'
+expect_refused own_game
