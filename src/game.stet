@@ -110,6 +110,26 @@ fn Game.letter_with(self, seat: Seat, round: Round, post: Post) -> Letter? {
   @letter(round, ring.sender_to(@players.size, round, seat, post))
 }
 
+// Everything that a courtier can ask of a game. The proofs in secrecy.stet cover each case.
+pub type Request =
+  | make_move(Step, Move)
+  | ring_bell(Step, Now)
+  | answer_bell
+  | go_on(Step, Now)
+  | set_away(Bool)
+
+pub fn Game.carry_out(edit self, seat: Seat, request: Request) {
+  require seat < @players.size
+
+  match request {
+    :make_move(step, move) => @make_move(seat, step, move)
+    :ring_bell(step, now) => @ring_bell(seat, step, now)
+    :answer_bell => @answer_bell(seat)
+    :go_on(step, now) => @go_on(seat, step, now)
+    :set_away(is_away) => @set_away(seat, is_away)
+  }
+}
+
 // `step` is the one that the courtier saw. Without it, a press on an old screen could open a letter
 // that they haven't seen yet.
 pub fn Game.make_move(edit self, seat: Seat, step: Step, move: Move) {

@@ -6,7 +6,7 @@ import ../share/ring { Seat, min_seats }
 import ../share/sight { Sight }
 import ../share/steps { Move, Step }
 import ./access
-import ./game { Game }
+import ./game { Game, Request }
 import ./stand_in
 import ./state { State }
 
@@ -79,9 +79,7 @@ export mutation make_move(
 ) {
   claim if succeeds { is_saved_fairly(old db, db, user, code, number) }
 
-  var (game, seat) = access.own_game(db, user, code, number)
-  game.make_move(seat, step, move)
-  save(edit db, code, number, game)
+  carry_out(edit db, user, code, number, :make_move(step, move))
 }
 
 export mutation ring_bell(
@@ -92,15 +90,11 @@ export mutation ring_bell(
   number: Int,
   step: Step,
 ) {
-  var (game, seat) = access.own_game(db, user, code, number)
-  game.ring_bell(seat, step, now)
-  save(edit db, code, number, game)
+  carry_out(edit db, user, code, number, :ring_bell(step, now))
 }
 
 export mutation answer_bell(user: User, edit db: State, code: Text, number: Int) {
-  var (game, seat) = access.own_game(db, user, code, number)
-  game.answer_bell(seat)
-  save(edit db, code, number, game)
+  carry_out(edit db, user, code, number, :answer_bell)
 }
 
 export mutation go_on(user: User, edit db: State, now: Now, code: Text, number: Int, step: Step) {
@@ -112,14 +106,17 @@ export mutation go_on(user: User, edit db: State, now: Now, code: Text, number: 
     db.games.row((code, number))?.read(reader)?.is_further_on(was) == true
   }
 
-  var (game, seat) = access.own_game(db, user, code, number)
-  game.go_on(seat, step, now)
-  save(edit db, code, number, game)
+  carry_out(edit db, user, code, number, :go_on(step, now))
 }
 
 export mutation set_away(user: User, edit db: State, code: Text, number: Int, is_away: Bool) {
+  carry_out(edit db, user, code, number, :set_away(is_away))
+}
+
+// This is the only way for a mutation to get at a game, so a new one needs a case in `Request`.
+fn carry_out(edit db: State, user: User, code: Text, number: Int, request: Request) {
   var (game, seat) = access.own_game(db, user, code, number)
-  game.set_away(seat, is_away)
+  game.carry_out(seat, request)
   save(edit db, code, number, game)
 }
 

@@ -26,7 +26,7 @@ claim never uses game.Game.sight except [access.sight, stand_in.catch_up]
 
 // Each of these could tell one game's secrets from another's, so nothing else may try them out.
 claim never uses game.Game.after
-claim never uses game.Game.make_move except [games.make_move, stand_in.catch_up]
+claim never uses game.Game.make_move except [games.carry_out, stand_in.catch_up]
 claim never uses game.Game.may_follow except [state.State.rules]
 claim never uses game.Game.begins_with except [state.State.rules]
 

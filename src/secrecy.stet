@@ -86,31 +86,12 @@ pub proof fn sight_keeps_every_secret(a: Game, b: Game, seat: Seat) {
 
 // ## Refusals
 
-// Everything that a courtier can ask of a game. Add a case for each new method that changes one.
-pub type Request =
-  | make_move(Step, Move)
-  | ring_bell(Step, Now)
-  | answer_bell
-  | go_on(Step, Now)
-  | set_away(Bool)
-
 // The game as this request would leave it, and the refusal if there is one.
 pub fn Game.after(self, seat: Seat, request: Request) -> (Game, calls.CallError?) {
   require seat < @players.size
 
   var game = copy self
-  {
-    match request {
-      :make_move(step, move) => game.make_move(seat, step, move)
-      :ring_bell(step, now) => game.ring_bell(seat, step, now)
-      :answer_bell => game.answer_bell(seat)
-      :go_on(step, now) => game.go_on(seat, step, now)
-      :set_away(is_away) => game.set_away(seat, is_away)
-    }
-  } catch refusal {
-    return (game, refusal)
-  }
-
+  game.carry_out(seat, request) catch refusal { return (game, refusal) }
   (game, none)
 }
 
