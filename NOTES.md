@@ -21,6 +21,7 @@ None.
   ring nor the forger changes during the game.
 - Nobody else is told who the forger is before the verdict. Secrets end there, and the players then
   see everything.
+- No refusal gives away the forger, or any other secret.
 - The forger wins only by getting two forged letters delivered, and not being accused.
 - There are three rounds. In each, everyone seals one letter, which names a gate and has 1 to 5
   drams of wax. It goes through their next two neighbors, and is delivered to the third.

@@ -24,7 +24,32 @@ import ./state { database }
 claim never uses private_rows.read_as except [access.game_at_court, state.State.rules]
 claim never uses game.Game.sight except [access.sight, stand_in.catch_up]
 
+// A mutation can only ask whether a game is under way, or make a Request of one. The proofs in
+// replies.stet cover both, and wouldn't cover anything that was added to these two lists.
+claim never uses access.game_at_court except [
+  access.own_game,
+  access.game_in_play,
+  access.finished_games,
+]
+
+claim never uses access.own_game except [access.sight, games.carry_out]
+
+// A mutation that fails is undone, so one that moved and then looked could read a letter and leave
+// no wax on it. Only a query may look.
+claim before access.sight(_, _, _, _) inside saved_state.Database.read { true }
+claim before access.finished_games(_, _, _) inside saved_state.Database.read { true }
+
+// A second Request's refusal could do the same. List each new mutation that makes one here.
+claim before games.carry_out(_, _, _, _, _) inside games.make_move,
+    games.ring_bell,
+    games.answer_bell,
+    games.go_on,
+    games.set_away {
+  not games.carry_out called
+}
+
 // Each of these could tell one game's secrets from another's, so nothing else may try them out.
+claim never uses game.Game.new except [games.begin]
 claim never uses game.Game.after
 claim never uses game.Game.make_move except [games.carry_out, stand_in.catch_up]
 claim never uses game.Game.may_follow except [state.State.rules]

@@ -1,5 +1,5 @@
 #!/bin/sh
-# Adds a mutation that gives the forger away to a copy of the program, and expects it to be refused.
+# Adds mutations that give the forger away to a copy of the program, and expects each to be refused.
 project=$(cd "$(dirname "$0")/.." && pwd) || exit
 copy=$(mktemp -d) || exit
 trap 'rm -rf "$copy"' EXIT
@@ -37,3 +37,16 @@ add_nudge 'var (game, _) = access.own_game(db, user, code, number)
   game.nudge(step, other)
   save(edit db, code, number, game)'
 expect_refused own_game
+
+add_nudge 'if access.any_game(db, user, code, number) is some(game) { game.nudge(step, other) }'
+cat >> src/access.stet <<'END'
+
+pub fn any_game(db: State, user: User, code: Str, number: Int) -> Game? {
+  game_at_court(db, user, code, number)
+}
+END
+expect_refused game_at_court
+
+add_nudge 'guess = Private(code, Game(access.entered_court(db, user, code).seats, other))
+  if step == 0 and db.games.get((code, number)) == guess { fail calls.invalid("Not them.") }'
+expect_refused Game.new
