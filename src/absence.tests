@@ -1,3 +1,4 @@
+import tasks
 import test_tabs { BrowserTab, css, role }
 import server/scenarios { kill, start, wait }
 import ./games
@@ -133,6 +134,24 @@ test "someone who stays away can't answer the bell or move, and their stand-in v
 
     party.move(2, :vote(0))
     expect party.sight(0).ending is not none
+  })
+}
+
+test "someone who comes back just as the last vote is cast either votes, or is told it's over" {
+  first = each(0, 1)
+  play(() => {
+    party = voting_without_di()
+    replies = tasks.map_index(2, i => {
+      if i == first {
+        party.people[3].post_call(Server.games.set_away(party.code, 1, false))
+      } else {
+        party.people[2].post_call(Server.games.make_move(party.code, 1, 14, :vote(0)))
+      }
+    })
+
+    sight = party.sight(3)
+    expect replies[first].contains("This game is over.") == (sight.ending is not none)
+    expect sight.is_late() == (sight.ending is none) and replies[1 - first].status() < 400
   })
 }
 
