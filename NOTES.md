@@ -1,7 +1,9 @@
 # Notes
 
 ## Open questions
-None.
+- **Should someone who comes back during a bell get a minute of their own?** Here they're late like
+  anyone else, with whatever is left of that bell, which may be nothing. A fresh minute at each
+  return would need a limit, or two players could stall a step by taking turns to step away.
 
 ## Rules that must always hold
 **Who may see and do what**
