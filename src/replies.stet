@@ -140,6 +140,12 @@ pub fn refusals_keep_every_secret(
   claim result
 
   var with_a = holding(db, code, number, a), with_b = holding(db, code, number, b)
+
+  // These keep the search short.
+  prove access.has_seat(with_a, user, code) == access.has_seat(with_b, user, code)
+  prove with_a.games.row((code, number))?.read(private_rows.read_as(code)) == a
+  prove with_b.games.row((code, number))?.read(private_rows.read_as(code)) == b
+
   due_in_a = refusal_due(with_a, user, code, number, request)
   due_in_b = refusal_due(with_b, user, code, number, request)
   proof game.seats_are_public(a, b, user.id)
