@@ -1,30 +1,35 @@
 # Notes
 
 ## Open questions
-- **Should someone who comes back during a bell get a minute of their own?** Here they're late like
-  anyone else, with whatever is left of that bell, which may be nothing. A fresh minute at each
-  return would need a limit, or two players could stall a step by taking turns to step away.
+None.
 
 ## Rules that must always hold
 **Who may see and do what**
 - A visitor can only join or sign in.
 - Anyone who is signed in can open a court, and is its host. With a court's code they can see its
   name and its host's, and knock at its door. They see nothing else until they're seated.
-- Only the host seats people, removes them, orders the ring, begins a game or closes the court.
-  Anyone else can only knock or leave, and only for themselves.
+- Only the host seats people, removes them, orders the ring, chooses whether to play with an
+  accomplice, begins a game or closes the court. Anyone else can only knock or leave, and only for
+  themselves.
 - No person but the host is seated without knocking, and nobody under another's name.
 - The host knows no more about a game than any other courtier does.
 - Only a court's seated courtiers read or add to its talk, and nobody speaks in another's name.
 - Only a game's players see that game. Once it's over, the rest of their court sees who the forger
-  was and which side won.
+  and any accomplice were, and which side won.
 
 **The game**
 - A game has a ring of 4 to 10 courtiers. Exactly one is the forger, chosen at random. Neither the
   ring nor the forger changes during the game.
-- Nobody else is told who the forger is before the verdict. Secrets end there, and the players then
-  see everything.
-- No refusal gives away the forger, or any other secret.
-- The forger wins only by getting two forged letters delivered, and not being accused.
+- A game that begins with "Play with an accomplice" on has 6 or more courtiers, and one accomplice,
+  drawn evenly from every seat but the forger's. Any other game has none. That never changes.
+- Before the verdict, the accomplice is the only other player who is told who the forger is, and is
+  told no other secret. Nobody else is told who the accomplice is, not even the forger or the host.
+  Secrets end at the verdict, and the players then see everything.
+- No refusal gives away the forger, the accomplice, or any other secret.
+- The forger wins only by getting two forged letters delivered, and not being accused. A letter
+  counts as forged by what really arrived, whatever was said of it.
+- The accomplice wins just when the forger does, and everyone else wins otherwise. Accusing the
+  accomplice is accusing the wrong person.
 - There are three rounds. In each, everyone seals one letter, which names a gate and has 1 to 5
   drams of wax. It goes through their next two neighbors, and is delivered to the third.
 - Only the courtier who holds a letter sees what it weighs now. Each handler keeps private notes of
@@ -32,9 +37,11 @@
 - A courier sees a letter's words only by opening it. Its recipient reads it on delivery.
 - Each opening by a courier adds exactly one dram, whether or not the words were changed. Nothing
   else changes a letter's weight.
-- Only the forger can change a letter's gate, and only after opening it.
+- Only the forger can change a letter's gate, and only after opening it. The accomplice seals,
+  carries, tells and votes as an honest courtier does, and is refused in the same words.
 - Nobody is told whether someone else opened a letter, before the verdict.
 - After each round everyone tells a story, true or not. No story is shown until all are told.
+- Two courtiers who are both honest and truthful are never in dispute.
 - After the third round's stories, everyone votes once, for someone else. No vote is shown until
   all are cast.
 - Nobody moves for another courtier, though a stand-in plays for one who is away.
@@ -49,8 +56,21 @@
 - Everyone sees at once who has moved, though a quick pass can hint at a letter left sealed.
 - The court accuses whoever has the most votes. A tie accuses nobody.
 - The ring can't be changed during a game. A host can host 20 courts, and a court plays 100 games.
-- The host can fill seats with automata. One knows only what a person in its seat would, tells the
-  truth unless it's the forger, and votes by the stories alone. No person can take one's name.
+- "Play with an accomplice" starts off, changes only between games, and lasts from game to game.
+  Everyone seated sees it in the hall. It can be turned on with any number seated, and the hall then
+  says how many more a game needs. Courts and games that were saved without it have no accomplice.
+- A game's screen tells every player whether it has an accomplice. The accomplice's summons and
+  secret role name the forger, and like any role they show only when asked for.
+- In a game with an accomplice, no screen says what's only true without one. A dispute may be the
+  accomplice's doing, and their lie may leave a forged letter with none.
+- The verdict and the hall's past games name the accomplice too, and the verdict says so if the
+  court accused them. The standings count their win as a win, but not as a win as forger.
+- The verdict's record opens on the first round that has a forged letter, or else on round 3. In
+  each round, the letters that are forged or disputed come first.
+- The host can fill seats with automata. One knows only what a person in its seat would, and if it's
+  honest it tells the truth and votes by the stories alone. No person can take one's name.
+- An automaton or a stand-in that's the accomplice lies until its seat has lied in two rounds. It
+  makes a letter that the forger didn't carry look forged, and never votes for the forger.
 - A name has up to 16 characters, with single spaces between its words. Capitals, and spaces around
   it, don't make it another name. A look-alike, such as "Ann" with a Cyrillic A, is another name,
   and it's left to the host to keep it out.
@@ -65,7 +85,8 @@
 - Automata move at once. A person's stand-in moves once everyone who is present has, and someone who
   comes back before then makes their own move.
 - Someone who is away isn't late. "Waiting for" doesn't name them, and they can't move or answer the
-  bell until they take their seat back. Doing that neither stops nor lengthens a bell.
+  bell until they take their seat back. Doing that neither stops nor lengthens a bell, so someone
+  who comes back during one gets only what's left of it, which may be nothing.
 - A late player gets the bell's notice over any dialog, in the hall as on the game's screen.
   Dismissing it answers any bell but the last.
 - On a prompt connection, the bell's countdown is within two seconds of the time that's really left,
