@@ -171,6 +171,24 @@ test "someone who steps away from the vote for a second keeps it, and can be lat
   })
 }
 
+test "someone who comes back during a bell gets only what's left of it" {
+  time_away = each(50s, 2m)
+  play(() => {
+    party = begun_party()
+    party.people[3].send(Server.games.set_away(party.code, 1, true))
+    party.move(0, :seal(Original { gate: :rose, wax: 1 }))
+    party.people[0].send(Server.games.ring_bell(party.code, 1, 0))
+    ends = party.sight(0).bell_ends
+    wait(time_away)
+    party.people[3].send(Server.games.set_away(party.code, 1, false))
+    expect party.sight(3).is_late() and party.sight(3).bell_ends == ends
+
+    if time_away < 1m { wait(1m - time_away) }
+    party.people[0].send(Server.games.go_on(party.code, 1, 0))
+    expect party.sight(3).is_away() and party.sight(3).step == 1
+  })
+}
+
 fn who_has_moved(party: Party) -> List<Text> {
   party.sight(0).faces.filter(face => face.has_moved).map(face => face.name)
 }
