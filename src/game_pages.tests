@@ -268,6 +268,28 @@ test "after a tied vote, the forger wins only with two forgeries" {
   })
 }
 
+test "the verdict's record opens on the first round with a forged letter, or else on the last" {
+  set_time_limit(2m)
+  (forged_rounds, opening) = each(([0, 2][..], "1"), ([1, 2][..], "2"), ([2][..], "3"), ([], "3"))
+  play(() => {
+    party = begun_party()
+    for round in forged_rounds {
+      party.play_until(round * 5 + 2)
+      for move in [Move.open, Move.pass(:raven)] { party.move(party.forger(), move) }
+    }
+
+    party.play_until(14)
+    (watching, selected) = (party.game_tab(0), css("[role=tab][aria-selected=true]"))
+    expect watching.texts(selected)[0].starts_with("Round 3")
+    party.play_until(15)
+    wait(2s)
+    for tab in [watching, party.game_tab(1)] {
+      expect tab.texts(selected)[0].starts_with("Round {opening}")
+      expect tab.count(css(".trail h3 .badge")) == min(forged_rounds.size, 1)
+    }
+  })
+}
+
 test "the verdict shows up each lie" {
   play(() => {
     party = begun_party()

@@ -62,7 +62,7 @@ view GameScreen(code: Text, number: Int) at "/courts/{code}/games/{number}" in S
         } else {
           <Desk key={@sight.step} code={code} number={number} sight={@sight}/>
         }
-        <Record key={@sight.stories.size} sight={@sight}/>
+        <Record key={(@sight.stories.size, @sight.ending is none)} sight={@sight}/>
       </div>
       <aside class="stack">
         if @sight.ending is none { <RoleReminder key={@step} sight={@sight}/> }

@@ -7,9 +7,9 @@ import ../../share/sight { Note, Sight }
 import ../../share/stories { Dispute, Trail }
 import ./letter_parts { Drops, GateName, drams }
 
-// It starts at the latest stories, and its caller starts it over when there are new ones.
+// Its caller starts it over when there are new stories, and at the verdict.
 pub view Record(sight: Sight) {
-  var round = Round(max(0, sight.stories.size - 1))
+  var round = opening_round(sight)
   live senders = if @round < sight.stories.size { disputed_first(sight, @round) } else { [] }
 
   <div class="card stack record">
@@ -40,6 +40,13 @@ pub view Record(sight: Sight) {
       <Notes sight={sight} round={@round}/>
     </tabs.Panel>
   </div>
+}
+
+// That's the round of the latest stories, unless the verdict has shown a forgery.
+fn opening_round(sight: Sight) -> Round {
+  latest = Round(max(0, sight.stories.size - 1))
+  ending = sight.ending else return latest
+  Round(ending.letters.find_where(round => round.any(letter => letter.is_forged())) else latest)
 }
 
 fn disputed_first(sight: Sight, round: Round) -> List<Seat> {
