@@ -11,20 +11,24 @@ pub data Face { name: Text, has_moved: Bool, has_stand_in: Bool }
 // Whether the court is waiting for their move. It doesn't wait for someone who is away.
 pub fn Face.is_late(self) -> Bool { not @has_moved and not @has_stand_in }
 
+// The accomplice knows who the forger is, but the forger doesn't know who helps them.
+pub type Role = honest | forger | accomplice(forger: Seat)
+
 // A courtier's own memory of a letter that came to them.
 pub data Note { account: Account, forged_gate: Gate? }
 
 // The truth, which comes out with the verdict. `votes` is by seat, and `letters` by round and then
 // by sender.
-pub data Ending { forger: Seat, votes: List<Seat>, letters: List<List<Letter>> }
+pub data Ending { forger: Seat, accomplice: Seat?, votes: List<Seat>, letters: List<List<Letter>> }
 
 pub data Sight {
   step: Step,
   faces: List<Face>,  // by seat
   bell_ends: Moment?,
   is_last_bell: Bool,
+  has_accomplice: Bool,
   my_seat: Seat,
-  is_forger: Bool,
+  role: Role,
   notes: List<List<Note?>>,    // by round and then by post, and none for a letter that hasn't come
   stories: List<List<Story>>,  // by round and then by seat, for the rounds that all have told
   ending: Ending?,

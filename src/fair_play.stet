@@ -11,6 +11,12 @@ fn only_forger_forges(players: [Player], forger: Seat) -> Bool {
   }
 }
 
+// The limit is written out, so that a slip in ring.stet's own can't move this one too.
+fn may_be_accomplice(accomplice: Seat?, forger: Seat, ring_size: Int) -> Bool {
+  seat = accomplice else return true
+  ring_size >= 6 and seat < ring_size and seat != forger
+}
+
 // A player is never behind the game or more than a move ahead, and their deeds match their steps.
 // In a round, those are sealing, carrying one letter, carrying another, and telling a story.
 fn Player.is_in_step(self, step: Step) -> Bool {
@@ -59,6 +65,7 @@ pub spec fn Game.is_fair_change(self, was: Game, user_id: Str, now: Moment) -> B
 // Whether nothing has been taken back, and only `user_id` and the stand-ins have moved.
 fn Game.follows(self, was: Game, user_id: Str) -> Bool {
   @forger == was.forger
+    and @accomplice == was.accomplice
     and @step >= was.step
     and @players.size == was.players.size
     and every seat in 0..@players.size {
@@ -113,6 +120,7 @@ pub spec fn Game.only_stand_ins_moved(self, was: Game) -> Bool {
   opaque
 
   @forger == was.forger
+    and @accomplice == was.accomplice
     and @step >= was.step
     and @bell_ends == (if @step == was.step { was.bell_ends } else { none })
     and @first_rung == (if @step == was.step { was.first_rung } else { none })

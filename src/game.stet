@@ -10,7 +10,7 @@ import server/backend { Now }
 import server/store
 import ../share/letters { Gate, Handling, Letter, Original, Post }
 import ../share/ring { Round, Seat, all_rounds, max_seats, min_seats, round_count }
-import ../share/sight { Ending, Face, Note, Sight }
+import ../share/sight { Ending, Face, Note, Role, Sight }
 import ../share/steps {
   Move, Step, bell_time, final_step, last_bell_after, phase_of, round_of, step_of,
 }
@@ -41,18 +41,20 @@ pub type Game {
   step: Step = 0,
   bell_ends: Moment? = none,
   first_rung: Moment? = none,  // when this step's first bell was rung
+  accomplice: Seat? = none,
 }
   where min_seats <= players.size <= max_seats
     and forger < players.size
     and players.all(player => player.is_in_step(step))
     and only_forger_forges(players, forger)
+    and may_be_accomplice(accomplice, forger, players.size)
 
 pub Game is store.Row
 
-pub fn Game.new(courtiers: [Courtier], forger: Seat) -> Game {
-  claim result.forger == forger
+pub fn Game.new(courtiers: [Courtier], forger: Seat, accomplice: Seat? = none) -> Game {
+  claim result.forger == forger and result.accomplice == accomplice
 
-  Game { players: courtiers.map(courtier => Player { courtier }), forger }
+  Game { players: courtiers.map(courtier => Player { courtier }), forger, accomplice }
 }
 
 pub fn Game.is_over(self) -> Bool {

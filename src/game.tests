@@ -7,6 +7,15 @@ pub fn new_game() -> Game {
   Game(["Ann", "Bo", "Cy", "Di", "Ed"].map(name => Courtier { id: name, name }), 2)
 }
 
+// The same, with Flo too. Ed, in seat 4, is the accomplice.
+pub fn game_with_accomplice() -> Game {
+  Game(
+    ["Ann", "Bo", "Cy", "Di", "Ed", "Flo"].map(name => Courtier { id: name, name }),
+    2,
+    accomplice: 4,
+  )
+}
+
 pub fn plain_move(step: Step, seat: Seat) -> Move {
   match phase_of(step) {
     :sealing => :seal(Original { gate: :rose, wax: seat % 5 + 1 })
@@ -103,13 +112,50 @@ test "a courier feels a letter's weight when it comes, and reads it only by open
 test "stories come out when the last is told, and the truth when the last vote is cast" {
   expect [3, 4, 8, 9, 13, 14].map(step => game_at(step).sight(0).stories.size) == [0, 1, 1, 2, 2, 3]
   expect game_at(14).sight(each(0, 2)).ending is none
-  expect [0, 1, 2, 3, 4].filter(seat => new_game().sight(seat).is_forger) == [2]
+  expect [0, 1, 2, 3, 4].map(seat => new_game().sight(seat).role)
+    == [:honest, :honest, :forger, :honest, :honest]
 
   ending = game_at(15).sight(0).ending else panic("the game is over")
   expect ending.forger == 2 and ending.votes == [2, 2, 0, 2, 2] and ending.outcome() is :unmasked
 }
 
+test "the accomplice is told who the forger is, and the others only that there is one" {
+  var game = game_with_accomplice()
+  play_until(edit game, each(0, 14))
+  sights = [0, 1, 2, 3, 4, 5].map(seat => game.sight(seat))
+  expect sights.map(it => it.role) == [:honest, :honest, :forger, :honest, :accomplice(2), :honest]
+  expect sights.all(it => it.has_accomplice and it.ending is none)
+  expect not new_game().sight(0).has_accomplice
+
+  play_until(edit game, 15)
+  expect game.sight(0).ending?.accomplice == 4
+}
+
+test "the accomplice's opening adds a dram, and they can no more change a gate than anyone else" {
+  var game = game_with_accomplice()
+  game.make_move(3, 0, :seal(Original { gate: :rose, wax: 2 }))
+  play_until(edit game, 1)
+  for seat in [1, 4] { game.make_move(seat, 1, :open) }
+  expect refusal(game, each(1, 4), :pass(:raven)) == "Only the forger can change a letter's gate."
+
+  play_until(edit game, 3)
+  expect game.sight(5).note(0, :second_courier)?.account.weight == 3
+  expect game.sight(0).note(0, :recipient)?.account == Account { weight: 3, gate: :rose }
+}
+
 // ## Fair play
+
+test "a game can't be saved with an accomplice who is the forger, has no seat, or is one of five" {
+  expect may_be_accomplice(none, 2, 4) and may_be_accomplice(5, 2, 6)
+  expect not may_be_accomplice(each(2, 6), 2, 6) and not may_be_accomplice(4, 2, 5)
+}
+
+test "no player can change who the accomplice is, or whether there is one" {
+  was = game_with_accomplice()
+  var now = copy was
+  now.accomplice = each(none, some(Seat(5)))
+  expect was.follows(was, "Ed") and not now.follows(was, "Ed") and not was.follows(now, "Ed")
+}
 
 test "a game can't be saved with a forgery by an honest courtier" {
   var players = copy game_at(5).players

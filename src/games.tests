@@ -35,7 +35,7 @@ test "each game has one forger, and any seat can be it" {
       for guest in people[1..] { seat_guest(people[0], code, guest) }
       _ = people[0].send(Server.games.begin(code))
       sights = people.map(person => person.send(Server.games.watch(code, 1)))
-      [sight] = sights.filter(it => it.is_forger) else panic("there should be exactly one")
+      [sight] = sights.filter(it => it.role is :forger) else panic("there should be exactly one")
       forgers.add(sight.my_seat)
       people[0].send(Server.courts.close(code))
     }

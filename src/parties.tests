@@ -44,7 +44,8 @@ pub fn Party.game_tab(self, seat: Int) -> BrowserTab {
 pub fn Party.hall_tab(self, seat: Int) -> BrowserTab { @people[seat].open_tab("/courts/{@code}") }
 
 pub fn Party.forger(self) -> Int {
-  @people.find_where(it => it.send(Server.games.watch(@code, 1)).is_forger) else panic("no forger")
+  @people.find_where(it => it.send(Server.games.watch(@code, 1)).role is :forger)
+    else panic("no forger")
 }
 
 pub fn Party.move(self, seat: Int, move: Move) {

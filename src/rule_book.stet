@@ -57,6 +57,14 @@ spec fn Game.is_letter_of(self, round: Round, sender: Int, letter: Letter) -> Bo
 
 // ## What courtiers are shown
 
+spec fn Game.is_true_role(self, seat: Seat, role: Role) -> Bool {
+  match role {
+    :honest => seat != @forger and @accomplice != seat
+    :forger => seat == @forger
+    :accomplice(named) => @accomplice == seat and named == @forger
+  }
+}
+
 // A handler is told the truth about a letter as soon as it has come to them.
 spec fn Game.is_true_note(self, seat: Seat, round: Round, place: Int, note: Note?) -> Bool {
   sender = @along(round, seat, -place)
@@ -88,6 +96,7 @@ spec fn Game.are_true_stories(self, shown: [List<Story>]) -> Bool {
 
 spec fn Game.is_true_ending(self, ending: Ending) -> Bool {
   ending.forger == @forger
+    and ending.accomplice == @accomplice
     and ending.votes.size == @players.size
     and (every seat, player in @players { player.vote == ending.votes[seat] })
     and ending.letters.size == 3

@@ -4,9 +4,10 @@ part of game
 
 // ## What a courtier is entitled to know
 
-// Everyone sees who is there and who has moved, and hears the bell.
+// Everyone sees who is there, who has moved and whether there's an accomplice, and hears the bell.
 spec fn same_in_public(a: Game, b: Game) -> Bool {
   a.step == b.step
+    and (a.accomplice is none) == (b.accomplice is none)
     and a.bell_ends == b.bell_ends
     and a.first_rung == b.first_rung
     and a.players.size == b.players.size
@@ -38,15 +39,23 @@ spec fn same_to_handler(a: Game, b: Game, seat: Seat, round: Round, place: Int) 
     and a.words_read(round, sender, place) == b.words_read(round, sender, place)
 }
 
+// A courtier knows their own role. Only the accomplice knows anyone else's, and that's the
+// forger's.
+spec fn same_role(a: Game, b: Game, seat: Seat) -> Bool {
+  (seat == a.forger) == (seat == b.forger)
+    and (a.accomplice == seat) == (b.accomplice == seat)
+    and (a.accomplice != seat or a.forger == b.forger)
+}
+
 // Two games that haven't ended, and that agree in all that this courtier is entitled to know. They
-// can differ in anything else: who the forger is, other people's wax, words, openings and votes, or
-// a story that isn't out yet.
+// can differ in anything else: who the forger or the accomplice is, other people's wax, words,
+// openings and votes, or a story that isn't out yet.
 spec fn look_alike(a: Game, b: Game, seat: Seat) -> Bool {
   seat < a.players.size
     and a.step < 15
     and same_in_public(a, b)
     and same_stories_out(a, b)
-    and (seat == a.forger) == (seat == b.forger)
+    and same_role(a, b, seat)
     and every round: Round {
       every post: Post {
         if a.step >= step_at(round, Int(post)) { same_to_handler(a, b, seat, round, Int(post)) }
@@ -153,7 +162,8 @@ pub fn a_choice_goes_unseen(
 
 // Games look alike to a watcher if they differ only in what others have done during this step.
 proof fn this_step_is_hidden(a: Game, b: Game, watcher: Seat) {
-  require watcher < a.players.size and a.step < 15 and a.forger == b.forger
+  require watcher < a.players.size and a.step < 15
+  require a.forger == b.forger and a.accomplice == b.accomplice
   require same_in_public(a, b)
     and same_stories_out(a, b)
     and a.players[watcher] == b.players[watcher]

@@ -3,7 +3,8 @@ part of game
 
 pub fn Game.sight(self, seat: Seat) -> Sight {
   require seat < @players.size
-  claim result.my_seat == seat and result.is_forger == (seat == @forger) and result.step == @step
+  claim result.my_seat == seat and @is_true_role(seat, result.role) and result.step == @step
+  claim result.has_accomplice == (@accomplice is not none)
   claim @are_true_faces(result.faces) and result.bell_ends == @bell_ends
   claim result.is_last_bell == @is_past_answering()
   claim @are_true_stories(result.stories)
@@ -24,12 +25,18 @@ pub fn Game.sight(self, seat: Seat) -> Sight {
     faces: @players.map(player => player.face(@step)),
     bell_ends: @bell_ends,
     is_last_bell: @is_last_bell(),
+    has_accomplice: @accomplice is not none,
     my_seat: seat,
-    is_forger: seat == @forger,
+    role: @role(seat),
     notes: all_rounds.map(round => Post.all.map(post => @note(seat, round, post))),
     stories: all_rounds.filter(round => @are_stories_out(round)).map(round => @stories(round)),
     ending: @ending(),
   }
+}
+
+fn Game.role(self, seat: Seat) -> Role {
+  if seat == @forger { return :forger }
+  if @accomplice == seat { :accomplice(@forger) } else { :honest }
 }
 
 fn Player.face(self, step: Step) -> Face {
@@ -66,6 +73,7 @@ pub fn Game.ending(self) -> Ending? {
 
   Ending {
     forger: @forger,
+    accomplice: @accomplice,
     votes: @players.map(player => player.vote else panic("everyone has voted")),
     letters: all_rounds.map(round => List.filled_by(@players.size, sender => {
       @letter(round, sender) else panic("every letter has been sealed")

@@ -40,7 +40,7 @@ fn try_wrong_calls(party: Party, seat: Int) {
   var moves = List<Move>()
   if sight.phase() is not :sealing { moves.push(:seal(Original { gate: :rose, wax: 5 })) }
   if not sight.phase().post().is_courier() { moves.extend([:open, :pass(none)]) }
-  if not sight.is_forger { moves.extend(Gate.all.map(gate => Move.pass(gate))) }
+  if sight.role is not :forger { moves.extend(Gate.all.map(gate => Move.pass(gate))) }
   if sight.phase() is not :telling { moves.push(:tell(story)) }
   if sight.phase() is not :debating { moves.push(:ready) }
   for suspect in 0..=4 {

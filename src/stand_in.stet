@@ -57,14 +57,14 @@ fn coin_toss() -> Bool { Random.below(2) == 0 }
 fn carry(sight: Sight) -> Move {
   claim result is :open | :pass(_)
   claim if result is :pass(some(forged)) {
-    sight.is_forger
+    sight.role is :forger
       and sight.note(sight.round(), sight.phase().post())?.account.gate is some(written)
       and written != forged
   }
 
   post = sight.phase().post()
   note = sight.note(sight.round(), post) else panic("a courier holds a letter")
-  needed = if sight.is_forger { forgeries_needed - sight.my_forgeries() } else { 0 }
+  needed = if sight.role is :forger { forgeries_needed - sight.my_forgeries() } else { 0 }
   if note.account.gate is some(gate) {
     return :pass(if needed > 0 { one_of(Gate.all.filter(other => other != gate)) } else { none })
   }

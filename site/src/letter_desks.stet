@@ -68,7 +68,7 @@ pub view CourierDesk(sight: Sight, note: Note, on.move: Move) {
       gate={gate}
       sender={@sender}
       weight={note.account.weight_after(@post)}
-      may_forge={sight.is_forger}
+      may_forge={sight.role is :forger}
       on.pass={await on.move(:pass(value))}
     />
   } else {

@@ -29,14 +29,14 @@ pub view RoleReminder(sight: Sight) {
   <details class="card role">
     <summary><Icon name={icons.venetian_mask}/>"Your secret role"</summary>
     <RoleText sight={sight}/>
-    if sight.is_forger {
+    if sight.role is :forger {
       <p class="muted">"Forged so far: {sight.my_forgeries()} of {forgeries_needed}"</p>
     }
   </details>
 }
 
 view RoleText(sight: Sight) {
-  if sight.is_forger {
+  if sight.role is :forger {
     <h3>"You are the forger."</h3>
     <p>
       "Open the letters that you carry, and change their gates. To win, forge {forgeries_needed} and survive the vote."

@@ -47,7 +47,7 @@ pub view VotingDesk(sight: Sight, on.move: Move) {
 
 // `children` says where to go next.
 pub view Verdict(sight: Sight, ending: Ending, children: view()) {
-  live did_i_win = ending.outcome().does_forger_win == sight.is_forger
+  live did_i_win = ending.outcome().does_forger_win == (sight.role is :forger)
   live suspects = sight.seats()
     .filter(seat => ending.votes.has(seat))
     .sorted_by(seat => -verdict.votes_for(ending.votes, seat))
