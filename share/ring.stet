@@ -5,6 +5,10 @@ import ./letters { Post }
 pub const min_seats = 4
 pub const max_seats = 10
 
+pub fn seats_needed(has_accomplice: Bool) -> Int {
+  if has_accomplice { 6 } else { min_seats }
+}
+
 pub const round_count = 3
 
 pub type RingSize = Int where min_seats <= it <= max_seats

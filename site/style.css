@@ -52,7 +52,9 @@ h3 { font-size: 1.15rem }
 .notice .seal { font-size: 3rem }
 .court-code { font: 600 1.9rem/1.2 var(--font-heading); letter-spacing: .16em; color: var(--primary-text) }
 .seat-name { flex: 1; min-height: 1.9rem }
-.next-game { display: grid; justify-items: center; gap: .5rem }
+.setting { display: grid; justify-items: center; gap: .25rem; text-align: center }
+.setting > :is(label, p) { margin: 0; font-weight: 600 }
+.next-game { display: grid; justify-items: center; gap: .5rem; text-align: center }
 .next-game > :is(button, .button) { min-height: 2.75rem; padding-inline: 1.75rem; font-size: 1.05rem }
 .door { border-color: var(--primary) }
 

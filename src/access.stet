@@ -106,7 +106,7 @@ pub fn finished_games(db: State, user: User, code: Str) -> List<FinishedGame> {
   finished
 }
 
-// The ring stays as it is while a game is played in it.
+// The ring and the court's setting stay as they are while a game is played.
 pub fn check_between_games(db: State, user: User, code: Str) {
   if game_in_play(db, user, code) is not none {
     fail calls.invalid("Wait for this game's verdict first.")

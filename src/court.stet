@@ -23,6 +23,7 @@ pub data Court {
   door: List<Courtier> = [],  // those who have knocked, and are waiting for the host
   game_count: Size = 0,       // Games are numbered from 1, so this is also the latest one's number.
   opened_at: Moment,
+  plays_with_accomplice: Bool = false,
 } where seats.size <= max_seats
 
 pub fn Court.is_seated(self, id: Str) -> Bool { @seats.any(courtier => courtier.id == id) }

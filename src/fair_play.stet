@@ -31,9 +31,10 @@ fn Player.is_in_step(self, step: Step) -> Bool {
     }
 }
 
-// Whether these courtiers are its ring, and no person has made a move or rung the bell yet.
-pub fn Game.begins_with(self, seats: [Courtier]) -> Bool {
-  @bell_ends is none
+// Whether it has this ring and this setting, and no person has made a move or rung the bell yet.
+pub fn Game.begins_with(self, seats: [Courtier], has_accomplice: Bool) -> Bool {
+  (@accomplice is not none) == has_accomplice
+    and @bell_ends is none
     and @first_rung is none
     and @players.size == seats.size
     and every seat in 0..seats.size {

@@ -2,7 +2,7 @@
 import calls
 import server/backend { Now, User }
 import server/private_rows { Private }
-import ../share/ring { Seat, min_seats }
+import ../share/ring { RingSize, Seat, seats_needed }
 import ../share/sight { Sight }
 import ../share/steps { Move, Step }
 import ./access
@@ -17,7 +17,7 @@ spec fn may_begin(db: State, user: User, code: Str) -> Bool {
   latest = db.games.row((code, court.game_count))?.read(private_rows.read_as(code))
   court.host.id == user.id
     and access.has_seat(db, user, code)
-    and court.seats.size >= 4
+    and court.seats.size >= (if court.plays_with_accomplice { 6 } else { 4 })
     and court.game_count < 100
     and latest?.is_over() != false
 }
@@ -26,13 +26,21 @@ spec fn may_begin(db: State, user: User, code: Str) -> Bool {
 export mutation begin(user: User, edit db: State, code: Text) -> Int {
   claim succeeds == may_begin(old db, user, code)
 
-  // The forger is drawn from the whole ring.
-  claim before Game.new(courtiers, drawn) { last Random.below(courtiers.size) returned drawn }
+  // The forger is drawn from the whole ring, and any accomplice from the seats that are left.
+  claim before Game.new(courtiers, drawn, helper) {
+    last Random.below(courtiers.size) returned drawn
+      and if helper is some(seat) {
+        last Random.below(courtiers.size - 1) returned lot
+          and lot == (if seat < drawn { seat } else { seat - 1 })
+      }
+  }
 
   var court = access.hosted_court(db, user, code)
   access.check_between_games(db, user, code)
-  if court.seats.size < min_seats {
-    fail calls.invalid("A game needs at least {min_seats} courtiers.")
+  needed = seats_needed(court.plays_with_accomplice)
+  if court.seats.size < needed {
+    kind = if court.plays_with_accomplice { "A game with an accomplice" } else { "A game" }
+    fail calls.invalid("{kind} needs at least {needed} courtiers.")
   }
 
   if court.game_count >= max_games {
@@ -42,9 +50,20 @@ export mutation begin(user: User, edit db: State, code: Text) -> Int {
   court.game_count += 1
   if db.games.has((code, court.game_count)) { panic("each game has a number of its own") }
   forger = Seat(Random.below(court.seats.size))
-  save(edit db, code, court.game_count, Game(court.seats, forger))
+  accomplice = if court.plays_with_accomplice {
+    some(draw_other(court.seats.size, forger))
+  } else {
+    none
+  }
+
+  save(edit db, code, court.game_count, Game(court.seats, forger, accomplice: accomplice))
   db.courts.put(code, court)
   court.game_count
+}
+
+fn draw_other(size: RingSize, taken: Seat) -> Seat {
+  lot = Random.below(size - 1)
+  if lot < taken { lot } else { lot + 1 }
 }
 
 export query watch(user: User, db: State, code: Text, number: Int) -> Sight {

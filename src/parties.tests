@@ -35,6 +35,35 @@ pub fn begun_party() -> Party {
   party
 }
 
+// Lets a scene choose how the server's next draw from this many choices comes out.
+pub port Lots {
+  fix(choices: Int, drawn: Int)
+}
+
+pub shared type FixedLots { pub next: Map<Int, Int> = Map() }
+
+pub FixedLots is Lots {
+  fn fix(edit self, choices: Int, drawn: Int) { @next[choices] = drawn }
+}
+
+pub FixedLots is Random {
+  forward bytes
+  fn below(edit self, n: Int) -> Int { @next.swap_remove(n) else Random.below(n) }
+}
+
+// Ann, Bo, Cy, Di, Ed and Flo, whose court plays with an accomplice.
+pub fn party_of_six() -> Party {
+  party = party_of(["Ann", "Bo", "Cy", "Di", "Ed", "Flo"])
+  party.people[0].send(Server.seating.play_with_accomplice(party.code, true))
+  party
+}
+
+// Cy will be the next forger in a ring of six, and this seat the accomplice.
+pub fn fix_roles(accomplice: Int) {
+  Lots.fix(choices: 6, drawn: 2)
+  Lots.fix(choices: 5, drawn: [0, 1, 3, 4, 5].find(accomplice) else panic("Cy is the forger"))
+}
+
 pub fn Party.sight(self, seat: Int) -> Sight { @people[seat].send(Server.games.watch(@code, 1)) }
 
 pub fn Party.game_tab(self, seat: Int) -> BrowserTab {
@@ -52,7 +81,7 @@ pub fn Party.move(self, seat: Int, move: Move) {
   @people[seat].send(Server.games.make_move(@code, 1, @sight(seat).step, move))
 }
 
-// Those who haven't moved seal the Rose Gate with a dram more than their seat's number, pass
+// Those who haven't moved seal the Rose Gate with 1 to 5 drams in the order of their seats, pass
 // letters on as they are, tell the truth, and vote for the next seat.
 pub fn Party.play_until(self, step: Step) {
   for current in @sight(0).step..step {
@@ -65,7 +94,7 @@ pub fn Party.play_until(self, step: Step) {
 
 fn plain_move(sight: Sight) -> Move {
   match sight.phase() {
-    :sealing => :seal(Original { gate: :rose, wax: sight.my_seat + 1 })
+    :sealing => :seal(Original { gate: :rose, wax: sight.my_seat % 5 + 1 })
     :first_leg | :second_leg => :pass(none)
     :telling => :tell(sight.true_story())
     :debating => :ready

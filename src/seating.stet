@@ -15,6 +15,7 @@ pub data Hall {
   host_id: Text,
   my_id: Text,
   is_host: Bool,
+  plays_with_accomplice: Bool,
   game_in_play: Int?,
 }
 
@@ -38,6 +39,7 @@ fn hall(db: State, user: User, code: Str, court: Court) -> Hall {
     host_id: court.host.id,
     my_id: user.id,
     is_host: access.is_host(court, user),
+    plays_with_accomplice: court.plays_with_accomplice,
     game_in_play: access.game_in_play(db, user, code),
   }
 }
@@ -89,4 +91,10 @@ export mutation move_seat(user: User, edit db: State, code: Text, id: Text, befo
   access.check_between_games(db, user, code)
   court.move_seat(id, before_id)
   db.courts.put(code, court)
+}
+
+export mutation play_with_accomplice(user: User, edit db: State, code: Text, is_on: Bool) {
+  court = access.hosted_court(db, user, code)
+  access.check_between_games(db, user, code)
+  db.courts.put(code, Court { ..court, plays_with_accomplice: is_on })
 }

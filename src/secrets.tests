@@ -6,27 +6,11 @@ import server/two_worlds { Worlds }
 import ../share/letters { Account }
 import ./games
 import ./main { play }
-import ./parties { Party, begun_party, party_of }
+import ./parties { FixedLots, Lots, Party, begun_party, party_of }
 import ./courts
 import ./talk
 
 with scenarios
-
-// Lets a scene choose how the server's next draw from this many choices comes out.
-port Lots {
-  fix(choices: Int, drawn: Int)
-}
-
-shared type FixedLots { next: Map<Int, Int> = Map() }
-
-FixedLots is Lots {
-  fn fix(edit self, choices: Int, drawn: Int) { @next[choices] = drawn }
-}
-
-FixedLots is Random {
-  forward bytes
-  fn below(edit self, n: Int) -> Int { @next.swap_remove(n) else Random.below(n) }
-}
 
 fn post_move(party: Party, seat: Int, step: Step, move: Move) -> Reply {
   party.people[seat].post_call(Server.games.make_move(party.code, 1, step, move))

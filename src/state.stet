@@ -105,11 +105,11 @@ pub State is saved_state.Stored {
         and court.game_count == number
         and before.courts.get(code)?.game_count == number - 1
         and row.read(private_rows.read_as(code)) is some(game)
-        and game.begins_with(court.seats)
+        and game.begins_with(court.seats, court.plays_with_accomplice)
     })
 
     kept_is_next_game =
-      tx.keeps_rule("a new game is its court's next, and begins with its ring", is_next_game)
+      tx.keeps_rule("a new game is its court's next, with its ring and setting", is_next_game)
     proved require kept_is_next_game
 
     // The limit is written out, so that a slip in games.stet's own can't move this one too.
@@ -122,13 +122,18 @@ pub State is saved_state.Stored {
 
     waits_for_verdict = courts.all_changes(before.courts, (code, old_court, new_court) => {
       (some(was), some(now)) = (old_court, new_court) else return true
-      if now.seats == was.seats and now.game_count == was.game_count { return true }
+      is_as_it_was = now.seats == was.seats
+        and now.plays_with_accomplice == was.plays_with_accomplice
+        and now.game_count == was.game_count
+      if is_as_it_was { return true }
       latest = before.games.get((code, was.game_count)) else return true
       latest.read(private_rows.read_as(code))?.is_over() != false
     })
 
-    kept_waits_for_verdict =
-      tx.keeps_rule("during a game, the ring stays and no other game begins", waits_for_verdict)
+    kept_waits_for_verdict = tx.keeps_rule(
+      "during a game, the ring and the setting stay and no other game begins",
+      waits_for_verdict,
+    )
     proved require kept_waits_for_verdict
 
     is_played_fairly = games.all_changes(before.games, ((code, _), old_row, new_row) => {

@@ -63,6 +63,7 @@ test "anyone but the host can only knock or leave" {
   expect not may_change_court("cy", court => { court = court.without(each("bo", "flo")) })
   expect not may_change_court("ed", court => court.seats.push(courtier("ed")))
   expect not may_change_court("bo", court => court.seats.swap(1, 2))
+  expect not may_change_court(each("bo", "flo"), court => { court.plays_with_accomplice = true })
   expect not may_change_court("bo", court => { court.host = courtier("bo") })
   expect not is_allowed("bo", db => {
     db.courts.remove("FRIDAY")
@@ -121,6 +122,18 @@ test "a new game is its court's next, and begins with its ring" {
   expect not is_allowed("ann", db => db.games.put(("FRIDAY", 2), uncounted))
 }
 
+test "a new game has an accomplice just if its court plays with one" {
+  (is_on, accomplice) = (each(false, true), each(none, some(Seat(4))))
+  seats = ["ann", "bo", "cy", "di", "ed", "flo"].map(id => courtier(id))
+  var before = State {}
+  before.courts.insert("FRIDAY", Court { ..court_of("ann"), seats, plays_with_accomplice: is_on })
+  expect passes_rules(
+    before,
+    "ann",
+    db => begin_game(edit db, 1, Game(seats, 2, accomplice: accomplice)),
+  ) == (is_on == (accomplice is not none))
+}
+
 test "a court plays at most 100 games" {
   (latest, next) = (finished_game(), fresh_game(forger: 1))
   expect is_allowed_after(latest, 99, "ann", db => begin_game(edit db, 100, next))
@@ -142,6 +155,13 @@ test "during a game, the ring stays and no other game begins" {
   })
 
   expect not is_allowed_in_game("ann", db => begin_game(edit db, 2, fresh_game(forger: 1)))
+}
+
+test "the setting changes only between games" {
+  expect may_change_court("ann", court => { court.plays_with_accomplice = true })
+  expect not is_allowed_in_game("ann", db => {
+    _ = db.courts.update("FRIDAY", court => { court.plays_with_accomplice = true })
+  })
 }
 
 test "a closed court's games and talk go with it" {

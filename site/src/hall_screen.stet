@@ -4,7 +4,7 @@ import icons { Icon }
 import router
 import widgets/dialog
 import widgets/toasts
-import ../../share/ring { min_seats }
+import ../../share/ring { seats_needed }
 import ../../src/courts
 import ../../src/games
 import ../../src/seating { Hall, Visit }
@@ -78,6 +78,7 @@ view GreatHall(code: Str, name: Str, host_name: Str, hall: Hall) {
       <div class="stack">
         <div class="card stack">
           <HallRing names={hall.seats.map(courtier => courtier.name)} my_seat={@my_seat}/>
+          <AccompliceSetting code={code} hall={hall}/>
           <NextGame code={code} hall={hall} host_name={host_name}/>
         </div>
         <TalkPanel code={code}/>
@@ -89,8 +90,36 @@ view GreatHall(code: Str, name: Str, host_name: Str, hall: Hall) {
   </main>
 }
 
+view AccompliceSetting(code: Str, hall: Hall) {
+  live is_on =
+    Server.seating.play_with_accomplice.pending_for(code)?.is_on else hall.plays_with_accomplice
+
+  <div class="setting">
+    if hall.is_host and hall.game_in_play is none {
+      <label>
+        <input
+          type="checkbox"
+          role="switch"
+          checked={@is_on}
+          on.change={Server.seating.play_with_accomplice(code, checked)}
+        />
+        "Play with an accomplice"
+      </label>
+    } else {
+      <p>
+        "Play with an accomplice "
+        <span class="badge" class.primary={@is_on}>
+          if @is_on { "On" } else { "Off" }
+        </span>
+      </p>
+    }
+    <small class="muted">"A second liar, who knows the forger and wins with them."</small>
+  </div>
+}
+
 view NextGame(code: Str, hall: Hall, host_name: Str) {
-  live missing = min_seats - hall.seats.size
+  live needed = seats_needed(hall.plays_with_accomplice)
+  live missing = @needed - hall.seats.size
 
   <div class="next-game">
     if hall.game_in_play is some(number) {
@@ -105,7 +134,11 @@ view NextGame(code: Str, hall: Hall, host_name: Str) {
           "Begin the game"
         </button>
       }
-      if @missing > 0 {
+      if @missing > 0 and hall.plays_with_accomplice {
+        <p class="muted">
+          "A game with an accomplice needs at least {@needed} courtiers, which is {@missing} more."
+        </p>
+      } else if @missing > 0 {
         <p class="muted">"A game needs {@missing.with_noun("more courtier", "more courtiers")}."</p>
       } else if not hall.is_host {
         <p class="muted">"Waiting for {host_name} to begin."</p>

@@ -1,0 +1,112 @@
+// Scenes of courts that play with an accomplice.
+import tasks
+import test_tabs { css }
+import server/scenarios { kill, start, wait }
+import ./account { joined }
+import ./courts
+import ./games
+import ./main { play }
+import ./parties { FixedLots, Lots, Party, fix_roles, hall_of, party_of, party_of_six, seat_guest }
+import ./seating
+
+with scenarios
+
+const setting = "Play with an accomplice"
+
+// ## The choice
+
+test "the host chooses an accomplice between games, and the hall says why five can't begin"
+    with test_tabs {
+  set_time_limit(2m)
+  with Lots, Random = FixedLots {} {
+    play(() => {
+      (Party { code, people }, flo) = (party_of(["Ann", "Bo", "Cy", "Di", "Ed"]), joined("Flo"))
+      party = Party { code, people: people + [flo] }
+      (ann, turning_off) = (people[0], Server.seating.play_with_accomplice(code, false))
+      flo.send(Server.seating.knock(code))
+      (host, guest, door) = (party.hall_tab(0), party.hall_tab(1), party.hall_tab(5))
+      expect not host.is_checked(setting) and guest.texts(css(".setting p")) == ["{setting} Off"]
+
+      seen_from_door = flo.send(Server.seating.visit(code))
+      host.click(setting)
+      wait(2s)
+      expect people.all(person => hall_of(person, code).plays_with_accomplice)
+      expect host.is_checked(setting) and guest.texts(css(".setting p")) == ["{setting} On"]
+      expect flo.send(Server.seating.visit(code)) == seen_from_door
+        and not door.screen().contains("accomplice")
+      for other in [people[1], flo] {
+        expect other.send(turning_off) fails e and e.kind is :forbidden
+      }
+
+      why = "A game with an accomplice needs at least 6 courtiers"
+      expect ann.send(Server.games.begin(code)) fails e and e.message == "{why}."
+      expect host.is_disabled("Begin the game")
+      for tab in [host, guest] { expect tab.is_visible("{why}, which is 1 more.") }
+
+      host.click("Seat Flo")
+      fix_roles(accomplice: 4)
+      host.click("Begin the game")
+      expect ann.send(turning_off) fails e and e.message == "Wait for this game's verdict first."
+      host.click("Friday")
+      expect host.texts(css(".setting p")) == ["{setting} On"]
+        and host.count(css(".setting input")) == 0
+      for tab in [host, guest, door] { tab.close() }
+
+      party.play_until(15)
+      kill()
+      start([])
+      again = party.hall_tab(0)
+      expect again.is_checked(setting)
+      again.click(setting)
+      again.click("Begin the game")
+      for seat, person in party.people {
+        sight = person.send(Server.games.watch(code, 2))
+        expect not sight.has_accomplice and sight.role is not :accomplice(_)
+        expect party.sight(seat).has_accomplice and party.sight(seat).ending?.accomplice == 4
+      }
+    })
+  }
+}
+
+test "a game that begins just as the setting is turned off has the setting that the hall shows" {
+  first = each(0, 1)
+  play(() => {
+    party = party_of_six()
+    (ann, code) = (party.people[0], party.code)
+    replies = tasks.map_index(2, i => {
+      if i == first {
+        ann.post_call(Server.seating.play_with_accomplice(code, false))
+      } else {
+        ann.post_call(Server.games.begin(code))
+      }
+    })
+
+    is_on = hall_of(ann, code).plays_with_accomplice
+    expect party.sight(0).has_accomplice == is_on
+    expect replies[first].contains("Wait for this game's verdict first.") == is_on
+  })
+}
+
+// ## The role
+
+test "each lot makes a different seat the accomplice, and never the forger's" {
+  forger = each(0, 2, 5)
+  with Lots, Random = FixedLots {} {
+    play(() => {
+      party = party_of_six()
+      var drawn = List<Int>()
+      for lot in 0..5 {
+        code = party.people[0].send(Server.courts.open("Again"))
+        for guest in party.people[1..] { seat_guest(party.people[0], code, guest) }
+        party.people[0].send(Server.seating.play_with_accomplice(code, true))
+        Lots.fix(choices: 6, drawn: forger)
+        Lots.fix(choices: 5, drawn: lot)
+        _ = party.people[0].send(Server.games.begin(code))
+        sights = party.people.map(person => person.send(Server.games.watch(code, 1)))
+        drawn.extend(sights.filter(it => it.role == :accomplice(forger)).map(it => Int(it.my_seat)))
+      }
+
+      expect drawn == [0, 1, 2, 3, 4, 5].filter(seat => seat != forger)
+    })
+  }
+}
