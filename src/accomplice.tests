@@ -6,7 +6,10 @@ import ./account { joined }
 import ./courts
 import ./games
 import ./main { play }
-import ./parties { FixedLots, Lots, Party, fix_roles, hall_of, party_of, party_of_six, seat_guest }
+import ./parties {
+  FixedLots, Lots, Party, begun_with_accomplice, fix_roles, hall_of, party_of, party_of_six,
+  seat_guest,
+}
 import ./seating
 
 with scenarios
@@ -59,6 +62,7 @@ test "the host chooses an accomplice between games, and the hall says why five c
       expect again.is_checked(setting)
       again.click(setting)
       again.click("Begin the game")
+      expect again.texts(css("#game-heading .badge")) == ["No accomplice"]
       for seat, person in party.people {
         sight = person.send(Server.games.watch(code, 2))
         expect not sight.has_accomplice and sight.role is not :accomplice(_)
@@ -107,6 +111,55 @@ test "each lot makes a different seat the accomplice, and never the forger's" {
       }
 
       expect drawn == [0, 1, 2, 3, 4, 5].filter(seat => seat != forger)
+    })
+  }
+}
+
+const names: List<Text> = ["Ann", "Bo", "Cy", "Di", "Ed", "Flo"]
+
+test "all are told that there's an accomplice, and only the accomplice's role names anyone"
+    with test_tabs {
+  set_time_limit(2m)
+  with Lots, Random = FixedLots {} {
+    play(() => {
+      party = begun_with_accomplice()
+      for seat in 0..6 {
+        tab = party.game_tab(seat)
+        (title, named) = match seat {
+          2 => ("You are the forger.", List<Text>())
+          4 => ("You are the accomplice.", ["Cy"])
+          else => ("You are an honest courtier.", [])
+        }
+
+        expect tab.texts(css("#game-heading .badge")) == ["With an accomplice"]
+        expect not tab.is_visible(title) and not tab.is_visible("Cy is the forger.")
+        for (asking, place) in [("Your secret role", ".role"), ("Break the seal", ".summons")] {
+          tab.click(asking)
+          expect tab.texts(css("{place} h3")) == [title]
+          expect names.filter(name => tab.has_text(css(place), name)) == named
+          expect tab.has_text(css(place), "Cy is the forger.") == (seat == 4)
+          expect tab.has_text(css(place), "Forged so far") == (seat == 2 and place == ".role")
+        }
+
+        tab.close()
+      }
+    })
+  }
+}
+
+test "the accomplice's role is hidden again at each step, and they're offered no gate to forge"
+    with test_tabs {
+  with Lots, Random = FixedLots {} {
+    play(() => {
+      party = begun_with_accomplice()
+      tab = party.game_tab(4)
+      tab.click("Your secret role")
+      expect tab.is_visible("Cy is the forger.")
+      party.play_until(1)
+      wait(2s)
+      expect not tab.is_visible("Cy is the forger.")
+      tab.click("Open it")
+      expect tab.is_visible("Reseal and pass it on") and tab.count(css(".desk input")) == 0
     })
   }
 }

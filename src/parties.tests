@@ -64,6 +64,14 @@ pub fn fix_roles(accomplice: Int) {
   Lots.fix(choices: 5, drawn: [0, 1, 3, 4, 5].find(accomplice) else panic("Cy is the forger"))
 }
 
+// The start of their first game, in which Cy is the forger and Ed the accomplice.
+pub fn begun_with_accomplice() -> Party {
+  party = party_of_six()
+  fix_roles(accomplice: 4)
+  _ = party.people[0].send(Server.games.begin(party.code))
+  party
+}
+
 pub fn Party.sight(self, seat: Int) -> Sight { @people[seat].send(Server.games.watch(@code, 1)) }
 
 pub fn Party.game_tab(self, seat: Int) -> BrowserTab {

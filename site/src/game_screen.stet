@@ -42,7 +42,13 @@ view GameScreen(code: Text, number: Int) at "/courts/{code}/games/{number}" in S
   <main class="flow game">
     <header id="game-heading">
       <hgroup>
-        <p><a href="/courts/{code}">{@visit.name}</a> " · Game {number}"</p>
+        <p>
+          <a href="/courts/{code}">{@visit.name}</a>
+          " · Game {number} "
+          <span class="badge" class.primary={@sight.has_accomplice}>
+            if @sight.has_accomplice { "With an accomplice" } else { "No accomplice" }
+          </span>
+        </p>
         <h1>
           if @sight.ending is none {
             "Round {@sight.round() + 1} of {round_count}"

@@ -36,15 +36,29 @@ pub view RoleReminder(sight: Sight) {
 }
 
 view RoleText(sight: Sight) {
-  if sight.role is :forger {
-    <h3>"You are the forger."</h3>
-    <p>
-      "Open the letters that you carry, and change their gates. To win, forge {forgeries_needed} and survive the vote."
-    </p>
-  } else {
-    <h3>"You are an honest courtier."</h3>
-    <p>
-      "Watch the wax, compare everyone's stories, and vote out the forger after the third round."
-    </p>
+  match sight.role {
+    :forger => {
+      <h3>"You are the forger."</h3>
+      <p>
+        "Open the letters that you carry, and change their gates. To win, forge {forgeries_needed} and survive the vote."
+      </p>
+      if sight.has_accomplice {
+        <p>"You have an accomplice who knows you, but you aren't told who."</p>
+      }
+    }
+    :accomplice(forger) => {
+      <h3>"You are the accomplice."</h3>
+      <p><strong>"{sight.name_of(forger)} is the forger."</strong></p>
+      <p>
+        "They aren't told who you are. You can't change a gate, so lie to draw suspicion off them. You win only if they do."
+      </p>
+    }
+    :honest => {
+      <h3>"You are an honest courtier."</h3>
+      <p>
+        "Watch the wax, compare everyone's stories, and vote out the forger after the third round."
+      </p>
+      if sight.has_accomplice { <p>"Beware of their accomplice, who may lie for them."</p> }
+    }
   }
 }
