@@ -38,3 +38,24 @@ pub fn outcome(forger: Seat, votes: [Seat], forgeries: Int) -> Outcome {
   if accused(votes) == forger { return :unmasked }
   if forgeries < forgeries_needed { :plot_failed } else { :escaped }
 }
+
+pub fn Outcome.is_win_for(self, seat: Seat, forger: Seat, accomplice: Seat?) -> Bool {
+  claim result
+    == if seat != forger and accomplice != seat { self is not :escaped } else { self is :escaped }
+
+  (seat == forger or accomplice == seat) == @does_forger_win
+}
+
+// The two never part ways, and no game is won by everyone or by nobody.
+pub proof fn the_accomplice_shares_the_forgers_fate(
+  ended: Outcome,
+  forger: Seat,
+  accomplice: Seat,
+  other: Seat,
+) {
+  require other != forger and other != accomplice
+
+  spec forger_wins = ended.is_win_for(forger, forger, accomplice)
+  claim ended.is_win_for(accomplice, forger, accomplice) == forger_wins
+  claim ended.is_win_for(other, forger, accomplice) != forger_wins
+}

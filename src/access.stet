@@ -87,7 +87,13 @@ pub fn game_in_play(db: State, user: User, code: Str) -> Int? {
 }
 
 // What the whole court may know of a game once it's over, even those who didn't play in it.
-pub data FinishedGame { number: Int, courtiers: List<Courtier>, forger: Seat, outcome: Outcome }
+pub data FinishedGame {
+  number: Int,
+  courtiers: List<Courtier>,
+  forger: Seat,
+  accomplice: Seat?,
+  outcome: Outcome,
+}
 
 // The oldest is first.
 pub fn finished_games(db: State, user: User, code: Str) -> List<FinishedGame> {
@@ -99,6 +105,7 @@ pub fn finished_games(db: State, user: User, code: Str) -> List<FinishedGame> {
       number,
       courtiers: game.courtiers(),
       forger: ending.forger,
+      accomplice: ending.accomplice,
       outcome: ending.outcome(),
     })
   }

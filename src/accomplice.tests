@@ -1,8 +1,10 @@
 // Scenes of courts that play with an accomplice.
 import tasks
-import test_tabs { css }
+import test_tabs { css, role }
 import server/scenarios { kill, start, wait }
+import ../share/steps { Move }
 import ./account { joined }
+import ./chronicle
 import ./courts
 import ./games
 import ./main { play }
@@ -160,6 +162,76 @@ test "the accomplice's role is hidden again at each step, and they're offered no
       expect not tab.is_visible("Cy is the forger.")
       tab.click("Open it")
       expect tab.is_visible("Reseal and pass it on") and tab.count(css(".desk input")) == 0
+    })
+  }
+}
+
+// ## The verdict
+
+// Cy forges this many letters. Ann and Cy vote for Ed, Di and Flo for Cy, and Ed for Di.
+fn play_to_verdict(party: Party, forgeries: Int, bos_vote: Int) {
+  for round in 0..forgeries {
+    party.play_until(round * 5 + 1)
+    for move in [Move.open, Move.pass(:raven)] { party.move(2, move) }
+  }
+
+  party.play_until(14)
+  for seat, suspect in [4, bos_vote, 4, 2, 3, 2] {
+    expect party.people[0].send(Server.chronicle.read(party.code)).games.is_empty()
+    party.move(seat, :vote(suspect))
+  }
+}
+
+test "the accomplice wins and loses with the forger, and the verdict and the hall name both"
+    with test_tabs {
+  set_time_limit(3m)
+  (forgeries, bos_vote, do_they_win, account, fate) = each(
+    (
+      2,
+      4,
+      true,
+      "The court accused the accomplice, Ed, and the forger got away with 2 letters. The forger and the accomplice win.",
+      "got away with it",
+    ),
+    (
+      1,
+      4,
+      false,
+      "The court accused the accomplice, Ed, but the forger changed 1 letter and needed 2. The court wins.",
+      "forged too little",
+    ),
+    (
+      2,
+      2,
+      false,
+      "The court accused Cy, who had forged 2 letters. The court wins.",
+      "was unmasked",
+    ),
+  )
+
+  with Lots, Random = FixedLots {} {
+    play(() => {
+      (party, gus) = (begun_with_accomplice(), joined("Gus"))
+      play_to_verdict(party, forgeries, bos_vote)
+      for seat in 0..6 {
+        tab = party.game_tab(seat)
+        expect tab.texts(css(".verdict .badge"))
+          == [if (seat is 2 | 4) == do_they_win { "You win" } else { "You lose" }]
+        expect tab.texts(css(".verdict :is(h2, h3)"))
+          == ["Cy was the forger", "Ed was the accomplice"]
+        expect tab.is_visible(account) and tab.is_visible(role(:img, "Ed was the accomplice"))
+        tab.close()
+      }
+
+      seat_guest(party.people[0], party.code, gus)
+      standings = gus.send(Server.chronicle.read(party.code)).standings
+      expect standings.filter(row => row.wins == 1).map(row => row.name).join(" ")
+        == if do_they_win { "Cy Ed" } else { "Ann Bo Di Flo" }
+      expect standings.map(row => row.escapes) == [0, 0, if do_they_win { 1 } else { 0 }, 0, 0, 0]
+
+      hall = gus.open_tab("/courts/{party.code}")
+      expect hall.texts(css(".past-games strong")) == ["Cy {fate}"]
+      expect hall.texts(css(".past-games small")) == ["Game 1 · Ed was the accomplice"]
     })
   }
 }

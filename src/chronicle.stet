@@ -10,7 +10,13 @@ pub data Standing { id: Text, name: Text, wins: Int = 0, games: Int = 0, escapes
 
 pub Standing is fields.Fields
 
-pub data PastGame { key number: Int, forger: Text, outcome: Outcome, did_i_play: Bool }
+pub data PastGame {
+  key number: Int,
+  forger: Text,
+  accomplice: Text?,
+  outcome: Outcome,
+  did_i_play: Bool,
+}
 
 // The newest game is first.
 pub data Chronicle { standings: List<Standing>, games: List<PastGame> }
@@ -22,6 +28,7 @@ export query read(user: User, db: State, code: Text) -> Chronicle {
   games = finished.reversed().map(game => PastGame {
     number: game.number,
     forger: game.courtiers[game.forger].name,
+    accomplice: game.accomplice.map(seat => game.courtiers[seat].name),
     outcome: game.outcome,
     did_i_play: game.courtiers.any(courtier => courtier.id == user.id),
   })
@@ -35,10 +42,9 @@ fn standings(finished: [FinishedGame]) -> List<Standing> {
     for seat, courtier in game.courtiers {
       edit standing =
         by_id.get_or_insert(courtier.id, Standing { id: courtier.id, name: courtier.name })
-      is_forger = seat == game.forger
       standing.games += 1
-      if is_forger == game.outcome.does_forger_win { standing.wins += 1 }
-      if is_forger and game.outcome is :escaped { standing.escapes += 1 }
+      if game.outcome.is_win_for(seat, game.forger, game.accomplice) { standing.wins += 1 }
+      if seat == game.forger and game.outcome is :escaped { standing.escapes += 1 }
     }
   }
 

@@ -1,5 +1,6 @@
 import test_tabs { css }
 import server/scenarios
+import ../share/ring { Seat }
 import ../share/steps { Move }
 import ./account { joined }
 import ./court { Courtier }
@@ -8,11 +9,12 @@ import ./parties { begun_party, seat_guest }
 
 with scenarios
 
-fn finished(forger: Int, outcome: Outcome, names: [Str]) -> FinishedGame {
+fn finished(forger: Int, outcome: Outcome, names: [Str], accomplice: Seat? = none) -> FinishedGame {
   FinishedGame {
     number: 1,
     courtiers: names.map(name => Courtier { id: name, name }),
     forger,
+    accomplice,
     outcome,
   }
 }
@@ -26,6 +28,18 @@ test "standings follow people from seat to seat, and give a win to the whole win
 
   expect rows.map(row => "{row.name} {row.wins}/{row.games} {row.escapes}")
     == ["Ann 3/3 1", "Bo 0/2 0", "Cy 1/3 0", "Di 2/3 0", "Ed 1/1 0"]
+}
+
+test "an accomplice shares the forger's wins and losses, but never wins as forger" {
+  names = ["Ann", "Bo", "Cy", "Di", "Ed", "Flo"]
+  rows = standings([
+    finished(2, :escaped, names, accomplice: 4),
+    finished(2, :unmasked, names, accomplice: 0),
+    finished(4, :plot_failed, names, accomplice: 0),
+  ])
+
+  expect rows.map(row => "{row.name} {row.wins}/{row.games} {row.escapes}")
+    == ["Ann 0/3 0", "Bo 2/3 0", "Cy 2/3 1", "Di 2/3 0", "Ed 2/3 0", "Flo 2/3 0"]
 }
 
 test "the hall lists a game once it's over, and links to it only for its players" with test_tabs {
@@ -48,6 +62,7 @@ test "the hall lists a game once it's over, and links to it only for its players
     expect tab.texts(css(".standings tbody td"))[..4] == [copy name, "1", "1", "1"]
     expect tab.texts(css(".standings tbody td"))[5..8] == ["0", "1", "0"]
     expect tab.texts(css(".past-games strong")) == ["{name} got away with it"]
+    expect tab.texts(css(".past-games small")) == ["Game 1"]
     expect not ed.open_tab("/courts/{party.code}").is_visible("Read the record of game 1")
     tab.click("Read the record of game 1")
     expect tab.is_visible("{name} was the forger")

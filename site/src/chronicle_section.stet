@@ -30,7 +30,10 @@ pub view ChronicleSection(code: Str, chronicle: Chronicle) {
           <li>
             <div>
               <strong>"{game.forger} {fate(game.outcome)}"</strong>
-              <small>"Game {game.number}"</small>
+              <small>
+                "Game {game.number}"
+                if game.accomplice is some(name) { " · {name} was the accomplice" }
+              </small>
             </div>
             if game.did_i_play {
               <a

@@ -74,6 +74,10 @@ pub view GameRing(sight: Sight) {
         <span class="mark forger" role="img" aria-label="{sight.name_of(seat)} was the forger">
           <Icon name={icons.feather}/>
         </span>
+      } else if sight.ending?.accomplice == seat {
+        <span class="mark forger" role="img" aria-label="{sight.name_of(seat)} was the accomplice">
+          <Icon name={icons.venetian_mask}/>
+        </span>
       } else if sight.faces[seat].has_stand_in {
         <span
           class="mark stand-in"

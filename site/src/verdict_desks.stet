@@ -47,7 +47,7 @@ pub view VotingDesk(sight: Sight, on.move: Move) {
 
 // `children` says where to go next.
 pub view Verdict(sight: Sight, ending: Ending, children: view()) {
-  live did_i_win = ending.outcome().does_forger_win == (sight.role is :forger)
+  live did_i_win = ending.outcome().is_win_for(sight.my_seat, ending.forger, ending.accomplice)
   live suspects = sight.seats()
     .filter(seat => ending.votes.has(seat))
     .sorted_by(seat => -verdict.votes_for(ending.votes, seat))
@@ -59,6 +59,7 @@ pub view Verdict(sight: Sight, ending: Ending, children: view()) {
         if @did_i_win { "You win" } else { "You lose" }
       </p>
       <h2>"{sight.name_of(ending.forger)} was the forger"</h2>
+      if ending.accomplice is some(seat) { <h3>"{sight.name_of(seat)} was the accomplice"</h3> }
       <p>{account_of(sight, ending)}</p>
     </div>
     <ul class="list votes">
@@ -71,15 +72,23 @@ pub view Verdict(sight: Sight, ending: Ending, children: view()) {
 fn account_of(sight: Sight, ending: Ending) -> Text {
   forged = ending.forgeries().with_noun("letter", "letters")
   vote = match verdict.accused(ending.votes) {
+    some(seat) if ending.accomplice == seat =>
+      "The court accused the accomplice, {sight.name_of(seat)}"
     some(seat) => "The court accused {sight.name_of(seat)}"
     none => "The vote was tied"
+  }
+
+  winners = if ending.accomplice is none {
+    "The forger wins"
+  } else {
+    "The forger and the accomplice win"
   }
 
   match ending.outcome() {
     :unmasked => "{vote}, who had forged {forged}. The court wins."
     :plot_failed =>
       "{vote}, but the forger changed {forged} and needed {forgeries_needed}. The court wins."
-    :escaped => "{vote}, and the forger got away with {forged}. The forger wins."
+    :escaped => "{vote}, and the forger got away with {forged}. {winners}."
   }
 }
 
