@@ -56,12 +56,20 @@ pub fn disputes(trail: Trail) -> List<Dispute> {
   }))
 }
 
+spec fn is_honest_and_truthful(letter: Letter, trail: Trail, post: Post) -> Bool {
+  trail[Int(post)] == letter.account_at(post) and letter.handling_at(post) is not :forged(_)
+}
+
+// This holds whatever the other two handlers did and say, as when they're forger and accomplice.
+pub proof fn no_lies_set_the_truthful_at_odds(letter: Letter, trail: Trail, a: Post, b: Post) {
+  require is_honest_and_truthful(letter, trail, a) and is_honest_and_truthful(letter, trail, b)
+  claim every dispute in disputes(trail) { dispute.earlier != a or dispute.later != b }
+}
+
 // Everyone but the forger is honest, and gives a true account. The forger says anything at all.
 spec fn only_forger_lies(letter: Letter, trail: Trail, forger: Post?) -> Bool {
   trail[0].gate is not none and trail[3].gate is not none and every post: Post {
-    forger == post
-      or (trail[Int(post)] == letter.account_at(post)
-        and letter.handling_at(post) is not :forged(_))
+    forger == post or is_honest_and_truthful(letter, trail, post)
   }
 }
 

@@ -64,10 +64,10 @@ pub fn fix_roles(accomplice: Int) {
   Lots.fix(choices: 5, drawn: [0, 1, 3, 4, 5].find(accomplice) else panic("Cy is the forger"))
 }
 
-// The start of their first game, in which Cy is the forger and Ed the accomplice.
-pub fn begun_with_accomplice() -> Party {
+// The start of their first game, in which Cy is the forger. The accomplice is Ed by default.
+pub fn begun_with_accomplice(seat: Int = 4) -> Party {
   party = party_of_six()
-  fix_roles(accomplice: 4)
+  fix_roles(accomplice: seat)
   _ = party.people[0].send(Server.games.begin(party.code))
   party
 }

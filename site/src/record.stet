@@ -10,7 +10,7 @@ import ./letter_parts { Drops, GateName, drams }
 // Its caller starts it over when there are new stories, and at the verdict.
 pub view Record(sight: Sight) {
   var round = opening_round(sight)
-  live senders = if @round < sight.stories.size { disputed_first(sight, @round) } else { [] }
+  live senders = if @round < sight.stories.size { suspect_first(sight, @round) } else { [] }
 
   <div class="card stack record">
     <tabs.Tabs
@@ -49,8 +49,12 @@ fn opening_round(sight: Sight) -> Round {
   Round(ending.letters.find_where(round => round.any(letter => letter.is_forged())) else latest)
 }
 
-fn disputed_first(sight: Sight, round: Round) -> List<Seat> {
-  sight.seats().sorted_by(sender => stories.disputes(sight.trail(round, sender)).is_empty())
+// An accomplice's lie can leave a forged letter with no dispute.
+fn suspect_first(sight: Sight, round: Round) -> List<Seat> {
+  sight.seats().sorted_by(sender => {
+    is_forged = sight.ending is some(ending) and ending.letters[round][sender].is_forged()
+    not is_forged and stories.disputes(sight.trail(round, sender)).is_empty()
+  })
 }
 
 view RoundLabel(sight: Sight, round: Round) {
@@ -86,7 +90,9 @@ view LetterTrail(sight: Sight, round: Round, sender: Seat) {
       }
     </ol>
     for dispute in @disputes key (dispute.earlier, dispute.later) {
-      <p class="dispute"><Icon name={icons.triangle_alert}/>{describe(dispute, @trail, @names)}</p>
+      <p class="dispute">
+        <Icon name={icons.triangle_alert}/>{describe(dispute, @trail, @names, sight.has_accomplice)}
+      </p>
     }
   </li>
 }
@@ -117,7 +123,7 @@ view Truth(letter: Letter, post: Post, told: Account) {
   }
 }
 
-fn describe(dispute: Dispute, trail: Trail, names: [Text]) -> Text {
+fn describe(dispute: Dispute, trail: Trail, names: [Text], has_accomplice: Bool) -> Text {
   (earlier, later) = (trail[Int(dispute.earlier)], trail[Int(dispute.later)])
   (first_name, second_name) = (names[Int(dispute.earlier)], names[Int(dispute.later)])
   match dispute.subject {
@@ -126,6 +132,9 @@ fn describe(dispute: Dispute, trail: Trail, names: [Text]) -> Text {
       headline = if later.weight > passed { "Too much wax" } else { "Too little wax" }
       "{headline}: it left {first_name} at {drams(passed)}, but reached {second_name} at {later.weight}."
     }
+
+    // Between them, two liars can hide an opening's dram.
+    :gate if has_accomplice => "{first_name} and {second_name} name different gates, and nobody admits opening it in between."
     :gate => "{first_name} and {second_name} name different gates, and nobody opened it in between."
   }
 }

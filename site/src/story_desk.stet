@@ -91,7 +91,8 @@ view AccountFields(sight: Sight, post: Post, edit account: Account, truth: Accou
     </span>
     if sight.note(sight.round(), post)?.forged_gate is some(forged) {
       <small class="hint">
-        "You forged this one to the {forged.title}. No story admits that, but yours decides whose it will clash with."
+        "You forged this one to the {forged.title}. No story admits that, but yours decides whose it will clash with"
+        if sight.has_accomplice { ", unless your accomplice lies about it too." } else { "." }
       </small>
     }
   </li>
