@@ -1,6 +1,6 @@
 // All that one courtier may know of a game.
 import ./letters { Account, Gate, Letter, Post }
-import ./ring { Round, Seat }
+import ./ring { Round, Seat, all_rounds }
 import ./steps { Phase, Step, phase_of, round_of }
 import ./stories { Story, Trail }
 import ./verdict { Outcome }
@@ -81,9 +81,16 @@ pub fn Sight.my_forgeries(self) -> Int {
   @notes.sum(round => round.count(note => note?.forged_gate is not none))
 }
 
-// This round's letters as they really came to this courtier, who must have had all four.
-pub fn Sight.true_story(self) -> Story {
-  noted = @notes[@round()].filter_map(note => note?.account)
+// How many of the stories that this courtier has told the court were untrue.
+pub fn Sight.my_lies(self) -> Int {
+  all_rounds[..@stories.size].count(round => @stories[round][@my_seat] != @true_story_of(round))
+}
+
+pub fn Sight.true_story(self) -> Story { @true_story_of(@round()) }
+
+// A round's letters as they really came to this courtier, who must have had all four.
+fn Sight.true_story_of(self, round: Round) -> Story {
+  noted = @notes[round].filter_map(note => note?.account)
   Story { accounts: [noted[0], noted[1], noted[2], noted[3]] }
 }
 

@@ -100,7 +100,7 @@ pub fn Party.play_until(self, step: Step) {
   }
 }
 
-fn plain_move(sight: Sight) -> Move {
+pub fn plain_move(sight: Sight) -> Move {
   match sight.phase() {
     :sealing => :seal(Original { gate: :rose, wax: sight.my_seat % 5 + 1 })
     :first_leg | :second_leg => :pass(none)

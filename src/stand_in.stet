@@ -8,6 +8,9 @@ import ../share/stories { Story }
 import ../share/verdict { forgeries_needed }
 import ./game { Game }
 
+// As many as the forger's forgeries, so that counting disputes doesn't tell the two apart.
+const accomplice_lies = 2
+
 // Makes every move that's due from a stand-in, which may take the game through several steps.
 pub fn catch_up(edit game: Game) {
   // If a stand-in's move were refused, the person whose call set it off would be told why.
@@ -73,8 +76,10 @@ fn carry(sight: Sight) -> Move {
   if needed >= chances_left or coin_toss() { :open } else { :pass(none) }
 }
 
-// It tells the truth about every letter that it didn't forge.
+// Unless it's the accomplice, it tells the truth about every letter that it didn't forge.
 fn tell(sight: Sight) -> Story {
+  if sight.role is :accomplice(forger) and should_lie(sight) { return decoy_story(sight, forger) }
+
   var accounts = sight.true_story().accounts
   blames_earlier = should_blame_earlier(sight)
   for post in [Post.first_courier, Post.second_courier] {
@@ -84,6 +89,42 @@ fn tell(sight: Sight) -> Story {
   }
 
   Story { accounts }
+}
+
+fn should_lie(sight: Sight) -> Bool {
+  needed = accomplice_lies - sight.my_lies()
+  needed >= round_count - sight.round() or (needed > 0 and coin_toss())
+}
+
+// It makes the letter that it sealed, or the one that it received, look forged by one of its
+// couriers. The forger can't have carried both, in a ring of six or more.
+fn decoy_story(sight: Sight, forger: Seat) -> Story {
+  (ahead, behind) = (post_of(sight, forger, :sender), post_of(sight, forger, :recipient))
+  blames_earlier =
+    ahead?.is_courier() == true or (behind?.is_courier() != true and should_blame_earlier(sight))
+  (post, extra_wax, forgers_post) = if blames_earlier {
+    (Post.recipient, 1, behind)
+  } else {
+    (Post.sender, -1, ahead)
+  }
+
+  var accounts = sight.true_story().accounts
+  edit account = accounts[Int(post)]
+  account.gate = one_of(Gate.all.filter(other => account.gate != other))
+
+  // A lie about the gate alone is disputed by the nearest reader, who mustn't be the forger. One
+  // about the wax too is always disputed by the neighbor.
+  if forgers_post is not none or coin_toss() {
+    account.weight = Weight.of(account.weight + extra_wax) else Weight(account.weight - extra_wax)
+  }
+
+  Story { accounts }
+}
+
+// Where `seat` stands on the way of the letter that this courtier has at `my_post`, if anywhere.
+fn post_of(sight: Sight, seat: Seat, my_post: Post) -> Post? {
+  sender = sight.sender_to_me(sight.round(), my_post)
+  copy Post.all.first_where(post => sight.handler(sight.round(), sender, post) == seat)
 }
 
 // Quarrels with two neighbors would give a forger away, so it keeps to the side that it began with.
@@ -106,12 +147,13 @@ fn cover_story(truth: Account, forged: Gate, blames_earlier: Bool) -> Account {
 }
 
 // Whoever has contradicted it is lying, if it's honest, and the best scapegoat if it isn't. Failing
-// that, it names whoever is in the most disputes.
+// that, it names whoever is in the most disputes. An accomplice leaves the forger out.
 fn suspect(sight: Sight) -> Seat {
   claim result != sight.my_seat and result < sight.faces.size
+  claim if sight.role is :accomplice(forger) { result != forger }
 
   (me, clashes) = (sight.my_seat, sight.clashes())
-  others = sight.seats().filter(seat => seat != me)
+  others = sight.seats().filter(seat => seat != me and sight.role != :accomplice(seat))
   ranked = others.map(seat => {
     against_me = clashes.count(pair => pair == (me, seat) or pair == (seat, me))
     (against_me, clashes.count(((a, b)) => a == seat or b == seat), Random.below(1_000), seat)

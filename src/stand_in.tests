@@ -1,16 +1,18 @@
 import test_tabs { css }
 import server/scenarios { wait }
-import ../share/ring { RingSize }
+import ../share/ring { RingSize, Round, all_rounds }
 import ./account { joined }
 import ./court { Courtier }
+import ./games
 import ./main { play }
-import ./parties { hall_of, party_of }
+import ./parties { Party, hall_of, party_of }
 import ./seating
 
-fn automata_game(size: RingSize, forger: Seat) -> Game {
+fn automata_game(size: RingSize, forger: Seat, accomplice: Seat? = none) -> Game {
   var game = Game(
     List.filled_by(size, seat => Courtier { id: "{seat}", name: "{seat}", is_automaton: true }),
     forger,
+    accomplice: accomplice,
   )
   catch_up(edit game)
   game
@@ -40,6 +42,111 @@ test "either side can win" {
   }
 
   expect 15 <= forger_wins <= 60  // Over 1,000 games, the forger won 37%.
+}
+
+// The letters that this seat lied about, by round and sender, as the verdict shows them.
+fn lies_of(sight: Sight, seat: Seat) -> List<(Round, Seat)> {
+  ending = sight.ending else panic("the game should be over")
+  all_rounds.flat_map(round => Post.all.filter_map(post => {
+    sender = ring.sender_to(sight.faces.size, round, seat, post)
+    told = sight.stories[round][seat].accounts[Int(post)]
+    if told == ending.letters[round][sender].account_at(post) { none } else { (round, sender) }
+  }))
+}
+
+fn rounds_lied_in(sight: Sight, seat: Seat) -> List<Round> {
+  lies = lies_of(sight, seat)
+  all_rounds.filter(round => lies.any(lie => lie.0 == round))
+}
+
+test "an accomplice lies in two rounds, always at someone's cost but never the forger's" {
+  set_time_limit(2m)
+  size = each(6..=10)
+  for distance in 1..size {
+    for _ in 0..12 {
+      forger = Seat(Random.below(size))
+      accomplice = Seat((forger + distance) % size)
+      sight = automata_game(size, forger, accomplice: accomplice).sight(0)
+      ending = sight.ending else panic("the game should be over")
+      expect ending.forgeries() == 2 and ending.votes[accomplice] != forger
+      expect rounds_lied_in(sight, accomplice).size == 2
+      for (round, sender) in lies_of(sight, accomplice) {
+        trail = sight.trail(round, sender)
+        [dispute] = stories.disputes(trail) else panic("a lie should make one dispute")
+        sides = [dispute.earlier, dispute.later].map(post => sight.handler(round, sender, post))
+        expect sides.has(accomplice) and not sides.has(forger)
+        expect trail[0].gate != trail[3].gate and trail[0].weight <= max_wax
+      }
+
+      expect sight.seats()
+        .filter(seat => not lies_of(sight, seat).is_empty())
+        .all(seat => seat == forger or seat == accomplice)
+    }
+  }
+}
+
+test "either side can win among automata with an accomplice" {
+  set_time_limit(2m)
+  var forger_wins = 0
+  for number in 0..200 {
+    ending = automata_game(7, 0, accomplice: Seat(1 + number % 6)).ending()
+      else panic("the game should be over")
+    if ending.outcome().does_forger_win { forger_wins += 1 }
+  }
+
+  expect 150 <= forger_wins <= 190  // Over 500 games, the forger won 86%.
+}
+
+test "an accomplice's stand-in makes up the lies that they haven't told" {
+  // Before he goes, Ed tells the truth once, or lies once or twice. A plain move's story is a lie.
+  own_lies = each(0, 1, 2)
+  var played = game.game_with_accomplice()
+  if own_lies == 0 {
+    game.play_until(edit played, 3)
+    played.make_move(4, 3, :tell(played.sight(4).true_story()))
+  }
+
+  game.play_until(edit played, if own_lies == 2 { 9 } else { 4 })
+  played.set_away(4, true)
+  while not played.is_over() {
+    step = played.sight(0).step
+    for seat in [0, 1, 2, 3, 5] { played.make_move(seat, step, game.plain_move(step, seat)) }
+    catch_up(edit played)
+  }
+
+  expect rounds_lied_in(played.sight(0), 4).size == 2 and played.ending()?.votes[4] != 2
+}
+
+test "in a hundred games with five automata, every seat helps the forger and each side wins"
+    with scenarios {
+  set_time_limit(10m)
+  play(() => {
+    Party { code, people } = party_of(["Ann"])
+    ann = people[0]
+    for _ in 0..5 { ann.send(Server.seating.add_automaton(code)) }
+    ann.send(Server.seating.play_with_accomplice(code, true))
+
+    var accomplices = Set<Int>(), forger_wins = 0
+    for number in 1..=100 {
+      _ = ann.send(Server.games.begin(code))
+      for step in 0..15 {
+        sight = ann.send(Server.games.watch(code, number))
+        ann.send(Server.games.make_move(code, number, step, parties.plain_move(sight)))
+      }
+
+      sight = ann.send(Server.games.watch(code, number))
+      ending = sight.ending else panic("the game should be over")
+      accomplice = ending.accomplice else panic("the game should have an accomplice")
+      expect accomplice != ending.forger
+      accomplices.add(accomplice)
+      if ending.outcome().does_forger_win { forger_wins += 1 }
+      if accomplice == 0 { continue }
+      expect rounds_lied_in(sight, accomplice).size >= 2
+        and ending.votes[accomplice] != ending.forger
+    }
+
+    expect accomplices.size == 6 and 0 < forger_wins < 100
+  })
 }
 
 test "one person can play a whole game with three automata" with scenarios, test_tabs {

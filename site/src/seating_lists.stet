@@ -54,7 +54,10 @@ pub view SeatList(code: Str, hall: Hall) {
         >
           <Icon name={icons.bot}/>"Add an automaton"
         </button>
-        <small class="muted">"It fills a seat, and may be the forger."</small>
+        <small class="muted">
+          "It fills a seat, and may be the forger"
+          if hall.plays_with_accomplice { " or the accomplice." } else { "." }
+        </small>
       </div>
     } else {
       <ul class="list">
