@@ -167,6 +167,21 @@ test "the accomplice's role is hidden again at each step, and they're offered no
   }
 }
 
+test "the rules explain the accomplice, and say which advice needs there to be none"
+    with test_tabs {
+  play(() => {
+    tab = joined("Ann").open_tab("/")
+    tab.click("How to play")
+    expect tab.texts(css(".rules h3"))
+      == ["Who wins", "The accomplice", "Advice with no accomplice", "Advice with an accomplice"]
+    for promise in ["one side of every dispute", "every forgery will start a dispute"] {
+      [advice] = tab.texts(css(".rules p")).filter(text => text.contains(promise))
+        else panic("it's said once")
+      expect advice.contains("no accomplice")
+    }
+  })
+}
+
 // ## The stories
 
 // They give this account of the letter that they had at that post, and true ones of the others.
@@ -252,6 +267,19 @@ test "the record doesn't say that a letter stayed sealed, when two liars have hi
 }
 
 // ## The verdict
+
+test "voters are warned about the accomplice, if there is one" with test_tabs {
+  has_accomplice = each(false, true)
+  play(() => {
+    party = party_of_six()
+    party.people[0].send(Server.seating.play_with_accomplice(party.code, has_accomplice))
+    _ = party.people[0].send(Server.games.begin(party.code))
+    party.play_until(14)
+    expect party.game_tab(0)
+        .has_text(css(".desk"), "Accusing the accomplice is accusing the wrong person.")
+      == has_accomplice
+  })
+}
 
 // Cy forges this many letters. Ann and Cy vote for Ed, Di and Flo for Cy, and Ed for Di.
 fn play_to_verdict(party: Party, forgeries: Int, bos_vote: Int) {

@@ -2,6 +2,7 @@
 import icons { Icon }
 import widgets/dialog
 import ../../share/letters { max_wax }
+import ../../share/ring { seats_needed }
 import ../../share/verdict { forgeries_needed }
 
 pub view HowToPlay() {
@@ -53,11 +54,28 @@ view Rules() {
   <p>
     "The forger wins by changing at least {forgeries_needed} letters and not being accused. Otherwise the court wins. The most votes accuse, and a tie accuses nobody."
   </p>
-  <h3>"Advice"</h3>
+  <h3>"The accomplice"</h3>
   <p>
-    "If you're honest, tell the truth. The forger is then one side of every dispute, and you only have to work out which."
+    "With {seats_needed(true)} or more seated, the host can choose to play with an accomplice. That courtier is told who the forger is, and nothing more. The forger isn't told who helps them, and the two have no private talk."
   </p>
   <p>
-    "If you're the forger, every forgery will start a dispute. Try to have them all with the same neighbor, and be more convincing than they are."
+    "The accomplice plays as anyone does, and can't change a gate. They win just when the forger does. The court must still accuse the forger, so accusing the accomplice is accusing the wrong person."
+  </p>
+  <h3>"Advice with no accomplice"</h3>
+  <p>
+    "If you're honest, tell the truth. With no accomplice, the forger is then one side of every dispute, and you only have to work out which."
+  </p>
+  <p>
+    "If you're the forger and have no accomplice, every forgery will start a dispute. Try to have them all with the same neighbor, and be more convincing than they are."
+  </p>
+  <h3>"Advice with an accomplice"</h3>
+  <p>
+    "If you're the accomplice, start disputes far from the forger. Lie about a gate that you wrote or received, and the letter may look forged. If you can guess what a forged letter first said, claim that you received that. Being accused yourself keeps the forger safe."
+  </p>
+  <p>
+    "If you're honest, still tell the truth, since two honest and truthful courtiers never dispute. But a liar may be only the accomplice, and a letter with no dispute may be forged. Every forgery adds a dram, so ask who could have opened two of the letters that they carried."
+  </p>
+  <p>
+    "If you're the forger, forge your {forgeries_needed} letters as ever. Someone who lies for no reason may be your friend, so let them draw the votes."
   </p>
 }

@@ -15,6 +15,7 @@ pub view VotingDesk(sight: Sight, on.move: Move) {
     <h2>"Who is the forger?"</h2>
     <p>
       "All three rounds are in the record below. Talk first, since a vote is final, and a tie accuses nobody."
+      if sight.has_accomplice { " Accusing the accomplice is accusing the wrong person." }
     </p>
   </hgroup>
   <fieldset class="tiles suspects" aria-label="Suspects">
