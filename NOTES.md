@@ -58,7 +58,7 @@ None.
 - The ring can't be changed during a game. A host can host 20 courts, and a court plays 100 games.
 - "Play with an accomplice" starts off, changes only between games, and lasts from game to game.
   Everyone seated sees it in the hall. It can be turned on with any number seated, and the hall then
-  says how many more a game needs. Courts and games that were saved without it have no accomplice.
+  says why fewer than 6 can't begin. Courts and games that were saved without it have no accomplice.
 - A game's screen tells every player whether it has an accomplice. The accomplice's summons and
   secret role name the forger, and like any role they show only when asked for.
 - In a game with an accomplice, no screen says what's only true without one. A dispute may be the

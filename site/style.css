@@ -56,6 +56,8 @@ h3 { font-size: 1.15rem }
 .setting > :is(label, p) { margin: 0; font-weight: 600 }
 .next-game { display: grid; justify-items: center; gap: .5rem; text-align: center }
 .next-game > :is(button, .button) { min-height: 2.75rem; padding-inline: 1.75rem; font-size: 1.05rem }
+/* These lines hold names, so they wrap on a phone where a list would cut them short. */
+:is(.past-games, .votes) small { white-space: normal }
 .door { border-color: var(--primary) }
 
 /* A game */

@@ -47,7 +47,7 @@ test "the host chooses an accomplice between games, and the hall says why five c
       why = "A game with an accomplice needs at least 6 courtiers"
       expect ann.send(Server.games.begin(code)) fails e and e.message == "{why}."
       expect host.is_disabled("Begin the game")
-      for tab in [host, guest] { expect tab.is_visible("{why}, which is 1 more.") }
+      for tab in [host, guest] { expect tab.is_visible("{why}, and this court has 5.") }
 
       host.click("Seat Flo")
       fix_roles(accomplice: 4)

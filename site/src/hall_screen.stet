@@ -113,7 +113,7 @@ view AccompliceSetting(code: Str, hall: Hall) {
         </span>
       </p>
     }
-    <small class="muted">"A second liar, who knows the forger and wins with them."</small>
+    <small class="muted">"A second liar, who wins with the forger."</small>
   </div>
 }
 
@@ -136,7 +136,7 @@ view NextGame(code: Str, hall: Hall, host_name: Str) {
       }
       if @missing > 0 and hall.plays_with_accomplice {
         <p class="muted">
-          "A game with an accomplice needs at least {@needed} courtiers, which is {@missing} more."
+          "A game with an accomplice needs at least {@needed} courtiers, and this court has {hall.seats.size}."
         </p>
       } else if @missing > 0 {
         <p class="muted">"A game needs {@missing.with_noun("more courtier", "more courtiers")}."</p>
