@@ -6,8 +6,13 @@ import server/two_worlds { Worlds }
 import ../share/letters { Account }
 import ./games
 import ./main { play }
-import ./parties { FixedLots, Lots, Party, begun_party, party_of }
+import ./parties {
+  FixedLots, Lots, Party, begun_party, begun_with_accomplice, fix_roles, party_of, party_of_six,
+  seat_guest,
+}
+import ./chronicle
 import ./courts
+import ./seating
 import ./talk
 
 with scenarios
@@ -27,8 +32,8 @@ fn try_wrong_calls(party: Party, seat: Int) {
   if sight.role is not :forger { moves.extend(Gate.all.map(gate => Move.pass(gate))) }
   if sight.phase() is not :telling { moves.push(:tell(story)) }
   if sight.phase() is not :debating { moves.push(:ready) }
-  for suspect in 0..=4 {
-    if sight.phase() is not :voting or suspect == seat or suspect == 4 {
+  for suspect in 0..=party.people.size {
+    if sight.phase() is not :voting or suspect == seat or suspect == party.people.size {
       moves.push(:vote(suspect))
     }
   }
@@ -68,7 +73,7 @@ test "nobody can tell what gate or wax someone else chose" {
 // The others move, and Ann rings the bell and goes on.
 fn go_on_without(party: Party, late: Int) {
   step = party.sight(0).step
-  for seat in 0..4 {
+  for seat in 0..party.people.size {
     if seat != late { party.move(seat, plain_move(step, seat)) }
   }
 
@@ -206,6 +211,104 @@ test "neither the host nor another honest courtier can tell who the forger is" {
         party.move(0, plain_move(step, 0))
         for seat in [0, 1] { try_wrong_calls(party, seat) }
       }
+    })
+  }
+}
+
+// ## The accomplice
+
+fn begin_with_accomplice(party: Party, seat: Int) -> Reply {
+  fix_roles(accomplice: seat)
+  reply = party.people[0].post_call(Server.games.begin(party.code))
+  expect party.sight(seat).role == :accomplice(2)
+  reply
+}
+
+test "nobody else can tell who the accomplice is, not even the forger or the host" {
+  set_time_limit(10m)
+  with Lots, Random = FixedLots {} {
+    two_worlds.run(play, worlds => {
+      party = party_of_six()
+      _ = worlds.secretly_either(
+        owner: party.people[4],
+        outsiders: party.people[..4],
+        () => begin_with_accomplice(party, 4),
+        () => begin_with_accomplice(party, 5),
+      )
+
+      seal_without_bo(party)
+      for seat in 0..4 { try_wrong_calls(party, seat) }
+    })
+  }
+}
+
+// All that Ann, Bo, Cy and Di are sent in a game, up to its last vote. Each tries moves of every
+// kind at each step, which has Cy forge, and everyone vote for Ed if they can.
+fn sent_to_the_others(party: Party) -> List<Text> {
+  var sent = List<Text>()
+  for step in 0..15 {
+    for seat in 0..(if step == 14 { 5 } else { 6 }) {
+      (person, code) = (party.people[seat], party.code)
+      var replies = List<Reply>()
+      for move in [Move.pass(:raven), :open, :pass(:raven), :vote(4), plain_move(step, seat)] {
+        replies.push(person.post_call(Server.games.make_move(code, 1, step, move)))
+      }
+
+      replies.push(person.post_call(Server.games.go_on(code, 1, step)))
+      replies.push(person.post_call(Server.games.watch(code, 1)))
+      replies.push(person.post_call(Server.chronicle.read(code)))
+      if seat < 4 {
+        sent.extend(replies.map(reply => "{reply.status()} {reply.body}"))
+      }
+    }
+  }
+
+  sent
+}
+
+test "a whole game is the same for everyone else, whether Ed or Flo is the accomplice" {
+  set_time_limit(5m)
+  with Lots, Random = FixedLots {} {
+    play(() => {
+      people = party_of_six().people
+      [with_ed, with_flo] = [4, 5].map(accomplice => {
+        party = Party { code: people[0].send(Server.courts.open("Again")), people }
+        for guest in people[1..] { seat_guest(people[0], party.code, guest) }
+        people[0].send(Server.seating.play_with_accomplice(party.code, true))
+        _ = begin_with_accomplice(party, accomplice)
+        sent = sent_to_the_others(party)
+        expect party.sight(2).step == 14 and party.sight(2).my_forgeries() == 6
+        sent
+      }) else panic("there are two games")
+
+      expect with_ed == with_flo
+    })
+  }
+}
+
+test "the accomplice can't tell that the forger has forged a letter, until it comes to them" {
+  set_time_limit(10m)
+  with Lots, Random = FixedLots {} {
+    two_worlds.run(play, worlds => {
+      party = begun_with_accomplice()
+      seal_without_bo(party)
+      party.move(4, :open)
+      _ = worlds.secretly_either(
+        owner: party.people[2],
+        outsiders: [party.people[4]],
+        () => {
+          party.move(2, :open)
+          post_move(party, 2, 1, :pass(:raven))
+        },
+        () => post_move(party, 2, 1, :pass(none)),
+      )
+
+      // Bo's letter goes on to Di, and would be delivered to Ed after this leg.
+      try_wrong_calls(party, 4)
+      party.play_until(2)
+      party.move(3, :pass(none))
+      try_wrong_calls(party, 4)
+      expect party.people[4].send(Server.seating.leave(party.code)) fails _
     })
   }
 }
