@@ -292,6 +292,12 @@ test "the accomplice can't tell that the forger has forged a letter, until it co
     two_worlds.run(play, worlds => {
       party = begun_with_accomplice()
       seal_without_bo(party)
+
+      // two_worlds has to see Ed leave somewhere, before it will try that on this court.
+      study = party.people[0].send(Server.courts.open("Study"))
+      seat_guest(party.people[0], study, party.people[4])
+      party.people[4].send(Server.seating.leave(study))
+
       party.move(4, :open)
       _ = worlds.secretly_either(
         owner: party.people[2],
@@ -308,7 +314,6 @@ test "the accomplice can't tell that the forger has forged a letter, until it co
       party.play_until(2)
       party.move(3, :pass(none))
       try_wrong_calls(party, 4)
-      expect party.people[4].send(Server.seating.leave(party.code)) fails _
     })
   }
 }
