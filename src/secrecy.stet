@@ -124,6 +124,45 @@ pub proof fn requests_keep_every_secret(a: Game, b: Game, seat: Seat, request: R
   }
 }
 
+// ## The accomplice
+// These don't rest on `same_role`, so they'd fail if it gave anyone too much.
+
+spec fn only_accomplice_differs(a: Game, b: Game) -> Bool {
+  a.accomplice is not none
+    and b.accomplice is not none
+    and identical(b, Game { ..a, accomplice: b.accomplice })
+}
+
+// Nobody else is entitled to know which seat it is, not even the forger.
+pub proof fn who_helps_goes_unseen(a: Game, b: Game, watcher: Seat) {
+  require only_accomplice_differs(a, b) and a.step < 15 and watcher < a.players.size
+  require a.accomplice != watcher and b.accomplice != watcher
+  claim look_alike(a, b, watcher)
+}
+
+// Nor is anyone but the accomplice entitled to know which of the others is the forger.
+pub proof fn who_forges_goes_unseen(a: Game, b: Game, watcher: Seat) {
+  require identical(b, Game { ..a, forger: b.forger }) and a.step < 15 and watcher < a.players.size
+  require a.forger != watcher and b.forger != watcher and a.accomplice != watcher
+  claim look_alike(a, b, watcher)
+}
+
+// Apart from their role, the accomplice is sent just what an honest courtier in their seat would
+// be, and is refused in the same words.
+pub proof fn the_accomplice_learns_only_the_forger(a: Game, b: Game, seat: Seat, request: Request) {
+  require only_accomplice_differs(a, b) and a.step < 15
+  require a.accomplice == seat and b.accomplice != seat
+  claim if a.sight(seat) returns helping and b.sight(seat) returns honest {
+    honest.role is :honest and helping == Sight { ..honest, role: :accomplice(a.forger) }
+  }
+
+  claim if a.after(seat, request) returns helping and b.after(seat, request) returns honest {
+    identical(helping.1, honest.1)
+  } by {
+    cases request
+  }
+}
+
 // ## Other people's choices
 // These two also show that `look_alike` doesn't take a secret to be something that others may know.
 
