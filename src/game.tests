@@ -257,12 +257,13 @@ test "a round matches letters that are passed from hand to hand" (
 // Their moves are proved to be accepted, but not that they never panic, or that they come to an
 // end.
 test "stand-ins finish a game from wherever its people leave it" (wishes: List<(Seat, Move)>) {
-  var game = game_at(each(0..15))
+  var game = if each(false, true) { game_with_accomplice() } else { new_game() }
+  play_until(edit game, each(0..15))
   for (seat, move) in wishes {
-    _ = game.make_move(seat % 5, game.step, move) catch _ { continue }
+    _ = game.make_move(seat % game.players.size, game.step, move) catch _ { continue }
   }
 
-  for seat in 0..5 { game.players[seat].is_away = true }
+  for seat in 0..game.players.size { game.players[seat].is_away = true }
   stand_in.catch_up(edit game)
   expect game.is_over()
 }
