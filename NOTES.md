@@ -1,7 +1,10 @@
 # Notes
 
 ## Open questions
-None.
+- **Should honest automata allow for an accomplice?** They play as before, as the ticket asks, so
+  each votes for whoever contradicted it, and a second liar splits their votes. Among automata
+  alone, the forger's side won 94% of 500 games in a ring of six, and 83% in a ring of ten. With no
+  accomplice it won about half.
 
 ## Rules that must always hold
 **Who may see and do what**
