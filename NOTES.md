@@ -1,10 +1,7 @@
 # Notes
 
 ## Open questions
-- **Should honest automata allow for an accomplice?** They play as before, as the ticket asks, so
-  each votes for whoever contradicted it, and a second liar splits their votes. Among automata
-  alone, the forger's side won 94% of 500 games in a ring of six, and 83% in a ring of ten. With no
-  accomplice it won about half.
+None.
 
 ## Rules that must always hold
 **Who may see and do what**
@@ -42,7 +39,8 @@
   else changes a letter's weight.
 - Only the forger can change a letter's gate, and only after opening it. The accomplice seals,
   carries, tells and votes as an honest courtier does, and is refused in the same words.
-- Nobody is told whether someone else opened a letter, before the verdict.
+- Nobody is told whether someone else opened a letter, before the verdict. So an opening doesn't
+  restart its courier's quiet time, though it's something that they do in the game.
 - After each round everyone tells a story, true or not. No story is shown until all are told.
 - Two courtiers who are both honest and truthful are never in dispute.
 - After the third round's stories, everyone votes once, for someone else. No vote is shown until
@@ -51,6 +49,10 @@
 - No stand-in moves for a person while the game is still waiting for someone who is present.
 - Every bell gives a full minute, and someone who is late can answer any but the last.
 - Nobody who refuses to move can keep the others in one step for ever.
+- Quiet time only informs. It never rings a bell, brings in a stand-in, or changes which bell is the
+  last.
+- On a prompt connection, everyone who is waiting sees each minute of a quiet time turn within two
+  seconds of when it really does, whatever their device's clock says.
 - A move can't be taken back, and one that was meant for an earlier step isn't made in a later one.
 
 ## Other rules
@@ -72,6 +74,8 @@
   each round, the letters that are forged or disputed come first.
 - The host can fill seats with automata. One knows only what a person in its seat would, and if it's
   honest it tells the truth and votes by the stories alone. No person can take one's name.
+- An honest automaton votes in the same way with an accomplice as without. So while "Play with an
+  accomplice" is on and an automaton is seated, the hall warns everyone that one easily fools them.
 - An automaton or a stand-in that's the accomplice lies until its seat has lied in two rounds. It
   makes a letter that the forger didn't carry look forged, and never votes for the forger.
 - A name has up to 16 characters, with single spaces between its words. Capitals, and spaces around
@@ -94,5 +98,14 @@
   Dismissing it answers any bell but the last.
 - On a prompt connection, the bell's countdown is within two seconds of the time that's really left,
   whatever the device's clock says. It shows no number until the server has told it the time.
+- "Waiting for" says how long each late courtier has been quiet, in whole minutes, rounded down, and
+  keeps up by itself. It shows the name alone under a minute, and until the server has told it the
+  time.
+- A quiet time counts from the start of the step. It starts again when that courtier answers the
+  bell, takes their seat back or speaks in the court's talk, even from the hall. An answer counts
+  even if someone else's has just stopped the bell.
+- Nothing else restarts a quiet time within a step: not an open page, a reload, a refusal, an answer
+  to the last bell or before the first, a restart of the server, or what another courtier does.
+- A game that was saved with no time for its step's start shows no quiet times until its next step.
 - A court's page goes to any game that begins after it was opened, even from the door.
 - A court keeps its latest 200 remarks, and a courtier who is seated later can read them.
