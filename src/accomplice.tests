@@ -94,6 +94,26 @@ test "a game that begins just as the setting is turned off has the setting that 
   })
 }
 
+test "the hall warns everyone while the setting is on and an automaton is seated" with test_tabs {
+  play(() => {
+    party = party_of(["Ann", "Bo", "Cy", "Di"])
+    tabs = [0, 1, 2, 3].map(seat => party.hall_tab(seat))
+    for (button, is_warned) in [
+      ("Add an automaton", false),
+      ("Add an automaton", false),
+      (setting, true),
+      (setting, false),
+      (setting, true),
+      ("Remove Brass Owl", true),
+      ("Remove Tin Herald", false),
+    ] {
+      tabs[0].click(button)
+      wait(2s)
+      expect tabs.all(tab => tab.is_visible("An accomplice easily fools automata.") == is_warned)
+    }
+  })
+}
+
 // ## The role
 
 test "each lot makes a different seat the accomplice, and never the forger's" {

@@ -115,6 +115,9 @@ view AccompliceSetting(code: Str, hall: Hall) {
     }
     <small class="muted">"A second liar, who wins with the forger."</small>
   </div>
+  if @is_on and hall.seats.any(courtier => courtier.is_automaton) {
+    <p class="alert warning" role="status">"An accomplice easily fools automata."</p>
+  }
 }
 
 view NextGame(code: Str, hall: Hall, host_name: Str) {
