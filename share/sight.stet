@@ -5,8 +5,9 @@ import ./steps { Phase, Step, phase_of, round_of }
 import ./stories { Story, Trail }
 import ./verdict { Outcome }
 
-// What everyone can see of a courtier.
-pub data Face { name: Text, has_moved: Bool, has_stand_in: Bool }
+// What everyone can see of a courtier. `quiet_since` is none unless they're late, and also in a
+// step that was saved with no time for its start.
+pub data Face { name: Text, has_moved: Bool, has_stand_in: Bool, quiet_since: Moment? }
 
 // Whether the court is waiting for their move. It doesn't wait for someone who is away.
 pub fn Face.is_late(self) -> Bool { not @has_moved and not @has_stand_in }

@@ -31,9 +31,10 @@ fn Player.is_in_step(self, step: Step) -> Bool {
     }
 }
 
-// Whether it has this ring and this setting, and no person has made a move or rung the bell yet.
-pub fn Game.begins_with(self, seats: [Courtier], has_accomplice: Bool) -> Bool {
+// Whether it begins now with this ring and this setting, and no person has done anything yet.
+pub fn Game.begins_with(self, seats: [Courtier], has_accomplice: Bool, now: Moment) -> Bool {
   (@accomplice is not none) == has_accomplice
+    and @step_began == now
     and @bell_ends is none
     and @first_rung is none
     and @players.size == seats.size
@@ -51,6 +52,7 @@ pub fn Game.may_follow(self, was: Game, user_id: Str, now: Moment) -> Bool {
     and @stand_ins_wait(was)
     and @replaces_fairly(was, user_id, now)
     and @rings_fairly(was, user_id, now)
+    and @dates_step_truly(was, now)
 }
 
 // The same, for claims. A proof about a whole mutation is only quick if it needn't look inside.
@@ -61,6 +63,7 @@ pub spec fn Game.is_fair_change(self, was: Game, user_id: Str, now: Moment) -> B
     and @stand_ins_wait(was)
     and @replaces_fairly(was, user_id, now)
     and @rings_fairly(was, user_id, now)
+    and @dates_step_truly(was, now)
 }
 
 // Whether nothing has been taken back, and only `user_id` and the stand-ins have moved.
@@ -116,8 +119,14 @@ fn Game.rings_fairly(self, was: Game, user_id: Str, now: Moment) -> Bool {
   }
 }
 
-// Whether `was` turns into this game by stand-ins' moves alone.
-pub spec fn Game.only_stand_ins_moved(self, was: Game) -> Bool {
+// Whether a new step begins now, and an old one keeps its start. Changing that would change
+// everyone's quiet time.
+fn Game.dates_step_truly(self, was: Game, now: Moment) -> Bool {
+  if @step > was.step { @step_began == now } else { @step_began == was.step_began }
+}
+
+// Whether `was` turns into this game by stand-ins' moves alone, made at that time.
+pub spec fn Game.only_stand_ins_moved(self, was: Game, now: Moment) -> Bool {
   opaque
 
   @forger == was.forger
@@ -125,6 +134,7 @@ pub spec fn Game.only_stand_ins_moved(self, was: Game) -> Bool {
     and @step >= was.step
     and @bell_ends == (if @step == was.step { was.bell_ends } else { none })
     and @first_rung == (if @step == was.step { was.first_rung } else { none })
+    and @dates_step_truly(was, now)
     and @stand_ins_wait(was)
     and @players.size == was.players.size
     and every seat in 0..@players.size {
@@ -143,9 +153,9 @@ pub proof fn stand_ins_keep_it_fair(
   user_id: Str,
   now: Moment,
 ) {
-  require caught_up.only_stand_ins_moved(changed) and changed.is_fair_change(was, user_id, now)
+  require caught_up.only_stand_ins_moved(changed, now) and changed.is_fair_change(was, user_id, now)
 
-  about caught_up.only_stand_ins_moved(changed), changed.is_fair_change(was, user_id, now)
+  about caught_up.only_stand_ins_moved(changed, now), changed.is_fair_change(was, user_id, now)
   claim caught_up.is_fair_change(was, user_id, now)
 }
 

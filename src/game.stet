@@ -42,6 +42,7 @@ pub type Game {
   bell_ends: Moment? = none,
   first_rung: Moment? = none,  // when this step's first bell was rung
   accomplice: Seat? = none,
+  step_began: Moment? = none,  // none only in a step that was saved before this was kept
 }
   where min_seats <= players.size <= max_seats
     and forger < players.size
@@ -51,10 +52,16 @@ pub type Game {
 
 pub Game is store.Row
 
-pub fn Game.new(courtiers: [Courtier], forger: Seat, accomplice: Seat? = none) -> Game {
+pub fn Game.new(
+  courtiers: [Courtier],
+  forger: Seat,
+  now: Moment,
+  accomplice: Seat? = none,
+) -> Game {
   claim result.forger == forger and result.accomplice == accomplice
 
-  Game { players: courtiers.map(courtier => Player { courtier }), forger, accomplice }
+  players = courtiers.map(courtier => Player { courtier })
+  Game { players, forger, accomplice, step_began: now }
 }
 
 pub fn Game.is_over(self) -> Bool {
@@ -115,26 +122,26 @@ fn Game.letter_with(self, seat: Seat, round: Round, post: Post) -> Letter? {
 // Everything that a courtier can ask of a game. The proofs in secrecy.stet cover each case.
 pub type Request =
   | make_move(Step, Move)
-  | ring_bell(Step, Now)
+  | ring_bell(Step)
   | answer_bell
-  | go_on(Step, Now)
+  | go_on(Step)
   | set_away(Bool)
 
-pub fn Game.carry_out(edit self, seat: Seat, request: Request) {
+pub fn Game.carry_out(edit self, seat: Seat, request: Request, now: Now) {
   require seat < @players.size
 
   match request {
-    :make_move(step, move) => @make_move(seat, step, move)
-    :ring_bell(step, now) => @ring_bell(seat, step, now)
+    :make_move(step, move) => @make_move(seat, step, move, now)
+    :ring_bell(step) => @ring_bell(seat, step, now)
     :answer_bell => @answer_bell(seat)
-    :go_on(step, now) => @go_on(seat, step, now)
+    :go_on(step) => @go_on(seat, step, now)
     :set_away(is_away) => @set_away(seat, is_away)
   }
 }
 
 // `step` is the one that the courtier saw. Without it, a press on an old screen could open a letter
 // that they haven't seen yet.
-pub fn Game.make_move(edit self, seat: Seat, step: Step, move: Move) {
+pub fn Game.make_move(edit self, seat: Seat, step: Step, move: Move, now: Moment) {
   require seat < @players.size
   claim succeeds == (old self).allows(seat, step, move)
   claim if fails { identical(self, old self) }
@@ -143,7 +150,7 @@ pub fn Game.make_move(edit self, seat: Seat, step: Step, move: Move) {
   }
 
   claim @follows(old self, @players[seat].courtier.id)
-  claim every now: Moment { @is_fair_change(old self, @players[seat].courtier.id, now) }
+  claim @is_fair_change(old self, @players[seat].courtier.id, now)
   claim if succeeds {
     every round: Round {
       every sender in 0..@players.size {
@@ -159,6 +166,7 @@ pub fn Game.make_move(edit self, seat: Seat, step: Step, move: Move) {
   @players[seat] = @player_after(seat, move)
   if @players.all(player => player.steps_done > step) {
     @step += 1
+    @step_began = now
     @bell_ends = none
     @first_rung = none
   }

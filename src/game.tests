@@ -2,9 +2,12 @@ import ../share/letters { Account }
 import ../share/ring { RingSize }
 import ./stand_in
 
+// When things happen, in a test that isn't about time.
+pub const epoch = Moment.epoch()
+
 // Five courtiers, of whom Cy, in seat 2, is the forger.
 pub fn new_game() -> Game {
-  Game(["Ann", "Bo", "Cy", "Di", "Ed"].map(name => Courtier { id: name, name }), 2)
+  Game(["Ann", "Bo", "Cy", "Di", "Ed"].map(name => Courtier { id: name, name }), 2, epoch)
 }
 
 // The same, with Flo too. Ed, in seat 4, is the accomplice.
@@ -12,6 +15,7 @@ pub fn game_with_accomplice() -> Game {
   Game(
     ["Ann", "Bo", "Cy", "Di", "Ed", "Flo"].map(name => Courtier { id: name, name }),
     2,
+    epoch,
     accomplice: 4,
   )
 }
@@ -31,7 +35,7 @@ pub fn plain_move(step: Step, seat: Seat) -> Move {
 pub fn play_until(edit game: Game, step: Step) {
   while game.step < step {
     seat = Seat(game.players.find_where(it => it.steps_done == game.step) else panic("stuck"))
-    game.make_move(seat, game.step, plain_move(game.step, seat))
+    game.make_move(seat, game.step, plain_move(game.step, seat), epoch)
   }
 }
 
@@ -42,24 +46,24 @@ pub fn game_at(step: Step) -> Game {
 }
 
 fn refusal(take game: Game, seat: Seat, move: Move) -> Text? {
-  game.make_move(seat, game.step, move) catch error { return error.message }
+  game.make_move(seat, game.step, move, epoch) catch error { return error.message }
   none
 }
 
 test "a step ends when its last courtier has moved, and nobody moves twice in it" {
   var game = new_game()
-  for seat in 0..4 { game.make_move(seat, 0, plain_move(0, seat)) }
+  for seat in 0..4 { game.make_move(seat, 0, plain_move(0, seat), epoch) }
   expect game.step == 0 and refusal(game, 3, plain_move(0, 3)) == "You've already made your move."
-  game.make_move(4, 0, plain_move(0, 4))
+  game.make_move(4, 0, plain_move(0, 4), epoch)
   expect game.step == 1
 }
 
 test "a letter that's opened, looked at again, forged and opened by another gains two drams" {
   var game = game_at(1)
-  for _ in 0..2 { game.make_move(2, 1, :open) }
-  game.make_move(2, 1, :pass(:river))
+  for _ in 0..2 { game.make_move(2, 1, :open, epoch) }
+  game.make_move(2, 1, :pass(:river), epoch)
   play_until(edit game, 2)
-  game.make_move(3, 2, :open)
+  game.make_move(3, 2, :open, epoch)
   play_until(edit game, 3)
 
   arrivals =
@@ -72,7 +76,7 @@ test "only the forger changes a gate, after opening the letter, and to another g
   step = each(1, 2, 6, 12)
   var game = game_at(step)
   expect refusal(game, 2, :pass(each(:rose, :river))) == "Open the letter first."
-  for seat in [1, 2] { game.make_move(seat, step, :open) }
+  for seat in [1, 2] { game.make_move(seat, step, :open, epoch) }
   expect refusal(game, 1, :pass(:river)) == "Only the forger can change a letter's gate."
   expect refusal(game, 2, :pass(:rose)) == "The letter already names that gate."
   expect refusal(game, 2, :pass(:river)) is none
@@ -86,7 +90,7 @@ test "a move is refused in any phase but its own, and from an old screen" {
   expect refusal(game_at(15), 0, :vote(1)) == "This game is over."
 
   var game = game_at(2)
-  expect game.make_move(0, 1, :open) fails e and e.message.contains("has moved on")
+  expect game.make_move(0, 1, :open, epoch) fails e and e.message.contains("has moved on")
 }
 
 test "a vote is for someone else in the ring" {
@@ -101,7 +105,7 @@ test "a courier feels a letter's weight when it comes, and reads it only by open
   var game = game_at(1)
   expect game.sight(3).note(0, :first_courier)?.account == Account { weight: 3, gate: none }
   expect game.sight(3).note(0, :second_courier) is none
-  game.make_move(3, 1, :open)
+  game.make_move(3, 1, :open, epoch)
   expect game.sight(3).note(0, :first_courier)?.account == Account { weight: 3, gate: :rose }
 
   play_until(edit game, 2)
@@ -133,9 +137,9 @@ test "the accomplice is told who the forger is, and the others only that there i
 
 test "the accomplice's opening adds a dram, and they can no more change a gate than anyone else" {
   var game = game_with_accomplice()
-  game.make_move(3, 0, :seal(Original { gate: :rose, wax: 2 }))
+  game.make_move(3, 0, :seal(Original { gate: :rose, wax: 2 }), epoch)
   play_until(edit game, 1)
-  for seat in [1, 4] { game.make_move(seat, 1, :open) }
+  for seat in [1, 4] { game.make_move(seat, 1, :open, epoch) }
   expect refusal(game, each(1, 4), :pass(:raven)) == "Only the forger can change a letter's gate."
 
   play_until(edit game, 3)
@@ -167,7 +171,7 @@ test "a game can't be saved with a forgery by an honest courtier" {
 
 test "not even its own player can take back an opening, or change a move that's been made" {
   var was = game_at(6)
-  was.make_move(1, 6, :open)
+  was.make_move(1, 6, :open, epoch)
   var now = copy was
   expect now.follows(was, "Bo")
   match each(0..5) {
@@ -205,7 +209,7 @@ fn carry(edit game: Game, seat: Seat, wish: Handling, edit parcel: Parcel) {
   expect game.sight(seat).note(round, post)?.account
     == Account { weight: parcel.weight, gate: none }
   if wish is not :unopened {
-    game.make_move(seat, step, :open)
+    game.make_move(seat, step, :open, epoch)
     expect game.sight(seat).note(round, post)?.account.gate == parcel.gate
     parcel.weight += 1
   }
@@ -216,7 +220,7 @@ fn carry(edit game: Game, seat: Seat, wish: Handling, edit parcel: Parcel) {
     none
   }
 
-  game.make_move(seat, step, :pass(forged))
+  game.make_move(seat, step, :pass(forged), epoch)
   parcel.gate = forged else parcel.gate
 }
 
@@ -229,9 +233,12 @@ test "a round matches letters that are passed from hand to hand" (
   var game = Game(
     List.filled_by(size, seat => Courtier { id: "{seat}", name: "{seat}" }),
     Seat(Int(pick) % size),
+    epoch,
   )
   play_until(edit game, round * 5)
-  for seat in 0..size { game.make_move(seat, round * 5, :seal(plans[seat].original)) }
+  for seat in 0..size {
+    game.make_move(seat, round * 5, :seal(plans[seat].original), epoch)
+  }
 
   var parcels =
     plans[..size].map(plan => Parcel { gate: plan.original.gate, weight: plan.original.wax })
@@ -260,11 +267,11 @@ test "stand-ins finish a game from wherever its people leave it" (wishes: List<(
   var game = if each(false, true) { game_with_accomplice() } else { new_game() }
   play_until(edit game, each(0..15))
   for (seat, move) in wishes {
-    _ = game.make_move(seat % game.players.size, game.step, move) catch _ { continue }
+    _ = game.make_move(seat % game.players.size, game.step, move, epoch) catch _ { continue }
   }
 
   for seat in 0..game.players.size { game.players[seat].is_away = true }
-  stand_in.catch_up(edit game)
+  stand_in.catch_up(edit game, epoch)
   expect game.is_over()
 }
 
@@ -278,7 +285,7 @@ fn dodge(edit game: Game, seat: Seat, how: Dodge, now: Moment) {
     match how {
       :step_away => game.set_away(seat, true)
       :come_back => game.set_away(seat, false)
-      :open => game.make_move(seat, game.step, :open)
+      :open => game.make_move(seat, game.step, :open, now)
       :ring => game.ring_bell(seat, game.step, now)
       :go_on => game.go_on(seat, game.step, now)
     }
@@ -286,7 +293,7 @@ fn dodge(edit game: Game, seat: Seat, how: Dodge, now: Moment) {
     return
   }
 
-  stand_in.catch_up(edit game)
+  stand_in.catch_up(edit game, now)
 }
 
 // Ann and Bo have moved, and the other three never do. Ann rings whenever the bell is silent. Each
@@ -296,7 +303,7 @@ test "bells can be answered for just ten minutes, and then the step ends, whatev
 ) {
   (step, pause) = (each(0, 7, 14), each(50s, 59s))
   var game = game_at(step), now = Moment.epoch()
-  for seat in 0..2 { game.make_move(seat, step, plain_move(step, seat)) }
+  for seat in 0..2 { game.make_move(seat, step, plain_move(step, seat), epoch) }
 
   loop {
     rung = now
@@ -313,7 +320,7 @@ test "bells can be answered for just ten minutes, and then the step ends, whatev
 
     expect game.go_on(0, step, rung + 60s - 1ms) fails _
     game.go_on(0, step, rung + 60s)
-    stand_in.catch_up(edit game)
+    stand_in.catch_up(edit game, rung + 60s)
     expect game.step == step + 1
     return
   }
@@ -321,7 +328,7 @@ test "bells can be answered for just ten minutes, and then the step ends, whatev
 
 test "a game that was saved with no time for its first bell counts from the next one" {
   var game = new_game()
-  game.make_move(0, 0, plain_move(0, 0))
+  game.make_move(0, 0, plain_move(0, 0), epoch)
   game.bell_ends = Moment.epoch()
   for (time, is_last) in [(1h, false), (2h, false), (2h + 10m - 1ms, false), (2h + 10m, true)] {
     game.ring_bell(0, 0, Moment.epoch() + time)

@@ -23,11 +23,11 @@ spec fn may_begin(db: State, user: User, code: Str) -> Bool {
 }
 
 // Returns the new game's number.
-export mutation begin(user: User, edit db: State, code: Text) -> Int {
+export mutation begin(user: User, edit db: State, now: Now, code: Text) -> Int {
   claim succeeds == may_begin(old db, user, code)
 
   // The forger is drawn from the whole ring, and any accomplice from the seats that are left.
-  claim before Game.new(courtiers, drawn, helper) {
+  claim before Game.new(courtiers, drawn, _, helper) {
     last Random.below(courtiers.size) returned drawn
       and if helper is some(seat) {
         last Random.below(courtiers.size - 1) returned lot
@@ -56,7 +56,7 @@ export mutation begin(user: User, edit db: State, code: Text) -> Int {
     none
   }
 
-  save(edit db, code, court.game_count, Game(court.seats, forger, accomplice: accomplice))
+  save(edit db, now, code, court.game_count, Game(court.seats, forger, now, accomplice: accomplice))
   db.courts.put(code, court)
   court.game_count
 }
@@ -80,25 +80,33 @@ export query watch(user: User, db: State, code: Text, number: Int) -> Sight {
 }
 
 // The store's rule of fair play, for one game. Claiming it here keeps that rule's proof short.
-spec fn is_saved_fairly(before: State, after: State, user: User, code: Text, number: Int) -> Bool {
+spec fn is_saved_fairly(
+  before: State,
+  after: State,
+  user: User,
+  now: Moment,
+  code: Text,
+  number: Int,
+) -> Bool {
   reader = private_rows.read_as(code)
   after.games.differs_only_at(before.games, (code, number))
     and before.games.row((code, number))?.read(reader) is some(was)
     and after.games.row((code, number))?.read(reader) is some(saved)
-    and every now: Moment { saved.is_fair_change(was, user.id, now) }
+    and saved.is_fair_change(was, user.id, now)
 }
 
 export mutation make_move(
   user: User,
   edit db: State,
+  now: Now,
   code: Text,
   number: Int,
   step: Step,
   move: Move,
 ) {
-  claim if succeeds { is_saved_fairly(old db, db, user, code, number) }
+  claim if succeeds { is_saved_fairly(old db, db, user, now, code, number) }
 
-  carry_out(edit db, user, code, number, :make_move(step, move))
+  carry_out(edit db, user, now, code, number, :make_move(step, move))
 }
 
 export mutation ring_bell(
@@ -109,11 +117,11 @@ export mutation ring_bell(
   number: Int,
   step: Step,
 ) {
-  carry_out(edit db, user, code, number, :ring_bell(step, now))
+  carry_out(edit db, user, now, code, number, :ring_bell(step))
 }
 
-export mutation answer_bell(user: User, edit db: State, code: Text, number: Int) {
-  carry_out(edit db, user, code, number, :answer_bell)
+export mutation answer_bell(user: User, edit db: State, now: Now, code: Text, number: Int) {
+  carry_out(edit db, user, now, code, number, :answer_bell)
 }
 
 export mutation go_on(user: User, edit db: State, now: Now, code: Text, number: Int, step: Step) {
@@ -125,27 +133,34 @@ export mutation go_on(user: User, edit db: State, now: Now, code: Text, number: 
     db.games.row((code, number))?.read(reader)?.is_further_on(was) == true
   }
 
-  carry_out(edit db, user, code, number, :go_on(step, now))
+  carry_out(edit db, user, now, code, number, :go_on(step))
 }
 
-export mutation set_away(user: User, edit db: State, code: Text, number: Int, is_away: Bool) {
-  carry_out(edit db, user, code, number, :set_away(is_away))
+export mutation set_away(
+  user: User,
+  edit db: State,
+  now: Now,
+  code: Text,
+  number: Int,
+  is_away: Bool,
+) {
+  carry_out(edit db, user, now, code, number, :set_away(is_away))
 }
 
 // This is the only way for a mutation to get at a game, so a new one needs a case in `Request`.
-fn carry_out(edit db: State, user: User, code: Text, number: Int, request: Request) {
+fn carry_out(edit db: State, user: User, now: Now, code: Text, number: Int, request: Request) {
   var (game, seat) = access.own_game(db, user, code, number)
-  game.carry_out(seat, request)
-  save(edit db, code, number, game)
+  game.carry_out(seat, request, now)
+  save(edit db, now, code, number, game)
 }
 
 // Stand-ins move as soon as they may, so the game only ever waits for people who are present.
-fn save(edit db: State, code: Str, number: Int, take game: Game) {
+fn save(edit db: State, now: Moment, code: Str, number: Int, take game: Game) {
   claim succeeds and db.games.differs_only_at(old db.games, (code, number))
   claim db.games.row((code, number))?.read(private_rows.read_as(code)) is some(saved)
-    and saved.only_stand_ins_moved(old game)
+    and saved.only_stand_ins_moved(old game, now)
     and if (old game).waits_only_for_stand_ins() { saved.is_further_on(old game) }
 
-  stand_in.catch_up(edit game)
+  stand_in.catch_up(edit game, now)
   db.games.put((code, number), Private(code, game))
 }

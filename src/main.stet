@@ -40,7 +40,7 @@ claim before access.sight(_, _, _, _) inside saved_state.Database.read { true }
 claim before access.finished_games(_, _, _) inside saved_state.Database.read { true }
 
 // A second Request's refusal could do the same. List each new mutation that makes one here.
-claim before games.carry_out(_, _, _, _, _) inside games.make_move,
+claim before games.carry_out(_, _, _, _, _, _) inside games.make_move,
     games.ring_bell,
     games.answer_bell,
     games.go_on,

@@ -17,3 +17,17 @@ pub fn play_with_slow_clocks(lag: Duration, scene: fn()) {
     with Clock = ClockAhead { lead: lag } { main() }
   }, scene)
 }
+
+shared type StoppedClock { time: Moment }
+
+StoppedClock is Clock {
+  forward monotonic, monotonic_micros
+  fn now(edit self) -> Moment { @time }
+}
+
+// The same, where the server's date never changes.
+pub fn play_with_stopped_clock(scene: fn()) {
+  scenarios.run(() => {
+    with Clock = StoppedClock { time: Clock.now() } { main() }
+  }, scene)
+}

@@ -2,7 +2,7 @@
 // cover the lines that find the caller's game and seat. Nothing calls this code.
 import calls { CallError }
 import error
-import server/backend { User }
+import server/backend { Now, User }
 import server/private_rows { Private }
 import ./access
 import ./courts
@@ -91,30 +91,46 @@ pub fn listing_keeps_every_secret(
 type Refusal = explained(CallError) | other(error.Error)
 
 // What the caller's own game says to this request, from their own seat.
-fn refusal_due(db: State, user: User, code: Text, number: Int, request: Request) -> Refusal? {
+fn refusal_due(
+  db: State,
+  user: User,
+  now: Now,
+  code: Text,
+  number: Int,
+  request: Request,
+) -> Refusal? {
   (game, seat) = access.own_game(db, user, code, number) catch why { return :explained(why) }
-  :explained(try game.after(seat, request).1)
+  :explained(try game.after(seat, request, now).1)
 }
 
 // Calls the mutation for this request.
-fn send(edit db: State, user: User, code: Text, number: Int, request: Request) -> Refusal? {
-  claim if refusal_due(old db, user, code, number, request) returns due { identical(result, due) }
+fn send(
+  edit db: State,
+  user: User,
+  now: Now,
+  code: Text,
+  number: Int,
+  request: Request,
+) -> Refusal? {
+  claim if refusal_due(old db, user, now, code, number, request) returns due {
+    identical(result, due)
+  }
 
   // What's saved is the game as that request leaves it, once the stand-ins have moved.
   claim if result is none
       and access.own_game(old db, user, code, number) returns found
-      and found.0.after(found.1, request) returns changed {
+      and found.0.after(found.1, request, now) returns changed {
     db.games.row((code, number))?.read(private_rows.read_as(code)) is some(saved)
-      and saved.only_stand_ins_moved(changed.0)
+      and saved.only_stand_ins_moved(changed.0, now)
   }
 
   {
     match request {
-      :make_move(step, move) => games.make_move(user, edit db, code, number, step, move)
-      :ring_bell(step, now) => games.ring_bell(user, edit db, now, code, number, step)
-      :answer_bell => games.answer_bell(user, edit db, code, number)
-      :go_on(step, now) => games.go_on(user, edit db, now, code, number, step)
-      :set_away(is_away) => games.set_away(user, edit db, code, number, is_away)
+      :make_move(step, move) => games.make_move(user, edit db, now, code, number, step, move)
+      :ring_bell(step) => games.ring_bell(user, edit db, now, code, number, step)
+      :answer_bell => games.answer_bell(user, edit db, now, code, number)
+      :go_on(step) => games.go_on(user, edit db, now, code, number, step)
+      :set_away(is_away) => games.set_away(user, edit db, now, code, number, is_away)
     }
   } catch refusal {
     return match refusal {
@@ -135,6 +151,7 @@ pub fn refusals_keep_every_secret(
   a: Game,
   b: Game,
   request: Request,
+  now: Now,
 ) -> ProofOnly<Bool> fails nothing {
   proved require game.look_alike_to(a, b, user.id)
   claim result
@@ -146,16 +163,19 @@ pub fn refusals_keep_every_secret(
   prove with_a.games.row((code, number))?.read(private_rows.read_as(code)) == a
   prove with_b.games.row((code, number))?.read(private_rows.read_as(code)) == b
 
-  due_in_a = refusal_due(with_a, user, code, number, request)
-  due_in_b = refusal_due(with_b, user, code, number, request)
+  due_in_a = refusal_due(with_a, user, now, code, number, request)
+  due_in_b = refusal_due(with_b, user, now, code, number, request)
   proof game.seats_are_public(a, b, user.id)
-  proof if a.seat_of(user.id) is some(seat) { game.requests_keep_every_secret(a, b, seat, request) }
+  proof if a.seat_of(user.id) is some(seat) {
+    game.requests_keep_every_secret(a, b, seat, request, now)
+  }
+
   prove identical(due_in_a, due_in_b)
 
   // allow(lost-edit): only the replies are compared.
-  in_a = send(edit with_a, user, code, number, request)
+  in_a = send(edit with_a, user, now, code, number, request)
 
   // allow(lost-edit): only the replies are compared.
-  in_b = send(edit with_b, user, code, number, request)
+  in_b = send(edit with_b, user, now, code, number, request)
   proof_only(identical(in_a, in_b))
 }

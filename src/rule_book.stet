@@ -82,6 +82,7 @@ spec fn Game.are_true_faces(self, faces: [Face]) -> Bool {
     faces[seat].name == player.courtier.name
       and faces[seat].has_moved == (player.steps_done > @step)
       and faces[seat].has_stand_in == (player.is_away or player.courtier.is_automaton)
+      and faces[seat].quiet_since == @quiet_since(seat)
   }
 }
 
@@ -194,6 +195,11 @@ spec fn Game.is_last_person(self, seat: Seat) -> Bool {
   every other, player in @players {
     (other == seat) == (not player.is_away and not player.courtier.is_automaton)
   }
+}
+
+// When the quiet time that's shown for this seat counts from, if one is.
+spec fn Game.quiet_since(self, seat: Int) -> Moment? {
+  if @is_awaited(@players[seat]) { @step_began } else { none }
 }
 
 spec fn Game.only_absences_differ(self, was: Game) -> Bool {

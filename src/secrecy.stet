@@ -4,9 +4,11 @@ part of game
 
 // ## What a courtier is entitled to know
 
-// Everyone sees who is there, who has moved and whether there's an accomplice, and hears the bell.
+// Everyone sees who is there, who has moved, how long the rest have been quiet and whether there's
+// an accomplice, and hears the bell.
 spec fn same_in_public(a: Game, b: Game) -> Bool {
   a.step == b.step
+    and a.step_began == b.step_began
     and (a.accomplice is none) == (b.accomplice is none)
     and a.bell_ends == b.bell_ends
     and a.first_rung == b.first_rung
@@ -96,19 +98,19 @@ pub proof fn sight_keeps_every_secret(a: Game, b: Game, seat: Seat) {
 // ## Refusals
 
 // The game as this request would leave it, and the refusal if there is one.
-pub fn Game.after(self, seat: Seat, request: Request) -> (Game, calls.CallError?) {
+pub fn Game.after(self, seat: Seat, request: Request, now: Now) -> (Game, calls.CallError?) {
   require seat < @players.size
 
   var game = copy self
-  game.carry_out(seat, request) catch refusal { return (game, refusal) }
+  game.carry_out(seat, request, now) catch refusal { return (game, refusal) }
   (game, none)
 }
 
 // In two games that look alike to a courtier, whatever they ask is either refused in the same
 // words, or is done with the same effect in public.
-pub proof fn requests_keep_every_secret(a: Game, b: Game, seat: Seat, request: Request) {
+pub proof fn requests_keep_every_secret(a: Game, b: Game, seat: Seat, request: Request, now: Now) {
   require look_alike(a, b, seat)
-  claim if a.after(seat, request) returns in_a and b.after(seat, request) returns in_b {
+  claim if a.after(seat, request, now) returns in_a and b.after(seat, request, now) returns in_b {
     identical(in_a.1, in_b.1) and same_in_public(in_a.0, in_b.0)
   } by {
     cases request
@@ -149,14 +151,21 @@ pub proof fn who_forges_goes_unseen(a: Game, b: Game, watcher: Seat) {
 
 // Apart from their role, the accomplice is sent just what an honest courtier in their seat would
 // be, and is refused in the same words.
-pub proof fn the_accomplice_learns_only_the_forger(a: Game, b: Game, seat: Seat, request: Request) {
+pub proof fn the_accomplice_learns_only_the_forger(
+  a: Game,
+  b: Game,
+  seat: Seat,
+  request: Request,
+  now: Now,
+) {
   require only_accomplice_differs(a, b) and a.step < 15
   require a.accomplice == seat and b.accomplice != seat
   claim if a.sight(seat) returns helping and b.sight(seat) returns honest {
     honest.role is :honest and helping == Sight { ..honest, role: :accomplice(a.forger) }
   }
 
-  claim if a.after(seat, request) returns helping and b.after(seat, request) returns honest {
+  claim if a.after(seat, request, now) returns helping
+      and b.after(seat, request, now) returns honest {
     identical(helping.1, honest.1)
   } by {
     cases request
@@ -167,15 +176,19 @@ pub proof fn the_accomplice_learns_only_the_forger(a: Game, b: Game, seat: Seat,
 // These two also show that `look_alike` doesn't take a secret to be something that others may know.
 
 // Nobody else can tell that a courier has opened a letter.
-pub fn an_opening_goes_unseen(was: Game, courier: Seat, watcher: Seat) -> ProofOnly<Bool>
-    fails nothing {
+pub fn an_opening_goes_unseen(
+  was: Game,
+  courier: Seat,
+  watcher: Seat,
+  now: Moment,
+) -> ProofOnly<Bool> fails nothing {
   proved require courier < was.players.size and watcher < was.players.size and watcher != courier
   claim result
 
-  var now = copy was
-  now.make_move(courier, was.step, :open) catch _ { return proof_only(true) }
-  proof this_step_is_hidden(was, now, watcher)
-  proof_only(look_alike(was, now, watcher))
+  var opened = copy was
+  opened.make_move(courier, was.step, :open, now) catch _ { return proof_only(true) }
+  proof this_step_is_hidden(was, opened, watcher)
+  proof_only(look_alike(was, opened, watcher))
 }
 
 // Until the step ends, nobody else can tell which move a courtier finished their turn with.
@@ -185,14 +198,15 @@ pub fn a_choice_goes_unseen(
   watcher: Seat,
   one: Move,
   another: Move,
+  now: Moment,
 ) -> ProofOnly<Bool> fails nothing {
   proved require mover < was.players.size and watcher < was.players.size and watcher != mover
   proved require one is not :open and another is not :open
   claim result
 
   var a = copy was, b = copy was
-  a.make_move(mover, was.step, one) catch _ { return proof_only(true) }
-  b.make_move(mover, was.step, another) catch _ { return proof_only(true) }
+  a.make_move(mover, was.step, one, now) catch _ { return proof_only(true) }
+  b.make_move(mover, was.step, another, now) catch _ { return proof_only(true) }
   if a.step > was.step { return proof_only(true) }
 
   proof this_step_is_hidden(a, b, watcher)

@@ -22,7 +22,7 @@ pub fn Game.sight(self, seat: Seat) -> Sight {
 
   Sight {
     step: @step,
-    faces: @players.map(player => player.face(@step)),
+    faces: @players.map(player => @face(player)),
     bell_ends: @bell_ends,
     is_last_bell: @is_last_bell(),
     has_accomplice: @accomplice is not none,
@@ -39,8 +39,13 @@ fn Game.role(self, seat: Seat) -> Role {
   if @accomplice == seat { :accomplice(@forger) } else { :honest }
 }
 
-fn Player.face(self, step: Step) -> Face {
-  Face { name: @courtier.name, has_moved: @steps_done > step, has_stand_in: @has_stand_in() }
+fn Game.face(self, player: Player) -> Face {
+  Face {
+    name: player.courtier.name,
+    has_moved: player.steps_done > @step,
+    has_stand_in: player.has_stand_in(),
+    quiet_since: if player.is_late(@step) { @step_began } else { none },
+  }
 }
 
 // A note has the letter as it was when it came, so it says nothing of what later hands did.

@@ -5,7 +5,7 @@ import server/scenarios { Reply, wait }
 import server/two_worlds { Worlds }
 import ../share/letters { Account }
 import ./games
-import ./main { play }
+import ./main { play, play_with_stopped_clock }
 import ./parties {
   FixedLots, Lots, Party, begun_party, begun_with_accomplice, fix_roles, party_of, party_of_six,
   seat_guest,
@@ -269,7 +269,8 @@ fn sent_to_the_others(party: Party) -> List<Text> {
 test "a whole game is the same for everyone else, whether Ed or Flo is the accomplice" {
   set_time_limit(5m)
   with Lots, Random = FixedLots {} {
-    play(() => {
+    // A sight says when its step began, so both games have to be played at the same time.
+    play_with_stopped_clock(() => {
       people = party_of_six().people
       [with_ed, with_flo] = [4, 5].map(accomplice => {
         party = Party { code: people[0].send(Server.courts.open("Again")), people }

@@ -12,19 +12,17 @@ import ./game { Game }
 const accomplice_lies = 2
 
 // Makes every move that's due from a stand-in, which may take the game through several steps.
-pub fn catch_up(edit game: Game) {
+pub fn catch_up(edit game: Game, now: Moment) {
   // If a stand-in's move were refused, the person whose call set it off would be told why.
   claim succeeds
 
   // It only adds moves, and only for the seats that it's meant to play.
-  claim game.only_stand_ins_moved(old game)
+  claim game.only_stand_ins_moved(old game, now)
 
   // So a change that was fair before they caught up is still fair.
   claim every was: Game {
     every id: Text {
-      every now: Moment {
-        if (old game).is_fair_change(was, id, now) { game.is_fair_change(was, id, now) }
-      }
+      if (old game).is_fair_change(was, id, now) { game.is_fair_change(was, id, now) }
     }
   }
 
@@ -32,14 +30,14 @@ pub fn catch_up(edit game: Game) {
   claim if (old game).waits_only_for_stand_ins() { game.is_further_on(old game) }
 
   loop {
-    invariant game.only_stand_ins_moved(old game)
+    invariant game.only_stand_ins_moved(old game, now)
     invariant if (old game).waits_only_for_stand_ins() {
       game.is_further_on(old game) or game.waits_only_for_stand_ins()
     }
 
     seat = game.waiting_stand_in() else return
     sight = game.sight(seat)
-    game.make_move(seat, sight.step, choose_move(sight))
+    game.make_move(seat, sight.step, choose_move(sight), now)
   }
 }
 

@@ -3,6 +3,7 @@ import server/scenarios { wait }
 import ../share/ring { RingSize, Round, all_rounds }
 import ./account { joined }
 import ./court { Courtier }
+import ./game { epoch }
 import ./games
 import ./main { play }
 import ./parties { Party, hall_of, party_of }
@@ -12,9 +13,10 @@ fn automata_game(size: RingSize, forger: Seat, accomplice: Seat? = none) -> Game
   var game = Game(
     List.filled_by(size, seat => Courtier { id: "{seat}", name: "{seat}", is_automaton: true }),
     forger,
+    epoch,
     accomplice: accomplice,
   )
-  catch_up(edit game)
+  catch_up(edit game, epoch)
   game
 }
 
@@ -103,15 +105,18 @@ test "an accomplice's stand-in makes up the lies that they haven't told" {
   var played = game.game_with_accomplice()
   if own_lies == 0 {
     game.play_until(edit played, 3)
-    played.make_move(4, 3, :tell(played.sight(4).true_story()))
+    played.make_move(4, 3, :tell(played.sight(4).true_story()), epoch)
   }
 
   game.play_until(edit played, if own_lies == 2 { 9 } else { 4 })
   played.set_away(4, true)
   while not played.is_over() {
     step = played.sight(0).step
-    for seat in [0, 1, 2, 3, 5] { played.make_move(seat, step, game.plain_move(step, seat)) }
-    catch_up(edit played)
+    for seat in [0, 1, 2, 3, 5] {
+      played.make_move(seat, step, game.plain_move(step, seat), epoch)
+    }
+
+    catch_up(edit played, epoch)
   }
 
   expect rounds_lied_in(played.sight(0), 4).size == 2 and played.ending()?.votes[4] != 2

@@ -105,7 +105,7 @@ pub State is saved_state.Stored {
         and court.game_count == number
         and before.courts.get(code)?.game_count == number - 1
         and row.read(private_rows.read_as(code)) is some(game)
-        and game.begins_with(court.seats, court.plays_with_accomplice)
+        and game.begins_with(court.seats, court.plays_with_accomplice, tx.now)
     })
 
     kept_is_next_game =

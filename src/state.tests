@@ -2,8 +2,9 @@
 // would notice if a rule were weakened or removed.
 import ../share/letters { Original }
 import ../share/ring { Seat }
+import ../share/steps { Move }
 import ./court { Courtier }
-import ./game { play_until }
+import ./game { epoch, play_until }
 
 fn courtier(id: Str) -> Courtier { Courtier { id, name: id } }
 
@@ -84,15 +85,15 @@ test "a person only comes to a court by choice, and as themselves" {
 fn game_so_far() -> Game {
   var game = fresh_game(forger: 0)
   for seat in 0..4 {
-    game.make_move(seat, 0, :seal(Original { gate: :rose, wax: 1 }))
+    game.make_move(seat, 0, :seal(Original { gate: :rose, wax: 1 }), epoch)
   }
 
-  game.make_move(1, 1, :open)
+  game.make_move(1, 1, :open, epoch)
   game
 }
 
 fn fresh_game(forger: Seat) -> Game {
-  Game(["ann", "bo", "cy", "di"].map(id => courtier(id)), forger)
+  Game(["ann", "bo", "cy", "di"].map(id => courtier(id)), forger, epoch)
 }
 
 fn finished_game() -> Game {
@@ -113,7 +114,7 @@ test "only the host begins a game, and it lasts as long as its court" {
 }
 
 test "a new game is its court's next, and begins with its ring" {
-  other_ring = Game(["ann", "bo", "di", each("cy", "flo")].map(id => courtier(id)), 0)
+  other_ring = Game(["ann", "bo", "di", each("cy", "flo")].map(id => courtier(id)), 0, epoch)
   expect not is_allowed("ann", db => begin_game(edit db, 2, other_ring))
   expect not is_allowed("ann", db => begin_game(edit db, 2, game_so_far()))
   expect not is_allowed("ann", db => begin_game(edit db, 3, fresh_game(forger: 1)))
@@ -130,7 +131,7 @@ test "a new game has an accomplice just if its court plays with one" {
   expect passes_rules(
     before,
     "ann",
-    db => begin_game(edit db, 1, Game(seats, 2, accomplice: accomplice)),
+    db => begin_game(edit db, 1, Game(seats, 2, epoch, accomplice: accomplice)),
   ) == (is_on == (accomplice is not none))
 }
 
@@ -180,7 +181,7 @@ test "each player adds only to their own moves" {
   expect not may_save_game("ann", fresh_game(forger: 0))
 
   var game = game_so_far()
-  game.make_move(2, 1, :open)
+  game.make_move(2, 1, :open, epoch)
   expect may_save_game("cy", game) and not may_save_game(each("ann", "bo"), game)
 }
 
@@ -193,7 +194,7 @@ test "nobody is replaced by a stand-in unless they chose that, or were late for 
 test "nothing is saved in which a stand-in has moved ahead of someone who is present" {
   var was = game_so_far(), moved = game_so_far()
   was.set_away(2, true)
-  moved.make_move(2, 1, :pass(none))
+  moved.make_move(2, 1, :pass(none), epoch)
   moved.set_away(2, true)
   expect not is_allowed_after(was, 1, each("ann", "cy"), db => {
     db.games.put(("FRIDAY", 1), Private("FRIDAY", moved))
@@ -202,7 +203,7 @@ test "nothing is saved in which a stand-in has moved ahead of someone who is pre
 
 test "a bell gives a full minute, and only someone who is late stops it" {
   var silent = game_so_far()
-  silent.make_move(0, 1, :pass(none))
+  silent.make_move(0, 1, :pass(none), epoch)
   silent.set_away(3, true)
   var ringing = copy silent, hurried = copy silent
   ringing.ring_bell(0, 1, Moment.epoch())
@@ -226,7 +227,7 @@ test "a bell gives a full minute, and only someone who is late stops it" {
 test "nobody stops the last bell, or changes when the first was rung" {
   (is_last, first) = each((false, Moment.epoch() - 10m + 1ms), (true, Moment.epoch() - 10m))
   var silent = game_so_far()
-  silent.make_move(0, 1, :pass(none))
+  silent.make_move(0, 1, :pass(none), epoch)
   var answered = copy silent, afresh = copy silent
   answered.ring_bell(0, 1, first)
   answered.answer_bell(1)
@@ -243,6 +244,23 @@ test "nobody stops the last bell, or changes when the first was rung" {
   ] {
     expect is_fair == is_allowed_after(was, 1, "bo", db => {
       db.games.put(("FRIDAY", 1), Private("FRIDAY", now))
+    })
+  }
+}
+
+test "a step begins when it's saved, and nobody changes that afterwards" {
+  began = each(epoch, epoch - 1ms, epoch + 1ms)
+  second = Game(finished_game().courtiers(), 0, began)
+  expect is_allowed("ann", db => begin_game(edit db, 2, second)) == (began == epoch)
+
+  var was = fresh_game(forger: 0)
+  seal = Move.seal(Original { gate: :rose, wax: 1 })
+  for seat in 0..3 { was.make_move(seat, 0, seal, epoch) }
+  var ended = copy was
+  ended.make_move(3, 0, seal, began)
+  for (earlier, later) in [(was, ended), (fresh_game(forger: 0), second)] {
+    expect (began == epoch) == is_allowed_after(earlier, 1, "di", db => {
+      db.games.put(("FRIDAY", 1), Private("FRIDAY", later))
     })
   }
 }

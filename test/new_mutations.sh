@@ -18,7 +18,7 @@ pub fn Game.nudge(self, step: Step, other: Seat) {
 END
   cat >> src/games.stet <<END
 
-export mutation nudge(user: User, edit db: State, code: Text, number: Int, step: Step, other: Seat) {
+export mutation nudge(user: User, edit db: State, now: Now, code: Text, number: Int, step: Step, other: Seat) {
   $1
 }
 END
@@ -35,7 +35,7 @@ expect_refused() {
 
 add_nudge 'var (game, _) = access.own_game(db, user, code, number)
   game.nudge(step, other)
-  save(edit db, code, number, game)'
+  save(edit db, now, code, number, game)'
 expect_refused own_game
 
 add_nudge 'if access.any_game(db, user, code, number) is some(game) { game.nudge(step, other) }'
@@ -47,6 +47,6 @@ pub fn any_game(db: State, user: User, code: Str, number: Int) -> Game? {
 END
 expect_refused game_at_court
 
-add_nudge 'guess = Private(code, Game(access.entered_court(db, user, code).seats, other))
+add_nudge 'guess = Private(code, Game(access.entered_court(db, user, code).seats, other, now))
   if step == 0 and db.games.get((code, number)) == guess { fail calls.invalid("Not them.") }'
 expect_refused Game.new
