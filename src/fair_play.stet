@@ -21,6 +21,7 @@ fn may_be_accomplice(accomplice: Seat?, forger: Seat, ring_size: Int) -> Bool {
 // In a round, those are sealing, carrying one letter, carrying another, and telling a story.
 fn Player.is_in_step(self, step: Step) -> Bool {
   step <= @steps_done <= step + 1
+    and (@last_heard is none or @steps_done == step)
     and (@vote is not none) == (@steps_done == final_step)
     and every round in 0..round_count {
       (deeds, done) = (@rounds[round], @steps_done - step_of(round, :sender))

@@ -32,6 +32,7 @@ data Player {
   steps_done: Step = 0,
   rounds: [Deeds; round_count] = [Deeds {}; round_count],
   vote: Seat? = none,
+  last_heard: Moment? = none,  // when they last broke their quiet, until they make this step's move
 }
 
 // `players` is by seat.
@@ -126,16 +127,37 @@ pub type Request =
   | answer_bell
   | go_on(Step)
   | set_away(Bool)
+  | speak
 
 pub fn Game.carry_out(edit self, seat: Seat, request: Request, now: Now) {
   require seat < @players.size
 
+  is_heard = @breaks_quiet(seat, request)
   match request {
     :make_move(step, move) => @make_move(seat, step, move, now)
     :ring_bell(step) => @ring_bell(seat, step, now)
     :answer_bell => @answer_bell(seat)
     :go_on(step) => @go_on(seat, step, now)
     :set_away(is_away) => @set_away(seat, is_away)
+    :speak => {}
+  }
+
+  if is_heard and @players[seat].is_late(@step) { @players[seat].last_heard = now }
+}
+
+// Whether this request restarts its courtier's quiet time, which everyone sees.
+fn Game.breaks_quiet(self, seat: Seat, request: Request) -> Bool {
+  require seat < @players.size
+
+  match request {
+    :speak => true
+
+    // Someone else's answer may have just stopped the bell, and this one counts all the same.
+    :answer_bell => @first_rung is not none and not @is_last_bell()
+    :set_away(is_away) => @players[seat].is_away and not is_away
+
+    // An opening is secret, and after any of the others they aren't late.
+    :make_move(_, _) | :ring_bell(_) | :go_on(_) => false
   }
 }
 
@@ -197,7 +219,11 @@ fn Game.player_after(self, seat: Seat, move: Move) -> Player {
     else => fail calls.invalid("That can't be done at this point in the game.")
   }
 
-  if move is not :open { player.steps_done = @step + 1 }
+  if move is not :open {
+    player.steps_done = @step + 1
+    player.last_heard = none
+  }
+
   player
 }
 

@@ -148,7 +148,7 @@ export mutation set_away(
 }
 
 // This is the only way for a mutation to get at a game, so a new one needs a case in `Request`.
-fn carry_out(edit db: State, user: User, now: Now, code: Text, number: Int, request: Request) {
+pub fn carry_out(edit db: State, user: User, now: Now, code: Text, number: Int, request: Request) {
   var (game, seat) = access.own_game(db, user, code, number)
   game.carry_out(seat, request, now)
   save(edit db, now, code, number, game)

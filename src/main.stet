@@ -19,6 +19,7 @@ import ./replies  // Its claims are only proved if the program imports it.
 import ./routes
 import ./stand_in
 import ./state { database }
+import ./talk
 
 // No query or mutation can get at a game's secrets except through access.stet.
 claim never uses private_rows.read_as except [access.game_at_court, state.State.rules]
@@ -44,7 +45,8 @@ claim before games.carry_out(_, _, _, _, _, _) inside games.make_move,
     games.ring_bell,
     games.answer_bell,
     games.go_on,
-    games.set_away {
+    games.set_away,
+    talk.say {
   not games.carry_out called
 }
 

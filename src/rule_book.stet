@@ -199,7 +199,8 @@ spec fn Game.is_last_person(self, seat: Seat) -> Bool {
 
 // When the quiet time that's shown for this seat counts from, if one is.
 spec fn Game.quiet_since(self, seat: Int) -> Moment? {
-  if @is_awaited(@players[seat]) { @step_began } else { none }
+  if not @is_awaited(@players[seat]) or @step_began is none { return none }
+  if @players[seat].last_heard is none { @step_began } else { @players[seat].last_heard }
 }
 
 spec fn Game.only_absences_differ(self, was: Game) -> Bool {

@@ -17,6 +17,7 @@ spec fn same_in_public(a: Game, b: Game) -> Bool {
       (in_a, in_b) = (a.players[seat], b.players[seat])
       in_a.courtier == in_b.courtier
         and in_a.is_away == in_b.is_away
+        and in_a.last_heard == in_b.last_heard
         and (in_a.steps_done > a.step) == (in_b.steps_done > b.step)
     }
 }

@@ -44,8 +44,13 @@ fn Game.face(self, player: Player) -> Face {
     name: player.courtier.name,
     has_moved: player.steps_done > @step,
     has_stand_in: player.has_stand_in(),
-    quiet_since: if player.is_late(@step) { @step_began } else { none },
+    quiet_since: if player.is_late(@step) { @quiet_start(player) } else { none },
   }
+}
+
+fn Game.quiet_start(self, player: Player) -> Moment? {
+  began = try @step_began
+  player.last_heard else began
 }
 
 // A note has the letter as it was when it came, so it says nothing of what later hands did.

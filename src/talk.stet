@@ -2,6 +2,7 @@
 import server/backend { Tx, User }
 import ./access
 import ./account
+import ./games
 import ./state { Remark, State }
 
 pub type Words = state.Words
@@ -26,4 +27,9 @@ export mutation say(user: User, edit db: State, edit tx: Tx, code: Text, words: 
   earlier = access.remarks(db, user, code)
   db.remarks.insert((code, tx.new_id()), Remark { speaker: account.as_courtier(db, user), words })
   if db.remarks.count_under(code) > remarks_kept { db.remarks.remove(earlier[0].0) }
+
+  // The game keeps when they spoke, since their remark may be dropped before its step ends.
+  if access.game_in_play(db, user, code) is some(number) {
+    games.carry_out(edit db, user, tx.now, code, number, :speak)
+  }
 }
