@@ -509,3 +509,15 @@ test "a countdown comes right after its question is lost or held up" with test_t
     expect di.texts(role(:timer)) == ["The bell rings for 40 more seconds."]
   })
 }
+
+test "a countdown that's right stays right when a later question is held up" with test_tabs {
+  play(() => {
+    party = waiting_for_di()
+    party.ring(0)
+    di = party.game_tab(3)
+    wait(10s)
+    di.set_network(:late_request(4s), only: "GET /time")
+    wait(10.5s)
+    expect di.texts(role(:timer)) == ["The bell rings for 40 more seconds."]
+  })
+}

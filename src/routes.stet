@@ -25,7 +25,7 @@ pub fn add(edit router: backend.Router) {
   router.read("GET /time", tell_time)
 }
 
-// For the bell's countdown. This mustn't be a query. A page can have a query run again after every
+// For the page's clock. This mustn't be a query. A page can have a query run again after every
 // save, so one that gave the time would tell it when a letter was opened.
 fn tell_time(_user: User, now: Now) -> http.Response {
   http.json(200, json.encode(now)).header("cache-control", "no-store")

@@ -1,11 +1,11 @@
 // The bell, and what a courtier sees while a stand-in plays for them.
 import icons { Icon }
 import router
-import tab
 import widgets/dialog
 import widgets/toasts
 import ../../share/sight { Sight }
 import ../../src/games
+import ./server_clock { server_time }
 
 // For a courtier who has moved, and is waiting for the rest.
 pub view BellPull(code: Str, number: Int, sight: Sight) {
@@ -89,42 +89,10 @@ pub view BellInHall(code: Str, number: Int) {
   }
 }
 
-port ServerClock at "/" {
-  now() -> Moment at "GET /time"
-}
-
-// A device's date may be wrong, so this asks the server for the time and counts on from there.
 view Countdown(ends: Moment, is_last: Bool) {
-  var now = Clock.monotonic()
-  var deadline: MonotonicTime? = none
-  live seconds = @deadline.map(deadline => (deadline - @now).ms().ceil_div(1_000))
+  live clock = server_time()
+  live seconds = @clock.now.map(now => (ends - now).ms().ceil_div(1_000))
   live bell = if is_last { "The last bell" } else { "The bell" }
-
-  task find_deadline {
-    // It asks again whenever the tab is shown, since the count may stop while a device sleeps.
-    run while tab.visible
-
-    loop {
-      // Counting from the question, and not the reply, never promises time that isn't there.
-      asked = Clock.monotonic()
-      {
-        server_time = await ServerClock.now()
-        @now = Clock.monotonic()
-        @deadline = asked + (ends - server_time)
-        if @now - asked < 1s { return }
-      } catch _ {}
-
-      // The reply was slow or never came, so try for a better one.
-      await sleep(5s)
-    }
-  }
-
-  task tick {
-    loop {
-      await sleep(250ms)
-      @now = Clock.monotonic()
-    }
-  }
 
   <span role="timer">
     match @seconds {
