@@ -12,6 +12,12 @@ pub data Face { name: Text, has_moved: Bool, has_stand_in: Bool, quiet_since: Mo
 // Whether the court is waiting for their move. It doesn't wait for someone who is away.
 pub fn Face.is_late(self) -> Bool { not @has_moved and not @has_stand_in }
 
+// It's none until they've been quiet for a whole minute.
+pub fn Face.minutes_quiet(self, now: Moment) -> Int? {
+  quiet = now - (try @quiet_since)
+  if quiet >= 1m { quiet.ms() / 60_000 } else { none }
+}
+
 // The accomplice knows who the forger is, but the forger doesn't know who helps them.
 pub type Role = honest | forger | accomplice(forger: Seat)
 

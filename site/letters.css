@@ -42,6 +42,10 @@
 .waiting { display: grid; justify-items: center; gap: .5rem; padding-block: 1rem; text-align: center }
 .waiting > * { margin: 0 }
 .waiting > svg { width: 2rem; height: 2rem; color: var(--primary-text) }
+.waiting-line > span { display: inline-block }
+.waiting-line .muted { white-space: nowrap }
+/* On a phone, three or more names with times are easier to scan as a column. */
+@media (width < 40rem) { .waiting-line:has(.muted):has(> :nth-child(3)) > span { display: block } }
 @keyframes arrive { from { opacity: .2; pointer-events: none } 95% { pointer-events: none } }
 @keyframes unfold { from { scale: 1 .35; opacity: .4 } }
 

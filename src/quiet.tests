@@ -1,10 +1,12 @@
 // Scenes about how long each late courtier has been quiet.
 import tasks
-import server/scenarios { kill, start, wait }
+import test_tabs { BrowserTab, css }
+import server/scenarios { kill, move_clock, start, wait }
+import ../share/steps { Step }
 import ./courts
 import ./games
-import ./main { play }
-import ./parties { Party, begun_party, plain_move }
+import ./main { play, play_with_slow_clocks }
+import ./parties { Party, begun_party, party_of, plain_move }
 import ./talk
 
 with scenarios
@@ -159,5 +161,188 @@ test "a remark still counts once 200 others have pushed it out of the talk" {
     for _ in 0..200 { party.speak(0) }
     expect party.people[0].send(Server.talk.listen(party.code)).all(remark => remark.is_mine)
     expect party.minutes_quiet() == [none, none, 3, 0]
+  })
+}
+
+// ## The page
+
+fn line_in(tab: BrowserTab) -> Text {
+  [line] = tab.texts(css(".waiting-line")) else panic("there should be one line")
+  copy line
+}
+
+// Ann and Bo move at the start of this step. Returns when it began.
+fn Party.leave_two_late(self, step: Step) -> MonotonicTime {
+  @play_until(step)
+  began = Clock.monotonic()
+  @make_moves([0, 1])
+  began
+}
+
+fn wait_until(time: MonotonicTime) { wait(time - Clock.monotonic()) }
+
+test "the line keeps up by itself, through an answered bell and into the next step" with test_tabs {
+  set_time_limit(3m)
+  play(() => {
+    party = begun_party()
+    began = party.leave_two_late(0)
+    ann = party.game_tab(0)
+    wait_until(began + 50s)
+    expect line_in(ann) == "Waiting for Cy and Di."
+    wait_until(began + 1m + 5s)
+    expect line_in(ann) == "Waiting for Cy (quiet for 1 min) and Di (quiet for 1 min)."
+    wait_until(began + 3m + 55s)
+    expect line_in(ann) == "Waiting for Cy (quiet for 3 min) and Di (quiet for 3 min)."
+
+    bo = party.game_tab(1)
+    wait_until(began + 4m)
+    ann.click("Ring the bell")
+    wait_until(began + 4m + 10s)
+    party.answer(2)
+    for (time, line) in [
+      (4m + 30s, "Waiting for Cy and Di (quiet for 4 min)."),
+      (6m + 30s, "Waiting for Cy (quiet for 2 min) and Di (quiet for 6 min)."),
+    ] {
+      wait_until(began + time)
+      expect line_in(ann) == line and line_in(bo) == line
+    }
+
+    expect party.sight(0).bell_ends is none and party.sight(0).faces.all(it => not it.has_stand_in)
+    for (time, seat) in [(7m, 2), (8m, 3)] {
+      wait_until(began + time)
+      party.make_moves([seat])
+    }
+
+    party.make_moves([0])
+    wait(30s)
+    expect line_in(ann) == "Waiting for Bo, Cy, and Di."
+  })
+}
+
+test "the line counts a courtier's own remark, but not a reload or a refusal" with test_tabs {
+  set_time_limit(3m)
+  play(() => {
+    party = begun_party()
+    began = party.leave_two_late(4)
+    (ann, cy) = (party.game_tab(0), party.game_tab(2))
+    for (time, seat) in [(2m + 30s, 3), (3m, 0)] {
+      wait_until(began + time)
+      party.speak(seat)
+    }
+
+    wait_until(began + 4m)
+    cy.reload()
+    wait_until(began + 4m + 5s)
+    expect party.people[2].send(Server.games.ring_bell(party.code, 1, 4)) fails _
+    wait_until(began + 5m + 15s)
+    expect line_in(ann) == "Waiting for Cy (quiet for 5 min) and Di (quiet for 2 min)."
+  })
+}
+
+test "the line leaves out someone who is away, and counts from their return" with test_tabs {
+  set_time_limit(3m)
+  play(() => {
+    party = begun_party()
+    began = party.leave_two_late(14)
+    ann = party.game_tab(0)
+    wait_until(began + 30s)
+    party.set_away(3, true)
+    wait_until(began + 2m + 10s)
+    expect line_in(ann) == "Waiting for Cy (quiet for 2 min)."
+    wait_until(began + 5m)
+    party.set_away(3, false)
+    wait_until(began + 5m + 30s)
+    expect line_in(ann) == "Waiting for Cy (quiet for 5 min) and Di."
+    wait_until(began + 7m + 10s)
+    expect line_in(ann) == "Waiting for Cy (quiet for 7 min) and Di (quiet for 2 min)."
+  })
+}
+
+test "the line is the same after a restart, on a fast clock and in a new page" with test_tabs {
+  set_time_limit(3m)
+  play_with_slow_clocks(-1h, () => {
+    party = begun_party()
+    began = party.leave_two_late(3)
+    (ann, closed) = (party.game_tab(0), party.game_tab(1))
+    wait_until(began + 2m)
+    kill()
+    start([])
+    wait_until(began + 3m + 20s)
+    closed.close()
+    bo = party.game_tab(1)
+    wait_until(began + 3m + 30s)
+    for tab in [ann, bo] {
+      expect line_in(tab) == "Waiting for Cy (quiet for 3 min) and Di (quiet for 3 min)."
+    }
+  })
+}
+
+test "each courtier's minute turns within a second, with any clock and from any moment"
+    with test_tabs {
+  set_time_limit(3m)
+  (lag, opened_after) = each((-24h, 21s), (3s, 57.2s), (24h, 40.9s))
+  play_with_slow_clocks(lag, () => {
+    party = begun_party()
+    began = party.leave_two_late(0)
+    wait_until(began + 20s)
+    party.speak(3)
+    wait_until(began + opened_after)
+    ann = party.game_tab(0)
+    for (time, line) in [
+      (59s, "Waiting for Cy and Di."),
+      (61s, "Waiting for Cy (quiet for 1 min) and Di."),
+      (79s, "Waiting for Cy (quiet for 1 min) and Di."),
+      (81s, "Waiting for Cy (quiet for 1 min) and Di (quiet for 1 min)."),
+    ] {
+      wait_until(began + time)
+      expect line_in(ann) == line
+    }
+  })
+}
+
+test "the line catches up after its device has slept, whether or not the tab was hidden"
+    with test_tabs {
+  is_hidden = each(false, true)
+  play(() => {
+    party = begun_party()
+    party.make_moves([0, 1, 2])
+    ann = party.game_tab(0)
+    if is_hidden { ann.hide() }
+    wait(2s)
+    move_clock(2h)  // The page's own count misses this, as it would a sleep.
+    if is_hidden { ann.show() } else { wait(14s) }
+    wait(1s)
+    expect line_in(ann) == "Waiting for Di (quiet for 120 min)."
+  })
+}
+
+test "nine names fit a phone, each on one line with its time unless it's too long" with test_tabs {
+  set_time_limit(3m)
+  names = [
+    "Ann",
+    "Bo",
+    "Cy",
+    "Di",
+    "Ed and Flo",
+    "A|B, C",
+    "Hal",
+    "Ivy",
+    "Bartholomew",
+    "W".repeat(16),
+  ]
+  play(() => {
+    party = party_of(names.map(name => name[..]))
+    _ = party.people[0].send(Server.games.begin(party.code))
+    party.make_moves([0])
+    wait(12m)
+    ann = party.game_tab(0)
+    ann.resize(each(320, 390), 800)
+    wait(1s)
+    entries = names[1..].map(name => "{name} (quiet for 12 min)")
+    expect line_in(ann) == "Waiting for {entries[..8].join(", ")}, and {entries[8]}."
+
+    heights = ann.bounding_boxes(css(".waiting-line > span")).map(box => box.height)
+    expect heights.size == 9 and heights[..8].all(height => height < 30)
+    expect not ann.overflows_horizontally(css(".desk"))
   })
 }

@@ -1,6 +1,5 @@
 // The courtier's own part of the screen, which has whatever they need for their next move.
 import icons { Icon }
-import locale
 import ../../share/sight { Sight }
 import ../../share/steps { Move }
 import ../../src/games
@@ -9,6 +8,7 @@ import ./letter_desks { CourierDesk, SealingDesk }
 import ./secret_role { Summons }
 import ./story_desk { StoryDesk }
 import ./verdict_desks { VotingDesk }
+import ./waiting_line { WaitingLine }
 
 pub view Desk(code: Str, number: Int, sight: Sight) {
   if sight.is_away() {
@@ -71,8 +71,6 @@ view DebateDesk(sight: Sight, on.move: Move) {
 }
 
 view Waiting(sight: Sight) {
-  live late = sight.faces.filter(face => face.is_late()).map(face => face.name)
-
   <div class="waiting">
     <Icon name={icons.hourglass}/>
     <h2>
@@ -84,6 +82,6 @@ view Waiting(sight: Sight) {
         :voting | :over => "Your vote is cast"
       }
     </h2>
-    <p role="status">"Waiting for {locale.list(@late)}."</p>
+    <WaitingLine faces={sight.faces}/>
   </div>
 }
