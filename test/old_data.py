@@ -1,7 +1,6 @@
 #!/usr/bin/env python3
-# Starts the built server on data that it saved before there were accomplices. That has a court of
-# six, whose first game Cy won as the forger. Their second is in round 2, and Flo has forged twice.
-import json, os, subprocess, tarfile, time, urllib.request
+# Starts the built server on data that earlier builds saved.
+import datetime, json, os, subprocess, tarfile, time, urllib.request
 
 URL, CODE = os.environ["URL"], "QZFXCN"
 NAMES = ["Ann", "Bo", "Cy", "Di", "Ed", "Flo"]
@@ -47,8 +46,9 @@ def expect_chronicle(call, standings, games):
     assert rows == list(zip(NAMES, standings, [0, 0, 1, 0, 0, 0])) and past == games, chronicle
 
 
-def check():
-    wait_for_server()
+# A court of six, whose first game Cy won as the forger. Their second is in round 2, and Flo has
+# forged twice.
+def before_accomplices():
     people = [signed_in(name) for name in NAMES]
     ann, first_game = people[0], ("Cy", None, "escaped")
     assert ann("seating/visit", code=CODE)["hall"]["plays_with_accomplice"] is False
@@ -64,13 +64,46 @@ def check():
     expect_chronicle(ann, [1, 1, 2, 1, 1, 0], [("Flo", None, "unmasked"), first_game])
 
 
-os.mkdir("data", 0o700)
-with tarfile.open(os.path.join(os.path.dirname(__file__), "before_accomplices.tgz")) as saved:
-    saved.extractall("data")
+# A court of four, in round 2's sealing. Ann and Bo have sealed.
+def before_quiet_times():
+    ann, bo, cy, di = [signed_in(name) for name in NAMES[:4]]
+    game = {"code": "BBJNDR", "number": 1}
 
-server = subprocess.Popen([os.environ["PROGRAM"]], env={**os.environ, "DATA": "data"})
-try:
-    check()
-finally:
-    server.terminate()
-    server.wait()
+    def quiet_since():
+        return [face.get("quiet_since") for face in ann("games/watch", **game)["faces"]]
+
+    def move(call, step):
+        call("games/make_move", **game, step=step, move=plain_move(call("games/watch", **game)))
+
+    ann("games/ring_bell", **game, step=5)
+    cy("games/answer_bell", **game)
+    di("talk/say", code=game["code"], words="Nearly done")
+    move(cy, 5)
+    assert quiet_since() == [None] * 4, quiet_since()
+
+    before = time.time()
+    move(di, 5)
+    after = time.time()
+    for call in [ann, bo]:
+        move(call, 6)
+
+    times = quiet_since()
+    assert times == [None, None, times[2], times[2]], times
+    began = datetime.datetime.fromisoformat(times[2].replace("Z", "+00:00")).timestamp()
+    assert before - 0.001 <= began <= after, (before, began, after)
+
+
+# Each check is named after its data.
+for check in [before_accomplices, before_quiet_times]:
+    data = check.__name__
+    os.mkdir(data, 0o700)
+    with tarfile.open(os.path.join(os.path.dirname(__file__), f"{data}.tgz")) as saved:
+        saved.extractall(data)
+
+    server = subprocess.Popen([os.environ["PROGRAM"]], env={**os.environ, "DATA": data})
+    try:
+        wait_for_server()
+        check()
+    finally:
+        server.terminate()
+        server.wait()
