@@ -131,6 +131,19 @@ pub type Request =
 
 pub fn Game.carry_out(edit self, seat: Seat, request: Request, now: Now) {
   require seat < @players.size
+  claim if fails { identical(self, old self) }
+  claim if succeeds { @is_fair_change(old self, @players[seat].courtier.id, now) }
+  claim if request is :speak { succeeds and @only_quiet_times_differ(old self) }
+  claim if succeeds {
+    every other in 0..@players.size {
+      @counts_quiet(
+        old self,
+        other,
+        other == seat and (old self).is_sign_of_life(seat, request),
+        now,
+      )
+    }
+  }
 
   is_heard = @breaks_quiet(seat, request)
   match request {

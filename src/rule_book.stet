@@ -197,16 +197,45 @@ spec fn Game.is_last_person(self, seat: Seat) -> Bool {
   }
 }
 
+spec fn Game.only_absences_differ(self, was: Game) -> Bool {
+  identical(self, Game { ..was, players: @players })
+    and @players.size == was.players.size
+    and every seat, player in @players {
+      player == Player { ..was.players[seat], is_away: player.is_away }
+    }
+}
+
+// ## Quiet time
+
 // When the quiet time that's shown for this seat counts from, if one is.
 spec fn Game.quiet_since(self, seat: Int) -> Moment? {
   if not @is_awaited(@players[seat]) or @step_began is none { return none }
   if @players[seat].last_heard is none { @step_began } else { @players[seat].last_heard }
 }
 
-spec fn Game.only_absences_differ(self, was: Game) -> Bool {
-  identical(self, Game { ..was, players: @players })
-    and @players.size == was.players.size
+// Whether this is a remark, a return, or an answer to a bell that wasn't the last.
+spec fn Game.is_sign_of_life(self, seat: Seat, request: Request) -> Bool {
+  request is :speak
+    or (request is :set_away(false) and @players[seat].is_away)
+    or (request is :answer_bell and @first_rung is not none and not @is_past_answering())
+}
+
+// Whether this seat's time, if it's late, starts with a new step, and otherwise runs on unless the
+// seat was heard.
+spec fn Game.counts_quiet(self, was: Game, seat: Int, is_heard: Bool, now: Moment) -> Bool {
+  starts_now = @step > was.step or (is_heard and was.step_began is not none)
+  not @is_awaited(@players[seat])
+    or @quiet_since(seat) == if starts_now { some(now) } else { was.quiet_since(seat) }
+}
+
+pub spec fn Game.counts_all_quiet(self, was: Game, now: Moment) -> Bool {
+  every seat in 0..@players.size { @counts_quiet(was, seat, false, now) }
+}
+
+spec fn Game.only_quiet_times_differ(self, other: Game) -> Bool {
+  identical(self, Game { ..other, players: @players, step_began: @step_began })
+    and @players.size == other.players.size
     and every seat, player in @players {
-      player == Player { ..was.players[seat], is_away: player.is_away }
+      player == Player { ..other.players[seat], last_heard: player.last_heard }
     }
 }

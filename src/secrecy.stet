@@ -107,15 +107,32 @@ pub fn Game.after(self, seat: Seat, request: Request, now: Now) -> (Game, calls.
   (game, none)
 }
 
+spec fn is_answered_alike(a: Game, b: Game, seat: Seat, request: Request, now: Now) -> Bool {
+  if a.after(seat, request, now) returns in_a and b.after(seat, request, now) returns in_b {
+    identical(in_a.1, in_b.1) and same_in_public(in_a.0, in_b.0)
+  }
+}
+
 // In two games that look alike to a courtier, whatever they ask is either refused in the same
 // words, or is done with the same effect in public.
 pub proof fn requests_keep_every_secret(a: Game, b: Game, seat: Seat, request: Request, now: Now) {
   require look_alike(a, b, seat)
-  claim if a.after(seat, request, now) returns in_a and b.after(seat, request, now) returns in_b {
-    identical(in_a.1, in_b.1) and same_in_public(in_a.0, in_b.0)
-  } by {
-    cases request
+  claim is_answered_alike(a, b, seat, request, now)
+
+  // The search is only short enough if each kind is taken by itself.
+  match request {
+    :make_move(step, move) => moves_keep_every_secret(a, b, seat, step, move, now)
+    :ring_bell(_) => { prove is_answered_alike(a, b, seat, request, now) }
+    :answer_bell => { prove is_answered_alike(a, b, seat, request, now) }
+    :go_on(_) => { prove is_answered_alike(a, b, seat, request, now) }
+    :set_away(_) => { prove is_answered_alike(a, b, seat, request, now) }
+    :speak => { prove is_answered_alike(a, b, seat, request, now) }
   }
+}
+
+proof fn moves_keep_every_secret(a: Game, b: Game, seat: Seat, step: Step, move: Move, now: Now) {
+  require look_alike(a, b, seat)
+  claim is_answered_alike(a, b, seat, :make_move(step, move), now)
 
   // This is the one refusal that looks at a letter, and only at what its courier has read.
   prove every round: Round {
@@ -176,18 +193,14 @@ pub proof fn the_accomplice_learns_only_the_forger(
 // ## Other people's choices
 // These two also show that `look_alike` doesn't take a secret to be something that others may know.
 
-// Nobody else can tell that a courier has opened a letter.
-pub fn an_opening_goes_unseen(
-  was: Game,
-  courier: Seat,
-  watcher: Seat,
-  now: Moment,
-) -> ProofOnly<Bool> fails nothing {
+// Nobody else can tell that a courier has opened a letter, not even by their quiet time.
+pub fn an_opening_goes_unseen(was: Game, courier: Seat, watcher: Seat, now: Now) -> ProofOnly<Bool>
+    fails nothing {
   proved require courier < was.players.size and watcher < was.players.size and watcher != courier
   claim result
 
   var opened = copy was
-  opened.make_move(courier, was.step, :open, now) catch _ { return proof_only(true) }
+  opened.carry_out(courier, :make_move(was.step, :open), now) catch _ { return proof_only(true) }
   proof this_step_is_hidden(was, opened, watcher)
   proof_only(look_alike(was, opened, watcher))
 }
@@ -199,15 +212,15 @@ pub fn a_choice_goes_unseen(
   watcher: Seat,
   one: Move,
   another: Move,
-  now: Moment,
+  now: Now,
 ) -> ProofOnly<Bool> fails nothing {
   proved require mover < was.players.size and watcher < was.players.size and watcher != mover
   proved require one is not :open and another is not :open
   claim result
 
   var a = copy was, b = copy was
-  a.make_move(mover, was.step, one, now) catch _ { return proof_only(true) }
-  b.make_move(mover, was.step, another, now) catch _ { return proof_only(true) }
+  a.carry_out(mover, :make_move(was.step, one), now) catch _ { return proof_only(true) }
+  b.carry_out(mover, :make_move(was.step, another), now) catch _ { return proof_only(true) }
   if a.step > was.step { return proof_only(true) }
 
   proof this_step_is_hidden(a, b, watcher)

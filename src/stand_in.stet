@@ -26,6 +26,9 @@ pub fn catch_up(edit game: Game, now: Moment) {
     }
   }
 
+  // Nobody's quiet time restarts, unless a new step begins.
+  claim game.counts_all_quiet(old game, now)
+
   // They never hold up a step.
   claim if (old game).waits_only_for_stand_ins() { game.is_further_on(old game) }
 
