@@ -2,7 +2,7 @@
 import tasks
 import test_tabs { css, role }
 import server/scenarios { kill, start, wait }
-import ../share/letters { Account, Original, Post }
+import ../share/letters { Account, Original }
 import ../share/steps { Move }
 import ./account { joined }
 import ./chronicle
@@ -204,13 +204,6 @@ test "the rules explain the accomplice, and say which advice needs there to be n
 
 // ## The stories
 
-// They give this account of the letter that they had at that post, and true ones of the others.
-fn tell_with(party: Party, seat: Int, post: Post, account: Account) {
-  var story = party.sight(seat).true_story()
-  story.accounts[Int(post)] = account
-  party.move(seat, :tell(story))
-}
-
 test "the accomplice's lie makes a dispute, but not a forgery" with test_tabs {
   with Lots, Random = FixedLots {} {
     play(() => {
@@ -220,7 +213,7 @@ test "the accomplice's lie makes a dispute, but not a forgery" with test_tabs {
       party.move(0, :open)
       party.play_until(3)
       expect party.sight(1).note(0, :recipient)?.account == Account { weight: 2, gate: :crown }
-      tell_with(party, 4, :sender, Account { weight: 1, gate: :river })
+      party.tell_with(4, :sender, Account { weight: 1, gate: :river })
       party.play_until(15)
       expect party.sight(0).ending?.forgeries() == 0
 
@@ -251,7 +244,7 @@ test "a forgery that the accomplice hides has no dispute, but counts and is show
         css(".story .hint"),
         "clash with, unless your accomplice lies about it too.",
       )
-      tell_with(party, 4, :recipient, Account { weight: 4, gate: :rose })
+      party.tell_with(4, :recipient, Account { weight: 4, gate: :rose })
       party.play_until(4)
       wait(2s)
       expect party.sight(0).clashes().is_empty()
@@ -277,8 +270,8 @@ test "the record doesn't say that a letter stayed sealed, when two liars have hi
       party.play_until(2)
       for move in [Move.open, Move.pass(:raven)] { party.move(2, move) }  // Ann's, with one dram
       party.play_until(3)
-      tell_with(party, 2, :second_courier, Account { weight: 1, gate: none })
-      tell_with(party, 3, :recipient, Account { weight: 1, gate: :raven })
+      party.tell_with(2, :second_courier, Account { weight: 1, gate: none })
+      party.tell_with(3, :recipient, Account { weight: 1, gate: :raven })
       party.play_until(4)
       expect party.game_tab(0).texts(css(".dispute"))
         == ["Ann and Di name different gates, and nobody admits opening it in between."]

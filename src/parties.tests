@@ -1,7 +1,7 @@
 // Helpers that gather friends and play for them, by calling the server as their pages would.
 import test_tabs { BrowserTab }
 import server/scenarios { TestClient }
-import ../share/letters { Original }
+import ../share/letters { Account, Original, Post }
 import ../share/sight { Sight }
 import ../share/steps { Move, Step }
 import ./account { joined }
@@ -51,6 +51,14 @@ pub FixedLots is Random {
   fn below(edit self, n: Int) -> Int { @next.swap_remove(n) else Random.below(n) }
 }
 
+// Ann, Bo, Cy and Di, at the start of a first game in which this seat is the forger.
+pub fn begun_with_forger(seat: Int) -> Party {
+  party = party_of(["Ann", "Bo", "Cy", "Di"])
+  Lots.fix(choices: 4, drawn: seat)
+  _ = party.people[0].send(Server.games.begin(party.code))
+  party
+}
+
 // Ann, Bo, Cy, Di, Ed and Flo, whose court plays with an accomplice.
 pub fn party_of_six() -> Party {
   party = party_of(["Ann", "Bo", "Cy", "Di", "Ed", "Flo"])
@@ -87,6 +95,13 @@ pub fn Party.forger(self) -> Int {
 
 pub fn Party.move(self, seat: Int, move: Move) {
   @people[seat].send(Server.games.make_move(@code, 1, @sight(seat).step, move))
+}
+
+// They give this account of the letter that they had at that post, and true ones of the others.
+pub fn Party.tell_with(self, seat: Int, post: Post, account: Account) {
+  var story = @sight(seat).true_story()
+  story.accounts[Int(post)] = account
+  @move(seat, :tell(story))
 }
 
 // Those who haven't moved seal the Rose Gate with 1 to 5 drams in the order of their seats, pass
