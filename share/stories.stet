@@ -66,6 +66,20 @@ pub proof fn no_lies_set_the_truthful_at_odds(letter: Letter, trail: Trail, a: P
   claim every dispute in disputes(trail) { dispute.earlier != a or dispute.later != b }
 }
 
+// Whether there's any letter, whatever the others did to it, of which these two accounts are honest
+// and true.
+spec fn could_both_be_true(trail: Trail, a: Post, b: Post) -> Bool {
+  any letter: Letter {
+    is_honest_and_truthful(letter, trail, a) and is_honest_and_truthful(letter, trail, b)
+  }
+}
+
+pub proof fn every_clash_is_marked_once(trail: Trail, a: Post, b: Post) {
+  require trail[0].gate is not none and trail[3].gate is not none
+  claim disputes(trail).count(it => it.earlier == a and it.later == b)
+    == if Int(a) < Int(b) and not could_both_be_true(trail, a, b) { 1 } else { 0 }
+}
+
 // Everyone but the forger is honest, and gives a true account. The forger says anything at all.
 spec fn only_forger_lies(letter: Letter, trail: Trail, forger: Post?) -> Bool {
   trail[0].gate is not none and trail[3].gate is not none and every post: Post {
