@@ -42,7 +42,8 @@ None.
 - Nobody is told whether someone else opened a letter, before the verdict. So an opening doesn't
   restart its courier's quiet time, though it's something that they do in the game.
 - After each round everyone tells a story, true or not. No story is shown until all are told.
-- Two courtiers who are both honest and truthful are never in dispute.
+- Two accounts of a letter are marked as a dispute if, and only if, two honest and truthful
+  courtiers couldn't have given them, whatever anyone between did or says.
 - After the third round's stories, everyone votes once, for someone else. No vote is shown until
   all are cast.
 - Nobody moves for another courtier, though a stand-in plays for one who is away.
@@ -58,6 +59,12 @@ None.
 ## Other rules
 - A courier can open a letter once. Looking at it again adds no wax.
 - Letters go clockwise in rounds 1 and 3, and the other way in round 2.
+- From leaving one handler to reaching another, a letter's wax can't shrink, and can grow by one
+  dram at most for each courier between. Their gates can differ only if it grew. A pair has one
+  dispute at most per letter, which is about the wax if that's wrong, and the record says why.
+- The page offers only weights that a letter could have by then. A story that's sent with a heavier
+  one is accepted, and that account is in dispute with the letter's other three.
+- The ring, the counts and the automata go by those marks, and so do games that were saved earlier.
 - Everyone sees at once who has moved, though a quick pass can hint at a letter left sealed.
 - The court accuses whoever has the most votes. A tie accuses nobody.
 - The ring can't be changed during a game. A host can host 20 courts, and a court plays 100 games.
@@ -77,7 +84,9 @@ None.
 - An honest automaton votes in the same way with an accomplice as without. So while "Play with an
   accomplice" is on and an automaton is seated, the hall warns everyone that one easily fools them.
 - An automaton or a stand-in that's the accomplice lies until its seat has lied in two rounds. It
-  makes a letter that the forger didn't carry look forged, and never votes for the forger.
+  makes a letter that the forger didn't handle look forged, so its lie never puts the forger in a
+  dispute, and it never votes for the forger. That's the letter that it sealed or received, or one
+  that it carried if it sits opposite the forger in a ring of six.
 - A name has up to 16 characters, with single spaces between its words. Capitals, and spaces around
   it, don't make it another name. A look-alike, such as "Ann" with a Cyrillic A, is another name,
   and it's left to the host to keep it out.

@@ -19,6 +19,13 @@ pub type Post = sender | first_courier | second_courier | recipient
 
 pub fn Post.is_courier(self) -> Bool { self is :first_courier | :second_courier }
 
+// The most that a letter can weigh when it comes into these hands.
+pub table Post.heaviest(self) -> Int {
+  :sender or :first_courier => max_wax
+  :second_courier           => max_wax + 1
+  :recipient                => max_wax + 2
+}
+
 // A letter as its sender sealed it.
 pub data Original { gate: Gate, wax: Wax }
 

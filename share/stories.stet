@@ -1,5 +1,5 @@
 // What the courtiers say about a round, and where their stories can't both be true.
-import ./letters { Account, Letter, Post }
+import ./letters { Account, Handling, Letter, Original, Post, max_wax }
 import ./ring { RingSize, Round, Seat }
 
 // One courtier's accounts of the four letters that they handled, in the order of their posts.
@@ -27,27 +27,26 @@ pub type Subject = wax | gate
 // Two handlers of a letter whose accounts don't agree. `earlier` had it first.
 pub data Dispute { earlier: Post, later: Post, subject: Subject }
 
-fn wax_adds_up(trail: Trail, post: Post) -> Bool {
-  post is :recipient or trail[Int(post)].weight_after(post) == trail[Int(post) + 1].weight
+// The drams that a letter gained between leaving one handler and reaching a later one, by their
+// own accounts.
+pub fn wax_gained(trail: Trail, earlier: Post, later: Post) -> Int {
+  trail[Int(later)].weight - trail[Int(earlier)].weight_after(earlier)
 }
 
-// A gate that changes is only held against its two readers if the wax shows that nobody opened the
-// letter between them. Otherwise both may be honest.
+pub fn couriers_between(earlier: Post, later: Post) -> Int { Int(later) - Int(earlier) - 1 }
+
+// What anyone between says doesn't count, since they may be lying. Each of them could have added a
+// dram, and one who did could have changed the gate.
 fn subject_between(trail: Trail, earlier: Post, later: Post) -> Subject? {
-  (from, to) = (Int(earlier), Int(later))
-  if to == from + 1 and not wax_adds_up(trail, earlier) { return :wax }
+  if Int(earlier) >= Int(later) { return none }
 
-  stayed_sealed = Post.all.all(post => {
-    Int(post) < from
-      or Int(post) >= to
-      or (wax_adds_up(trail, post) and (post == earlier or trail[Int(post)].gate is none))
-  })
-
-  if from < to and stayed_sealed and (try trail[from].gate) != (try trail[to].gate) {
-    :gate
-  } else {
-    none
+  (first, second) = (trail[Int(earlier)], trail[Int(later)])
+  gained = wax_gained(trail, earlier, later)
+  if first.weight > earlier.heaviest() or not (0 <= gained <= couriers_between(earlier, later)) {
+    return :wax
   }
+
+  if gained == 0 and (try first.gate) != (try second.gate) { :gate } else { none }
 }
 
 pub fn disputes(trail: Trail) -> List<Dispute> {
@@ -78,6 +77,43 @@ pub proof fn every_clash_is_marked_once(trail: Trail, a: Post, b: Post) {
   require trail[0].gate is not none and trail[3].gate is not none
   claim disputes(trail).count(it => it.earlier == a and it.later == b)
     == if Int(a) < Int(b) and not could_both_be_true(trail, a, b) { 1 } else { 0 }
+
+  if Int(a) < Int(b) and subject_between(trail, a, b) is none {
+    spec letter = likely_letter(trail, a, b)
+    prove is_honest_and_truthful(letter, trail, a) and is_honest_and_truthful(letter, trail, b)
+  }
+
+  prove (subject_between(trail, a, b) is not none)
+    == (Int(a) < Int(b) and not could_both_be_true(trail, a, b))
+  prove disputes(trail).count(it => it.earlier == a and it.later == b)
+    == if subject_between(trail, a, b) is none { 0 } else { 1 }
+}
+
+// For that proof, a letter that fits two accounts which aren't in dispute. Any wax that it gains
+// between them comes from forging it to what the second one read.
+spec fn likely_letter(trail: Trail, a: Post, b: Post) -> Letter {
+  gate = trail[Int(a)].gate else trail[Int(b)].gate else :rose
+  Letter {
+    original: Original { gate, wax: min(trail[Int(a)].weight, max_wax) },
+    first: likely_handling(trail, a, b, :first_courier),
+    second: likely_handling(trail, a, b, :second_courier),
+  }
+}
+
+spec fn likely_handling(trail: Trail, a: Post, b: Post, post: Post) -> Handling {
+  if post == a or post == b {
+    return if trail[Int(post)].gate is none { :unopened } else { :opened }
+  }
+
+  if Int(post) < Int(a) {
+    return if trail[Int(a)].weight > max_wax { :opened } else { :unopened }
+  }
+
+  if Int(post) - Int(a) > wax_gained(trail, a, b) {
+    :unopened
+  } else {
+    :forged(trail[Int(b)].gate else :rose)
+  }
 }
 
 // Everyone but the forger is honest, and gives a true account. The forger says anything at all.

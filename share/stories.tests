@@ -20,8 +20,17 @@ test "a courier whom the wax clears is left out of a dispute about the gate" {
 test "a letter can have several disputes, and can seem to lose wax" {
   expect disputes([read(4, :rose), read(4, :crown), sealed(5), read(3, :crown)]) == [
     Dispute { earlier: :sender, later: :first_courier, subject: :gate },
+    Dispute { earlier: :sender, later: :recipient, subject: :wax },
+    Dispute { earlier: :first_courier, later: :recipient, subject: :wax },
     Dispute { earlier: :second_courier, later: :recipient, subject: :wax },
   ]
+}
+
+test "a pair whose wax and gates are both wrong has one dispute, about the wax" {
+  weight: Weight = each(2, 6)
+  expect disputes([read(3, :rose), sealed(3), sealed(3), read(weight, :crown)])
+      .filter(it => it.earlier is :sender)
+    == [Dispute { earlier: :sender, later: :recipient, subject: :wax }]
 }
 
 test "a letter's trail takes one account from each of its handlers' stories" {

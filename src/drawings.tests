@@ -39,9 +39,11 @@ test "a dispute is a thread between its two seats, and says which way the wax is
     party.play_until(4)
 
     tab = party.game_tab(3)
-    expect tab.texts(css(".dispute"))
-      == ["Too little wax: it left Bo at 4 drams, but reached Cy at 2."]
-    expect numbers_in(tab, ".thread", "d") == [50, 13, 50, 50, 87, 50]
+    expect tab.texts(css(".dispute")) == ["Di", "Ann", "Bo"].map(
+      name => "Too little wax: it left {name} at 4 drams, but reached Cy at 2."
+    )
+    threads = [3, 2, 1].map(n => numbers_in(tab, ".thread:nth-last-child({n})", "d"))
+    expect threads == [[87, 50, 50, 50, 50, 87], [13, 50, 50, 50, 87, 50], [50, 13, 50, 50, 87, 50]]
     drops = [1, 2, 3, 4].map(
       n => tab.count(css(".trail:first-child .stops > li:nth-child({n}) .drops i"))
     )

@@ -1,7 +1,7 @@
 // How an automaton plays. It's given only its own seat's Sight, so it knows no more than a person
 // in that seat would.
 import ../share/letters { Account, Gate, Original, Post, Wax, Weight, max_wax }
-import ../share/ring { Seat, round_count }
+import ../share/ring { Seat, all_rounds, is_clockwise, round_count }
 import ../share/sight { Note, Sight }
 import ../share/steps { Move }
 import ../share/stories { Story }
@@ -97,42 +97,52 @@ fn should_lie(sight: Sight) -> Bool {
   needed >= round_count - sight.round() or (needed > 0 and coin_toss())
 }
 
-// It makes the letter that it sealed, or the one that it received, look forged by one of its
-// couriers. The forger can't have carried both, in a ring of six or more.
+// It makes a letter look forged by one of its couriers.
 fn decoy_story(sight: Sight, forger: Seat) -> Story {
-  (ahead, behind) = (post_of(sight, forger, :sender), post_of(sight, forger, :recipient))
-  blames_earlier =
-    ahead?.is_courier() == true or (behind?.is_courier() != true and should_blame_earlier(sight))
-  (post, extra_wax, forgers_post) = if blames_earlier {
-    (Post.recipient, 1, behind)
-  } else {
-    (Post.sender, -1, ahead)
-  }
-
+  post = decoy_post(sight, forger)
   var accounts = sight.true_story().accounts
   edit account = accounts[Int(post)]
   account.gate = one_of(Gate.all.filter(other => account.gate != other))
 
-  // A lie about the gate alone is disputed by the nearest reader, who mustn't be the forger. One
-  // about the wax too is always disputed by the neighbor.
-  if forgers_post is not none or coin_toss() {
-    account.weight = Weight.of(account.weight + extra_wax) else Weight(account.weight - extra_wax)
+  // A courier may not have read the real gate, so only a lie about the wax is sure to be disputed.
+  if post.is_courier() or coin_toss() {
+    extra_wax = if post is :sender { -1 } else { 1 }
+    is_possible = 1 <= account.weight + extra_wax <= post.heaviest()
+    account.weight = Weight(account.weight + (if is_possible { extra_wax } else { -extra_wax }))
   }
 
   Story { accounts }
 }
 
-// Where `seat` stands on the way of the letter that this courtier has at `my_post`, if anywhere.
-fn post_of(sight: Sight, seat: Seat, my_post: Post) -> Post? {
-  sender = sight.sender_to_me(sight.round(), my_post)
-  copy Post.all.first_where(post => sight.handler(sight.round(), sender, post) == seat)
+// A lie can clash with any of a letter's handlers, so the forger mustn't be one. In a ring of six,
+// a forger who sits opposite handles both the letter that it seals and the one that it receives.
+fn decoy_post(sight: Sight, forger: Seat) -> Post {
+  match (shares_letter(sight, forger, :sender), shares_letter(sight, forger, :recipient)) {
+    (true, true) => :second_courier
+    (true, false) => :recipient
+    (false, true) => :sender
+    (false, false) => if should_blame_earlier(sight) { :recipient } else { :sender }
+  }
 }
 
-// Quarrels with two neighbors would give a forger away, so it keeps to the side that it began with.
+// Whether `seat` handles the letter that this courtier has at `my_post`.
+fn shares_letter(sight: Sight, seat: Seat, my_post: Post) -> Bool {
+  sender = sight.sender_to_me(sight.round(), my_post)
+  Post.all.any(post => sight.handler(sight.round(), sender, post) == seat)
+}
+
+// Quarrels on both sides would give a forger away, so it keeps to the side that it began with.
 fn should_blame_earlier(sight: Sight) -> Bool {
-  me = sight.my_seat
-  (a, b) = sight.clashes().first_where(((a, b)) => a == me or b == me) else return coin_toss()
-  (if a == me { b } else { a }) == sight.sender_to_me(sight.round(), :first_courier)
+  for round in all_rounds[..sight.stories.size] {
+    for post in Post.all {
+      disputes = stories.disputes(sight.trail(round, sight.sender_to_me(round, post)))
+      dispute = disputes.first_where(it => it.earlier == post or it.later == post) else continue
+      is_same_way = is_clockwise(round) == is_clockwise(sight.round())
+      return (dispute.later == post) == is_same_way
+    }
+  }
+
+  coin_toss()
 }
 
 // It says that the extra dram, or the new gate, was there before it had the letter or came after.

@@ -1,6 +1,6 @@
 import test_tabs { css }
 import server/scenarios { wait }
-import ../share/ring { RingSize, Round, all_rounds }
+import ../share/ring { RingSize, Round }
 import ./account { joined }
 import ./court { Courtier }
 import ./game { epoch }
@@ -36,6 +36,13 @@ test "automata finish a game, with two forgeries, and only the forger lies" (
   }
 }
 
+test "a forger's quarrels are all with those on one side of it" {
+  for _ in 0..200 {
+    clashes = automata_game(7, 3).sight(0).clashes()
+    expect clashes.all(((a, b)) => max(a, b) == 3) or clashes.all(((a, b)) => min(a, b) == 3)
+  }
+}
+
 test "either side can win" {
   var forger_wins = 0
   for _ in 0..100 {
@@ -43,7 +50,7 @@ test "either side can win" {
     if ending.outcome().does_forger_win { forger_wins += 1 }
   }
 
-  expect 15 <= forger_wins <= 60  // Over 1,000 games, the forger won 37%.
+  expect 15 <= forger_wins <= 60  // Over 500 games, the forger won 26%.
 }
 
 // The letters that this seat lied about, by round and sender, as the verdict shows them.
@@ -74,10 +81,15 @@ test "an accomplice lies in two rounds, always at someone's cost but never the f
       expect rounds_lied_in(sight, accomplice).size == 2
       for (round, sender) in lies_of(sight, accomplice) {
         trail = sight.trail(round, sender)
-        [dispute] = stories.disputes(trail) else panic("a lie should make one dispute")
-        sides = [dispute.earlier, dispute.later].map(post => sight.handler(round, sender, post))
-        expect sides.has(accomplice) and not sides.has(forger)
-        expect trail[0].gate != trail[3].gate and trail[0].weight <= max_wax
+        expect not stories.disputes(trail).is_empty()
+        for dispute in stories.disputes(trail) {
+          sides = [dispute.earlier, dispute.later].map(post => sight.handler(round, sender, post))
+          expect sides.has(accomplice) and not sides.has(forger)
+        }
+
+        // Opposite the forger in a ring of six, it has to lie about a letter that it carried.
+        expect (trail[0].gate == trail[3].gate) == (size == 6 and distance == 3)
+        expect Post.all.all(post => trail[Int(post)].weight <= post.heaviest())
       }
 
       expect sight.seats()

@@ -124,19 +124,38 @@ view Truth(letter: Letter, post: Post, told: Account) {
 }
 
 fn describe(dispute: Dispute, trail: Trail, names: [Text], has_accomplice: Bool) -> Text {
-  (earlier, later) = (trail[Int(dispute.earlier)], trail[Int(dispute.later)])
-  (first_name, second_name) = (names[Int(dispute.earlier)], names[Int(dispute.later)])
-  match dispute.subject {
+  Dispute { earlier, later, subject } = dispute
+  (first, second) = (trail[Int(earlier)], trail[Int(later)])
+  (first_name, second_name) = (names[Int(earlier)], names[Int(later)])
+  gained = stories.wax_gained(trail, earlier, later)
+  couriers = stories.couriers_between(earlier, later)
+  match subject {
+    :wax if 0 <= gained <= couriers => "Too much wax: {first_name} and {second_name} can't both be right, since no letter weighs {drams(first.weight)} so early on its way."
     :wax => {
-      passed = earlier.weight_after(dispute.earlier)
-      headline = if later.weight > passed { "Too much wax" } else { "Too little wax" }
-      "{headline}: it left {first_name} at {drams(passed)}, but reached {second_name} at {later.weight}."
+      headline = if gained > 0 { "Too much wax" } else { "Too little wax" }
+      limit = if gained > 0 { beyond_limit(couriers) } else { "" }
+      "{headline}: it left {first_name} at {drams(first.weight_after(earlier))}, but reached {second_name} at {second.weight}.{limit}"
     }
-
-    // Between them, two liars can hide an opening's dram.
-    :gate if has_accomplice => "{first_name} and {second_name} name different gates, and nobody admits opening it in between."
-    :gate => "{first_name} and {second_name} name different gates, and nobody opened it in between."
+    :gate => {
+      between = trail[Int(earlier) + 1..Int(later)]
+      is_said_sealed = between.all(it => it == Account { weight: second.weight, gate: none })
+      "{first_name} and {second_name} name different gates, {why_no_forgery(is_said_sealed, has_accomplice)} in between."
+    }
   }
+}
+
+table beyond_limit(couriers: Int) -> Str {
+  0    => ""
+  1    => " One courier can't add that much."
+  else => " Two couriers can't add that much."
+}
+
+// `is_said_sealed` is whether all the stories between agree that it stayed sealed, at that weight.
+// Even then, two liars can hide an opening's dram.
+table why_no_forgery(is_said_sealed: Bool, has_accomplice: Bool) -> Str {
+  true  | false => "and nobody opened it"
+  true  | true  => "and nobody admits opening it"
+  false | _     => "but by their own weights it gained no wax"
 }
 
 view Notes(sight: Sight, round: Round) {

@@ -1,6 +1,6 @@
 // A letter is delivered, and its recipient tells the court about the whole round.
 import icons { Icon }
-import ../../share/letters { Account, Gate, Post, Weight, max_wax }
+import ../../share/letters { Account, Gate, Post }
 import ../../share/sight { Sight }
 import ../../share/steps { Move }
 import ../../share/stories { Story }
@@ -50,13 +50,6 @@ pub view StoryDesk(sight: Sight, on.move: Move) {
   </footer>
 }
 
-// Only weights that a letter could have by then are offered.
-table heaviest_at(post: Post) -> Int {
-  :sender or :first_courier => max_wax
-  :second_courier           => max_wax + 1
-  :recipient                => max_wax + 2
-}
-
 table how_known(post: Post) -> Str {
   :sender                           => "I wrote"
   :first_courier or :second_courier => "I opened"
@@ -76,7 +69,7 @@ view AccountFields(sight: Sight, post: Post, edit account: Account, truth: Accou
       }
     </span>
     <select aria-label="{@letter}: weight" value={edit @account.weight}>
-      for weight in 1..=heaviest_at(post) key weight {
+      for weight in 1..=post.heaviest() key weight {
         <option value={weight}>{drams(weight)}</option>
       }
     </select>
