@@ -1,9 +1,15 @@
 // Scenes about what a friend who sits beside a player can see on their screen.
 import test_tabs { BrowserTab, css }
-import server/scenarios { wait }
-import ../share/letters { Original }
+import server/scenarios { TestClient, wait }
+import ../share/letters { Gate, Original }
+import ../share/sight { Sight }
+import ../share/steps { Move, final_step }
+import ./games
+import ./seating
 import ./main { play }
-import ./parties { FixedLots, Lots, Party, begun_with_forger }
+import ./parties {
+  FixedLots, Lots, Party, begun_with_forger, new_court_of, party_of_six, plain_move,
+}
 
 with scenarios, test_tabs
 
@@ -77,6 +83,63 @@ test "the forger can ask what he forged without losing a lie, and has to ask aga
       cy.click("Your secret reminder")
       expect cy.has_text(css(".desk"), "You forged Di's letter to the River Gate.")
         and not cy.has_text(css(".desk"), "You forged Ann's")
+    })
+  }
+}
+
+// What Cy's screen shows before and after each of his moves, in a game of six. He opens every
+// letter, and forges it if he may, but everyone swears to the Rose Gate, so all that's public is
+// the same whatever the roles are. He opens his notes before he moves, and all that he can after.
+fn screens_of_cy(people: List<TestClient>, forger: Int, accomplice: Int) -> List<List<Text>> {
+  party = new_court_of(people)
+  people[0].send(Server.seating.play_with_accomplice(party.code, true))
+  Lots.fix(choices: 6, drawn: forger)
+  Lots.fix(choices: 5, drawn: if accomplice < forger { accomplice } else { accomplice - 1 })
+  _ = people[0].send(Server.games.begin(party.code))
+
+  cy = party.game_tab(2)
+  var screens = List<List<Text>>()
+  for _ in 0..final_step {
+    wait(1s)
+    screens.push(shown_in(cy))
+    cy.click("Your own notes")
+    if party.sight(2).phase().post().is_courier() {
+      party.move(2, :open)
+      party.move(2, :pass(if forger == 2 { :crown } else { none }))
+    } else {
+      party.move(2, rosy_move(party.sight(2)))
+    }
+
+    wait(1s)
+    screens.push(shown_in(cy))
+    for control in cy.texts(css("summary")) { cy.click(control) }
+    expect cy.is_visible("You are the forger.") == (forger == 2)
+      and cy.is_visible("You are the accomplice.") == (accomplice == 2)
+    for seat in [0, 1, 3, 4, 5] { party.move(seat, rosy_move(party.sight(seat))) }
+  }
+
+  cy.close()
+  screens
+}
+
+fn rosy_move(sight: Sight) -> Move {
+  var move = plain_move(sight)
+  if edit move is :tell(story) {
+    for edit account in story.accounts { account.gate = account.gate.map(_ => Gate.rose) }
+  }
+
+  move
+}
+
+test "no step shows a role or a forgery unasked, whatever was asked for earlier" {
+  set_time_limit(5m)
+  with Lots, Random = FixedLots {} {
+    play(() => {
+      people = party_of_six().people
+      honest = screens_of_cy(people, forger: 0, accomplice: 4)
+      for (forger, accomplice) in [(2, 4), (0, 2)] {
+        for at, screen in screens_of_cy(people, forger, accomplice) { expect screen == honest[at] }
+      }
     })
   }
 }

@@ -12,8 +12,9 @@ import ./seating { Hall }
 // A court, and a client for each of its courtiers, in the order of their seats. The first is host.
 pub data Party { code: Text, people: List<TestClient> }
 
-pub fn party_of(names: [Str]) -> Party {
-  people = names.map(name => joined(name))
+pub fn party_of(names: [Str]) -> Party { new_court_of(names.map(name => joined(name))) }
+
+pub fn new_court_of(people: List<TestClient>) -> Party {
   code = people[0].send(Server.courts.open("Friday"))
   for guest in people[1..] { seat_guest(people[0], code, guest) }
   Party { code, people }
