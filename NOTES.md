@@ -25,6 +25,8 @@ None.
 - Before the verdict, the accomplice is the only other player who is told who the forger is, and is
   told no other secret. Nobody else is told who the accomplice is, not even the forger or the host.
   Secrets end at the verdict, and the players then see everything.
+- Before the verdict, no screen shows a player's role or forgery unless they ask for it, or have
+  opened the letter that they hold.
 - No refusal gives away the forger, the accomplice, or any other secret.
 - The forger wins only by getting two forged letters delivered, and not being accused. A letter
   counts as forged by what really arrived, whatever was said of it.
@@ -73,6 +75,9 @@ None.
   says why fewer than 6 can't begin. Courts and games that were saved without it have no accomplice.
 - A game's screen tells every player whether it has an accomplice. The accomplice's summons and
   secret role name the forger, and like any role they show only when asked for.
+- Everyone who is telling a story has "Your secret reminder", which says what they forged in that
+  round, if anything. It and the secret role start closed in each step. A player's own notes close
+  at each step too, and when they move.
 - In a game with an accomplice, no screen says what's only true without one. A dispute may be the
   accomplice's doing, and their lie may leave a forged letter with none.
 - The verdict and the hall's past games name the accomplice too, and the verdict says so if the

@@ -3,7 +3,7 @@
 .story li { display: grid; grid-template-columns: minmax(0, 1fr) 7.5rem 13.5rem 2.9rem; align-items: center; gap: .5rem; margin: 0; padding: .35rem .5rem; border-radius: var(--radius) }
 .story select { width: 100% }
 .story .badge:empty { visibility: hidden }
-.story .hint { grid-column: 1 / -1; color: var(--primary-text) }
+.reminder p { margin-block: 0 .5rem }
 .untrue { background: color-mix(in srgb, var(--primary) 9%, transparent) }
 
 .record h2, .record h3 { margin: 0 }

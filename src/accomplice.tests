@@ -240,10 +240,8 @@ test "a forgery that the accomplice hides has no dispute, but counts and is show
       expect party.sight(4).note(0, :recipient)?.account == Account { weight: 4, gate: :raven }
 
       tab = party.game_tab(2)
-      expect tab.has_text(
-        css(".story .hint"),
-        "clash with, unless your accomplice lies about it too.",
-      )
+      tab.click("Your secret reminder")
+      expect tab.has_text(css(".reminder"), "clash with, unless your accomplice lies about it too.")
       party.tell_with(4, :recipient, Account { weight: 4, gate: :rose })
       party.play_until(4)
       wait(2s)

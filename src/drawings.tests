@@ -75,7 +75,9 @@ test "the forger is reminded of what they forged, and can go back to the truth" 
     party.play_until(3)
 
     tab = party.game_tab(forger)
-    expect tab.has_text(css(".story li:nth-child(3)"), "You forged this one to the River Gate.")
+    sender = ["Cy", "Di", "Ann", "Bo"][forger]
+    tab.click("Your secret reminder")
+    expect tab.has_text(css(".reminder"), "You forged {sender}'s letter to the River Gate.")
     tab.click("Your own notes")
     expect tab.texts(css(".notes li"))[2].ends_with("You changed the Rose Gate to the River Gate.")
     tab.type("My letter: gate", "raven")

@@ -37,7 +37,9 @@ pub view Record(sight: Sight) {
           }
         </ol>
       }
-      <Notes sight={sight} round={@round}/>
+
+      // They close at each move, or a forgery would appear in notes that were left open.
+      <Notes key={(sight.step, sight.has_moved())} sight={sight} round={@round}/>
     </tabs.Panel>
   </div>
 }

@@ -1,6 +1,7 @@
-// Tells a courtier their role. Friends may be sitting side by side, so it shows only when asked
-// for.
+// Tells a courtier their role, and what they've forged. Friends may be sitting side by side, so each
+// shows only when asked for, by a control that everyone has.
 import icons { Icon }
+import ../../share/letters { Post }
 import ../../share/sight { Sight }
 import ../../share/verdict { forgeries_needed }
 import ./letter_parts { Envelope }
@@ -31,6 +32,22 @@ pub view RoleReminder(sight: Sight) {
     <RoleText sight={sight}/>
     if sight.role is :forger {
       <p class="muted">"Forged so far: {sight.my_forgeries()} of {forgeries_needed}"</p>
+    }
+  </details>
+}
+
+// For someone who is telling their story.
+pub view ForgeryReminder(sight: Sight) {
+  live forgeries = Post.all.filter_map(post => (post, try sight.note(sight.round(), post)?.forged_gate))
+
+  <details class="reminder">
+    <summary><Icon name={icons.eye}/>"Your secret reminder"</summary>
+    if @forgeries.is_empty() { <p>"You forged nothing in this round."</p> }
+    for (post, gate) in @forgeries key post {
+      <p>
+        "You forged {sight.letter_title(sight.round(), post)} to the {gate.title}. No story admits that, but yours decides whose it will clash with"
+        if sight.has_accomplice { ", unless your accomplice lies about it too." } else { "." }
+      </p>
     }
   </details>
 }

@@ -5,6 +5,7 @@ import ../../share/sight { Sight }
 import ../../share/steps { Move }
 import ../../share/stories { Story }
 import ./letter_parts { Paper, Scales, drams }
+import ./secret_role { ForgeryReminder }
 
 pub view StoryDesk(sight: Sight, on.move: Move) {
   live truth = sight.true_story()
@@ -39,6 +40,7 @@ pub view StoryDesk(sight: Sight, on.move: Move) {
       />
     }
   </ul>
+  <ForgeryReminder sight={sight}/>
   <footer>
     if @accounts != @truth.accounts {
       <button class="ghost" on.click={@accounts = @truth.accounts}>"Go back to the truth"</button>
@@ -82,11 +84,5 @@ view AccountFields(sight: Sight, post: Post, edit account: Account, truth: Accou
     <span class="badge danger">
       if @account != truth { "A lie" }
     </span>
-    if sight.note(sight.round(), post)?.forged_gate is some(forged) {
-      <small class="hint">
-        "You forged this one to the {forged.title}. No story admits that, but yours decides whose it will clash with"
-        if sight.has_accomplice { ", unless your accomplice lies about it too." } else { "." }
-      </small>
-    }
   </li>
 }
