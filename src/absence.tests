@@ -263,8 +263,8 @@ test "the bell's toast asks again if an answer is lost, and goes when they move"
 
 // ## The last bell
 
-fn Party.ring(self, seat: Int) {
-  @people[seat].send(Server.games.ring_bell(@code, 1, @sight(seat).step))
+fn Party.ring(self, seat: Int, game: Int = 1) {
+  @people[seat].send(Server.games.ring_bell(@code, game, @sight(seat, game: game).step))
 }
 
 // Returns whether their answer stopped the bell.
@@ -426,6 +426,40 @@ test "the last bell's notice leads from the hall to the move, and goes once that
     party.move(3, :seal(Original { gate: :rose, wax: 1 }))
     wait(2s)
     expect not di.is_visible(last_warning) and not other_tab.is_visible(last_warning)
+  })
+}
+
+// ## An earlier verdict
+
+test "someone who is still reading the last verdict hears the bell, and isn't taken away"
+    with test_tabs {
+  set_time_limit(3m)
+  play(() => {
+    party = begun_party()
+    party.play_until(15)
+    (cy, verdict) = (party.game_tab(2), "/courts/{party.code}/games/1")
+    _ = party.people[0].send(Server.games.begin(party.code))
+    for seat in [0, 1, 3] {
+      party.move(seat, :seal(Original { gate: :rose, wax: 1 }), game: 2)
+    }
+
+    bo = party.game_tab(1)
+    cy.click("How to play")
+    party.ring(0, game: 2)
+    wait(20.5s)
+    expect cy.texts(role(:timer)) == ["The bell rings for 40 more seconds."]
+    expect not bo.is_visible("I'm still here") and bo.count(role(:timer)) == 0
+    cy.click("I'm still here")
+    expect party.sight(0, game: 2).bell_ends is none and cy.address() == verdict
+
+    wait(11m - 20.5s)
+    party.ring(0, game: 2)
+    wait(2s)
+    expect cy.is_visible(last_warning) and not bo.is_visible(last_warning)
+    expect cy.address() == verdict
+    cy.click("Go to my move")
+    expect cy.address() == "/courts/{party.code}/games/2"
+      and cy.is_visible("A summons has come for you")
   })
 }
 

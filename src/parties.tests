@@ -81,7 +81,7 @@ pub fn begun_with_accomplice(seat: Int = 4) -> Party {
   party
 }
 
-pub fn Party.sight(self, seat: Int) -> Sight { @people[seat].send(Server.games.watch(@code, 1)) }
+pub fn Party.sight(self, seat: Int, game: Int = 1) -> Sight { @people[seat].send(Server.games.watch(@code, game)) }
 
 pub fn Party.game_tab(self, seat: Int) -> BrowserTab {
   @people[seat].open_tab("/courts/{@code}/games/1")
@@ -94,8 +94,8 @@ pub fn Party.forger(self) -> Int {
     else panic("no forger")
 }
 
-pub fn Party.move(self, seat: Int, move: Move) {
-  @people[seat].send(Server.games.make_move(@code, 1, @sight(seat).step, move))
+pub fn Party.move(self, seat: Int, move: Move, game: Int = 1) {
+  @people[seat].send(Server.games.make_move(@code, game, @sight(seat, game: game).step, move))
 }
 
 // They give this account of the letter that they had at that post, and true ones of the others.
@@ -107,11 +107,11 @@ pub fn Party.tell_with(self, seat: Int, post: Post, account: Account) {
 
 // Those who haven't moved seal the Rose Gate with 1 to 5 drams in the order of their seats, pass
 // letters on as they are, tell the truth, and vote for the next seat.
-pub fn Party.play_until(self, step: Step) {
-  for current in @sight(0).step..step {
+pub fn Party.play_until(self, step: Step, game: Int = 1) {
+  for current in @sight(0, game: game).step..step {
     for seat in 0..@people.size {
-      sight = @sight(seat)
-      if sight.step == current and not sight.has_moved() { @move(seat, plain_move(sight)) }
+      sight = @sight(seat, game: game)
+      if sight.step == current and not sight.has_moved() { @move(seat, plain_move(sight), game: game) }
     }
   }
 }
