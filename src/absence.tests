@@ -463,6 +463,44 @@ test "someone who is still reading the last verdict hears the bell, and isn't ta
   })
 }
 
+test "on every screen of a court, just those who are late get each bell's notice" with test_tabs {
+  set_time_limit(5m)
+  (is_last, is_open_first) = (each(false, true), each(false, true))
+  play(() => {
+    // In game 3, Ann and Bo have moved, Cy is away, and Di is late.
+    party = begun_party()
+    for game in 1..=2 {
+      party.play_until(15, game: game)
+      _ = party.people[0].send(Server.games.begin(party.code))
+    }
+
+    for seat in 0..2 {
+      party.move(seat, :seal(Original { gate: :rose, wax: 1 }), game: 3)
+    }
+
+    party.people[2].send(Server.games.set_away(party.code, 3, true))
+    if is_last {
+      party.ring(0, game: 3)
+      party.people[3].send(Server.games.answer_bell(party.code, 3))
+      wait(10m)
+    }
+
+    if not is_open_first { party.ring(0, game: 3) }
+    screens = ["", "/games/3", "/games/2", "/games/1"].map(path => {
+      address = "/courts/{party.code}{path}"
+      (address, party.people[1..].map(person => person.open_tab(address)))
+    })
+
+    if is_open_first { party.ring(0, game: 3) }
+    wait(2s)
+    notice = if is_last { last_warning } else { "I'm still here" }
+    for (address, tabs) in screens {
+      expect tabs.map(tab => tab.is_visible(notice)) == [false, false, true]
+      expect tabs[2].count(role(:timer)) == 1 and tabs.all(tab => tab.address() == address)
+    }
+  })
+}
+
 // ## The countdown
 
 test "a device whose clock is slow doesn't promise more than the bell's minute" with test_tabs {
