@@ -51,6 +51,7 @@ None.
 - Nobody moves for another courtier, though a stand-in plays for one who is away.
 - No stand-in moves for a person while the game is still waiting for someone who is present.
 - Every bell gives a full minute, and someone who is late can answer any but the last.
+- A late player gets the bell's notice on every screen of that court.
 - Nobody who refuses to move can keep the others in one step for ever.
 - Quiet time only informs. It never rings a bell, brings in a stand-in, or changes which bell is the
   last.
@@ -108,8 +109,9 @@ None.
 - Someone who is away isn't late. "Waiting for" doesn't name them, and they can't move or answer the
   bell until they take their seat back. Doing that neither stops nor lengthens a bell, so someone
   who comes back during one gets only what's left of it, which may be nothing.
-- A late player gets the bell's notice over any dialog, in the hall as on the game's screen.
-  Dismissing it answers any bell but the last.
+- A late player gets the bell's notice over any dialog, and its countdown, in the hall and on any
+  earlier verdict as on the game's screen. Dismissing it answers any bell but the last. Nobody is
+  taken from a verdict unless they ask.
 - On a prompt connection, the bell's countdown is within two seconds of the time that's really left,
   whatever the device's clock says. It shows no number until the server has told it the time.
 - "Waiting for" says how long each late courtier has been quiet, in whole minutes, rounded down, and

@@ -72,8 +72,8 @@ pub view BellWarning(
   </div>
 }
 
-// The same, for a player who has gone to the hall.
-pub view BellInHall(code: Str, number: Int) {
+// The same, for a player who is on another of the court's screens. `number` is the game in play.
+pub view DistantBell(code: Str, number: Int) {
   live sight = Server.games.watch(code, number)
 
   if @sight is some(sight) and sight.is_late() and sight.bell_ends is some(ends) {

@@ -5,7 +5,7 @@ import ../../share/sight { Sight }
 import ../../share/steps { Phase }
 import ../../src/games
 import ../../src/seating
-import ./absence_notices { StepAwayButton }
+import ./absence_notices { DistantBell, StepAwayButton }
 import ./desk { Desk }
 import ./layout { Shell }
 import ./record { Record }
@@ -59,6 +59,9 @@ view GameScreen(code: Text, number: Int) at "/courts/{code}/games/{number}" in S
       </hgroup>
       if @sight.ending is none { <Progress sight={@sight}/> }
     </header>
+    if @sight.ending is not none and @visit.hall?.game_in_play is some(next_game) {
+      <DistantBell code={code} number={next_game}/>
+    }
     <div class="game-board">
       <div class="stack">
         if @sight.ending is some(ending) {

@@ -8,7 +8,7 @@ import ../../share/ring { seats_needed }
 import ../../src/courts
 import ../../src/games
 import ../../src/seating { Hall, Visit }
-import ./absence_notices { BellInHall }
+import ./absence_notices { DistantBell }
 import ./chronicle_section { ChronicleSection }
 import ./layout { Seal, Shell }
 import ./ring_drawing { HallRing }
@@ -68,7 +68,7 @@ view GreatHall(code: Str, name: Str, host_name: Str, hall: Hall) {
         <LeaveButton code={code}/>
       }
     </header>
-    if hall.game_in_play is some(number) { <BellInHall code={code} number={number}/> }
+    if hall.game_in_play is some(number) { <DistantBell code={code} number={number}/> }
     <div class="columns">
       <div class="stack">
         <Invitation code={code}/>
