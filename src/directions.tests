@@ -2,9 +2,12 @@
 import test_tabs { BrowserTab, css }
 import server/scenarios { wait }
 import ../share/letters { Account }
+import ./account { joined }
+import ./courts
 import ./games
 import ./main { play }
-import ./parties { Party, party_of, plain_move }
+import ./parties { FixedLots, Lots, Party, fix_roles, party_of, plain_move, seat_guest }
+import ./seating
 import ./talk
 
 with scenarios, test_tabs
@@ -62,4 +65,77 @@ test "names keep their order in the waiting line, and in the list under the ring
     expect ann.texts(css(".clashes li")) == ["{omar} against {sarah}: 1 dispute"]
     expect left_to_right(ann, ".clashes bdi") == [omar, sarah]
   })
+}
+
+const names = [sara, omar, sarah, "ليلى", "דוד", "يوسف"]
+const court_name = "مجلس"
+const remark = "من المزور؟"
+
+// A browser reorders text along with its neighbors, unless it's in a <bdi>. This opens all that's
+// folded away, and expects whatever people have typed to be in one wherever it shows.
+fn expect_set_apart(tab: BrowserTab) {
+  wait(1s)
+  for control in tab.texts(css("details:not([open]) > summary")) { tab.click(control) }
+  (shown, set_apart) = (tab.texts(css("body"))[0], tab.texts(css("bdi:not(bdi bdi)")).join("|"))
+  expect names.any(name => shown.contains(name))
+  for typed in names[..] + [court_name, remark] {
+    expect (typed, set_apart.count(typed)) == (typed, shown.count(typed))
+  }
+}
+
+test "on every screen, each name and remark is set apart from the words around it" {
+  set_time_limit(5m)
+  with Lots, Random = FixedLots {} {
+    play(() => {
+      people = names.map(name => joined(name))
+      code = people[0].send(Server.courts.open(court_name))
+      party = Party { code, people }
+      for guest in party.people[1..5] { seat_guest(party.people[0], code, guest) }
+      party.people[0].send(Server.talk.say(code, remark))
+      party.people[0].send(Server.seating.play_with_accomplice(code, true))
+
+      (host, guest) = (party.hall_tab(0), party.hall_tab(5))
+      expect_set_apart(guest)
+      guest.click("Knock at the door")
+      for tab in [guest, host] { expect_set_apart(tab) }
+      host.click("Seat {names[5]}")
+      expect_set_apart(guest)
+      guest.close()
+      host.close()
+
+      fix_roles(accomplice: 4)
+      _ = party.people[0].send(Server.games.begin(code))
+      (forger, accomplice) = (party.game_tab(2), party.game_tab(4))
+      for button in ["Break the seal", "Burn it, and begin"] {
+        accomplice.click(button)
+        expect_set_apart(accomplice)
+      }
+
+      party.play_until(1)
+      expect_set_apart(forger)
+      party.move(2, :open)
+      expect_set_apart(forger)
+      party.move(2, :pass(:crown))
+      expect_set_apart(forger)
+      party.play_until(3)
+      expect_set_apart(forger)
+
+      // With the forgery, these make every kind of dispute.
+      party.tell_with(4, :sender, Account { weight: 6, gate: :rose })
+      party.tell_with(1, :recipient, Account { weight: 6, gate: :rose })
+      party.play_until(4)
+      expect_set_apart(forger)
+
+      party.play_until(14)
+      wait(1s)
+      accomplice.click("Suspect {sara}")
+      expect_set_apart(accomplice)
+      for seat, suspect in [4, 4, 4, 2, 3, 2] { party.move(seat, :vote(suspect)) }
+      expect_set_apart(accomplice)
+      for address in ["/courts/{code}", "/", "/account"] {
+        accomplice.visit(address)
+        expect_set_apart(accomplice)
+      }
+    })
+  }
 }
