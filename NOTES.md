@@ -96,6 +96,10 @@ None.
 - A name has up to 16 characters, with single spaces between its words. Capitals, and spaces around
   it, don't make it another name. A look-alike, such as "Ann" with a Cyrillic A, is another name,
   and it's left to the host to keep it out.
+- On every screen, a player's name, a court's name or a remark keeps its place in its line, and reads
+  in its own direction. A player's name goes by its first letter. A remark or a court's name runs
+  from right to left if most of its words do, leaving out the courtiers' names unless it has no other
+  words. Those names keep their places in it too. A tab's title and a field are left to the browser.
 - A courtier who has moved can ring the bell. If nobody who is late answers it within a minute, the
   court can go on without them. A stand-in then plays as an automaton does, until they come back.
   Anyone but the last person playing can also step away.

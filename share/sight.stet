@@ -48,6 +48,7 @@ pub fn Sight.has_moved(self) -> Bool { @faces[@my_seat].has_moved }
 pub fn Sight.is_late(self) -> Bool { @ending is none and @faces[@my_seat].is_late() }
 pub fn Sight.is_away(self) -> Bool { @faces[@my_seat].has_stand_in }
 pub fn Sight.seats(self) -> List<Seat> { List.filled_by(@faces.size, seat => Seat(seat)) }
+pub fn Sight.names(self) -> List<Text> { @faces.map(face => face.name) }
 pub fn Sight.name_of(self, seat: Seat) -> Text { @faces[seat].name }
 
 // Whose letter this courtier has at that post.

@@ -3,6 +3,7 @@
 .story li { display: grid; grid-template-columns: minmax(0, 1fr) 7.5rem 13.5rem 2.9rem; align-items: center; gap: .5rem; margin: 0; padding: .35rem .5rem; border-radius: var(--radius) }
 .story select { width: 100% }
 .story .badge:empty { visibility: hidden }
+.reminder { border-bottom: 0 }
 .reminder p { margin-block: 0 .5rem }
 .untrue { background: color-mix(in srgb, var(--primary) 9%, transparent) }
 
@@ -25,6 +26,8 @@
 .suspects { grid-template-columns: repeat(auto-fill, minmax(min(100%, 11rem), 1fr)) }
 .suspects label { justify-content: start; gap: .6rem; padding: .6rem }
 .suspects strong { overflow: hidden; text-overflow: ellipsis; white-space: nowrap }
+/* A long name loses its end, whichever side that's on. */
+:is(.stops, .suspects) strong > bdi { display: block; width: fit-content; max-width: 100%; overflow: inherit; text-overflow: inherit }
 .verdict { display: grid; justify-items: center; gap: .6rem; text-align: center }
 .verdict > * { margin: 0 }
 .verdict .seal { font-size: 2.75rem; animation: stamp .5s ease-in }

@@ -70,6 +70,8 @@ h3 { font-size: 1.15rem }
 .role h3 { margin-block: 0 .25rem }
 .role p { margin-block: 0 .75rem }
 #game-heading { scroll-margin-top: 5rem }
+/* A court's name can hold characters that end its <bdi> early, but none gets out of a box. */
+#game-heading a { display: inline-block }
 
 @media (width < 60rem) { .game-board { grid-template-columns: minmax(0, 1fr) } }
 

@@ -51,6 +51,40 @@ test "a remark follows its speaker's name, and a name that begins it comes befor
   })
 }
 
+test "the names in a remark run the way that its other words do" {
+  (words, order) = each(
+    ("{sara}, {omar} and Ann lie", [sara, omar, "Ann"]),
+    ("Ann, {sara} ثم {omar}", [omar, sara, "Ann"]),
+  )
+
+  play(() => {
+    party = begun_with_sara()
+    party.people[3].send(Server.talk.say(party.code, words))
+    for tab in [party.game_tab(0), party.hall_tab(0)] {
+      expect left_to_right(tab, ".remark > bdi > bdi") == order.map(name => Text(name))
+      expect is_leftmost(tab, ".remark strong", ".remark")
+    }
+  })
+}
+
+test "a court that's named after its host reads as English, and no court's name moves its heading" {
+  play(() => {
+    host = joined(sara)
+    tab = host.open_tab("/")
+    tab.click("Open the court")
+    expect tab.texts(css("h1")) == ["{sara}'s court"] and is_leftmost(tab, "h1 bdi bdi", "h1")
+
+    // These two characters end an isolated stretch, and reverse all that follows.
+    code = host.send(Server.courts.open("A\u{2069}\u{202e}B"))
+    for _ in 0..3 { host.send(Server.seating.add_automaton(code)) }
+    _ = host.send(Server.games.begin(code))
+    tab.visit("/courts/{code}/games/1")
+    (name, badge) =
+      (tab.bounding_box(css("#game-heading a")), tab.bounding_box(css("#game-heading .badge")))
+    expect name.width < 40.0 and badge.x > name.x + name.width + 40.0  // "Game 1" is between them.
+  })
+}
+
 test "names keep their order in the waiting line, and in the list under the ring" {
   play(() => {
     party = begun_with_sara()
@@ -75,7 +109,7 @@ const remark = "من المزور؟"
 // folded away, and expects whatever people have typed to be in one wherever it shows.
 fn expect_set_apart(tab: BrowserTab) {
   wait(1s)
-  for control in tab.texts(css("details:not([open]) > summary")) { tab.click(control) }
+  for control in tab.texts(css("details:not([open]) > summary")) { tab.press_in(control, "enter") }
   (shown, set_apart) = (tab.texts(css("body"))[0], tab.texts(css("bdi:not(bdi bdi)")).join("|"))
   expect names.any(name => shown.contains(name))
   for typed in names[..] + [court_name, remark] {

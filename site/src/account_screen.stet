@@ -9,7 +9,7 @@ view AccountScreen() at "/account" in Shell {
   <title>"Your account"</title>
   <main class="flow narrow">
     <header>
-      <h1>{@name}</h1>
+      <h1><bdi>{@name}</bdi></h1>
       <button on.click={Server.sign_out("/")}>"Sign out"</button>
     </header>
     <form

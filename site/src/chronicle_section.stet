@@ -21,7 +21,11 @@ pub view ChronicleSection(code: Str, chronicle: Chronicle) {
   <div class="columns">
     <div class="card stack standings">
       <h2>"Standings"</h2>
-      <data_table.Table table={@table} label="Standings"/>
+      <data_table.Table table={@table} label="Standings">
+        view cell(standing, field) {
+          if field == "name" { <bdi>{standing.name}</bdi> } else { {@table.cell_text(standing, field)} }
+        }
+      </data_table.Table>
     </div>
     <div class="card stack">
       <h2>"Past games"</h2>
@@ -29,10 +33,10 @@ pub view ChronicleSection(code: Str, chronicle: Chronicle) {
         for game in chronicle.games {
           <li>
             <div>
-              <strong>"{game.forger} {fate(game.outcome)}"</strong>
+              <strong><bdi>{game.forger}</bdi> " {fate(game.outcome)}"</strong>
               <small>
                 "Game {game.number}"
-                if game.accomplice is some(name) { " · {name} was the accomplice" }
+                if game.accomplice is some(name) { " · " <bdi>{name}</bdi> " was the accomplice" }
               </small>
             </div>
             if game.did_i_play {

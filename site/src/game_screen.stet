@@ -12,6 +12,7 @@ import ./record { Record }
 import ./ring_drawing { GameRing }
 import ./secret_role { RoleReminder }
 import ./talk_panel { TalkPanel }
+import ./typed_text { Phrase }
 import ./verdict_desks { Verdict }
 
 view GameScreen(code: Text, number: Int) at "/courts/{code}/games/{number}" in Shell {
@@ -43,7 +44,7 @@ view GameScreen(code: Text, number: Int) at "/courts/{code}/games/{number}" in S
     <header id="game-heading">
       <hgroup>
         <p>
-          <a href="/courts/{code}">{@visit.name}</a>
+          <a href="/courts/{code}"><Phrase text={@visit.name} names={[copy @visit.host_name]}/></a>
           " · Game {number} "
           <span class="badge" class.primary={@sight.has_accomplice}>
             if @sight.has_accomplice { "With an accomplice" } else { "No accomplice" }
@@ -81,7 +82,7 @@ view GameScreen(code: Text, number: Int) at "/courts/{code}/games/{number}" in S
             <StepAwayButton code={code} number={number}/>
           }
         </div>
-        <TalkPanel code={code}/>
+        <TalkPanel code={code} names={@sight.names()}/>
       </aside>
     </div>
   </main>

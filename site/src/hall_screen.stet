@@ -14,6 +14,7 @@ import ./layout { Seal, Shell }
 import ./ring_drawing { HallRing }
 import ./seating_lists { DoorList, SeatList }
 import ./talk_panel { TalkPanel }
+import ./typed_text { Phrase }
 import ../../src/chronicle
 
 view CourtScreen(code: Text) at "/courts/{code}" in Shell {
@@ -41,12 +42,12 @@ view CourtScreen(code: Text) at "/courts/{code}" in Shell {
 view Door(code: Str, visit: Visit) {
   <main class="notice">
     <Seal/>
-    <h1>{visit.name}</h1>
+    <h1><Phrase text={visit.name} names={[copy visit.host_name]}/></h1>
     if visit.has_knocked {
-      <p role="status">"You've knocked. {visit.host_name} will seat you."</p>
+      <p role="status">"You've knocked. " <bdi>{visit.host_name}</bdi> " will seat you."</p>
       <button on.click={await Server.seating.leave(code)}>"Stop waiting"</button>
     } else {
-      <p>"{visit.host_name} is hosting. Knock, and they can give you a seat in the ring."</p>
+      <p><bdi>{visit.host_name}</bdi> " is hosting. Knock, and they can give you a seat in the ring."</p>
       <button class="primary" on.click={await Server.seating.knock(code)}>
         "Knock at the door"
       </button>
@@ -57,11 +58,12 @@ view Door(code: Str, visit: Visit) {
 view GreatHall(code: Str, name: Str, host_name: Str, hall: Hall) {
   live my_seat = hall.seats.find_where(courtier => courtier.id == hall.my_id)
     else panic("only someone who is seated is given the hall")
+  live names = hall.seats.map(courtier => courtier.name)
   live chronicle = Server.chronicle.read(code)
 
   <main class="flow">
     <header>
-      <h1>{name}</h1>
+      <h1><Phrase text={name} names={[Text(host_name)]}/></h1>
       if hall.is_host {
         <CloseButton code={code}/>
       } else if hall.game_in_play is none {
@@ -77,11 +79,11 @@ view GreatHall(code: Str, name: Str, host_name: Str, hall: Hall) {
       </div>
       <div class="stack">
         <div class="card stack">
-          <HallRing names={hall.seats.map(courtier => courtier.name)} my_seat={@my_seat}/>
+          <HallRing names={@names} my_seat={@my_seat}/>
           <AccompliceSetting code={code} hall={hall}/>
           <NextGame code={code} hall={hall} host_name={host_name}/>
         </div>
-        <TalkPanel code={code}/>
+        <TalkPanel code={code} names={@names}/>
       </div>
     </div>
     if @chronicle is some(chronicle) and not chronicle.games.is_empty() {
@@ -144,7 +146,7 @@ view NextGame(code: Str, hall: Hall, host_name: Str) {
       } else if @missing > 0 {
         <p class="muted">"A game needs {@missing.with_noun("more courtier", "more courtiers")}."</p>
       } else if not hall.is_host {
-        <p class="muted">"Waiting for {host_name} to begin."</p>
+        <p class="muted">"Waiting for " <bdi>{host_name}</bdi> " to begin."</p>
       }
     }
   </div>

@@ -2,6 +2,7 @@
 import router
 import ../../src/courts { ListedCourt }
 import ./layout { Field, Shell }
+import ./typed_text { Phrase, WithNames }
 import ../../src/account
 import ../../src/seating
 
@@ -18,7 +19,7 @@ view Home() at "/" in Shell {
   }
 
   <main class="flow">
-    <h1>"Welcome, {@name}"</h1>
+    <h1>"Welcome, " <bdi>{@name}</bdi></h1>
     <div class="columns">
       // allow(unchecked-edit): The name is only a suggestion for a new court.
       <form
@@ -58,7 +59,10 @@ view Home() at "/" in Shell {
 
 view CourtRow(court: ListedCourt) {
   <li>
-    <div><strong>{court.name}</strong><small>{court.courtiers.join(", ")}</small></div>
+    <div>
+      <strong><Phrase text={court.name} names={court.courtiers}/></strong>
+      <small><WithNames text={court.courtiers.join(", ")} names={court.courtiers}/></small>
+    </div>
     if court.game_in_play is some(number) {
       <a
         class="button primary"

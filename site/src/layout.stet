@@ -32,7 +32,7 @@ pub view Shell(children: view()) in Layout {
         <HowToPlay/>
         <a class="button ghost" href="/account" aria-label="Your account">
           <Avatar name={@name}/>
-          <span class="wide-only">{@name}</span>
+          <bdi class="wide-only">{@name}</bdi>
         </a>
       </div>
     </header>

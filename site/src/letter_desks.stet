@@ -59,7 +59,7 @@ pub view CourierDesk(sight: Sight, note: Note, on.move: Move) {
   live sender = sight.name_of(sight.sender_to_me(sight.round(), @post))
 
   <hgroup>
-    <h2>"You're carrying {@sender}'s letter"</h2>
+    <h2>"You're carrying " <bdi>{@sender}</bdi> "'s letter"</h2>
     <p>"Nobody can see what you do with it. They can only weigh it afterward."</p>
   </hgroup>
   <Route sight={sight} post={@post}/>
@@ -117,7 +117,7 @@ pub view Route(sight: Sight, post: Post) {
     for stop in Post.all {
       seat = sight.handler(sight.round(), @sender, stop)
       <li aria-current={if stop == post { "step" }}>
-        if stop == post { "You" } else { {sight.name_of(seat)} }
+        if stop == post { "You" } else { <bdi>{sight.name_of(seat)}</bdi> }
       </li>
     }
   </ol>

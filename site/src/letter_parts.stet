@@ -57,7 +57,7 @@ pub view Paper(gate: Gate?, signer: Str, forged_gate: Gate? = none) {
         "…"
       }
     </p>
-    <p class="signature">{signer}</p>
+    <p class="signature"><bdi>{signer}</bdi></p>
   </div>
 }
 

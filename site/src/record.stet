@@ -6,6 +6,7 @@ import ../../share/ring { Round, Seat, all_rounds }
 import ../../share/sight { Note, Sight }
 import ../../share/stories { Dispute, Trail }
 import ./letter_parts { Drops, GateName, drams }
+import ./typed_text { WithNames }
 
 // Its caller starts it over when there are new stories, and at the verdict.
 pub view Record(sight: Sight) {
@@ -77,13 +78,13 @@ view LetterTrail(sight: Sight, round: Round, sender: Seat) {
 
   <li class="trail">
     <h3>
-      "{@names[0]}'s letter "
+      <bdi>{@names[0]}</bdi> "'s letter "
       if @letter?.is_forged() == true { <span class="badge danger">"Forged"</span> }
     </h3>
     <ol class="stops">
       for post in Post.all {
         <li class.in-dispute={@disputes.any(it => it.earlier == post or it.later == post)}>
-          <strong>{@names[Int(post)]}</strong>
+          <strong><bdi>{@names[Int(post)]}</bdi></strong>
           <Told account={@trail[Int(post)]} post={post}/>
           if @letter is some(real) {
             <Truth letter={real} post={post} told={@trail[Int(post)]}/>
@@ -93,7 +94,8 @@ view LetterTrail(sight: Sight, round: Round, sender: Seat) {
     </ol>
     for dispute in @disputes key (dispute.earlier, dispute.later) {
       <p class="dispute">
-        <Icon name={icons.triangle_alert}/>{describe(dispute, @trail, @names, sight.has_accomplice)}
+        <Icon name={icons.triangle_alert}/>
+        <span><WithNames text={describe(dispute, @trail, @names, sight.has_accomplice)} names={@names}/></span>
       </p>
     }
   </li>
@@ -169,7 +171,10 @@ view Notes(sight: Sight, round: Round) {
     <ul>
       for post in Post.all {
         note = sight.note(round, post) else continue
-        <li><strong>{sight.letter_title(round, post)}</strong> " {recollection(note, post)}"</li>
+        <li>
+          <strong><WithNames text={sight.letter_title(round, post)} names={sight.names()}/></strong>
+          " {recollection(note, post)}"
+        </li>
       }
     </ul>
   </details>

@@ -31,7 +31,7 @@ view Ring(names: [Text], my_seat: Int, lines: view(), mark: view(Int), children:
         point = point_at(F64(seat - my_seat), names.size, ring_radius)
         <li style.left="{point.x}%" style.top="{point.y}%" class.mine={seat == my_seat}>
           <Avatar name={name} aria-hidden="true"/>
-          <span class="name">{name}</span>
+          <bdi class="name">{name}</bdi>
           mark(seat)
         </li>
       }
@@ -60,7 +60,7 @@ fn threads(sight: Sight) -> List<Thread> {
 pub view GameRing(sight: Sight) {
   live all_threads = threads(sight)
 
-  <Ring names={sight.faces.map(face => face.name)} my_seat={sight.my_seat}>
+  <Ring names={sight.names()} my_seat={sight.my_seat}>
     view lines() {
       if sight.ending is none {
         <Arrows size={sight.faces.size} is_clockwise={ring.is_clockwise(sight.round())}/>
@@ -96,7 +96,8 @@ pub view GameRing(sight: Sight) {
   <ul class="clashes">
     for thread in @all_threads key (thread.first, thread.second) {
       <li>
-        "{sight.name_of(thread.first)} against {sight.name_of(thread.second)}: {thread.count.with_noun("dispute", "disputes")}"
+        <bdi>{sight.name_of(thread.first)}</bdi> " against " <bdi>{sight.name_of(thread.second)}</bdi>
+        ": {thread.count.with_noun("dispute", "disputes")}"
       </li>
     }
   </ul>

@@ -11,7 +11,7 @@ pub view DoorList(code: Str, hall: Hall) {
     <ul class="list">
       for guest in hall.door {
         <li>
-          <div>{guest.name}</div>
+          <div><bdi>{guest.name}</bdi></div>
           if hall.is_host {
             <button
               class="small ghost"
@@ -104,7 +104,7 @@ view SeatSorter(code: Str, hall: Hall) {
 
 view SeatName(courtier: Courtier, hall: Hall) {
   <div class="row seat-name">
-    <span>{courtier.name}</span>
+    <bdi>{courtier.name}</bdi>
     if courtier.is_automaton { <span class="badge">"Automaton"</span> }
     if courtier.id == hall.host_id { <span class="badge">"Host"</span> }
   </div>

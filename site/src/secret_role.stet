@@ -5,6 +5,7 @@ import ../../share/letters { Post }
 import ../../share/sight { Sight }
 import ../../share/verdict { forgeries_needed }
 import ./letter_parts { Envelope }
+import ./typed_text { WithNames }
 
 // This comes before a game's first move.
 pub view Summons(sight: Sight, on.accept) {
@@ -45,7 +46,8 @@ pub view ForgeryReminder(sight: Sight) {
     if @forgeries.is_empty() { <p>"You forged nothing in this round."</p> }
     for (post, gate) in @forgeries key post {
       <p>
-        "You forged {sight.letter_title(sight.round(), post)} to the {gate.title}. No story admits that, but yours decides whose it will clash with"
+        "You forged " <WithNames text={sight.letter_title(sight.round(), post)} names={sight.names()}/>
+        " to the {gate.title}. No story admits that, but yours decides whose it will clash with"
         if sight.has_accomplice { ", unless your accomplice lies about it too." } else { "." }
       </p>
     }
@@ -65,7 +67,7 @@ view RoleText(sight: Sight) {
     }
     :accomplice(forger) => {
       <h3>"You are the accomplice."</h3>
-      <p><strong>"{sight.name_of(forger)} is the forger."</strong></p>
+      <p><strong><bdi>{sight.name_of(forger)}</bdi> " is the forger."</strong></p>
       <p>
         "They aren't told who you are. You can't change a gate, so lie to draw suspicion off them. You win only if they do."
       </p>

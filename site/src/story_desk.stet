@@ -6,6 +6,7 @@ import ../../share/steps { Move }
 import ../../share/stories { Story }
 import ./letter_parts { Paper, Scales, drams }
 import ./secret_role { ForgeryReminder }
+import ./typed_text { WithNames }
 
 pub view StoryDesk(sight: Sight, on.move: Move) {
   live truth = sight.true_story()
@@ -13,13 +14,14 @@ pub view StoryDesk(sight: Sight, on.move: Move) {
   live sender = sight.name_of(sight.sender_to_me(sight.round(), :recipient))
   var accounts = sight.true_story().accounts
 
-  <h2>"{@sender}'s letter has reached you"</h2>
+  <h2><bdi>{@sender}</bdi> "'s letter has reached you"</h2>
   <div class="desk-top">
     <Paper gate={@delivered.gate} signer={@sender}/>
     <div class="stack">
       <Scales weight={@delivered.weight}/>
       <p class="muted">
-        "Is this what {@sender} wrote? You'll hear their side once everyone has told a story."
+        "Is this what " <bdi>{@sender}</bdi>
+        " wrote? You'll hear their side once everyone has told a story."
       </p>
     </div>
   </div>
@@ -63,7 +65,7 @@ view AccountFields(sight: Sight, post: Post, edit account: Account, truth: Accou
 
   <li class.untrue={@account != truth}>
     <span>
-      <strong>{@letter}</strong>
+      <strong><WithNames text={@letter} names={sight.names()}/></strong>
       match post {
         :sender => " left me at"
         :first_courier | :second_courier => " came to me at"

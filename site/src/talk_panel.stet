@@ -1,8 +1,10 @@
 // The court's talk, for friends who aren't in one room.
 import icons { Icon }
 import ../../src/talk
+import ./typed_text { Phrase }
 
-pub view TalkPanel(code: Str) {
+// `names` are those of the courtiers, whom a remark may mention.
+pub view TalkPanel(code: Str, names: [Text]) {
   live remarks = Server.talk.listen(code)
   var sent_count = 0
 
@@ -13,7 +15,7 @@ pub view TalkPanel(code: Str) {
         if heard.is_empty() { <p class="muted">"Nobody has said anything yet."</p> }
         for remark in heard {
           <p class="remark" class.mine={remark.is_mine}>
-            <strong>{remark.speaker}</strong> " {remark.words}"
+            <strong><bdi>{remark.speaker}</bdi></strong> " " <Phrase text={remark.words} names={names}/>
           </p>
         }
       }

@@ -7,6 +7,7 @@ import ../../share/sight { Ending, Sight }
 import ../../share/steps { Move }
 import ../../share/verdict { forgeries_needed }
 import ./layout { Seal }
+import ./typed_text { WithNames }
 
 pub view VotingDesk(sight: Sight, on.move: Move) {
   var suspect: Seat? = none
@@ -30,7 +31,7 @@ pub view VotingDesk(sight: Sight, on.move: Move) {
           on.change={@suspect = Seat(seat)}
         />
         <Avatar name={face.name} aria-hidden="true"/>
-        <strong>{face.name}</strong>
+        <strong><bdi>{face.name}</bdi></strong>
       </label>
     }
   </fieldset>
@@ -41,7 +42,7 @@ pub view VotingDesk(sight: Sight, on.move: Move) {
       on.click={if @suspect is some(seat) { await on.move(:vote(seat)) }}
     >
       <Icon name={icons.gavel}/>
-      if @suspect is some(seat) { "Accuse {sight.name_of(seat)}" } else { "Accuse" }
+      if @suspect is some(seat) { <span>"Accuse " <bdi>{sight.name_of(seat)}</bdi></span> } else { "Accuse" }
     </button>
   </footer>
 }
@@ -59,9 +60,9 @@ pub view Verdict(sight: Sight, ending: Ending, children: view()) {
       <p class="badge" class.success={@did_i_win}>
         if @did_i_win { "You win" } else { "You lose" }
       </p>
-      <h2>"{sight.name_of(ending.forger)} was the forger"</h2>
-      if ending.accomplice is some(seat) { <h3>"{sight.name_of(seat)} was the accomplice"</h3> }
-      <p>{account_of(sight, ending)}</p>
+      <h2><bdi>{sight.name_of(ending.forger)}</bdi> " was the forger"</h2>
+      if ending.accomplice is some(seat) { <h3><bdi>{sight.name_of(seat)}</bdi> " was the accomplice"</h3> }
+      <p><WithNames text={account_of(sight, ending)} names={sight.names()}/></p>
     </div>
     <ul class="list votes">
       for seat in @suspects { <Tally sight={sight} ending={ending} seat={seat}/> }
@@ -100,7 +101,8 @@ view Tally(sight: Sight, ending: Ending, seat: Seat) {
   <li>
     <Avatar name={sight.name_of(seat)} aria-hidden="true"/>
     <div>
-      <strong>{sight.name_of(seat)}</strong><small>"Named by {locale.list(@voters)}"</small>
+      <strong><bdi>{sight.name_of(seat)}</bdi></strong>
+      <small>"Named by " <WithNames text={locale.list(@voters)} names={@voters}/></small>
     </div>
     <b>{@voters.size.with_noun("vote", "votes")}</b>
   </li>

@@ -13,7 +13,7 @@ pub view WaitingLine(faces: [Face]) {
     for place, face in @late key place {
       " "
       <span>
-        {face.name}
+        <bdi>{face.name}</bdi>
         if @clock.now is some(now) and face.minutes_quiet(now) is some(minutes) {
           " "
           // A screen reader would otherwise read the whole line again at every minute.
