@@ -31,3 +31,17 @@ pub fn play_with_stopped_clock(scene: fn()) {
     with Clock = StoppedClock { time: Clock.now() } { main() }
   }, scene)
 }
+
+shared type SteadyClock { start: Moment, started: MonotonicTime }
+
+SteadyClock is Clock {
+  forward monotonic, monotonic_micros
+  fn now(edit self) -> Moment { @start + (Clock.monotonic() - @started) }
+}
+
+// The same, where `move_clock` changes only the devices' dates.
+pub fn play_with_steady_server(scene: fn()) {
+  scenarios.run(() => {
+    with Clock = SteadyClock { start: Clock.now(), started: Clock.monotonic() } { main() }
+  }, scene)
+}
