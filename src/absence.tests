@@ -1,9 +1,9 @@
 import tasks
-import test_tabs { BrowserTab, css, role }
+import test_tabs { css, role }
 import server/scenarios { kill, start, wait }
 import ./games
 import ./main { play, play_with_slow_clocks }
-import ./parties { Party, begun_party, party_of }
+import ./parties { Party, begun_party, party_of, seconds_shown }
 import ./seating
 
 with scenarios
@@ -542,13 +542,6 @@ test "someone who opens the game 50 seconds into a bell is shown 10, whatever th
     wait(100ms)
     expect di.texts(role(:timer)) == ["The bell rings for 10 more seconds."]
   })
-}
-
-// The seconds that this tab's countdown shows, which are 0 once it says that they've run out.
-fn seconds_shown(tab: BrowserTab) -> Int {
-  [text] = tab.texts(role(:timer)) else panic("there should be one countdown")
-  if text == "Nobody has answered the bell." { return 0 }
-  text.words().list().filter_map(word => word.to_int()).first() else panic("there's no number")
 }
 
 test "every countdown stays within two seconds of the truth, with any clock and from any moment"

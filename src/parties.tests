@@ -1,5 +1,5 @@
 // Helpers that gather friends and play for them, by calling the server as their pages would.
-import test_tabs { BrowserTab }
+import test_tabs { BrowserTab, role }
 import server/scenarios { TestClient }
 import ../share/letters { Account, Original, Post }
 import ../share/sight { Sight }
@@ -124,4 +124,11 @@ pub fn plain_move(sight: Sight) -> Move {
     :debating => :ready
     :voting | :over => :vote((sight.my_seat + 1) % sight.faces.size)
   }
+}
+
+// The seconds that this tab's countdown shows, which are 0 once it says that they've run out.
+pub fn seconds_shown(tab: BrowserTab) -> Int {
+  [text] = tab.texts(role(:timer)) else panic("there should be one countdown")
+  if text == "Nobody has answered the bell." { return 0 }
+  text.words().list().filter_map(word => word.to_int()).first() else panic("there's no number")
 }

@@ -310,7 +310,7 @@ test "the line catches up after its device has slept, whether or not the tab was
     if is_hidden { ann.hide() }
     wait(2s)
     move_clock(2h)  // The page's own count misses this, as it would a sleep.
-    if is_hidden { ann.show() } else { wait(14s) }
+    if is_hidden { ann.show() }
     wait(1s)
     expect line_in(ann) == "Waiting for Di (quiet for 120 min)."
   })

@@ -3,8 +3,9 @@
 import test_tabs { css, role }
 import server/scenarios { move_clock, wait }
 import ./games
-import ./main { play, play_with_steady_server }
-import ./parties { Party, begun_party, plain_move }
+import ./main { play, play_with_slow_clocks, play_with_steady_server }
+import ./parties { Party, begun_party, plain_move, seconds_shown }
+import ./talk
 
 with scenarios, test_tabs
 
@@ -25,6 +26,48 @@ test "the quiet time and the countdown are right two seconds after a device wake
     wait(2s)
     expect di.texts(role(:timer)) == ["Nobody has answered the bell."]
     expect ann.texts(css(".waiting-line")) == ["Waiting for Di (quiet for 2 min)."]
+  })
+}
+
+test "every countdown is within two seconds of the truth after any sleep, at any moment" {
+  set_time_limit(5m)
+  (awake_for, is_asking) = each((100ms, false), (7.3s, false), (16s, true))
+  play_with_slow_clocks(each(0s, -5m), () => {
+    party = ringing_for_di()
+    ends = Clock.now() + 1m
+    tabs = [party.game_tab(1), party.game_tab(3), party.hall_tab(3)]
+    if is_asking {
+      // A question that's on its way when the device sleeps may not be answered for a long time.
+      wait(1s)
+      for tab in tabs { tab.set_network(:late_reply(50s), only: "GET /time") }
+    }
+
+    wait(awake_for)
+    for asleep_for in [3s, 20s, 2h] {
+      move_clock(asleep_for)
+      wait(2s)
+      left = max(ends - Clock.now(), 0s)
+      for tab in tabs { expect left - 2s <= 1s * seconds_shown(tab) <= left + 2s }
+    }
+  })
+}
+
+test "a device that wakes learns what it missed, though its connection has died with no sign" {
+  play(() => {
+    party = ringing_for_di()
+    ann = party.game_tab(0)
+    wait(2s)
+
+    // After this remark the page asks for the next change, and the reply to that is held up.
+    ann.set_network(:late_reply(50s), only: "/_calls/live")
+    party.people[1].send(Server.talk.say(party.code, "Hm"))
+    wait(2s)
+    move_clock(2m)
+    party.people[3].send(Server.games.answer_bell(party.code, 1))
+    move_clock(1m)
+    wait(2s)
+    expect ann.texts(css(".waiting-line")) == ["Waiting for Di (quiet for 1 min)."]
+    expect ann.count(role(:timer)) == 0
   })
 }
 
