@@ -118,6 +118,8 @@ None.
   taken from a verdict unless they ask.
 - On a prompt connection, the bell's countdown is within two seconds of the time that's really left,
   whatever the device's clock says. It shows no number until the server has told it the time.
+- On a prompt connection, the countdown and the quiet times are right within two seconds of a
+  device's waking, even if it slept with the game showing.
 - "Waiting for" says how long each late courtier has been quiet, in whole minutes, rounded down, and
   keeps up by itself. It shows the name alone under a minute, and until the server has told it the
   time.

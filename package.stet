@@ -10,8 +10,9 @@ limits src/main.stet
 // The sites that the page may load from or send to. It checks each address against this as it runs (stet doc NEEDS, Pages).
 limits site
   may connect to self
-  // A device's clock may be minutes out, so the page asks the server for the time.
-  nobody may use Clock.now
+  // A device's clock may be minutes out, so the page asks the server for the time. This module only
+  // reads it to notice a sleep.
+  only site/src/waking may use Clock.now
 
 ui site/
 shared share/  // Both the server and the page may import these files, so anyone can read them.

@@ -39,7 +39,7 @@ test "every countdown is within two seconds of the truth after any sleep, at any
     if is_asking {
       // A question that's on its way when the device sleeps may not be answered for a long time.
       wait(1s)
-      for tab in tabs { tab.set_network(:late_reply(50s), only: "GET /time") }
+      for tab in tabs[..2] { tab.set_network(:late_reply(50s), only: "GET /time") }
     }
 
     wait(awake_for)

@@ -1,5 +1,6 @@
 // A device's date may be wrong, so the page asks the server for the time and counts on from there.
 import tab
+import ./waking
 
 port ServerClock at "/" {
   now() -> Moment at "GET /time"
@@ -12,13 +13,14 @@ fn Reading.time_at(self, later: MonotonicTime) -> Moment { @time + (later - @tak
 pub helper server_time() {
   var reading: Reading? = none
   var ticked = Clock.monotonic()
+  var wakings = 0
 
   // It's none until the server has answered.
   pub live now = @reading.map(it => it.time_at(@ticked))
 
   task ask {
-    // The count may stop while a device sleeps, even with this tab showing, so it keeps asking.
     run while tab.visible
+    restart on @wakings
 
     loop {
       asked = Clock.monotonic()
@@ -37,6 +39,15 @@ pub helper server_time() {
 
       // If the reply was slow or never came, try sooner for a better one.
       await sleep(if is_prompt { 15s } else { 5s })
+    }
+  }
+
+  // The count may stop while a device sleeps, and its connection may die with no sign.
+  task catch_up {
+    loop {
+      await waking.until_woken()
+      @wakings += 1
+      Server.refresh()
     }
   }
 
