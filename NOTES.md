@@ -50,7 +50,8 @@ None.
   all are cast.
 - Nobody moves for another courtier, though a stand-in plays for one who is away.
 - No stand-in moves for a person while the game is still waiting for someone who is present.
-- Every bell gives a full minute, and someone who is late can answer any but the last.
+- Every bell gives a full minute by the clock, which runs on while the server is down. Someone who
+  is late can answer any but the last.
 - A late player gets the bell's notice on every screen of that court.
 - Nobody who refuses to move can keep the others in one step for ever.
 - Quiet time only informs. It never rings a bell, brings in a stand-in, or changes which bell is the
@@ -94,8 +95,9 @@ None.
   dispute, and it never votes for the forger. That's the letter that it sealed or received, or one
   that it carried if it sits opposite the forger in a ring of six.
 - A name has up to 16 characters, with single spaces between its words. Capitals, and spaces around
-  it, don't make it another name. A look-alike, such as "Ann" with a Cyrillic A, is another name,
-  and it's left to the host to keep it out.
+  it, don't make it another name. But capitals pair by one rule for all languages, so "Işıl" and
+  "IŞIL" are two names, as are "Strauß" and "STRAUSS". A look-alike, such as "Ann" with a Cyrillic
+  A, is another name too, and it's left to the host to keep it out.
 - On every screen, a player's name, a court's name or a remark keeps its place in its line, and reads
   in its own direction. A player's name goes by its first letter. A remark or a court's name runs
   from right to left if most of its words do, leaving out the courtiers' names unless it has no other

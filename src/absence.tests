@@ -71,6 +71,18 @@ test "a bell lasts through a restart, isn't silenced by those who wait, and ends
   })
 }
 
+test "a bell's minute runs on while the server is down" {
+  play(() => {
+    party = waiting_for_di()
+    party.ring(0)
+    kill()
+    wait(1m)
+    start([])
+    party.people[0].send(Server.games.go_on(party.code, 1, 0))
+    expect party.sight(3).is_away()
+  })
+}
+
 test "everyone but the last person can step away, and those who have can't hurry them"
     with test_tabs {
   play(() => {

@@ -50,6 +50,14 @@ test "nobody can join under a name that's taken, even in other capitals" with te
   })
 }
 
+test "capitals pair by one rule for all languages, so some spellings are two names" {
+  play(() => {
+    for name in ["Işıl", "IŞIL", "Strauß", "STRAUSS"] {
+      expect joined(name).send(Server.account.my_name()) == name
+    }
+  })
+}
+
 test "a visitor can read the rules before joining" with test_tabs {
   play(() => {
     tab = open_tab("/")
