@@ -81,7 +81,9 @@ pub fn begun_with_accomplice(seat: Int = 4) -> Party {
   party
 }
 
-pub fn Party.sight(self, seat: Int, game: Int = 1) -> Sight { @people[seat].send(Server.games.watch(@code, game)) }
+pub fn Party.sight(self, seat: Int, game: Int = 1) -> Sight {
+  @people[seat].send(Server.games.watch(@code, game))
+}
 
 pub fn Party.game_tab(self, seat: Int) -> BrowserTab {
   @people[seat].open_tab("/courts/{@code}/games/1")
@@ -111,7 +113,9 @@ pub fn Party.play_until(self, step: Step, game: Int = 1) {
   for current in @sight(0, game: game).step..step {
     for seat in 0..@people.size {
       sight = @sight(seat, game: game)
-      if sight.step == current and not sight.has_moved() { @move(seat, plain_move(sight), game: game) }
+      if sight.step == current and not sight.has_moved() {
+        @move(seat, plain_move(sight), game: game)
+      }
     }
   }
 }

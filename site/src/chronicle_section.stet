@@ -23,7 +23,11 @@ pub view ChronicleSection(code: Str, chronicle: Chronicle) {
       <h2>"Standings"</h2>
       <data_table.Table table={@table} label="Standings">
         view cell(standing, field) {
-          if field == "name" { <bdi>{standing.name}</bdi> } else { {@table.cell_text(standing, field)} }
+          if field == "name" {
+            <bdi>{standing.name}</bdi>
+          } else {
+            {@table.cell_text(standing, field)}
+          }
         }
       </data_table.Table>
     </div>

@@ -47,7 +47,9 @@ view Door(code: Str, visit: Visit) {
       <p role="status">"You've knocked. " <bdi>{visit.host_name}</bdi> " will seat you."</p>
       <button on.click={await Server.seating.leave(code)}>"Stop waiting"</button>
     } else {
-      <p><bdi>{visit.host_name}</bdi> " is hosting. Knock, and they can give you a seat in the ring."</p>
+      <p>
+        <bdi>{visit.host_name}</bdi> " is hosting. Knock, and they can give you a seat in the ring."
+      </p>
       <button class="primary" on.click={await Server.seating.knock(code)}>
         "Knock at the door"
       </button>

@@ -95,7 +95,9 @@ view LetterTrail(sight: Sight, round: Round, sender: Seat) {
     for dispute in @disputes key (dispute.earlier, dispute.later) {
       <p class="dispute">
         <Icon name={icons.triangle_alert}/>
-        <span><WithNames text={describe(dispute, @trail, @names, sight.has_accomplice)} names={@names}/></span>
+        <span>
+          <WithNames text={describe(dispute, @trail, @names, sight.has_accomplice)} names={@names}/>
+        </span>
       </p>
     }
   </li>

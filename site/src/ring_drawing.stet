@@ -96,7 +96,9 @@ pub view GameRing(sight: Sight) {
   <ul class="clashes">
     for thread in @all_threads key (thread.first, thread.second) {
       <li>
-        <bdi>{sight.name_of(thread.first)}</bdi> " against " <bdi>{sight.name_of(thread.second)}</bdi>
+        <bdi>{sight.name_of(thread.first)}</bdi>
+        " against "
+        <bdi>{sight.name_of(thread.second)}</bdi>
         ": {thread.count.with_noun("dispute", "disputes")}"
       </li>
     }

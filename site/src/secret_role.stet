@@ -1,5 +1,5 @@
-// Tells a courtier their role, and what they've forged. Friends may be sitting side by side, so each
-// shows only when asked for, by a control that everyone has.
+// Tells a courtier their role, and what they've forged. Friends may be sitting side by side, so
+// each shows only when asked for, by a control that everyone has.
 import icons { Icon }
 import ../../share/letters { Post }
 import ../../share/sight { Sight }
@@ -39,14 +39,16 @@ pub view RoleReminder(sight: Sight) {
 
 // For someone who is telling their story.
 pub view ForgeryReminder(sight: Sight) {
-  live forgeries = Post.all.filter_map(post => (post, try sight.note(sight.round(), post)?.forged_gate))
+  live forgeries =
+    Post.all.filter_map(post => (post, try sight.note(sight.round(), post)?.forged_gate))
 
   <details class="reminder">
     <summary><Icon name={icons.eye}/>"Your secret reminder"</summary>
     if @forgeries.is_empty() { <p>"You forged nothing in this round."</p> }
     for (post, gate) in @forgeries key post {
       <p>
-        "You forged " <WithNames text={sight.letter_title(sight.round(), post)} names={sight.names()}/>
+        "You forged "
+        <WithNames text={sight.letter_title(sight.round(), post)} names={sight.names()}/>
         " to the {gate.title}. No story admits that, but yours decides whose it will clash with"
         if sight.has_accomplice { ", unless your accomplice lies about it too." } else { "." }
       </p>

@@ -15,7 +15,8 @@ pub view TalkPanel(code: Str, names: [Text]) {
         if heard.is_empty() { <p class="muted">"Nobody has said anything yet."</p> }
         for remark in heard {
           <p class="remark" class.mine={remark.is_mine}>
-            <strong><bdi>{remark.speaker}</bdi></strong> " " <Phrase text={remark.words} names={names}/>
+            <strong><bdi>{remark.speaker}</bdi></strong> " "
+            <Phrase text={remark.words} names={names}/>
           </p>
         }
       }

@@ -42,7 +42,11 @@ pub view VotingDesk(sight: Sight, on.move: Move) {
       on.click={if @suspect is some(seat) { await on.move(:vote(seat)) }}
     >
       <Icon name={icons.gavel}/>
-      if @suspect is some(seat) { <span>"Accuse " <bdi>{sight.name_of(seat)}</bdi></span> } else { "Accuse" }
+      if @suspect is some(seat) {
+        <span>"Accuse " <bdi>{sight.name_of(seat)}</bdi></span>
+      } else {
+        "Accuse"
+      }
     </button>
   </footer>
 }
@@ -61,7 +65,9 @@ pub view Verdict(sight: Sight, ending: Ending, children: view()) {
         if @did_i_win { "You win" } else { "You lose" }
       </p>
       <h2><bdi>{sight.name_of(ending.forger)}</bdi> " was the forger"</h2>
-      if ending.accomplice is some(seat) { <h3><bdi>{sight.name_of(seat)}</bdi> " was the accomplice"</h3> }
+      if ending.accomplice is some(seat) {
+        <h3><bdi>{sight.name_of(seat)}</bdi> " was the accomplice"</h3>
+      }
       <p><WithNames text={account_of(sight, ending)} names={sight.names()}/></p>
     </div>
     <ul class="list votes">
