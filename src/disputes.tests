@@ -35,36 +35,34 @@ test "a courier who says that one opening added two drams is in dispute with the
   }
 }
 
-fn lines_when_di_swears_to(weight: Weight) -> List<Text> {
-  var lines = List<Text>()
+table lines_when_di_swears_to(weight: Weight) -> List<Text> {
+  2    => ["Ann", "Bo", "Cy"].map(name => "Too little wax: it left {name} at 3 drams, but reached Di at 2.")
+  4    => ["Too much wax: it left Cy at 3 drams, but reached Di at 4."]
+  5    => [
+    "Too much wax: it left Bo at 3 drams, but reached Di at 5. One courier can't add that much.",
+    "Too much wax: it left Cy at 3 drams, but reached Di at 5.",
+  ]
+  6    => [
+    "Too much wax: it left Ann at 3 drams, but reached Di at 6. Two couriers can't add that much.",
+    "Too much wax: it left Bo at 3 drams, but reached Di at 6. One courier can't add that much.",
+    "Too much wax: it left Cy at 3 drams, but reached Di at 6.",
+  ]
+  else => []
+}
+
+test "the further a recipient's weight is out, the further back the disputes reach" {
+  set_time_limit(2m)
+  weight: Weight = each(2, 3, 4, 5, 6)
   play(() => {
     party = begun_party()
     party.move(0, :seal(Original { gate: :rose, wax: 3 }))
     party.play_until(3)
     party.tell_with(3, :recipient, Account { weight, gate: :rose })
     party.play_until(4)
-    lines = party.game_tab(0).texts(css(".dispute"))
+    tab = party.game_tab(0)
+    expect tab.count(css(".trail")) == 4
+      and tab.texts(css(".dispute")) == lines_when_di_swears_to(weight)
   })
-
-  lines
-}
-
-test "the further a recipient's weight is out, the further back the disputes reach" {
-  set_time_limit(2m)
-  expect lines_when_di_swears_to(3).is_empty()
-  expect lines_when_di_swears_to(4) == ["Too much wax: it left Cy at 3 drams, but reached Di at 4."]
-  expect lines_when_di_swears_to(5) == [
-    "Too much wax: it left Bo at 3 drams, but reached Di at 5. One courier can't add that much.",
-    "Too much wax: it left Cy at 3 drams, but reached Di at 5.",
-  ]
-  expect lines_when_di_swears_to(6) == [
-    "Too much wax: it left Ann at 3 drams, but reached Di at 6. Two couriers can't add that much.",
-    "Too much wax: it left Bo at 3 drams, but reached Di at 6. One courier can't add that much.",
-    "Too much wax: it left Cy at 3 drams, but reached Di at 6.",
-  ]
-  expect lines_when_di_swears_to(2) == ["Ann", "Bo", "Cy"].map(
-    name => "Too little wax: it left {name} at 3 drams, but reached Di at 2."
-  )
 }
 
 test "gates that differ with no more wax are marked, even if a courier between admits an opening" {

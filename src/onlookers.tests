@@ -41,20 +41,22 @@ fn cy_at_the_telling(party: Party) -> BrowserTab {
 
 test "when the telling begins, a forger's screen is an honest courtier's, even after a reload" {
   set_time_limit(2m)
-  var screens = List<List<Text>>()
-  for forger in [2, 3] {
-    with Lots, Random = FixedLots {} {
-      play(() => {
-        cy = cy_at_the_telling(begun_with_forger(forger))
-        screens.push(shown_in(cy))
-        cy.reload()
+  with Lots, Random = FixedLots {} {
+    play(() => {
+      forging = begun_with_forger(2)
+      honest = new_court_of(forging.people)
+      Lots.fix(choices: 4, drawn: 3)
+      _ = honest.people[0].send(Server.games.begin(honest.code))
+      tabs = [cy_at_the_telling(forging), cy_at_the_telling(honest)]
+      innocent = shown_in(tabs[1])
+      expect shown_in(tabs[0]) == innocent
+      for tab in tabs {
+        tab.reload()
         wait(2s)
-        screens.push(shown_in(cy))
-      })
-    }
+        expect shown_in(tab) == innocent
+      }
+    })
   }
-
-  expect screens[2] == screens[0] and screens[3] == screens[1] and screens[1] == screens[0]
 }
 
 test "the forger can ask what he forged without losing a lie, and has to ask again next round" {
