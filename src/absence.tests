@@ -4,7 +4,6 @@ import server/scenarios { kill, start, wait }
 import ./games
 import ./main { play, play_with_slow_clocks }
 import ./parties { Party, begun_party, party_of, seconds_shown }
-import ./seating
 
 with scenarios
 
@@ -208,11 +207,8 @@ fn who_has_moved(party: Party) -> List<Text> {
 test "automata move at once, and a person's stand-in waits for those who are present" {
   play(() => {
     party = party_of(["Ann", "Bo"])
-    for _ in 0..2 {
-      party.people[0].send(Server.seating.add_automaton(party.code))
-    }
-
-    _ = party.people[0].send(Server.games.begin(party.code))
+    party.add_automata(2)
+    party.begin()
     expect who_has_moved(party) == ["Brass Owl", "Tin Herald"]
     party.people[1].send(Server.games.set_away(party.code, 1, true))
     expect party.sight(1).note(0, :sender) is none
@@ -450,7 +446,7 @@ test "someone who is still reading the last verdict hears the bell, and isn't ta
     party = begun_party()
     party.play_until(15)
     (cy, verdict) = (party.game_tab(2), "/courts/{party.code}/games/1")
-    _ = party.people[0].send(Server.games.begin(party.code))
+    party.begin()
     for seat in [0, 1, 3] {
       party.move(seat, :seal(Original { gate: :rose, wax: 1 }), game: 2)
     }
@@ -483,7 +479,7 @@ test "on every screen of a court, just those who are late get each bell's notice
     party = begun_party()
     for game in 1..=2 {
       party.play_until(15, game: game)
-      _ = party.people[0].send(Server.games.begin(party.code))
+      party.begin()
     }
 
     for seat in 0..2 {

@@ -3,10 +3,9 @@ import server/request_search
 import server/scenarios { TestClient, wait }
 import ../share/letters { Original }
 import ./account { joined }
-import ./courts
 import ./games
 import ./main { play }
-import ./parties { Party, hall_of, party_of, seat_guest }
+import ./parties { Party, hall_of, new_court_of, party_of }
 import ./seating
 
 with scenarios
@@ -45,17 +44,16 @@ fn set_up_users(name: Str) -> Customer {
 
 // Stand-ins play for all but the host, which takes far fewer calls.
 fn finish_a_game(party: Party) {
-  _ = party.people[0].send(Server.games.begin(party.code))
+  party.begin()
   for guest in party.people[1..] { guest.send(Server.games.set_away(party.code, 1, true)) }
   Party { code: party.code, people: [party.people[0]] }.play_until(15)
 }
 
 // Only the host has moved, and the bell has run out.
 fn stall_a_game(people: [TestClient], name: Str) {
-  host = people[0]
-  code = host.send(Server.courts.open("{name}'s slow court"))
-  for guest in people[1..] { seat_guest(host, code, guest) }
-  _ = host.send(Server.games.begin(code))
+  party = new_court_of(people, name: "{name}'s slow court")
+  party.begin()
+  (host, code) = (party.people[0], party.code)
   host.send(Server.games.make_move(code, 1, 0, :seal(Original { gate: :rose, wax: 2 })))
   host.send(Server.games.ring_bell(code, 1, 0))
   wait(1m)

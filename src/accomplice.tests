@@ -6,12 +6,11 @@ import ../share/letters { Account, Original }
 import ../share/steps { Move }
 import ./account { joined }
 import ./chronicle
-import ./courts
 import ./games
 import ./main { play }
 import ./parties {
-  FixedLots, Lots, Party, begun_with_accomplice, fix_roles, hall_of, party_of, party_of_six,
-  seat_guest,
+  FixedLots, Lots, Party, begun_with_accomplice, hall_of, new_court_of, party_of, party_of_four,
+  party_of_six, seat_guest,
 }
 import ./seating
 
@@ -50,7 +49,7 @@ test "the host chooses an accomplice between games, and the hall says why five c
       for tab in [host, guest] { expect tab.is_visible("{why}, and this court has 5.") }
 
       host.click("Seat Flo")
-      fix_roles(accomplice: 4)
+      party.fix_roles(forger: 2, accomplice: 4)
       host.click("Begin the game")
       expect ann.send(turning_off) fails e and e.message == "Wait for this game's verdict first."
       host.click("Friday")
@@ -96,7 +95,7 @@ test "a game that begins just as the setting is turned off has the setting that 
 
 test "the hall warns everyone while the setting is on and an automaton is seated" with test_tabs {
   play(() => {
-    party = party_of(["Ann", "Bo", "Cy", "Di"])
+    party = party_of_four()
     tabs = [0, 1, 2, 3].map(seat => party.hall_tab(seat))
     for (button, is_warned) in [
       ("Add an automaton", false),
@@ -120,16 +119,15 @@ test "each lot makes a different seat the accomplice, and never the forger's" {
   forger = each(0, 2, 5)
   with Lots, Random = FixedLots {} {
     play(() => {
-      party = party_of_six()
+      people = party_of_six().people
       var drawn = List<Int>()
       for lot in 0..5 {
-        code = party.people[0].send(Server.courts.open("Again"))
-        for guest in party.people[1..] { seat_guest(party.people[0], code, guest) }
-        party.people[0].send(Server.seating.play_with_accomplice(code, true))
-        Lots.fix(choices: 6, drawn: forger)
+        party = new_court_of(people)
+        party.play_with_accomplice(true)
+        party.fix_roles(forger)
         Lots.fix(choices: 5, drawn: lot)
-        _ = party.people[0].send(Server.games.begin(code))
-        sights = party.people.map(person => person.send(Server.games.watch(code, 1)))
+        party.begin()
+        sights = party.sights()
         drawn.extend(sights.filter(it => it.role == :accomplice(forger)).map(it => Int(it.my_seat)))
       }
 
@@ -283,8 +281,8 @@ test "voters are warned about the accomplice, if there is one" with test_tabs {
   has_accomplice = each(false, true)
   play(() => {
     party = party_of_six()
-    party.people[0].send(Server.seating.play_with_accomplice(party.code, has_accomplice))
-    _ = party.people[0].send(Server.games.begin(party.code))
+    party.play_with_accomplice(has_accomplice)
+    party.begin()
     party.play_until(14)
     expect party.game_tab(0)
         .has_text(css(".desk"), "Accusing the accomplice is accusing the wrong person.")

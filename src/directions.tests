@@ -3,11 +3,8 @@ import test_tabs { BrowserTab, css }
 import server/scenarios { wait }
 import ../share/letters { Account }
 import ./account { joined }
-import ./courts
-import ./games
 import ./main { play }
-import ./parties { FixedLots, Lots, Party, fix_roles, party_of, plain_move, seat_guest }
-import ./seating
+import ./parties { FixedLots, Lots, Party, new_court_of, party_of, plain_move }
 import ./talk
 
 with scenarios, test_tabs
@@ -32,7 +29,7 @@ fn is_leftmost(tab: BrowserTab, part: Str, whole: Str) -> Bool {
 
 fn begun_with_sara() -> Party {
   party = party_of(["Ann", sara, omar, sarah])
-  _ = party.people[0].send(Server.games.begin(party.code))
+  party.begin()
   party
 }
 
@@ -75,10 +72,10 @@ test "a court that's named after its host reads as English, and no court's name 
     expect tab.texts(css("h1")) == ["{sara}'s court"] and is_leftmost(tab, "h1 bdi bdi", "h1")
 
     // These two characters end an isolated stretch, and reverse all that follows.
-    code = host.send(Server.courts.open("A\u{2069}\u{202e}B"))
-    for _ in 0..3 { host.send(Server.seating.add_automaton(code)) }
-    _ = host.send(Server.games.begin(code))
-    tab.visit("/courts/{code}/games/1")
+    party = new_court_of([host], name: "A\u{2069}\u{202e}B")
+    party.add_automata(3)
+    party.begin()
+    tab.visit("/courts/{party.code}/games/1")
     (name, badge) =
       (tab.bounding_box(css("#game-heading a")), tab.bounding_box(css("#game-heading .badge")))
     expect name.width < 40.0 and badge.x > name.x + name.width + 40.0  // "Game 1" is between them.
@@ -122,11 +119,10 @@ test "on every screen, each name and remark is set apart from the words around i
   with Lots, Random = FixedLots {} {
     play(() => {
       people = names.map(name => joined(name))
-      code = people[0].send(Server.courts.open(court_name))
+      code = new_court_of(people[..5], name: court_name).code
       party = Party { code, people }
-      for guest in party.people[1..5] { seat_guest(party.people[0], code, guest) }
       party.people[0].send(Server.talk.say(code, remark))
-      party.people[0].send(Server.seating.play_with_accomplice(code, true))
+      party.play_with_accomplice(true)
 
       (host, guest) = (party.hall_tab(0), party.hall_tab(5))
       expect_set_apart(guest)
@@ -137,8 +133,8 @@ test "on every screen, each name and remark is set apart from the words around i
       guest.close()
       host.close()
 
-      fix_roles(accomplice: 4)
-      _ = party.people[0].send(Server.games.begin(code))
+      party.fix_roles(forger: 2, accomplice: 4)
+      party.begin()
       (forger, accomplice) = (party.game_tab(2), party.game_tab(4))
       for button in ["Break the seal", "Burn it, and begin"] {
         accomplice.click(button)

@@ -5,7 +5,7 @@ import ../share/letters { Account, Original }
 import ../share/steps { Move }
 import ./main { play }
 import ./account { joined }
-import ./parties { Party, begun_party, hall_of, party_of }
+import ./parties { Party, begun_party, hall_of, party_of, party_of_four }
 import ./games
 import ./seating
 
@@ -13,7 +13,7 @@ with scenarios, test_tabs
 
 test "when the host begins, everyone in the hall goes to the game and learns their own role" {
   play(() => {
-    party = party_of(["Ann", "Bo", "Cy", "Di"])
+    party = party_of_four()
     tabs = party.people.map(person => person.open_tab("/courts/{party.code}"))
     expect not tabs[1].is_visible("Begin the game")
     tabs[0].click("Begin the game")
@@ -246,7 +246,7 @@ test "the court votes in secret, unmasks the forger, and sees what was forged" {
     expect tab.count(css(".trail:first-child .dispute")) == 1
     expect tab.is_visible(role(:img, "{name} was the forger"))
 
-    _ = party.people[0].send(Server.games.begin(party.code))
+    party.begin()
     wait(2s)
     tab.click("Game 2 has begun. Take your seat")
     expect tab.is_visible("Round 1 of 3")

@@ -5,7 +5,7 @@ import ../share/letters { Account, Original }
 import ./account { joined }
 import ./game { plain_move }
 import ./main { play }
-import ./parties { Party, begun_party, hall_of, party_of, seat_guest }
+import ./parties { Party, begun_party, hall_of, new_court_of, party_of, party_of_four, seat_guest }
 import ./seating
 import ./talk
 import ./courts
@@ -27,17 +27,16 @@ test "only the host begins a game, with four or more, and one at a time" {
 
 test "each game has one forger, and any seat can be it" {
   play(() => {
-    Party { people, .. } = party_of(["Ann", "Bo", "Cy", "Di"])
+    people = party_of_four().people
     var forgers = Set<Int>()
     for _ in 0..100 {
       if forgers.size == 4 { break }
-      code = people[0].send(Server.courts.open("Again"))
-      for guest in people[1..] { seat_guest(people[0], code, guest) }
-      _ = people[0].send(Server.games.begin(code))
-      sights = people.map(person => person.send(Server.games.watch(code, 1)))
+      party = new_court_of(people)
+      party.begin()
+      sights = party.sights()
       [sight] = sights.filter(it => it.role is :forger) else panic("there should be exactly one")
       forgers.add(sight.my_seat)
-      people[0].send(Server.courts.close(code))
+      people[0].send(Server.courts.close(party.code))
     }
 
     expect forgers.size == 4
@@ -47,9 +46,9 @@ test "each game has one forger, and any seat can be it" {
 test "a court plays its hundredth game, and no more" {
   set_time_limit(5m)
   play(() => {
-    Party { code, people } = party_of(["Ann"])
-    ann = people[0]
-    for _ in 0..3 { ann.send(Server.seating.add_automaton(code)) }
+    party = party_of(["Ann"])
+    party.add_automata(3)
+    (ann, code) = (party.people[0], party.code)
     for number in 1..=100 {
       expect ann.send(Server.games.begin(code)) == number
       for step in 0..15 {
@@ -114,7 +113,7 @@ test "when everyone opens twice and passes twice at once, each letter gains one 
       )
     }
 
-    sights = [0, 1, 2, 3].map(seat => party.sight(seat))
+    sights = party.sights()
     expect sights.all(sight => sight.step == 2 and not sight.has_moved())
     expect sights
         .filter_map(sight => sight.note(0, :second_courier))
@@ -140,10 +139,10 @@ test "a game goes on from where it was after a restart" {
     party = begun_party()
     party.play_until(6)
     party.move(3, :open)
-    before = [0, 1, 2, 3].map(seat => party.sight(seat))
+    before = party.sights()
     kill()
     start([])
-    expect [0, 1, 2, 3].map(seat => party.sight(seat)) == before
+    expect party.sights() == before
     party.play_until(15)
   })
 }

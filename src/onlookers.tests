@@ -4,8 +4,6 @@ import server/scenarios { TestClient, wait }
 import ../share/letters { Gate, Original }
 import ../share/sight { Sight }
 import ../share/steps { Move, final_step }
-import ./games
-import ./seating
 import ./main { play }
 import ./parties {
   FixedLots, Lots, Party, begun_with_forger, new_court_of, party_of_six, plain_move,
@@ -45,8 +43,8 @@ test "when the telling begins, a forger's screen is an honest courtier's, even a
     play(() => {
       forging = begun_with_forger(2)
       honest = new_court_of(forging.people)
-      Lots.fix(choices: 4, drawn: 3)
-      _ = honest.people[0].send(Server.games.begin(honest.code))
+      honest.fix_roles(forger: 3)
+      honest.begin()
       tabs = [cy_at_the_telling(forging), cy_at_the_telling(honest)]
       innocent = shown_in(tabs[1])
       expect shown_in(tabs[0]) == innocent
@@ -94,10 +92,9 @@ test "the forger can ask what he forged without losing a lie, and has to ask aga
 // the same whatever the roles are. He opens his notes before he moves, and all that he can after.
 fn screens_of_cy(people: List<TestClient>, forger: Int, accomplice: Int) -> List<List<Text>> {
   party = new_court_of(people)
-  people[0].send(Server.seating.play_with_accomplice(party.code, true))
-  Lots.fix(choices: 6, drawn: forger)
-  Lots.fix(choices: 5, drawn: if accomplice < forger { accomplice } else { accomplice - 1 })
-  _ = people[0].send(Server.games.begin(party.code))
+  party.play_with_accomplice(true)
+  party.fix_roles(forger, accomplice: accomplice)
+  party.begin()
 
   cy = party.game_tab(2)
   var screens = List<List<Text>>()

@@ -9,13 +9,15 @@ import ./courts
 import ./games
 import ./seating { Hall }
 
+// ## Gathering
+
 // A court, and a client for each of its courtiers, in the order of their seats. The first is host.
 pub data Party { code: Text, people: List<TestClient> }
 
 pub fn party_of(names: [Str]) -> Party { new_court_of(names.map(name => joined(name))) }
 
-pub fn new_court_of(people: List<TestClient>) -> Party {
-  code = people[0].send(Server.courts.open("Friday"))
+pub fn new_court_of(people: List<TestClient>, name: Str = "Friday") -> Party {
+  code = people[0].send(Server.courts.open(name))
   for guest in people[1..] { seat_guest(people[0], code, guest) }
   Party { code, people }
 }
@@ -29,12 +31,24 @@ pub fn hall_of(courtier: TestClient, code: Str) -> Hall {
   copy courtier.send(Server.seating.visit(code)).hall else panic("they aren't seated")
 }
 
-// Ann, Bo, Cy and Di, at the start of their first game.
-pub fn begun_party() -> Party {
-  party = party_of(["Ann", "Bo", "Cy", "Di"])
-  _ = party.people[0].send(Server.games.begin(party.code))
+pub fn party_of_four() -> Party { party_of(["Ann", "Bo", "Cy", "Di"]) }
+
+// Ann, Bo, Cy, Di, Ed and Flo, whose court plays with an accomplice.
+pub fn party_of_six() -> Party {
+  party = party_of(["Ann", "Bo", "Cy", "Di", "Ed", "Flo"])
+  party.play_with_accomplice(true)
   party
 }
+
+pub fn Party.play_with_accomplice(self, is_on: Bool) {
+  @people[0].send(Server.seating.play_with_accomplice(@code, is_on))
+}
+
+pub fn Party.add_automata(self, count: Int) {
+  for _ in 0..count { @people[0].send(Server.seating.add_automaton(@code)) }
+}
+
+// ## Beginning a game
 
 // Lets a scene choose how the server's next draw from this many choices comes out.
 pub port Lots {
@@ -52,38 +66,49 @@ pub FixedLots is Random {
   fn below(edit self, n: Int) -> Int { @next.swap_remove(n) else Random.below(n) }
 }
 
-// Ann, Bo, Cy and Di, at the start of a first game in which this seat is the forger.
+// These seats will have those roles in the next game. The scene needs FixedLots.
+pub fn Party.fix_roles(self, forger: Int, accomplice: Int? = none) {
+  Lots.fix(choices: @people.size, drawn: forger)
+
+  // The accomplice is drawn from the seats that are left.
+  if accomplice is some(seat) {
+    Lots.fix(choices: @people.size - 1, drawn: if seat < forger { seat } else { seat - 1 })
+  }
+}
+
+pub fn Party.begin(self) { _ = @people[0].send(Server.games.begin(@code)) }
+
+// Ann, Bo, Cy and Di, at the start of their first game.
+pub fn begun_party() -> Party {
+  party = party_of_four()
+  party.begin()
+  party
+}
+
+// The same, where this seat is the forger.
 pub fn begun_with_forger(seat: Int) -> Party {
-  party = party_of(["Ann", "Bo", "Cy", "Di"])
-  Lots.fix(choices: 4, drawn: seat)
-  _ = party.people[0].send(Server.games.begin(party.code))
+  party = party_of_four()
+  party.fix_roles(forger: seat)
+  party.begin()
   party
 }
 
-// Ann, Bo, Cy, Di, Ed and Flo, whose court plays with an accomplice.
-pub fn party_of_six() -> Party {
-  party = party_of(["Ann", "Bo", "Cy", "Di", "Ed", "Flo"])
-  party.people[0].send(Server.seating.play_with_accomplice(party.code, true))
-  party
-}
-
-// Cy will be the next forger in a ring of six, and this seat the accomplice.
-pub fn fix_roles(accomplice: Int) {
-  Lots.fix(choices: 6, drawn: 2)
-  Lots.fix(choices: 5, drawn: [0, 1, 3, 4, 5].find(accomplice) else panic("Cy is the forger"))
-}
-
-// The start of their first game, in which Cy is the forger. The accomplice is Ed by default.
+// The party of six, at the start of a first game in which Cy is the forger. The accomplice is Ed
+// by default.
 pub fn begun_with_accomplice(seat: Int = 4) -> Party {
   party = party_of_six()
-  fix_roles(accomplice: seat)
-  _ = party.people[0].send(Server.games.begin(party.code))
+  party.fix_roles(forger: 2, accomplice: seat)
+  party.begin()
   party
 }
+
+// ## Looking
 
 pub fn Party.sight(self, seat: Int, game: Int = 1) -> Sight {
   @people[seat].send(Server.games.watch(@code, game))
 }
+
+pub fn Party.sights(self) -> List<Sight> { List.filled_by(@people.size, seat => @sight(seat)) }
 
 pub fn Party.game_tab(self, seat: Int) -> BrowserTab {
   @people[seat].open_tab("/courts/{@code}/games/1")
@@ -95,6 +120,8 @@ pub fn Party.forger(self) -> Int {
   @people.find_where(it => it.send(Server.games.watch(@code, 1)).role is :forger)
     else panic("no forger")
 }
+
+// ## Moving
 
 pub fn Party.move(self, seat: Int, move: Move, game: Int = 1) {
   @people[seat].send(Server.games.make_move(@code, game, @sight(seat, game: game).step, move))

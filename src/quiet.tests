@@ -332,7 +332,7 @@ test "nine names fit a phone, each on one line with its time unless it's too lon
   ]
   play(() => {
     party = party_of(names.map(name => name[..]))
-    _ = party.people[0].send(Server.games.begin(party.code))
+    party.begin()
     party.make_moves([0])
     wait(12m)
     ann = party.game_tab(0)

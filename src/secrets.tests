@@ -7,8 +7,8 @@ import ../share/letters { Account }
 import ./games
 import ./main { play, play_with_stopped_clock }
 import ./parties {
-  FixedLots, Lots, Party, begun_party, begun_with_accomplice, fix_roles, party_of, party_of_six,
-  seat_guest,
+  FixedLots, Lots, Party, begun_party, begun_with_accomplice, new_court_of, party_of_four,
+  party_of_six,
 }
 import ./chronicle
 import ./courts
@@ -184,10 +184,16 @@ test "nobody can tell who someone else has voted for, until all have voted" {
 
 // ## Who the forger is
 
-fn begin_with_forger(party: Party, seat: Int) -> Reply {
-  Lots.fix(choices: 4, drawn: seat)
+// The host begins a game that has these roles. The reply is for two_worlds, which needs one.
+fn deal_roles(party: Party, forger: Int, accomplice: Int? = none) -> Reply {
+  party.fix_roles(forger, accomplice: accomplice)
   reply = party.people[0].post_call(Server.games.begin(party.code))
-  expect party.forger() == seat
+  if accomplice is some(seat) {
+    expect party.sight(seat).role == :accomplice(forger)
+  } else {
+    expect party.forger() == forger
+  }
+
   reply
 }
 
@@ -195,12 +201,12 @@ test "neither the host nor another honest courtier can tell who the forger is" {
   set_time_limit(10m)
   with Lots, Random = FixedLots {} {
     two_worlds.run(play, worlds => {
-      party = party_of(["Ann", "Bo", "Cy", "Di"])
+      party = party_of_four()
       _ = worlds.secretly_either(
         owner: party.people[2],
         outsiders: party.people[..2],
-        () => begin_with_forger(party, 2),
-        () => begin_with_forger(party, 3),
+        () => deal_roles(party, forger: 2),
+        () => deal_roles(party, forger: 3),
       )
 
       // This goes on to the first debate, and leaves Bo to move in it.
@@ -217,13 +223,6 @@ test "neither the host nor another honest courtier can tell who the forger is" {
 
 // ## The accomplice
 
-fn begin_with_accomplice(party: Party, seat: Int) -> Reply {
-  fix_roles(accomplice: seat)
-  reply = party.people[0].post_call(Server.games.begin(party.code))
-  expect party.sight(seat).role == :accomplice(2)
-  reply
-}
-
 test "nobody else can tell who the accomplice is, not even the forger or the host" {
   set_time_limit(10m)
   with Lots, Random = FixedLots {} {
@@ -232,8 +231,8 @@ test "nobody else can tell who the accomplice is, not even the forger or the hos
       _ = worlds.secretly_either(
         owner: party.people[4],
         outsiders: party.people[..4],
-        () => begin_with_accomplice(party, 4),
-        () => begin_with_accomplice(party, 5),
+        () => deal_roles(party, forger: 2, accomplice: 4),
+        () => deal_roles(party, forger: 2, accomplice: 5),
       )
 
       seal_without_bo(party)
@@ -273,10 +272,9 @@ test "a whole game is the same for everyone else, whether Ed or Flo is the accom
     play_with_stopped_clock(() => {
       people = party_of_six().people
       [with_ed, with_flo] = [4, 5].map(accomplice => {
-        party = Party { code: people[0].send(Server.courts.open("Again")), people }
-        for guest in people[1..] { seat_guest(people[0], party.code, guest) }
-        people[0].send(Server.seating.play_with_accomplice(party.code, true))
-        _ = begin_with_accomplice(party, accomplice)
+        party = new_court_of(people)
+        party.play_with_accomplice(true)
+        _ = deal_roles(party, forger: 2, accomplice: accomplice)
         sent = sent_to_the_others(party)
         expect party.sight(2).step == 14 and party.sight(2).my_forgeries() == 6
         sent
@@ -295,9 +293,8 @@ test "the accomplice can't tell that the forger has forged a letter, until it co
       seal_without_bo(party)
 
       // two_worlds has to see Ed leave somewhere, before it will try that on this court.
-      study = party.people[0].send(Server.courts.open("Study"))
-      seat_guest(party.people[0], study, party.people[4])
-      party.people[4].send(Server.seating.leave(study))
+      study = new_court_of([party.people[0], party.people[4]], name: "Study")
+      party.people[4].send(Server.seating.leave(study.code))
 
       party.move(4, :open)
       _ = worlds.secretly_either(

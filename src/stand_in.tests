@@ -4,9 +4,8 @@ import ../share/ring { RingSize, Round }
 import ./account { joined }
 import ./court { Courtier }
 import ./game { epoch }
-import ./games
 import ./main { play }
-import ./parties { Party, hall_of, party_of }
+import ./parties { hall_of, party_of }
 import ./seating
 
 fn automata_game(size: RingSize, forger: Seat, accomplice: Seat? = none) -> Game {
@@ -138,20 +137,15 @@ test "in a hundred games with five automata, every seat helps the forger and eac
     with scenarios {
   set_time_limit(10m)
   play(() => {
-    Party { code, people } = party_of(["Ann"])
-    ann = people[0]
-    for _ in 0..5 { ann.send(Server.seating.add_automaton(code)) }
-    ann.send(Server.seating.play_with_accomplice(code, true))
+    party = party_of(["Ann"])
+    party.add_automata(5)
+    party.play_with_accomplice(true)
 
     var accomplices = Set<Int>(), forger_wins = 0
     for number in 1..=100 {
-      _ = ann.send(Server.games.begin(code))
-      for step in 0..15 {
-        sight = ann.send(Server.games.watch(code, number))
-        ann.send(Server.games.make_move(code, number, step, parties.plain_move(sight)))
-      }
-
-      sight = ann.send(Server.games.watch(code, number))
+      party.begin()
+      party.play_until(15, game: number)
+      sight = party.sight(0, game: number)
       ending = sight.ending else panic("the game should be over")
       accomplice = ending.accomplice else panic("the game should have an accomplice")
       expect accomplice != ending.forger
