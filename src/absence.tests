@@ -1,6 +1,6 @@
 import tasks
 import test_tabs { css, role }
-import server/scenarios { kill, start, wait }
+import server/scenarios { kill, move_clock, start, wait }
 import ./games
 import ./main { play, play_with_slow_clocks }
 import ./parties { Party, begun_party, party_of, seconds_shown }
@@ -589,6 +589,7 @@ test "a countdown that's right stays right when a later question is held up" wit
     party.ring(0)
     di = party.game_tab(3)
     wait(10s)
+    move_clock(each(0ms, 2ms))  // Rounding can leave the page's count a little short.
     di.set_network(:late_request(4s), only: "GET /time")
     wait(10.5s)
     expect di.texts(role(:timer)) == ["The bell rings for 40 more seconds."]

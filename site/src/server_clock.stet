@@ -6,6 +6,9 @@ port ServerClock at "/" {
   now() -> Moment at "GET /time"
 }
 
+// A page counts in whole milliseconds at best, so a count that's right can be a little short.
+const rounding = 10ms
+
 data Reading { time: Moment, taken: MonotonicTime }
 
 fn Reading.time_at(self, later: MonotonicTime) -> Moment { @time + (later - @taken) }
@@ -33,7 +36,7 @@ pub helper server_time() {
         // Counting from the question, and not the reply, never promises time that isn't there. A
         // count that fits this reply is kept, so that a slow one can't spoil it.
         latest = Reading { time, taken: asked }
-        fits = @now is some(counted) and time <= counted <= latest.time_at(@ticked)
+        fits = @now is some(counted) and time - rounding <= counted <= latest.time_at(@ticked)
         if not fits { @reading = latest }
       } catch _ {}
 
