@@ -2,17 +2,10 @@ import tasks
 import test_tabs { css, role }
 import server/scenarios { kill, move_clock, start, wait }
 import ./games
-import ./main { play, play_with_slow_clocks }
-import ./parties { Party, begun_party, party_of, seconds_shown }
+import ./main { play, play_with_wrong_clocks }
+import ./parties { Party, begun_party, party_of, seconds_shown, waiting_for_di }
 
 with scenarios
-
-// Everyone but Di has sealed a letter.
-fn waiting_for_di() -> Party {
-  party = begun_party()
-  for seat in 0..3 { party.move(seat, :seal(Original { gate: :rose, wax: 1 })) }
-  party
-}
 
 test "the court goes on without someone who ignores the bell, and they can come back"
     with test_tabs {
@@ -30,7 +23,7 @@ test "the court goes on without someone who ignores the bell, and they can come 
     wait(2s)
     expect ann.is_visible("You're carrying Di's letter")
       and ann.is_visible(role(:img, "A stand-in plays for Di"))
-    expect party.sight(0).bell_ends is none
+    expect not party.has_bell()
     di.click("Take my seat back")
     party.play_until(2)
     wait(2s)
@@ -41,32 +34,29 @@ test "the court goes on without someone who ignores the bell, and they can come 
 test "someone who answers the bell can't be replaced, however long they think" with test_tabs {
   play(() => {
     party = waiting_for_di()
-    party.people[0].send(Server.games.ring_bell(party.code, 1, 0))
+    party.ring(0)
     party.game_tab(3).click("I'm still here")
     wait(2h)
-    expect party.people[0].send(Server.games.go_on(party.code, 1, 0)) fails e
-      and e.message == "Ring the bell first, and give them a minute."
+    expect party.go_on(0) fails e and e.message == "Ring the bell first, and give them a minute."
   })
 }
 
 test "a bell lasts through a restart, isn't silenced by those who wait, and ends with its step" {
   play(() => {
     party = waiting_for_di()
-    (ann, code) = (party.people[0], party.code)
-    expect party.people[3].send(Server.games.ring_bell(code, 1, 0)) fails e
-      and e.message == "Make your own move first."
-    ann.send(Server.games.ring_bell(code, 1, 0))
-    party.people[1].send(Server.games.answer_bell(code, 1))
+    expect party.ring(3) fails e and e.message == "Make your own move first."
+    party.ring(0)
+    party.answer(1)
     kill()
     start([])
-    expect party.sight(3).bell_ends is not none
+    expect party.has_bell()
 
     wait(2m)
     party.play_until(1)
     party.move(0, :pass(none))
-    expect ann.send(Server.games.go_on(code, 1, 0)) fails e and e.message.contains("moved on")
-    expect ann.send(Server.games.go_on(code, 1, 1)) fails e
-      and e.message.contains("Ring the bell first")
+    from_old_screen = Server.games.go_on(party.code, 1, 0)
+    expect party.people[0].send(from_old_screen) fails e and e.message.contains("moved on")
+    expect party.go_on(0) fails e and e.message.contains("Ring the bell first")
   })
 }
 
@@ -77,7 +67,7 @@ test "a bell's minute runs on while the server is down" {
     kill()
     wait(1m)
     start([])
-    party.people[0].send(Server.games.go_on(party.code, 1, 0))
+    party.go_on(0)
     expect party.sight(3).is_away()
   })
 }
@@ -90,14 +80,11 @@ test "everyone but the last person can step away, and those who have can't hurry
     tab.click("Step away")
     tab.click("Let it play")
     expect tab.is_visible("A stand-in is playing for you")
-    for seat in [2, 3] {
-      party.people[seat].send(Server.games.set_away(party.code, 1, true))
-    }
+    for seat in [2, 3] { party.set_away(seat, true) }
 
-    expect party.people[0].send(Server.games.set_away(party.code, 1, true)) fails e
+    expect party.set_away(0, true) fails e
       and e.message == "Nobody else is playing, so the game will wait for you."
-    expect party.people[1].send(Server.games.ring_bell(party.code, 1, 0)) fails e
-      and e.message == "Take your seat back first."
+    expect party.ring(1) fails e and e.message == "Take your seat back first."
     party.play_until(15)
     expect party.sight(1).ending is not none
   })
@@ -107,10 +94,10 @@ test "everyone but the last person can step away, and those who have can't hurry
 fn voting_without_di() -> Party {
   party = begun_party()
   party.play_until(13)
-  for seat in 0..3 { party.move(seat, :tell(party.sight(seat).true_story())) }
-  party.people[0].send(Server.games.ring_bell(party.code, 1, 13))
+  party.move_truthfully([0, 1, 2])
+  party.ring(0)
   wait(1m)
-  party.people[0].send(Server.games.go_on(party.code, 1, 13))
+  party.go_on(0)
   expect party.sight(3).phase() is :voting and not party.sight(3).has_moved()
 
   for seat in 0..2 { party.move(seat, :vote(2)) }
@@ -138,9 +125,9 @@ test "someone who misses the last story, and comes back in time, casts their own
 test "someone who stays away can't answer the bell or move, and their stand-in votes last" {
   play(() => {
     party = voting_without_di()
-    party.people[0].send(Server.games.ring_bell(party.code, 1, 14))
-    party.people[3].send(Server.games.answer_bell(party.code, 1))
-    expect party.sight(0).bell_ends is not none
+    party.ring(0)
+    party.answer(3)
+    expect party.has_bell()
     expect party.move(3, :vote(1)) fails e and e.message == "Take your seat back first."
 
     party.move(2, :vote(0))
@@ -171,13 +158,11 @@ test "someone who steps away from the vote for a second keeps it, and can be lat
     party = begun_party()
     party.play_until(14)
     party.move(0, :vote(2))
-    for is_away in [true, false] {
-      party.people[3].send(Server.games.set_away(party.code, 1, is_away))
-    }
+    for is_away in [true, false] { party.set_away(3, is_away) }
 
-    party.people[0].send(Server.games.ring_bell(party.code, 1, 14))
-    party.people[3].send(Server.games.answer_bell(party.code, 1))
-    expect party.sight(0).bell_ends is none
+    party.ring(0)
+    party.answer(3)
+    expect not party.has_bell()
     party.move(3, :vote(1))
   })
 }
@@ -186,16 +171,16 @@ test "someone who comes back during a bell gets only what's left of it" {
   time_away = each(50s, 2m)
   play(() => {
     party = begun_party()
-    party.people[3].send(Server.games.set_away(party.code, 1, true))
-    party.move(0, :seal(Original { gate: :rose, wax: 1 }))
-    party.people[0].send(Server.games.ring_bell(party.code, 1, 0))
+    party.set_away(3, true)
+    party.move_truthfully([0])
+    party.ring(0)
     ends = party.sight(0).bell_ends
     wait(time_away)
-    party.people[3].send(Server.games.set_away(party.code, 1, false))
+    party.set_away(3, false)
     expect party.sight(3).is_late() and party.sight(3).bell_ends == ends
 
     if time_away < 1m { wait(1m - time_away) }
-    party.people[0].send(Server.games.go_on(party.code, 1, 0))
+    party.go_on(0)
     expect party.sight(3).is_away() and party.sight(3).step == 1
   })
 }
@@ -210,10 +195,10 @@ test "automata move at once, and a person's stand-in waits for those who are pre
     party.add_automata(2)
     party.begin()
     expect who_has_moved(party) == ["Brass Owl", "Tin Herald"]
-    party.people[1].send(Server.games.set_away(party.code, 1, true))
+    party.set_away(1, true)
     expect party.sight(1).note(0, :sender) is none
 
-    party.move(0, :seal(Original { gate: :rose, wax: 1 }))
+    party.move_truthfully([0])
     expect party.sight(1).note(0, :sender) is not none
     expect party.sight(0).phase() is :first_leg
       and who_has_moved(party) == ["Brass Owl", "Tin Herald"]
@@ -226,10 +211,10 @@ test "a newcomer who is reading the rules can answer the bell" with test_tabs {
     party = waiting_for_di()
     di = party.game_tab(3)
     di.click("How to play")
-    party.people[0].send(Server.games.ring_bell(party.code, 1, 0))
+    party.ring(0)
     wait(2s)
     di.click("I'm still here")
-    expect party.sight(0).bell_ends is none
+    expect not party.has_bell()
   })
 }
 
@@ -241,11 +226,11 @@ test "each ringing of the bell can be answered, whatever is open over the game" 
     di.resize(width, 700)
     di.click(opener)
     for _ in 0..2 {
-      party.people[0].send(Server.games.ring_bell(party.code, 1, 0))
+      party.ring(0)
       wait(2s)
       di.click("I'm still here")
       wait(2s)
-      expect party.sight(0).bell_ends is none and not di.is_visible("I'm still here")
+      expect not party.has_bell() and not di.is_visible("I'm still here")
     }
   })
 }
@@ -254,14 +239,14 @@ test "the bell's toast asks again if an answer is lost, and goes when they move"
   play(() => {
     party = waiting_for_di()
     di = party.game_tab(3)
-    party.people[0].send(Server.games.ring_bell(party.code, 1, 0))
+    party.ring(0)
     wait(2s)
     di.set_network(:offline)
     di.click("I'm still here")
     wait(45s)
     di.set_network(:ok)
     wait(10s)
-    expect di.is_visible("I'm still here") and party.sight(0).bell_ends is not none
+    expect di.is_visible("I'm still here") and party.has_bell()
 
     party.play_until(1)
     wait(2s)
@@ -271,15 +256,11 @@ test "the bell's toast asks again if an answer is lost, and goes when they move"
 
 // ## The last bell
 
-fn Party.ring(self, seat: Int, game: Int = 1) {
-  @people[seat].send(Server.games.ring_bell(@code, game, @sight(seat, game: game).step))
-}
-
-// Returns whether their answer stopped the bell.
-fn Party.answer(self, seat: Int) -> Bool {
-  expect @sight(seat).bell_ends is not none
-  @people[seat].send(Server.games.answer_bell(@code, 1))
-  @sight(seat).bell_ends is none
+// They answer a bell that has been rung.
+fn does_answer_stop_bell(party: Party, seat: Int) -> Bool {
+  expect party.has_bell()
+  party.answer(seat)
+  not party.has_bell()
 }
 
 test "a bell that's rung ten minutes after the first can't be answered, even after a restart" {
@@ -287,35 +268,27 @@ test "a bell that's rung ten minutes after the first can't be answered, even aft
     party = waiting_for_di()
     for pause in [9m + 55s, 35s] {
       party.ring(0)
-      expect party.answer(3)
+      expect does_answer_stop_bell(party, 3)
       wait(pause)
     }
 
     kill()
     start([])
     party.ring(1)
-    expect not party.answer(3)
+    expect not does_answer_stop_bell(party, 3)
 
-    going_on = Server.games.go_on(party.code, 1, 0)
     wait(59s)
-    expect party.people[0].send(going_on) fails e and e.message.contains("still ringing")
+    expect party.go_on(0) fails e and e.message.contains("still ringing")
     wait(1s)
-    expect not party.answer(3)
-    party.people[0].send(going_on)
+    expect not does_answer_stop_bell(party, 3)
+    party.go_on(0)
     expect party.sight(3).step == 1 and party.sight(3).is_away()
   })
 }
 
-// Di answers a bell, and ten minutes pass.
-fn answer_and_stall(party: Party) {
-  party.ring(0)
-  expect party.answer(3)
-  wait(10m)
-}
-
 fn stalled_by_di() -> Party {
   party = waiting_for_di()
-  answer_and_stall(party)
+  party.stall()
   party
 }
 
@@ -353,7 +326,7 @@ test "a page that missed the quiet between two bells stops offering an answer to
     di = party.game_tab(3)
     expect di.is_visible("I'm still here")
     di.hide()
-    expect party.answer(3)
+    expect does_answer_stop_bell(party, 3)
     party.ring(0)
     di.show()
     wait(2s)
@@ -365,13 +338,13 @@ test "someone who moves during the last bell keeps their seat, and the next step
   play(() => {
     party = stalled_by_di()
     party.ring(0)
-    expect not party.answer(3)
+    expect not does_answer_stop_bell(party, 3)
     wait(30s)
-    party.move(3, :seal(Original { gate: :rose, wax: 1 }))
+    party.move_truthfully([3])
     party.move(0, :pass(none))
     wait(30s)
     party.ring(0)
-    expect not party.sight(3).is_away() and party.answer(3)
+    expect not party.sight(3).is_away() and does_answer_stop_bell(party, 3)
   })
 }
 
@@ -385,7 +358,7 @@ test "someone who is late hears the bell in the hall, and can answer it there" w
     wait(2s)
     expect di.is_visible("I'm still here") and not cy.is_visible("I'm still here")
     di.click("I'm still here")
-    expect party.sight(0).bell_ends is none and di.address() == "/courts/{party.code}"
+    expect not party.has_bell() and di.address() == "/courts/{party.code}"
 
     party.ring(0)
     wait(2s)
@@ -401,9 +374,9 @@ test "just those who are late get a bell's notice, on either screen and whenever
   play(() => {
     // Bo has moved, Cy is away, and Di is late.
     party = begun_party()
-    for seat in 0..2 { party.move(seat, :seal(Original { gate: :rose, wax: 1 })) }
-    party.people[2].send(Server.games.set_away(party.code, 1, true))
-    if is_last { answer_and_stall(party) }
+    party.move_truthfully([0, 1])
+    party.set_away(2, true)
+    if is_last { party.stall() }
 
     if not is_open_first { party.ring(0) }
     tabs = party.people[1..].map(person => person.open_tab("/courts/{party.code}{screen}"))
@@ -417,7 +390,7 @@ test "just those who are late get a bell's notice, on either screen and whenever
 
     di.click("Dismiss")
     wait(2s)
-    expect (party.sight(0).bell_ends is not none) == is_last and not di.is_visible(notice)
+    expect party.has_bell() == is_last and not di.is_visible(notice)
   })
 }
 
@@ -431,7 +404,7 @@ test "the last bell's notice leads from the hall to the move, and goes once that
     di.click("Go to my move")
     expect di.is_visible("A summons has come for you") and other_tab.is_visible(last_warning)
 
-    party.move(3, :seal(Original { gate: :rose, wax: 1 }))
+    party.move_truthfully([3])
     wait(2s)
     expect not di.is_visible(last_warning) and not other_tab.is_visible(last_warning)
   })
@@ -447,9 +420,7 @@ test "someone who is still reading the last verdict hears the bell, and isn't ta
     party.play_until(15)
     (cy, verdict) = (party.game_tab(2), "/courts/{party.code}/games/1")
     party.begin()
-    for seat in [0, 1, 3] {
-      party.move(seat, :seal(Original { gate: :rose, wax: 1 }), game: 2)
-    }
+    party.move_truthfully([0, 1, 3], game: 2)
 
     bo = party.game_tab(1)
     cy.click("How to play")
@@ -458,7 +429,7 @@ test "someone who is still reading the last verdict hears the bell, and isn't ta
     expect cy.texts(role(:timer)) == ["The bell rings for 40 more seconds."]
     expect not bo.is_visible("I'm still here") and bo.count(role(:timer)) == 0
     cy.click("I'm still here")
-    expect party.sight(0, game: 2).bell_ends is none and cy.address() == verdict
+    expect not party.has_bell(game: 2) and cy.address() == verdict
 
     wait(11m - 20.5s)
     party.ring(0, game: 2)
@@ -482,16 +453,9 @@ test "on every screen of a court, just those who are late get each bell's notice
       party.begin()
     }
 
-    for seat in 0..2 {
-      party.move(seat, :seal(Original { gate: :rose, wax: 1 }), game: 3)
-    }
-
-    party.people[2].send(Server.games.set_away(party.code, 3, true))
-    if is_last {
-      party.ring(0, game: 3)
-      party.people[3].send(Server.games.answer_bell(party.code, 3))
-      wait(10m)
-    }
+    party.move_truthfully([0, 1], game: 3)
+    party.set_away(2, true, game: 3)
+    if is_last { party.stall(game: 3) }
 
     if not is_open_first { party.ring(0, game: 3) }
     screens = ["", "/games/3", "/games/2", "/games/1"].map(path => {
@@ -512,7 +476,7 @@ test "on every screen of a court, just those who are late get each bell's notice
 // ## The countdown
 
 test "a device whose clock is slow doesn't promise more than the bell's minute" with test_tabs {
-  play_with_slow_clocks(5m, () => {
+  play_with_wrong_clocks(5m, () => {
     party = waiting_for_di()
     di = party.game_tab(3)
     party.ring(0)
@@ -523,11 +487,11 @@ test "a device whose clock is slow doesn't promise more than the bell's minute" 
 
 test "everyone's countdown starts at a minute each time, however slow their clock" with test_tabs {
   set_time_limit(2m)
-  play_with_slow_clocks(each(0s, 3s, 24h), () => {
+  play_with_wrong_clocks(each(0s, 3s, 24h), () => {
     party = waiting_for_di()
     tabs = [party.game_tab(1), party.game_tab(3)]
     for _ in 0..2 {
-      party.people[3].send(Server.games.answer_bell(party.code, 1))
+      party.answer(3)
       party.ring(0)
       for (time, shown) in [
         (50.5s, "The bell rings for 10 more seconds."),
@@ -542,7 +506,7 @@ test "everyone's countdown starts at a minute each time, however slow their cloc
 
 test "someone who opens the game 50 seconds into a bell is shown 10, whatever their clock says"
     with test_tabs {
-  play_with_slow_clocks(each(0s, 5m, -5m), () => {
+  play_with_wrong_clocks(each(0s, 5m, -5m), () => {
     party = waiting_for_di()
     party.ring(0)
     wait(50s)
@@ -556,7 +520,7 @@ test "every countdown stays within two seconds of the truth, with any clock and 
     with test_tabs {
   set_time_limit(5m)
   (lag, opened_after) = (each(-24h, -3s, 3s, 24h), each(900ms, 57.2s, 70s))
-  play_with_slow_clocks(lag, () => {
+  play_with_wrong_clocks(lag, () => {
     party = waiting_for_di()
     party.ring(0)
     rung = Clock.monotonic()
@@ -571,7 +535,7 @@ test "every countdown stays within two seconds of the truth, with any clock and 
 }
 
 test "a countdown comes right after its question is lost or held up" with test_tabs {
-  play_with_slow_clocks(5m, () => {
+  play_with_wrong_clocks(5m, () => {
     party = waiting_for_di()
     di = party.game_tab(3)
     di.set_network(each(:lost_request(1), :late_request(4s), :late_reply(4s)), only: "GET /time")

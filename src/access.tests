@@ -1,9 +1,7 @@
 import server/access_test { Customer }
 import server/request_search
 import server/scenarios { TestClient, wait }
-import ../share/letters { Original }
 import ./account { joined }
-import ./games
 import ./main { play }
 import ./parties { Party, hall_of, new_court_of, party_of }
 import ./seating
@@ -45,7 +43,7 @@ fn set_up_users(name: Str) -> Customer {
 // Stand-ins play for all but the host, which takes far fewer calls.
 fn finish_a_game(party: Party) {
   party.begin()
-  for guest in party.people[1..] { guest.send(Server.games.set_away(party.code, 1, true)) }
+  for seat in 1..party.people.size { party.set_away(seat, true) }
   Party { code: party.code, people: [party.people[0]] }.play_until(15)
 }
 
@@ -53,8 +51,7 @@ fn finish_a_game(party: Party) {
 fn stall_a_game(people: [TestClient], name: Str) {
   party = new_court_of(people, name: "{name}'s slow court")
   party.begin()
-  (host, code) = (party.people[0], party.code)
-  host.send(Server.games.make_move(code, 1, 0, :seal(Original { gate: :rose, wax: 2 })))
-  host.send(Server.games.ring_bell(code, 1, 0))
+  party.move_truthfully([0])
+  party.ring(0)
   wait(1m)
 }

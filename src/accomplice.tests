@@ -3,7 +3,6 @@ import tasks
 import test_tabs { css, role }
 import server/scenarios { kill, start, wait }
 import ../share/letters { Account, Original }
-import ../share/steps { Move }
 import ./account { joined }
 import ./chronicle
 import ./games
@@ -233,7 +232,7 @@ test "a forgery that the accomplice hides has no dispute, but counts and is show
       party = begun_with_accomplice()
       party.move(1, :seal(Original { gate: :rose, wax: 3 }))
       party.play_until(1)
-      for move in [Move.open, Move.pass(:raven)] { party.move(2, move) }
+      party.forge(2, :raven)
       party.play_until(3)
       expect party.sight(4).note(0, :recipient)?.account == Account { weight: 4, gate: :raven }
 
@@ -264,7 +263,7 @@ test "the record doesn't say that a letter stayed sealed, when two liars have hi
     play(() => {
       party = begun_with_accomplice(seat: 3)
       party.play_until(2)
-      for move in [Move.open, Move.pass(:raven)] { party.move(2, move) }  // Ann's, with one dram
+      party.forge(2, :raven)  // Ann's, with one dram
       party.play_until(3)
       party.tell_with(2, :second_courier, Account { weight: 1, gate: none })
       party.tell_with(3, :recipient, Account { weight: 1, gate: :raven })
@@ -290,14 +289,8 @@ test "voters are warned about the accomplice, if there is one" with test_tabs {
   })
 }
 
-// Cy forges this many letters. Ann and Cy vote for Ed, Di and Flo for Cy, and Ed for Di.
-fn play_to_verdict(party: Party, forgeries: Int, bos_vote: Int) {
-  for round in 0..forgeries {
-    party.play_until(round * 5 + 1)
-    for move in [Move.open, Move.pass(:raven)] { party.move(2, move) }
-  }
-
-  party.play_until(14)
+// Ann and Cy vote for Ed, Di and Flo for Cy, and Ed for Di.
+fn cast_votes(party: Party, bos_vote: Int) {
   for seat, suspect in [4, bos_vote, 4, 2, 3, 2] {
     expect party.people[0].send(Server.chronicle.read(party.code)).games.is_empty()
     party.move(seat, :vote(suspect))
@@ -334,7 +327,8 @@ test "the accomplice wins and loses with the forger, and the verdict and the hal
   with Lots, Random = FixedLots {} {
     play(() => {
       (party, gus) = (begun_with_accomplice(), joined("Gus"))
-      play_to_verdict(party, forgeries, bos_vote)
+      party.play_to_vote(forgeries)
+      cast_votes(party, bos_vote)
       for seat in 0..6 {
         tab = party.game_tab(seat)
         expect tab.texts(css(".verdict .badge"))

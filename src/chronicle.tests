@@ -1,7 +1,6 @@
 import test_tabs { css }
 import server/scenarios
 import ../share/ring { Seat }
-import ../share/steps { Move }
 import ./account { joined }
 import ./court { Courtier }
 import ./main { play }
@@ -48,7 +47,7 @@ test "the hall lists a game once it's over, and links to it only for its players
     forger = party.forger()
     for step in [1, 2] {
       party.play_until(step)
-      for move in [Move.open, Move.pass(:raven)] { party.move(forger, move) }
+      party.forge(forger, :raven)
     }
 
     party.play_until(14)
@@ -58,7 +57,7 @@ test "the hall lists a game once it's over, and links to it only for its players
     expect ed.send(Server.chronicle.read(party.code)) fails e and e.kind is :forbidden
     seat_guest(party.people[0], party.code, ed)
 
-    (tab, name) = (party.people[1].open_tab("/courts/{party.code}"), party.sight(0).name_of(forger))
+    (tab, name) = (party.hall_tab(1), party.sight(0).name_of(forger))
     expect tab.texts(css(".standings tbody td"))[..4] == [copy name, "1", "1", "1"]
     expect tab.texts(css(".standings tbody td"))[5..8] == ["0", "1", "0"]
     expect tab.texts(css(".past-games strong")) == ["{name} got away with it"]

@@ -4,8 +4,7 @@ import server/scenarios { wait }
 import ../share/letters { Account }
 import ./account { joined }
 import ./main { play }
-import ./parties { FixedLots, Lots, Party, new_court_of, party_of, plain_move }
-import ./talk
+import ./parties { FixedLots, Lots, Party, new_court_of, party_of }
 
 with scenarios, test_tabs
 
@@ -36,8 +35,8 @@ fn begun_with_sara() -> Party {
 test "a remark follows its speaker's name, and a name that begins it comes before the rest" {
   play(() => {
     party = begun_with_sara()
-    party.people[1].send(Server.talk.say(party.code, "{omar} is the forger"))
-    party.people[2].send(Server.talk.say(party.code, "3 drams, I swear"))
+    party.say(1, "{omar} is the forger")
+    party.say(2, "3 drams, I swear")
     ann = party.game_tab(0)
     expect ann.texts(css(".remark")) == ["{sara} {omar} is the forger", "{omar} 3 drams, I swear"]
     for line in [".remark:first-child", ".remark:last-child"] {
@@ -56,7 +55,7 @@ test "the names in a remark run the way that its other words do" {
 
   play(() => {
     party = begun_with_sara()
-    party.people[3].send(Server.talk.say(party.code, words))
+    party.say(3, words)
     for tab in [party.game_tab(0), party.hall_tab(0)] {
       expect left_to_right(tab, ".remark > bdi > bdi") == order.map(name => Text(name))
       expect is_leftmost(tab, ".remark strong", ".remark")
@@ -85,7 +84,7 @@ test "a court that's named after its host reads as English, and no court's name 
 test "names keep their order in the waiting line, and in the list under the ring" {
   play(() => {
     party = begun_with_sara()
-    party.move(0, plain_move(party.sight(0)))
+    party.move_truthfully([0])
     ann = party.game_tab(0)
     expect left_to_right(ann, ".waiting-line > span") == ["{sara},", "{omar}, and", "{sarah}."]
 
@@ -121,7 +120,7 @@ test "on every screen, each name and remark is set apart from the words around i
       people = names.map(name => joined(name))
       code = new_court_of(people[..5], name: court_name).code
       party = Party { code, people }
-      party.people[0].send(Server.talk.say(code, remark))
+      party.say(0, remark)
       party.play_with_accomplice(true)
 
       (host, guest) = (party.hall_tab(0), party.hall_tab(5))

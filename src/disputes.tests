@@ -3,7 +3,6 @@
 import test_tabs { css, role }
 import server/scenarios
 import ../share/letters { Account, Original, Weight }
-import ../share/steps { Move }
 import ./main { play }
 import ./parties { FixedLots, Lots, begun_party, begun_with_accomplice, begun_with_forger }
 
@@ -17,7 +16,7 @@ test "a courier who says that one opening added two drams is in dispute with the
       party.play_until(1)
       party.move(1, :open)
       party.play_until(2)
-      for move in [Move.open, Move.pass(:crown)] { party.move(2, move) }
+      party.forge(2, :crown)
       party.play_until(3)
       party.tell_with(2, :second_courier, Account { weight: 4, gate: none })
       party.play_until(4)

@@ -1,7 +1,7 @@
 // Scenes that read back what a game draws: the ring, the drops of wax and the row of steps.
 import test_tabs { BrowserTab, css }
 import server/scenarios { wait }
-import ../share/steps { Move }
+import ../share/letters { Account }
 import ./main { play }
 import ./parties { begun_party }
 
@@ -33,9 +33,9 @@ test "a dispute is a thread between its two seats, and says which way the wax is
   play(() => {
     party = begun_party()
     party.play_until(3)
-    var story = party.sight(2).true_story()
-    story.accounts[3].weight = 2  // Di's letter really came to Cy from Bo with four drams.
-    party.move(2, :tell(story))
+
+    // Di's letter really came to Cy from Bo with four drams.
+    party.tell_with(2, :recipient, Account { weight: 2, gate: :rose })
     party.play_until(4)
 
     tab = party.game_tab(3)
@@ -71,7 +71,7 @@ test "the forger is reminded of what they forged, and can go back to the truth" 
     party = begun_party()
     party.play_until(2)
     forger = party.forger()
-    for move in [Move.open, Move.pass(:river)] { party.move(forger, move) }
+    party.forge(forger, :river)
     party.play_until(3)
 
     tab = party.game_tab(forger)

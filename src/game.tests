@@ -1,5 +1,6 @@
 import ../share/letters { Account }
 import ../share/ring { RingSize }
+import ./moves { lying_move }
 import ./stand_in
 
 // When things happen, in a test that isn't about time.
@@ -20,22 +21,11 @@ pub fn game_with_accomplice() -> Game {
   )
 }
 
-pub fn plain_move(step: Step, seat: Seat) -> Move {
-  match phase_of(step) {
-    :sealing => :seal(Original { gate: :rose, wax: seat % 5 + 1 })
-    :first_leg | :second_leg => :pass(none)
-    :telling => :tell(Story { accounts: [Account { weight: 1, gate: :rose }; 4] })
-    :debating => :ready
-    :voting | :over => :vote(if seat == 2 { 0 } else { 2 })
-  }
-}
-
-// Those who haven't moved seal the Rose Gate with a dram more than their seat's number, pass
-// letters on as they are, and vote for Cy.
+// Those who haven't moved make each step's `lying_move`.
 pub fn play_until(edit game: Game, step: Step) {
   while game.step < step {
     seat = Seat(game.players.find_where(it => it.steps_done == game.step) else panic("stuck"))
-    game.make_move(seat, game.step, plain_move(game.step, seat), epoch)
+    game.make_move(seat, game.step, lying_move(game.step, seat), epoch)
   }
 }
 
@@ -52,9 +42,9 @@ fn refusal(take game: Game, seat: Seat, move: Move) -> Text? {
 
 test "a step ends when its last courtier has moved, and nobody moves twice in it" {
   var game = new_game()
-  for seat in 0..4 { game.make_move(seat, 0, plain_move(0, seat), epoch) }
-  expect game.step == 0 and refusal(game, 3, plain_move(0, 3)) == "You've already made your move."
-  game.make_move(4, 0, plain_move(0, 4), epoch)
+  for seat in 0..4 { game.make_move(seat, 0, lying_move(0, seat), epoch) }
+  expect game.step == 0 and refusal(game, 3, lying_move(0, 3)) == "You've already made your move."
+  game.make_move(4, 0, lying_move(0, 4), epoch)
   expect game.step == 1
 }
 
@@ -303,7 +293,7 @@ test "bells can be answered for just ten minutes, and then the step ends, whatev
 ) {
   (step, pause) = (each(0, 7, 14), each(50s, 59s))
   var game = game_at(step), now = Moment.epoch()
-  for seat in 0..2 { game.make_move(seat, step, plain_move(step, seat), epoch) }
+  for seat in 0..2 { game.make_move(seat, step, lying_move(step, seat), epoch) }
 
   loop {
     rung = now
@@ -328,7 +318,7 @@ test "bells can be answered for just ten minutes, and then the step ends, whatev
 
 test "a game that was saved with no time for its first bell counts from the next one" {
   var game = new_game()
-  game.make_move(0, 0, plain_move(0, 0), epoch)
+  game.make_move(0, 0, lying_move(0, 0), epoch)
   game.bell_ends = Moment.epoch()
   for (time, is_last) in [(1h, false), (2h, false), (2h + 10m - 1ms, false), (2h + 10m, true)] {
     game.ring_bell(0, 0, Moment.epoch() + time)
@@ -346,6 +336,6 @@ test "a game that was saved with no time for its step shows no quiet times until
   game.carry_out(2, :speak, Now(epoch + 1m))
   expect game.sight(0).faces.all(face => face.quiet_since is none)
 
-  for seat in 0..5 { game.make_move(seat, 5, plain_move(5, seat), epoch + 1h) }
+  for seat in 0..5 { game.make_move(seat, 5, lying_move(5, seat), epoch + 1h) }
   expect game.sight(0).faces.all(face => face.quiet_since == epoch + 1h)
 }

@@ -2,7 +2,6 @@
 import test_tabs { css, role }
 import server/scenarios { wait }
 import ../share/letters { Account, Original }
-import ../share/steps { Move }
 import ./main { play }
 import ./account { joined }
 import ./parties { Party, begun_party, hall_of, party_of, party_of_four }
@@ -208,22 +207,12 @@ test "the record moves on to each round's stories, and keeps the earlier ones" {
   })
 }
 
-// The forger forges their first letter in this many rounds, and the court comes to the vote.
-fn play_to_vote(party: Party, forgeries: Int) {
-  for round in 0..forgeries {
-    party.play_until(round * 5 + 1)
-    for move in [Move.open, Move.pass(:raven)] { party.move(party.forger(), move) }
-  }
-
-  party.play_until(14)
-}
-
 fn name_at(seat: Int) -> Text { ["Ann", "Bo", "Cy", "Di"][seat % 4] }
 
 test "the court votes in secret, unmasks the forger, and sees what was forged" {
   play(() => {
     party = begun_party()
-    play_to_vote(party, forgeries: 3)
+    party.play_to_vote(forgeries: 3)
     forger = party.forger()
     (name, tab) = (name_at(forger), party.game_tab((forger + 1) % 4))
     expect tab.count(css(".suspects label")) == 3
@@ -261,7 +250,7 @@ test "after a tied vote, the forger wins only with two forgeries" {
 
   play(() => {
     party = begun_party()
-    play_to_vote(party, forgeries)
+    party.play_to_vote(forgeries)
     party.play_until(15)
     tab = party.game_tab(party.forger())
     expect tab.is_visible(result) and tab.is_visible("The vote was tied, {sentence}")
@@ -275,7 +264,7 @@ test "the verdict's record opens on the first round with a forged letter, or els
     party = begun_party()
     for round in forged_rounds {
       party.play_until(round * 5 + 2)
-      for move in [Move.open, Move.pass(:raven)] { party.move(party.forger(), move) }
+      party.forge(party.forger(), :raven)
     }
 
     party.play_until(14)
@@ -307,7 +296,7 @@ test "the verdict shows up each lie" {
 test "a hidden tab's title says when it's time to move" {
   play(() => {
     party = begun_party()
-    party.move(0, :seal(Original { gate: :rose, wax: 1 }))
+    party.move_truthfully([0])
     tab = party.game_tab(0)
     tab.hide()
     party.play_until(1)

@@ -3,11 +3,10 @@ import test_tabs
 import server/scenarios { TestClient, anonymous, kill, start, wait }
 import ../share/letters { Account, Original }
 import ./account { joined }
-import ./game { plain_move }
 import ./main { play }
+import ./moves { lying_move }
 import ./parties { Party, begun_party, hall_of, new_court_of, party_of, party_of_four, seat_guest }
 import ./seating
-import ./talk
 import ./courts
 import ./chronicle
 
@@ -52,7 +51,7 @@ test "a court plays its hundredth game, and no more" {
     for number in 1..=100 {
       expect ann.send(Server.games.begin(code)) == number
       for step in 0..15 {
-        ann.send(Server.games.make_move(code, number, step, plain_move(step, 0)))
+        ann.send(Server.games.make_move(code, number, step, lying_move(step, 0)))
       }
     }
 
@@ -173,7 +172,7 @@ test "a caller without the page can't send too much wax, a story with no gate, o
 test "a player is told when the host closes the court in the middle of a game" with test_tabs {
   play(() => {
     party = begun_party()
-    party.people[1].send(Server.talk.say(party.code, "Hello"))
+    party.say(1, "Hello")
     tab = party.game_tab(1)
     party.people[0].send(Server.courts.close(party.code))
     wait(5s)

@@ -11,8 +11,8 @@ ClockAhead is Clock {
   fn now(edit self) -> Moment { Clock.now() + @lead }
 }
 
-// The same, where every device's clock is this far behind the server's.
-pub fn play_with_slow_clocks(lag: Duration, scene: fn()) {
+// The same, where every device's clock is this far behind the server's, or ahead if it's negative.
+pub fn play_with_wrong_clocks(lag: Duration, scene: fn()) {
   scenarios.run(() => {
     with Clock = ClockAhead { lead: lag } { main() }
   }, scene)

@@ -5,9 +5,8 @@ import ../share/letters { Gate, Original }
 import ../share/sight { Sight }
 import ../share/steps { Move, final_step }
 import ./main { play }
-import ./parties {
-  FixedLots, Lots, Party, begun_with_forger, new_court_of, party_of_six, plain_move,
-}
+import ./moves { truthful_move }
+import ./parties { FixedLots, Lots, Party, begun_with_forger, new_court_of, party_of_six }
 
 with scenarios, test_tabs
 
@@ -75,8 +74,7 @@ test "the forger can ask what he forged without losing a lie, and has to ask aga
       expect di.texts(css(".reminder p")) == ["You forged nothing in this round."]
 
       party.play_until(6)
-      party.move(2, :open)
-      party.move(2, :pass(:river))
+      party.forge(2, :river)
       party.play_until(8)
       wait(2s)
       expect cy.is_visible("Tell your story") and not cy.screen().contains("forged")
@@ -122,7 +120,7 @@ fn screens_of_cy(people: List<TestClient>, forger: Int, accomplice: Int) -> List
 }
 
 fn rosy_move(sight: Sight) -> Move {
-  var move = plain_move(sight)
+  var move = truthful_move(sight)
   if edit move is :tell(story) {
     for edit account in story.accounts { account.gate = account.gate.map(_ => Gate.rose) }
   }

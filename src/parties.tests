@@ -1,13 +1,15 @@
 // Helpers that gather friends and play for them, by calling the server as their pages would.
 import test_tabs { BrowserTab, role }
-import server/scenarios { TestClient }
-import ../share/letters { Account, Original, Post }
+import server/scenarios { TestClient, wait }
+import ../share/letters { Account, Gate, Post }
 import ../share/sight { Sight }
 import ../share/steps { Move, Step }
 import ./account { joined }
 import ./courts
 import ./games
+import ./moves { truthful_move }
 import ./seating { Hall }
+import ./talk
 
 // ## Gathering
 
@@ -121,10 +123,28 @@ pub fn Party.forger(self) -> Int {
     else panic("no forger")
 }
 
+// The seconds that this tab's countdown shows, which are 0 once it says that they've run out.
+pub fn seconds_shown(tab: BrowserTab) -> Int {
+  [text] = tab.texts(role(:timer)) else panic("there should be one countdown")
+  if text == "Nobody has answered the bell." { return 0 }
+  text.words().list().filter_map(word => word.to_int()).first() else panic("there's no number")
+}
+
 // ## Moving
 
 pub fn Party.move(self, seat: Int, move: Move, game: Int = 1) {
   @people[seat].send(Server.games.make_move(@code, game, @sight(seat, game: game).step, move))
+}
+
+pub fn Party.move_truthfully(self, seats: [Int], game: Int = 1) {
+  for seat in seats {
+    @move(seat, truthful_move(@sight(seat, game: game)), game: game)
+  }
+}
+
+// They open the letter that they hold, and pass it on with this gate.
+pub fn Party.forge(self, seat: Int, gate: Gate) {
+  for move in [Move.open, Move.pass(gate)] { @move(seat, move) }
 }
 
 // They give this account of the letter that they had at that post, and true ones of the others.
@@ -134,32 +154,63 @@ pub fn Party.tell_with(self, seat: Int, post: Post, account: Account) {
   @move(seat, :tell(story))
 }
 
-// Those who haven't moved seal the Rose Gate with 1 to 5 drams in the order of their seats, pass
-// letters on as they are, tell the truth, and vote for the next seat.
+// Those who haven't moved make each step's `truthful_move`.
 pub fn Party.play_until(self, step: Step, game: Int = 1) {
   for current in @sight(0, game: game).step..step {
     for seat in 0..@people.size {
       sight = @sight(seat, game: game)
       if sight.step == current and not sight.has_moved() {
-        @move(seat, plain_move(sight), game: game)
+        @move(seat, truthful_move(sight), game: game)
       }
     }
   }
 }
 
-pub fn plain_move(sight: Sight) -> Move {
-  match sight.phase() {
-    :sealing => :seal(Original { gate: :rose, wax: sight.my_seat % 5 + 1 })
-    :first_leg | :second_leg => :pass(none)
-    :telling => :tell(sight.true_story())
-    :debating => :ready
-    :voting | :over => :vote((sight.my_seat + 1) % sight.faces.size)
+// The forger forges their first letter in this many rounds, and the court comes to the vote.
+pub fn Party.play_to_vote(self, forgeries: Int) {
+  for round in 0..forgeries {
+    @play_until(round * 5 + 1)
+    @forge(@forger(), :raven)
   }
+
+  @play_until(14)
 }
 
-// The seconds that this tab's countdown shows, which are 0 once it says that they've run out.
-pub fn seconds_shown(tab: BrowserTab) -> Int {
-  [text] = tab.texts(role(:timer)) else panic("there should be one countdown")
-  if text == "Nobody has answered the bell." { return 0 }
-  text.words().list().filter_map(word => word.to_int()).first() else panic("there's no number")
+pub fn Party.say(self, seat: Int, words: Str) { @people[seat].send(Server.talk.say(@code, words)) }
+
+// ## Absence and the bell
+
+// Everyone but Di has sealed a letter.
+pub fn waiting_for_di() -> Party {
+  party = begun_party()
+  party.move_truthfully([0, 1, 2])
+  party
+}
+
+pub fn Party.set_away(self, seat: Int, is_away: Bool, game: Int = 1) {
+  @people[seat].send(Server.games.set_away(@code, game, is_away))
+}
+
+pub fn Party.ring(self, seat: Int, game: Int = 1) {
+  @people[seat].send(Server.games.ring_bell(@code, game, @sight(seat, game: game).step))
+}
+
+pub fn Party.answer(self, seat: Int, game: Int = 1) {
+  @people[seat].send(Server.games.answer_bell(@code, game))
+}
+
+pub fn Party.go_on(self, seat: Int) {
+  @people[seat].send(Server.games.go_on(@code, 1, @sight(seat).step))
+}
+
+// Whether there's a bell that nobody has answered, even if its minute is up.
+pub fn Party.has_bell(self, game: Int = 1) -> Bool { @sight(0, game: game).bell_ends is not none }
+
+// Ann rings, Di answers, and ten minutes pass. So the next bell will be the last.
+pub fn Party.stall(self, game: Int = 1) {
+  @ring(0, game: game)
+  expect @has_bell(game: game)
+  @answer(3, game: game)
+  expect not @has_bell(game: game)
+  wait(10m)
 }

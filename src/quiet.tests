@@ -5,26 +5,11 @@ import server/scenarios { kill, move_clock, start, wait }
 import ../share/steps { Step }
 import ./courts
 import ./games
-import ./main { play, play_with_slow_clocks }
-import ./parties { Party, begun_party, party_of, plain_move }
+import ./main { play, play_with_wrong_clocks }
+import ./parties { Party, begun_party, party_of, waiting_for_di }
 import ./talk
 
 with scenarios
-
-fn Party.make_moves(self, seats: [Int]) {
-  for seat in seats { @move(seat, plain_move(@sight(seat))) }
-}
-
-fn Party.ring(self) {
-  @people[0].send(Server.games.ring_bell(@code, 1, @sight(0).step))
-}
-
-fn Party.answer(self, seat: Int) { @people[seat].send(Server.games.answer_bell(@code, 1)) }
-fn Party.speak(self, seat: Int) { @people[seat].send(Server.talk.say(@code, "Hm")) }
-
-fn Party.set_away(self, seat: Int, is_away: Bool) {
-  @people[seat].send(Server.games.set_away(@code, 1, is_away))
-}
 
 // How many minutes each courtier has been quiet, by what Ann is sent.
 fn Party.minutes_quiet(self) -> List<Int?> {
@@ -37,14 +22,14 @@ test "those who are late have been quiet since the step began, whatever the othe
   play(() => {
     party = begun_party()
     wait(2m)
-    party.make_moves([0, 1])
-    party.ring()
+    party.move_truthfully([0, 1])
+    party.ring(0)
     wait(1m)
     kill()
     start([])
     expect party.minutes_quiet() == [none, none, 3, 3]
 
-    party.make_moves([2, 3])
+    party.move_truthfully([2, 3])
     wait(1m)
     expect party.minutes_quiet() == [1, 1, 1, 1]
   })
@@ -53,15 +38,10 @@ test "those who are late have been quiet since the step began, whatever the othe
 test "a step that a stand-in ends starts everyone's time too" {
   is_by_choice = each(false, true)
   play(() => {
-    party = begun_party()
-    party.make_moves([0, 1, 2])
-    party.ring()
+    party = waiting_for_di()
+    party.ring(0)
     wait(5m)
-    if is_by_choice {
-      party.set_away(3, true)
-    } else {
-      party.people[0].send(Server.games.go_on(party.code, 1, 0))
-    }
+    if is_by_choice { party.set_away(3, true) } else { party.go_on(0) }
 
     wait(1m)
     expect party.minutes_quiet() == [1, 1, 1, none]
@@ -83,7 +63,7 @@ test "opening a letter doesn't restart its courier's time, which would give the 
 // Ann and Bo have sealed, and Cy and Di have been quiet for three minutes.
 fn waiting_for_two() -> Party {
   party = begun_party()
-  party.make_moves([0, 1])
+  party.move_truthfully([0, 1])
   wait(3m)
   party
 }
@@ -94,11 +74,11 @@ test "answering, coming back or speaking restarts that courtier's time alone, fo
   sign = each(Sign.all)
   play(() => {
     party = waiting_for_two()
-    party.ring()
+    party.ring(0)
     match sign {
       :answer => party.answer(2)
       :come_back => for is_away in [true, false] { party.set_away(2, is_away) }
-      :speak => party.speak(2)
+      :speak => party.say(2, "Hm")
     }
 
     wait(1m)
@@ -106,7 +86,7 @@ test "answering, coming back or speaking restarts that courtier's time alone, fo
     start([])
     expect party.minutes_quiet() == [none, none, 1, 4]
 
-    party.make_moves([2, 3])
+    party.move_truthfully([2, 3])
     expect party.minutes_quiet() == [0, 0, 0, 0]
   })
 }
@@ -115,7 +95,7 @@ test "when two answer the bell or speak at once, both are heard" {
   is_speaking = each(false, true)
   play(() => {
     party = waiting_for_two()
-    party.ring()
+    party.ring(0)
     _ = tasks.map(party.people[2..], person => if is_speaking {
       person.post_call(Server.talk.say(party.code, "Here"))
     } else {
@@ -123,7 +103,7 @@ test "when two answer the bell or speak at once, both are heard" {
     })
 
     expect party.minutes_quiet() == [none, none, 0, 0]
-    expect (party.sight(0).bell_ends is not none) == is_speaking
+    expect party.has_bell() == is_speaking
   })
 }
 
@@ -132,7 +112,7 @@ test "a call that's refused, or that does nothing in this game, restarts no time
     party = waiting_for_two()
     (cy, code) = (party.people[2], party.code)
     expect party.move(2, :ready) fails _
-    expect cy.send(Server.games.go_on(code, 1, 0)) fails _
+    expect party.go_on(2) fails _
     expect cy.post("/_calls/talk/say", "\{\"code\":\"{code}\",\"words\":\" \"}").status() == 400
     cy.send(Server.talk.say(cy.send(Server.courts.open("Study")), "Hm"))
     party.answer(2)
@@ -144,11 +124,11 @@ test "a call that's refused, or that does nothing in this game, restarts no time
 test "speaking doesn't put off the last bell, and an answer to that restarts no time" {
   play(() => {
     party = waiting_for_two()
-    party.ring()
+    party.ring(0)
     party.answer(2)
     wait(10m)
-    party.speak(3)
-    party.ring()
+    party.say(3, "Hm")
+    party.ring(0)
     party.answer(2)
     expect party.sight(0).is_last_bell and party.minutes_quiet() == [none, none, 10, 0]
   })
@@ -157,8 +137,8 @@ test "speaking doesn't put off the last bell, and an answer to that restarts no 
 test "a remark still counts once 200 others have pushed it out of the talk" {
   play(() => {
     party = waiting_for_two()
-    party.speak(3)
-    for _ in 0..200 { party.speak(0) }
+    party.say(3, "Hm")
+    for _ in 0..200 { party.say(0, "Hm") }
     expect party.people[0].send(Server.talk.listen(party.code)).all(remark => remark.is_mine)
     expect party.minutes_quiet() == [none, none, 3, 0]
   })
@@ -175,7 +155,7 @@ fn line_in(tab: BrowserTab) -> Text {
 fn Party.leave_two_late(self, step: Step) -> MonotonicTime {
   @play_until(step)
   began = Clock.monotonic()
-  @make_moves([0, 1])
+  @move_truthfully([0, 1])
   began
 }
 
@@ -207,13 +187,13 @@ test "the line keeps up by itself, through an answered bell and into the next st
       expect line_in(ann) == line and line_in(bo) == line
     }
 
-    expect party.sight(0).bell_ends is none and party.sight(0).faces.all(it => not it.has_stand_in)
+    expect not party.has_bell() and party.sight(0).faces.all(it => not it.has_stand_in)
     for (time, seat) in [(7m, 2), (8m, 3)] {
       wait_until(began + time)
-      party.make_moves([seat])
+      party.move_truthfully([seat])
     }
 
-    party.make_moves([0])
+    party.move_truthfully([0])
     wait(30s)
     expect line_in(ann) == "Waiting for Bo, Cy, and Di."
   })
@@ -227,13 +207,13 @@ test "the line counts a courtier's own remark, but not a reload or a refusal" wi
     (ann, cy) = (party.game_tab(0), party.game_tab(2))
     for (time, seat) in [(2m + 30s, 3), (3m, 0)] {
       wait_until(began + time)
-      party.speak(seat)
+      party.say(seat, "Hm")
     }
 
     wait_until(began + 4m)
     cy.reload()
     wait_until(began + 4m + 5s)
-    expect party.people[2].send(Server.games.ring_bell(party.code, 1, 4)) fails _
+    expect party.ring(2) fails _
     wait_until(began + 5m + 15s)
     expect line_in(ann) == "Waiting for Cy (quiet for 5 min) and Di (quiet for 2 min)."
   })
@@ -260,7 +240,7 @@ test "the line leaves out someone who is away, and counts from their return" wit
 
 test "the line is the same after a restart, on a fast clock and in a new page" with test_tabs {
   set_time_limit(3m)
-  play_with_slow_clocks(-1h, () => {
+  play_with_wrong_clocks(-1h, () => {
     party = begun_party()
     began = party.leave_two_late(3)
     (ann, closed) = (party.game_tab(0), party.game_tab(1))
@@ -281,11 +261,11 @@ test "each courtier's minute turns within a second, with any clock and from any 
     with test_tabs {
   set_time_limit(3m)
   (lag, opened_after) = each((-24h, 21s), (3s, 57.2s), (24h, 40.9s))
-  play_with_slow_clocks(lag, () => {
+  play_with_wrong_clocks(lag, () => {
     party = begun_party()
     began = party.leave_two_late(0)
     wait_until(began + 20s)
-    party.speak(3)
+    party.say(3, "Hm")
     wait_until(began + opened_after)
     ann = party.game_tab(0)
     for (time, line) in [
@@ -304,8 +284,7 @@ test "the line catches up after its device has slept, whether or not the tab was
     with test_tabs {
   is_hidden = each(false, true)
   play(() => {
-    party = begun_party()
-    party.make_moves([0, 1, 2])
+    party = waiting_for_di()
     ann = party.game_tab(0)
     if is_hidden { ann.hide() }
     wait(2s)
@@ -333,7 +312,7 @@ test "nine names fit a phone, each on one line with its time unless it's too lon
   play(() => {
     party = party_of(names.map(name => name[..]))
     party.begin()
-    party.make_moves([0])
+    party.move_truthfully([0])
     wait(12m)
     ann = party.game_tab(0)
     ann.resize(each(320, 390), 800)

@@ -6,6 +6,7 @@ import server/two_worlds { Worlds }
 import ../share/letters { Account }
 import ./games
 import ./main { play, play_with_stopped_clock }
+import ./moves { lying_move }
 import ./parties {
   FixedLots, Lots, Party, begun_party, begun_with_accomplice, new_court_of, party_of_four,
   party_of_six,
@@ -42,7 +43,7 @@ fn try_wrong_calls(party: Party, seat: Int) {
     expect post_move(party, seat, sight.step, move).status() >= 400
   }
 
-  expect party.people[seat].send(Server.games.go_on(party.code, 1, sight.step)) fails _
+  expect party.go_on(seat) fails _
 }
 
 // Only the courtier in `seat` may know which of the two moves they made.
@@ -74,18 +75,18 @@ test "nobody can tell what gate or wax someone else chose" {
 fn go_on_without(party: Party, late: Int) {
   step = party.sight(0).step
   for seat in 0..party.people.size {
-    if seat != late { party.move(seat, plain_move(step, seat)) }
+    if seat != late { party.move(seat, lying_move(step, seat)) }
   }
 
-  party.people[0].send(Server.games.ring_bell(party.code, 1, step))
+  party.ring(0)
   wait(1m)
-  party.people[0].send(Server.games.go_on(party.code, 1, step))
+  party.go_on(0)
 }
 
 // two_worlds only tries a mutation that it has seen work, so a scene goes on once, at its start.
 fn seal_without_bo(party: Party) {
   go_on_without(party, 1)
-  party.people[1].send(Server.games.set_away(party.code, 1, false))
+  party.set_away(1, false)
 }
 
 // Cy may or may not open Ann's letter, which Bo has carried. Di gets it next.
@@ -110,7 +111,7 @@ test "nobody can tell whether a letter that they don't hold was opened, or what 
     // Di can't end the step, which would bring her the letter, with no bell or while it's ringing.
     party.move(3, :pass(none))
     try_wrong_calls(party, 3)
-    party.people[3].send(Server.games.ring_bell(party.code, 1, 2))
+    party.ring(3)
     for seat in [0, 1, 3] { try_wrong_calls(party, seat) }
   })
 }
@@ -147,7 +148,7 @@ fn hide_testimony(edit worlds: Worlds, step: Step, first: Move, second: Move) {
   seal_without_bo(party)
   for earlier in 1..step {
     for seat in 0..4 {
-      _ = post_move(party, seat, earlier, plain_move(earlier, seat))
+      _ = post_move(party, seat, earlier, lying_move(earlier, seat))
     }
   }
 
@@ -214,7 +215,7 @@ test "neither the host nor another honest courtier can tell who the forger is" {
       seal_without_bo(party)
       for step in 1..=4 {
         party.play_until(step)
-        party.move(0, plain_move(step, 0))
+        party.move(0, lying_move(step, 0))
         for seat in [0, 1] { try_wrong_calls(party, seat) }
       }
     })
@@ -249,8 +250,8 @@ fn sent_to_the_others(party: Party) -> List<Text> {
     for seat in 0..(if step == 14 { 5 } else { 6 }) {
       (person, code) = (party.people[seat], party.code)
       var replies = List<Reply>()
-      for move in [Move.pass(:raven), :open, :pass(:raven), :vote(4), plain_move(step, seat)] {
-        replies.push(person.post_call(Server.games.make_move(code, 1, step, move)))
+      for move in [Move.pass(:raven), :open, :pass(:raven), :vote(4), lying_move(step, seat)] {
+        replies.push(post_move(party, seat, step, move))
       }
 
       replies.push(person.post_call(Server.games.go_on(code, 1, step)))
@@ -327,14 +328,10 @@ test "an opening sends nobody else's page anything, though passing the letter on
     party.play_until(step)
     if is_ringing {
       party.move(0, :pass(none))
-      party.people[0].send(Server.games.ring_bell(party.code, 1, step))
+      party.ring(0)
     }
 
-    tabs = [
-      party.game_tab(0),
-      party.people[2].open_tab("/courts/{party.code}"),
-      party.people[3].open_tab("/"),
-    ]
+    tabs = [party.game_tab(0), party.hall_tab(2), party.people[3].open_tab("/")]
 
     wait(3s)
     before = tabs.map(tab => tab.received_text())

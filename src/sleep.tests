@@ -2,24 +2,15 @@
 // moves every date on, and a page's own count of the time misses it.
 import test_tabs { css, role }
 import server/scenarios { move_clock, wait }
-import ./games
-import ./main { play, play_with_slow_clocks, play_with_steady_server }
-import ./parties { Party, begun_party, plain_move, seconds_shown }
-import ./talk
+import ./main { play, play_with_wrong_clocks, play_with_steady_server }
+import ./parties { seconds_shown, waiting_for_di }
 
 with scenarios, test_tabs
 
-// Ann, Bo and Cy seal at once, and Ann rings.
-fn ringing_for_di() -> Party {
-  party = begun_party()
-  for seat in 0..3 { party.move(seat, plain_move(party.sight(seat))) }
-  party.people[0].send(Server.games.ring_bell(party.code, 1, 0))
-  party
-}
-
 test "the quiet time and the countdown are right two seconds after a device wakes" {
   play(() => {
-    party = ringing_for_di()
+    party = waiting_for_di()
+    party.ring(0)
     (ann, di) = (party.game_tab(0), party.game_tab(3))
     wait(2s)
     move_clock(2m)
@@ -32,8 +23,9 @@ test "the quiet time and the countdown are right two seconds after a device wake
 test "every countdown is within two seconds of the truth after any sleep, at any moment" {
   set_time_limit(5m)
   (awake_for, is_asking) = each((100ms, false), (7.3s, false), (16s, true))
-  play_with_slow_clocks(each(0s, -5m), () => {
-    party = ringing_for_di()
+  play_with_wrong_clocks(each(0s, -5m), () => {
+    party = waiting_for_di()
+    party.ring(0)
     ends = Clock.now() + 1m
     tabs = [party.game_tab(1), party.game_tab(3), party.hall_tab(3)]
     if is_asking {
@@ -54,16 +46,17 @@ test "every countdown is within two seconds of the truth after any sleep, at any
 
 test "a device that wakes learns what it missed, though its connection has died with no sign" {
   play(() => {
-    party = ringing_for_di()
+    party = waiting_for_di()
+    party.ring(0)
     ann = party.game_tab(0)
     wait(2s)
 
     // After this remark the page asks for the next change, and the reply to that is held up.
     ann.set_network(:late_reply(50s), only: "/_calls/live")
-    party.people[1].send(Server.talk.say(party.code, "Hm"))
+    party.say(1, "Hm")
     wait(2s)
     move_clock(2m)
-    party.people[3].send(Server.games.answer_bell(party.code, 1))
+    party.answer(3)
     move_clock(1m)
     wait(2s)
     expect ann.texts(css(".waiting-line")) == ["Waiting for Di (quiet for 1 min)."]
@@ -74,7 +67,9 @@ test "a device that wakes learns what it missed, though its connection has died 
 test "a countdown isn't disturbed when its device's clock is changed" {
   change = each(1h, -1h)
   play_with_steady_server(() => {
-    di = ringing_for_di().game_tab(3)
+    party = waiting_for_di()
+    party.ring(0)
+    di = party.game_tab(3)
     wait(10.5s)
     move_clock(change)
     for left in reverse 45..50 {

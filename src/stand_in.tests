@@ -5,6 +5,7 @@ import ./account { joined }
 import ./court { Courtier }
 import ./game { epoch }
 import ./main { play }
+import ./moves { lying_move }
 import ./parties { hall_of, party_of }
 import ./seating
 
@@ -111,7 +112,7 @@ test "either side can win among automata with an accomplice" {
 }
 
 test "an accomplice's stand-in makes up the lies that they haven't told" {
-  // Before he goes, Ed tells the truth once, or lies once or twice. A plain move's story is a lie.
+  // Before he goes, Ed tells the truth once, or lies once or twice.
   own_lies = each(0, 1, 2)
   var played = game.game_with_accomplice()
   if own_lies == 0 {
@@ -123,9 +124,7 @@ test "an accomplice's stand-in makes up the lies that they haven't told" {
   played.set_away(4, true)
   while not played.is_over() {
     step = played.sight(0).step
-    for seat in [0, 1, 2, 3, 5] {
-      played.make_move(seat, step, game.plain_move(step, seat), epoch)
-    }
+    for seat in [0, 1, 2, 3, 5] { played.make_move(seat, step, lying_move(step, seat), epoch) }
 
     catch_up(edit played, epoch)
   }

@@ -11,8 +11,8 @@ with scenarios
 test "what's said in the hall is heard in the game, and not in another court" with test_tabs {
   play(() => {
     (party, other) = (begun_party(), party_of(["Ed"]))
-    other.people[0].send(Server.talk.say(other.code, "Anyone here?"))
-    (ann, bo) = (party.people[0].open_tab("/courts/{party.code}"), party.game_tab(1))
+    other.say(0, "Anyone here?")
+    (ann, bo) = (party.hall_tab(0), party.game_tab(1))
     ann.type("Say something", "I trust <nobody>")
     ann.click("Send")
     bo.type("Say something", " ")
@@ -42,9 +42,7 @@ test "someone at the door, or who has left, can neither listen nor speak" {
 test "a court keeps its latest 200 remarks, even when people speak at once" {
   play(() => {
     party = party_of(["Ann", "Bo"])
-    for number in 1..=199 {
-      party.people[0].send(Server.talk.say(party.code, "{number}"))
-    }
+    for number in 1..=199 { party.say(0, "{number}") }
 
     _ = tasks.map_index(4, i => party.people[i % 2].post_call(Server.talk.say(party.code, "Aye")))
     heard = party.people[1].send(Server.talk.listen(party.code))
