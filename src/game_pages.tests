@@ -1,7 +1,7 @@
 // Scenes of a game, played through the page.
 import test_tabs { css, role }
 import server/scenarios { wait }
-import ../share/letters { Account, Original }
+import ../share/letters { Account }
 import ./main { play }
 import ./account { joined }
 import ./parties { Party, begun_party, hall_of, party_of, party_of_four }

@@ -1,7 +1,7 @@
 import tasks
 import test_tabs
-import server/scenarios { TestClient, anonymous, kill, start, wait }
-import ../share/letters { Account, Original }
+import server/scenarios { anonymous, kill, start, wait }
+import ../share/letters { Account }
 import ./account { joined }
 import ./main { play }
 import ./moves { lying_move }

@@ -206,11 +206,16 @@ pub fn Party.go_on(self, seat: Int) {
 // Whether there's a bell that nobody has answered, even if its minute is up.
 pub fn Party.has_bell(self, game: Int = 1) -> Bool { @sight(0, game: game).bell_ends is not none }
 
+// They answer a bell, which has to have been rung.
+pub fn Party.does_answer_stop_bell(self, seat: Int, game: Int = 1) -> Bool {
+  expect @has_bell(game: game)
+  @answer(seat, game: game)
+  not @has_bell(game: game)
+}
+
 // Ann rings, Di answers, and ten minutes pass. So the next bell will be the last.
 pub fn Party.stall(self, game: Int = 1) {
   @ring(0, game: game)
-  expect @has_bell(game: game)
-  @answer(3, game: game)
-  expect not @has_bell(game: game)
+  expect @does_answer_stop_bell(3, game: game)
   wait(10m)
 }

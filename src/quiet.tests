@@ -1,7 +1,7 @@
 // Scenes about how long each late courtier has been quiet.
 import tasks
 import test_tabs { BrowserTab, css }
-import server/scenarios { kill, move_clock, start, wait }
+import server/scenarios { kill, start, wait }
 import ../share/steps { Step }
 import ./courts
 import ./games
@@ -277,21 +277,6 @@ test "each courtier's minute turns within a second, with any clock and from any 
       wait_until(began + time)
       expect line_in(ann) == line
     }
-  })
-}
-
-test "the line catches up after its device has slept, whether or not the tab was hidden"
-    with test_tabs {
-  is_hidden = each(false, true)
-  play(() => {
-    party = waiting_for_di()
-    ann = party.game_tab(0)
-    if is_hidden { ann.hide() }
-    wait(2s)
-    move_clock(2h)  // The page's own count misses this, as it would a sleep.
-    if is_hidden { ann.show() }
-    wait(1s)
-    expect line_in(ann) == "Waiting for Di (quiet for 120 min)."
   })
 }
 

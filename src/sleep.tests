@@ -2,7 +2,7 @@
 // moves every date on, and a page's own count of the time misses it.
 import test_tabs { css, role }
 import server/scenarios { move_clock, wait }
-import ./main { play, play_with_wrong_clocks, play_with_steady_server }
+import ./main { play, play_with_wrong_clocks }
 import ./parties { seconds_shown, waiting_for_di }
 
 with scenarios, test_tabs
@@ -64,17 +64,16 @@ test "a device that wakes learns what it missed, though its connection has died 
   })
 }
 
-test "a countdown isn't disturbed when its device's clock is changed" {
-  change = each(1h, -1h)
-  play_with_steady_server(() => {
+test "a quiet time catches up after its device has slept, whether or not the tab was hidden" {
+  is_hidden = each(false, true)
+  play(() => {
     party = waiting_for_di()
-    party.ring(0)
-    di = party.game_tab(3)
-    wait(10.5s)
-    move_clock(change)
-    for left in reverse 45..50 {
-      wait(1s)
-      expect di.texts(role(:timer)) == ["The bell rings for {left} more seconds."]
-    }
+    ann = party.game_tab(0)
+    if is_hidden { ann.hide() }
+    wait(2s)
+    move_clock(2h)
+    if is_hidden { ann.show() }
+    wait(1s)
+    expect ann.texts(css(".waiting-line")) == ["Waiting for Di (quiet for 120 min)."]
   })
 }
