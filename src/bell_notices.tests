@@ -8,60 +8,40 @@ with scenarios, test_tabs
 
 const last_warning = "This is the last bell. Make your move now, or a stand-in may play for you."
 
-test "just those who are late get a bell's notice, on either screen and whenever they opened it" {
-  set_time_limit(3m)
-  (screen, is_last, is_open_first) = (each("", "/games/1"), each(false, true), each(false, true))
-  play(() => {
-    // Bo has moved, Cy is away, and Di is late.
-    party = begun_party()
-    party.move_truthfully([0, 1])
-    party.set_away(2, true)
-    if is_last { party.stall() }
-
-    if not is_open_first { party.ring(0) }
-    tabs = party.people[1..].map(person => person.open_tab("/courts/{party.code}{screen}"))
-    (bo, cy, di) = (tabs[0], tabs[1], tabs[2])
-    di.click("How to play")
-    if is_open_first { party.ring(0) }
-    wait(2s)
-    notice = if is_last { last_warning } else { "I'm still here" }
-    expect di.is_visible(notice) and not bo.is_visible(notice) and not cy.is_visible(notice)
-    expect di.count(role(:timer)) == 1
-
-    di.click("Dismiss")
-    wait(2s)
-    expect party.has_bell() == is_last and not di.is_visible(notice)
-  })
-}
-
-test "on every screen of a court, just those who are late get each bell's notice" {
+test "just those who are late get a bell's notice, on every screen and whenever they opened it" {
   set_time_limit(5m)
+  (game, screen) =
+    each((1, ""), (1, "/games/1"), (3, ""), (3, "/games/3"), (3, "/games/2"), (3, "/games/1"))
+
   (is_last, is_open_first) = (each(false, true), each(false, true))
   play(() => {
-    // In game 3, Ann and Bo have moved, Cy is away, and Di is late.
     party = begun_party()
-    for game in 1..=2 {
-      party.play_until(15, game: game)
+    for earlier in 1..game {
+      party.play_until(15, game: earlier)
       party.begin()
     }
 
-    party.move_truthfully([0, 1], game: 3)
-    party.set_away(2, true, game: 3)
-    if is_last { party.stall(game: 3) }
+    // Ann and Bo have moved, Cy is away, and Di is late.
+    party.move_truthfully([0, 1], game: game)
+    party.set_away(2, true, game: game)
+    if is_last { party.stall(game: game) }
 
-    if not is_open_first { party.ring(0, game: 3) }
-    screens = ["", "/games/3", "/games/2", "/games/1"].map(path => {
-      address = "/courts/{party.code}{path}"
-      (address, party.people[1..].map(person => person.open_tab(address)))
-    })
-
-    if is_open_first { party.ring(0, game: 3) }
+    // Di has two tabs, and is reading the rules in the second.
+    if not is_open_first { party.ring(0, game: game) }
+    address = "/courts/{party.code}{screen}"
+    tabs = [1, 2, 3, 3].map(seat => party.people[seat].open_tab(address))
+    reading = tabs[3]
+    reading.click("How to play")
+    if is_open_first { party.ring(0, game: game) }
     wait(2s)
     notice = if is_last { last_warning } else { "I'm still here" }
-    for (address, tabs) in screens {
-      expect tabs.map(tab => tab.is_visible(notice)) == [false, false, true]
-      expect tabs[2].count(role(:timer)) == 1 and tabs.all(tab => tab.address() == address)
-    }
+    expect tabs.map(tab => tab.is_visible(notice)) == [false, false, true, true]
+    expect tabs[2..].all(tab => tab.count(role(:timer)) == 1)
+    expect tabs.all(tab => tab.address() == address)
+
+    reading.click("Dismiss")
+    wait(2s)
+    expect party.has_bell(game: game) == is_last and not reading.is_visible(notice)
   })
 }
 
