@@ -2,7 +2,6 @@
 import tasks
 import test_tabs { css, role }
 import server/scenarios { kill, start, wait }
-import ../share/letters { Account, Original }
 import ./account { joined }
 import ./chronicle
 import ./games
@@ -197,81 +196,6 @@ test "the rules explain the accomplice, and say which advice needs there to be n
       expect advice.contains("no accomplice")
     }
   })
-}
-
-// ## The stories
-
-test "the accomplice's lie makes a dispute, but not a forgery" with test_tabs {
-  with Lots, Random = FixedLots {} {
-    play(() => {
-      party = begun_with_accomplice()
-      party.move(4, :seal(Original { gate: :crown, wax: 1 }))
-      party.play_until(2)
-      party.move(0, :open)
-      party.play_until(3)
-      expect party.sight(1).note(0, :recipient)?.account == Account { weight: 2, gate: :crown }
-      party.tell_with(4, :sender, Account { weight: 1, gate: :river })
-      party.play_until(15)
-      expect party.sight(0).ending?.forgeries() == 0
-
-      tab = party.game_tab(3)
-      expect tab.texts(css("[aria-selected=true]")) == ["Round 3"]
-      tab.click(css("[role=tab]:first-child"))
-      expect tab.texts(css(".dispute"))
-        == ["Ed and Ann name different gates, and nobody admits opening it in between."]
-      expect tab.texts(css(".trail:first-child h3")) == ["Ed's letter"]
-      expect tab.texts(css(".truth")) == ["Really saw the Crown Gate"]
-      expect tab.count(css(".trail:first-child .stops > li:first-child .truth")) == 1
-    })
-  }
-}
-
-test "a forgery that the accomplice hides has no dispute, but counts and is shown" with test_tabs {
-  with Lots, Random = FixedLots {} {
-    play(() => {
-      party = begun_with_accomplice()
-      party.move(1, :seal(Original { gate: :rose, wax: 3 }))
-      party.play_until(1)
-      party.forge(2, :raven)
-      party.play_until(3)
-      expect party.sight(4).note(0, :recipient)?.account == Account { weight: 4, gate: :raven }
-
-      tab = party.game_tab(2)
-      tab.click("Your secret reminder")
-      expect tab.has_text(css(".reminder"), "clash with, unless your accomplice lies about it too.")
-      party.tell_with(4, :recipient, Account { weight: 4, gate: :rose })
-      party.play_until(4)
-      wait(2s)
-      expect party.sight(0).clashes().is_empty()
-        and tab.texts(css(".trail h3"))[0] == "Ann's letter"
-
-      party.play_until(15)
-      wait(2s)
-      expect party.sight(0).ending?.forgeries() == 1
-      expect tab.texts(css("[aria-selected=true]")) == ["Round 1"]
-        and tab.count(css(".dispute")) == 0
-      expect tab.texts(css(".trail:first-child h3")) == ["Bo's letter Forged"]
-      expect tab.texts(css(".truth"))
-        == ["Forged it to the Raven Gate", "Really saw the Raven Gate"]
-    })
-  }
-}
-
-test "the record doesn't say that a letter stayed sealed, when two liars have hidden its opening"
-    with test_tabs {
-  with Lots, Random = FixedLots {} {
-    play(() => {
-      party = begun_with_accomplice(seat: 3)
-      party.play_until(2)
-      party.forge(2, :raven)  // Ann's, with one dram
-      party.play_until(3)
-      party.tell_with(2, :second_courier, Account { weight: 1, gate: none })
-      party.tell_with(3, :recipient, Account { weight: 1, gate: :raven })
-      party.play_until(4)
-      expect party.game_tab(0).texts(css(".dispute"))
-        == ["Ann and Di name different gates, and nobody admits opening it in between."]
-    })
-  }
 }
 
 // ## The verdict

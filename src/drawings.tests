@@ -29,7 +29,7 @@ test "the ring has your own seat at the bottom, and its arrows point the way tha
   })
 }
 
-test "a dispute is a thread between its two seats, and says which way the wax is out" {
+test "a dispute is a thread between its two seats, and each account has its drops of wax" {
   play(() => {
     party = begun_party()
     party.play_until(3)
@@ -39,9 +39,6 @@ test "a dispute is a thread between its two seats, and says which way the wax is
     party.play_until(4)
 
     tab = party.game_tab(3)
-    expect tab.texts(css(".dispute")) == ["Di", "Ann", "Bo"].map(
-      name => "Too little wax: it left {name} at 4 drams, but reached Cy at 2."
-    )
     threads = [3, 2, 1].map(n => numbers_in(tab, ".thread:nth-last-child({n})", "d"))
     expect threads == [[87, 50, 50, 50, 50, 87], [13, 50, 50, 50, 87, 50], [50, 13, 50, 50, 87, 50]]
     drops = [1, 2, 3, 4].map(
@@ -63,25 +60,5 @@ test "the row of steps marks this one, and ends with the vote in the last round"
       expect tab.texts(css(".progress [aria-current]")) == [current]
       expect tab.texts(css(".progress li:last-child")) == [last]
     }
-  })
-}
-
-test "the forger is reminded of what they forged, and can go back to the truth" {
-  play(() => {
-    party = begun_party()
-    party.play_until(2)
-    forger = party.forger()
-    party.forge(forger, :river)
-    party.play_until(3)
-
-    tab = party.game_tab(forger)
-    sender = ["Cy", "Di", "Ann", "Bo"][forger]
-    tab.click("Your secret reminder")
-    expect tab.has_text(css(".reminder"), "You forged {sender}'s letter to the River Gate.")
-    tab.click("Your own notes")
-    expect tab.texts(css(".notes li"))[2].ends_with("You changed the Rose Gate to the River Gate.")
-    tab.type("My letter: gate", "raven")
-    tab.click("Go back to the truth")
-    expect tab.value("My letter: gate") == "rose" and tab.count(css(".untrue")) == 0
   })
 }

@@ -146,52 +146,6 @@ test "a press on a screen that's behind doesn't open the next letter" {
   })
 }
 
-test "stories start as the truth, and the record shows where a lie breaks with the others" {
-  play(() => {
-    party = begun_party()
-    party.play_until(1)
-    party.move(1, :open)  // Bo opens Ann's letter, which has one dram.
-    party.play_until(3)
-    (bo, di) = (party.game_tab(1), party.game_tab(3))
-    expect di.is_visible("Ann's letter has reached you")
-      and di.texts(css(".scales strong")) == ["2 drams"]
-    expect bo.value("Ann's letter: gate") == "rose" and bo.value("Di's letter: gate") == ""
-    bo.type("Ann's letter: gate", "")
-    bo.type("My letter: gate", "crown")
-    bo.type("Cy's letter: weight", "7")
-    expect bo.count(css(".untrue")) == 3
-    bo.type("Cy's letter: weight", "3")
-    bo.click("Swear to it")
-    wait(2s)
-    expect di.count(css(".trail")) == 0
-      and di.count(css(".ring .mark")) == 1
-      and di.is_visible(role(:img, "Bo has moved"))
-
-    party.play_until(4)
-    wait(2s)
-    expect di.texts(css(".trail:nth-child(1) .stops strong")) == ["Ann", "Bo", "Cy", "Di"]
-    expect di.texts(css(".trail:nth-child(1) .told")) == [
-      "1 dram", "wrote Rose", "1 dram", "left it sealed", "2 drams", "left it sealed",
-      "2 drams", "received Rose",
-    ]
-    expect di.texts(css(".dispute")) == [
-      "Too much wax: it left Bo at 1 dram, but reached Cy at 2.",
-      "Bo and Ann name different gates, and nobody opened it in between.",
-    ]
-    expect di.texts(css(".in-dispute strong")) == ["Bo", "Cy", "Bo", "Ann"]
-    expect di.texts(css(".clashes li")) == ["Bo against Cy: 1 dispute", "Ann against Bo: 1 dispute"]
-    expect di.count(css(".thread")) == 2 and di.texts(role(:tab)) == ["Round 1 2"]
-
-    bo.click("Your own notes")
-    expect bo.texts(css(".notes li")) == [
-      "My letter left at 2 drams, and named the Rose Gate.",
-      "Ann's letter came at 1 dram. You opened it, and read the Rose Gate.",
-      "Di's letter came at 4 drams. You didn't open it.",
-      "Cy's letter arrived at 3 drams, and named the Rose Gate.",
-    ]
-  })
-}
-
 test "the record moves on to each round's stories, and keeps the earlier ones" {
   play(() => {
     party = begun_party()

@@ -1,4 +1,5 @@
-// Scenes about what a friend who sits beside a player can see on their screen.
+// Scenes about the secrets on a player's screen, which a friend who sits beside them mustn't see
+// until the player asks for them.
 import test_tabs { BrowserTab, css }
 import server/scenarios { TestClient, wait }
 import ../share/letters { Gate, Original }
@@ -6,7 +7,9 @@ import ../share/sight { Sight }
 import ../share/steps { Move, final_step }
 import ./main { play }
 import ./moves { truthful_move }
-import ./parties { FixedLots, Lots, Party, begun_with_forger, new_court_of, party_of_six }
+import ./parties {
+  FixedLots, Lots, Party, begun_party, begun_with_forger, new_court_of, party_of_six,
+}
 
 with scenarios, test_tabs
 
@@ -83,6 +86,26 @@ test "the forger can ask what he forged without losing a lie, and has to ask aga
         and not cy.has_text(css(".desk"), "You forged Ann's")
     })
   }
+}
+
+test "the forger is reminded of what they forged, and can go back to the truth" {
+  play(() => {
+    party = begun_party()
+    party.play_until(2)
+    forger = party.forger()
+    party.forge(forger, :river)
+    party.play_until(3)
+
+    tab = party.game_tab(forger)
+    sender = ["Cy", "Di", "Ann", "Bo"][forger]
+    tab.click("Your secret reminder")
+    expect tab.has_text(css(".reminder"), "You forged {sender}'s letter to the River Gate.")
+    tab.click("Your own notes")
+    expect tab.texts(css(".notes li"))[2].ends_with("You changed the Rose Gate to the River Gate.")
+    tab.type("My letter: gate", "raven")
+    tab.click("Go back to the truth")
+    expect tab.value("My letter: gate") == "rose" and tab.count(css(".untrue")) == 0
+  })
 }
 
 // What Cy's screen shows before and after each of his moves, in a game of six. He opens every
