@@ -1,6 +1,7 @@
 import test_tabs { BrowserTab, css, open_tab }
-import server/scenarios { TestClient, anonymous, as_user }
+import server/scenarios { TestClient, anonymous, as_user, wait }
 import ./main { play }
+import ./parties { begun_party }
 
 with scenarios
 
@@ -21,21 +22,44 @@ fn sign_in_by_form(tab: BrowserTab, name: Str, password: Str) {
   tab.click("Sign in")
 }
 
+fn change_password_by_form(tab: BrowserTab, password: Str) {
+  tab.click("Your account")
+  tab.type("Current password", "a-password")
+  tab.type("New password", password)
+  tab.click("Change password")
+  expect tab.is_visible("Your password has been changed.")
+}
+
 test "signing in takes the right password, which its owner can change" with test_tabs {
   play(() => {
     (_, tab) = (joined("Ann"), open_tab("/"))
     sign_in_by_form(tab, "Ann", "a-wrong-one")
     expect tab.is_visible("Those details don't match an account.")
     sign_in_by_form(tab, "Ann", "a-password")
-    tab.click("Your account")
-    tab.type("Current password", "a-password")
-    tab.type("New password", "another-password")
-    tab.click("Change password")
-    expect tab.is_visible("Your password has been changed.")
+    change_password_by_form(tab, "another-password")
 
     tab.click("Sign out")
     sign_in_by_form(tab, "ann", "another-password")
     expect tab.is_visible("Welcome, Ann")
+  })
+}
+
+test "a new password signs out another device, which keeps a story that isn't sworn yet"
+    with test_tabs {
+  set_time_limit(2m)
+  play(() => {
+    party = begun_party()
+    party.play_until(3)
+    (laptop, phone) = (party.game_tab(1), open_tab("/", browser: "phone"))
+    laptop.type("My letter: gate", "crown")
+    sign_in_by_form(phone, "Bo", "a-password")
+    change_password_by_form(phone, "another-password")
+    wait(1m)
+    expect laptop.is_visible("Your session has ended.") and laptop.title() == "Sign in again"
+    expect not laptop.is_visible("Tell your story")
+
+    sign_in_by_form(laptop, "Bo", "another-password")
+    expect laptop.is_visible("Tell your story") and laptop.value("My letter: gate") == "crown"
   })
 }
 

@@ -5,6 +5,7 @@ import ./account { joined }
 import ./court { Courtier }
 import ./main { play }
 import ./parties { begun_party, seat_guest }
+import ./seating
 
 with scenarios
 
@@ -65,5 +66,28 @@ test "the hall lists a game once it's over, and links to it only for its players
     expect not ed.open_tab("/courts/{party.code}").is_visible("Read the record of game 1")
     tab.click("Read the record of game 1")
     expect tab.is_visible("{name} was the forger")
+  })
+}
+
+test "someone who leaves keeps their remark and their standing, but can't read their game"
+    with test_tabs {
+  set_time_limit(2m)
+  play(() => {
+    (party, ed) = (begun_party(), joined("Ed"))
+    party.play_until(15)
+    party.say(1, "Good game")
+    party.people[1].send(Server.seating.leave(party.code))
+    seat_guest(party.people[0], party.code, ed)
+
+    tab = ed.open_tab("/courts/{party.code}")
+    expect tab.texts(css(".remark")) == ["Bo Good game"]
+    rows = tab.texts(css(".standings tbody td")).chunks(4)
+    expect rows.map(row => "{row[0]} {row[2]}").sorted() == ["Ann 1", "Bo 1", "Cy 1", "Di 1"]
+
+    tab.visit("/courts/{party.code}/games/1")
+    expect tab.is_visible("You aren't in that game.")
+    expect party.game_tab(1).is_visible("You don't have a seat at that court.")
+    tab.visit("/courts/{party.code}/games/2")
+    expect tab.is_visible("There's no such game.")
   })
 }

@@ -20,6 +20,18 @@ test "the first screen lists only your own courts, newest first" with test_tabs 
   })
 }
 
+test "a court's name can have 40 characters, however many bytes they take" with test_tabs {
+  play(() => {
+    tab = joined("Ann").open_tab("/")
+    tab.type("Its name", "é".repeat(41))
+    tab.click("Open the court")
+    expect tab.is_visible("Enter a name of up to 40 characters.") and tab.address() == "/"
+    tab.type("Its name", "é".repeat(40))
+    tab.click("Open the court")
+    expect tab.texts(css("h1")) == ["é".repeat(40)]
+  })
+}
+
 test "a court is opened once, even if the call is sent again after a restart" {
   play(() => {
     ann = joined("Ann")

@@ -63,6 +63,23 @@ test "the names in a remark run the way that its other words do" {
   })
 }
 
+test "a remark runs from right to left only if most of its words do, or else its only name does" {
+  play(() => {
+    party = party_of(["Ann", omar])
+    tab = party.hall_tab(0)
+    for (words, direction) in [
+      ("hello مرحبا", "ltr"),
+      ("مرحبا hello", "ltr"),
+      ("hello مرحبا بكم", "rtl"),
+      ("{omar}?", "rtl"),
+    ] {
+      party.say(0, words)
+      wait(2s)
+      expect tab.texts(css(".remark:last-child > bdi[dir={direction}]")) == [words]
+    }
+  })
+}
+
 test "a court that's named after its host reads as English, and no court's name moves its heading" {
   play(() => {
     host = joined(sara)

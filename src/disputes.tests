@@ -124,6 +124,23 @@ test "a letter's disputes follow its own way, even past the ring's first seat" {
   })
 }
 
+test "each round's tab counts its own disputes, and the ring adds up each pair's" {
+  with Lots, Random = FixedLots {} {
+    play(() => {
+      party = begun_with_forger(2)
+      party.forge_both_letters()
+      party.play_until(6)
+      party.forge(2, :raven)  // Di's letter
+      party.play_until(9)
+
+      tab = party.game_tab(0)
+      expect tab.texts(role(:tab)) == ["Round 1 2", "Round 2 1"] and tab.count(css(".thread")) == 2
+      expect tab.texts(css(".clashes li"))
+        == ["Cy against Di: 1 dispute", "Ann against Cy: 2 disputes"]
+    })
+  }
+}
+
 // The page doesn't offer such a weight, but the server takes any story.
 test "a weight that no letter could have by then is disputed, even by those whom it fits" {
   play(() => {

@@ -108,6 +108,36 @@ test "the forger is reminded of what they forged, and can go back to the truth" 
   })
 }
 
+// What his reminder and his role say of his forgeries, once he has asked for both.
+fn forgeries_shown(cy: BrowserTab) -> (List<Text>, List<Text>) {
+  wait(2s)
+  for control in ["Your secret reminder", "Your secret role"] { cy.click(control) }
+  (cy.texts(css(".reminder p")).map(line => Text(line.cut('.').0)), cy.texts(css(".role .muted")))
+}
+
+test "the reminder gives each of this round's forgeries, and the role counts the whole game's" {
+  set_time_limit(2m)
+  with Lots, Random = FixedLots {} {
+    play(() => {
+      party = begun_with_forger(2)
+      cy = party.game_tab(2)
+      party.forge_both_letters()
+      party.play_until(3)
+      expect forgeries_shown(cy)
+        == (
+          ["You forged Bo's letter to the River Gate", "You forged Ann's letter to the Crown Gate"],
+          ["Forged so far: 2 of 2"],
+        )
+
+      party.play_until(6)
+      party.forge(2, :raven)
+      party.play_until(8)
+      expect forgeries_shown(cy)
+        == (["You forged Di's letter to the Raven Gate"], ["Forged so far: 3 of 2"])
+    })
+  }
+}
+
 // What Cy's screen shows before and after each of his moves, in a game of six. He opens every
 // letter, and forges it if he may, but everyone swears to the Rose Gate, so all that's public is
 // the same whatever the roles are. He opens his notes before he moves, and all that he can after.

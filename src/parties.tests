@@ -1,7 +1,7 @@
 // Helpers that gather friends and play for them, by calling the server as their pages would.
 import test_tabs { BrowserTab, role }
 import server/scenarios { TestClient, wait }
-import ../share/letters { Account, Gate, Post }
+import ../share/letters { Account, Gate, Original, Post }
 import ../share/sight { Sight }
 import ../share/steps { Move, Step }
 import ./account { joined }
@@ -166,6 +166,15 @@ pub fn Party.play_until(self, step: Step, game: Int = 1) {
   }
 }
 
+// Everyone seals the Rose Gate with 2 drams in round 1. Cy, who has to be the forger, forges Bo's
+// letter to the River Gate and Ann's to the Crown Gate.
+pub fn Party.forge_both_letters(self) {
+  for seat in 0..@people.size { @move(seat, :seal(Original { gate: :rose, wax: 2 })) }
+  @forge(2, :river)
+  @play_until(2)
+  @forge(2, :crown)
+}
+
 // The forger forges their first letter in this many rounds, and the court comes to the vote.
 pub fn Party.play_to_vote(self, forgeries: Int) {
   for round in 0..forgeries {
@@ -199,8 +208,8 @@ pub fn Party.answer(self, seat: Int, game: Int = 1) {
   @people[seat].send(Server.games.answer_bell(@code, game))
 }
 
-pub fn Party.go_on(self, seat: Int) {
-  @people[seat].send(Server.games.go_on(@code, 1, @sight(seat).step))
+pub fn Party.go_on(self, seat: Int, game: Int = 1) {
+  @people[seat].send(Server.games.go_on(@code, game, @sight(seat, game: game).step))
 }
 
 // Whether there's a bell that nobody has answered, even if its minute is up.

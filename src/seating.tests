@@ -3,7 +3,7 @@ import test_tabs { css, open_tab }
 import server/scenarios { TestClient, wait }
 import ./account { join_by_form, joined }
 import ./main { play }
-import ./parties { Party, hall_of, party_of }
+import ./parties { Party, begun_party, hall_of, party_of }
 import ./courts
 
 with scenarios
@@ -113,6 +113,29 @@ test "a newcomer follows the host's link, joins, knocks and is seated" with test
     host.click("Remove Bo")
     wait(2s)
     expect guest.is_visible("Knock at the door")
+  })
+}
+
+test "during a game a guest can't be seated, but can be turned away or stop waiting"
+    with test_tabs {
+  set_time_limit(2m)
+  play(() => {
+    party = begun_party()
+    (ann, bo) = (party.hall_tab(0), party.hall_tab(1))
+    ed = joined("Ed").open_tab("/courts/{party.code}")
+    ed.click("Knock at the door")
+    wait(2s)
+    expect ann.is_disabled("Seat Ed")
+    expect bo.texts(css(".door li")) == ["Ed"] and bo.count(css(".door button")) == 0
+
+    ann.click("Turn Ed away")
+    wait(2s)
+    ed.click("Knock at the door")
+    wait(2s)
+    expect ann.is_visible("At the door") and bo.is_visible("At the door")
+    ed.click("Stop waiting")
+    wait(2s)
+    expect not ann.is_visible("At the door") and not bo.is_visible("At the door")
   })
 }
 

@@ -3,7 +3,7 @@
 import test_tabs { css, role }
 import server/scenarios { move_clock, wait }
 import ./main { play, play_with_wrong_clocks }
-import ./parties { seconds_shown, waiting_for_di }
+import ./parties { begun_party, seconds_shown, waiting_for_di }
 
 with scenarios, test_tabs
 
@@ -17,6 +17,26 @@ test "the quiet time and the countdown are right two seconds after a device wake
     wait(2s)
     expect di.texts(role(:timer)) == ["Nobody has answered the bell."]
     expect ann.texts(css(".waiting-line")) == ["Waiting for Di (quiet for 2 min)."]
+  })
+}
+
+test "someone who sleeps through a bell on an earlier verdict can still answer it from there" {
+  play(() => {
+    party = begun_party()
+    party.play_until(15)
+    di = party.game_tab(3)
+    party.begin()
+    party.move_truthfully([0, 1, 2], game: 2)
+    party.ring(0, game: 2)
+    wait(2s)
+    move_clock(2m)
+    wait(2s)
+    expect di.texts(role(:timer)) == ["Nobody has answered the bell."]
+
+    di.click("I'm still here")
+    expect di.count(role(:timer)) == 0 and di.address() == "/courts/{party.code}/games/1"
+    expect party.go_on(0, game: 2) fails e
+      and e.message == "Ring the bell first, and give them a minute."
   })
 }
 

@@ -27,6 +27,21 @@ test "what's said in the hall is heard in the game, and not in another court" wi
   })
 }
 
+test "a remark can have 300 characters, and a longer one stays in its field" with test_tabs {
+  play(() => {
+    party = party_of(["Ann", "Bo"])
+    (ann, bo) = (party.hall_tab(0), party.hall_tab(1))
+    ann.type("Say something", "é".repeat(301))
+    ann.click("Send")
+    expect ann.is_visible("Say something, in up to 300 characters.")
+    expect ann.value("Say something") == "é".repeat(301)
+    ann.type("Say something", "é".repeat(300))
+    ann.click("Send")
+    wait(2s)
+    expect bo.texts(css(".remark")) == ["Ann {"é".repeat(300)}"]
+  })
+}
+
 test "someone at the door, or who has left, can neither listen nor speak" {
   play(() => {
     (party, cy) = (party_of(["Ann", "Bo"]), joined("Cy"))
