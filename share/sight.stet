@@ -2,7 +2,7 @@
 import ./letters { Account, Gate, Letter, Post }
 import ./ring { Round, Seat, all_rounds }
 import ./steps { Phase, Step, phase_of, round_of }
-import ./stories { Story, Trail }
+import ./stories { Dispute, Story, Trail }
 import ./verdict { Outcome }
 
 // What everyone can see of a courtier. `quiet_since` is none unless they're late, and also in a
@@ -69,12 +69,16 @@ pub fn Sight.trail(self, round: Round, sender: Seat) -> Trail {
   stories.trail(@stories[round], round, sender)
 }
 
+pub fn Sight.disputes(self, round: Round, sender: Seat) -> List<Dispute> {
+  stories.disputes(@trail(round, sender))
+}
+
 // The two seats in each dispute so far.
-pub fn Sight.clashes(self) -> List<(Seat, Seat)> {
+pub fn Sight.disputing_pairs(self) -> List<(Seat, Seat)> {
   var pairs = List<(Seat, Seat)>()
   for round in 0..@stories.size {
     for sender in 0..@faces.size {
-      for dispute in stories.disputes(@trail(round, sender)) {
+      for dispute in @disputes(round, sender) {
         pairs.push(
           (@handler(round, sender, dispute.earlier), @handler(round, sender, dispute.later))
         )

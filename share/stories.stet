@@ -22,36 +22,41 @@ pub fn trail(stories: [Story], round: Round, sender: Seat) -> Trail {
   [told[0], told[1], told[2], told[3]]
 }
 
-pub type Subject = wax | gate
+// Why two accounts of a letter can't both be true.
+pub type Reason =
+  | too_little_wax     // It lost wax between them.
+  | too_much_wax       // It gained more than a dram for each courier between them.
+  | impossible_weight  // No letter could be as heavy as the earlier one says, so soon.
+  | different_gates    // Its gate changed, though it gained no wax.
 
 // Two handlers of a letter whose accounts don't agree. `earlier` had it first.
-pub data Dispute { earlier: Post, later: Post, subject: Subject }
+pub data Dispute { earlier: Post, later: Post, reason: Reason }
+
+pub fn Dispute.involves(self, post: Post) -> Bool { @earlier == post or @later == post }
 
 // The drams that a letter gained between leaving one handler and reaching a later one, by their
 // own accounts.
-pub fn wax_gained(trail: Trail, earlier: Post, later: Post) -> Int {
+fn wax_gained(trail: Trail, earlier: Post, later: Post) -> Int {
   trail[Int(later)].weight - trail[Int(earlier)].weight_after(earlier)
 }
 
-pub fn couriers_between(earlier: Post, later: Post) -> Int { Int(later) - Int(earlier) - 1 }
-
-// What anyone between says doesn't count, since they may be lying. Each of them could have added a
-// dram, and one who did could have changed the gate.
-fn subject_between(trail: Trail, earlier: Post, later: Post) -> Subject? {
+// The first reason that applies. What anyone between says doesn't count, since they may be lying.
+// Each of them could have added a dram, and one who did could have changed the gate.
+fn reason_between(trail: Trail, earlier: Post, later: Post) -> Reason? {
   if Int(earlier) >= Int(later) { return none }
 
   (first, second) = (trail[Int(earlier)], trail[Int(later)])
   gained = wax_gained(trail, earlier, later)
-  if first.weight > earlier.heaviest() or not (0 <= gained <= couriers_between(earlier, later)) {
-    return :wax
-  }
-
-  if gained == 0 and (try first.gate) != (try second.gate) { :gate } else { none }
+  couriers_between = Int(later) - Int(earlier) - 1
+  if gained < 0 { return :too_little_wax }
+  if gained > couriers_between { return :too_much_wax }
+  if first.weight > earlier.heaviest() { return :impossible_weight }
+  if gained == 0 and (try first.gate) != (try second.gate) { :different_gates } else { none }
 }
 
 pub fn disputes(trail: Trail) -> List<Dispute> {
   Post.all.flat_map(earlier => Post.all.filter_map(later => {
-    Dispute { earlier, later, subject: try subject_between(trail, earlier, later) }
+    Dispute { earlier, later, reason: try reason_between(trail, earlier, later) }
   }))
 }
 
@@ -73,20 +78,20 @@ spec fn could_both_be_true(trail: Trail, a: Post, b: Post) -> Bool {
   }
 }
 
-pub proof fn every_clash_is_marked_once(trail: Trail, a: Post, b: Post) {
+pub proof fn every_dispute_is_marked_once(trail: Trail, a: Post, b: Post) {
   require trail[0].gate is not none and trail[3].gate is not none
   claim disputes(trail).count(it => it.earlier == a and it.later == b)
     == if Int(a) < Int(b) and not could_both_be_true(trail, a, b) { 1 } else { 0 }
 
-  if Int(a) < Int(b) and subject_between(trail, a, b) is none {
+  if Int(a) < Int(b) and reason_between(trail, a, b) is none {
     spec letter = likely_letter(trail, a, b)
     prove is_honest_and_truthful(letter, trail, a) and is_honest_and_truthful(letter, trail, b)
   }
 
-  prove (subject_between(trail, a, b) is not none)
+  prove (reason_between(trail, a, b) is not none)
     == (Int(a) < Int(b) and not could_both_be_true(trail, a, b))
   prove disputes(trail).count(it => it.earlier == a and it.later == b)
-    == if subject_between(trail, a, b) is none { 0 } else { 1 }
+    == if reason_between(trail, a, b) is none { 0 } else { 1 }
 }
 
 // For that proof, a letter that fits two accounts which aren't in dispute. Any wax that it gains

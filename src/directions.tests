@@ -109,8 +109,8 @@ test "names keep their order in the waiting line, and in the list under the ring
     party.tell_with(3, :recipient, Account { weight: 2, gate: :rose })
     party.play_until(4)
     wait(2s)
-    expect ann.texts(css(".clashes li")) == ["{omar} against {sarah}: 1 dispute"]
-    expect left_to_right(ann, ".clashes bdi") == [omar, sarah]
+    expect ann.texts(css(".dispute-counts li")) == ["{omar} against {sarah}: 1 dispute"]
+    expect left_to_right(ann, ".dispute-counts bdi") == [omar, sarah]
   })
 }
 

@@ -41,7 +41,8 @@ test "stories start as the truth, and the record shows where a lie breaks with t
       "Bo and Ann name different gates, and nobody opened it in between.",
     ]
     expect di.texts(css(".in-dispute strong")) == ["Bo", "Cy", "Bo", "Ann"]
-    expect di.texts(css(".clashes li")) == ["Bo against Cy: 1 dispute", "Ann against Bo: 1 dispute"]
+    expect di.texts(css(".dispute-counts li"))
+      == ["Bo against Cy: 1 dispute", "Ann against Bo: 1 dispute"]
     expect di.count(css(".thread")) == 2 and di.texts(role(:tab)) == ["Round 1 2"]
 
     bo.click("Your own notes")
@@ -74,7 +75,7 @@ test "a courier who says that one opening added two drams is in dispute with the
       ]
       expect tab.texts(css(".in-dispute strong")) == ["Ann", "Bo", "Cy"]
       expect tab.texts(role(:tab)) == ["Round 1 2"] and tab.count(css(".thread")) == 2
-      expect tab.texts(css(".clashes li"))
+      expect tab.texts(css(".dispute-counts li"))
         == ["Ann against Cy: 1 dispute", "Bo against Cy: 1 dispute"]
     })
   }
@@ -135,7 +136,7 @@ test "each round's tab counts its own disputes, and the ring adds up each pair's
 
       tab = party.game_tab(0)
       expect tab.texts(role(:tab)) == ["Round 1 2", "Round 2 1"] and tab.count(css(".thread")) == 2
-      expect tab.texts(css(".clashes li"))
+      expect tab.texts(css(".dispute-counts li"))
         == ["Cy against Di: 1 dispute", "Ann against Cy: 2 disputes"]
     })
   }
@@ -221,7 +222,7 @@ test "a forgery that the accomplice hides has no dispute, but counts and is show
       party.tell_with(4, :recipient, Account { weight: 4, gate: :rose })
       party.play_until(4)
       wait(2s)
-      expect party.sight(0).clashes().is_empty()
+      expect party.sight(0).disputing_pairs().is_empty()
         and tab.texts(css(".trail h3"))[0] == "Ann's letter"
 
       party.play_until(15)

@@ -114,8 +114,9 @@ fn decoy_story(sight: Sight, forger: Seat) -> Story {
   Story { accounts }
 }
 
-// A lie can clash with any of a letter's handlers, so the forger mustn't be one. In a ring of six,
-// a forger who sits opposite handles both the letter that it seals and the one that it receives.
+// A lie can start a dispute with any of a letter's handlers, so the forger mustn't be one. In a
+// ring of six, a forger who sits opposite handles both the letter that it seals and the one that it
+// receives.
 fn decoy_post(sight: Sight, forger: Seat) -> Post {
   match (shares_letter(sight, forger, :sender), shares_letter(sight, forger, :recipient)) {
     (true, true) => :second_courier
@@ -131,12 +132,12 @@ fn shares_letter(sight: Sight, seat: Seat, my_post: Post) -> Bool {
   Post.all.any(post => sight.handler(sight.round(), sender, post) == seat)
 }
 
-// Quarrels on both sides would give a forger away, so it keeps to the side that it began with.
+// Disputes on both sides would give a forger away, so it keeps to the side that it began with.
 fn should_blame_earlier(sight: Sight) -> Bool {
   for round in all_rounds[..sight.stories.size] {
     for post in Post.all {
-      disputes = stories.disputes(sight.trail(round, sight.sender_to_me(round, post)))
-      dispute = disputes.first_where(it => it.earlier == post or it.later == post) else continue
+      disputes = sight.disputes(round, sight.sender_to_me(round, post))
+      dispute = disputes.first_where(it => it.involves(post)) else continue
       is_same_way = is_clockwise(round) == is_clockwise(sight.round())
       return (dispute.later == post) == is_same_way
     }
@@ -163,11 +164,11 @@ fn suspect(sight: Sight) -> Seat {
   claim result != sight.my_seat and result < sight.faces.size
   claim if sight.role is :accomplice(forger) { result != forger }
 
-  (me, clashes) = (sight.my_seat, sight.clashes())
+  (me, pairs) = (sight.my_seat, sight.disputing_pairs())
   others = sight.seats().filter(seat => seat != me and sight.role != :accomplice(seat))
   ranked = others.map(seat => {
-    against_me = clashes.count(pair => pair == (me, seat) or pair == (seat, me))
-    (against_me, clashes.count(((a, b)) => a == seat or b == seat), Random.below(1_000), seat)
+    against_me = pairs.count(pair => pair == (me, seat) or pair == (seat, me))
+    (against_me, pairs.count(((a, b)) => a == seat or b == seat), Random.below(1_000), seat)
   })
 
   (ranked.max() else panic("a ring has other seats")).3

@@ -29,17 +29,17 @@ test "automata finish a game, with two forgeries, and only the forger lies" (
   ending = sight.ending else panic("the game should be over")
   expect ending.forgeries() == 2
 
-  clashes = sight.clashes()
-  expect clashes.size >= 2 and clashes.all(((a, b)) => a == forger or b == forger)
-  for (a, b) in clashes {
+  pairs = sight.disputing_pairs()
+  expect pairs.size >= 2 and pairs.all(((a, b)) => a == forger or b == forger)
+  for (a, b) in pairs {
     expect ending.votes[if a == forger { b } else { a }] == forger
   }
 }
 
-test "a forger's quarrels are all with those on one side of it" {
+test "a forger's disputes are all with those on one side of it" {
   for _ in 0..200 {
-    clashes = automata_game(7, 3).sight(0).clashes()
-    expect clashes.all(((a, b)) => max(a, b) == 3) or clashes.all(((a, b)) => min(a, b) == 3)
+    pairs = automata_game(7, 3).sight(0).disputing_pairs()
+    expect pairs.all(((a, b)) => max(a, b) == 3) or pairs.all(((a, b)) => min(a, b) == 3)
   }
 }
 
@@ -81,8 +81,8 @@ test "an accomplice lies in two rounds, always at someone's cost but never the f
       expect rounds_lied_in(sight, accomplice).size == 2
       for (round, sender) in lies_of(sight, accomplice) {
         trail = sight.trail(round, sender)
-        expect not stories.disputes(trail).is_empty()
-        for dispute in stories.disputes(trail) {
+        expect not sight.disputes(round, sender).is_empty()
+        for dispute in sight.disputes(round, sender) {
           sides = [dispute.earlier, dispute.later].map(post => sight.handler(round, sender, post))
           expect sides.has(accomplice) and not sides.has(forger)
         }

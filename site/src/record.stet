@@ -56,14 +56,14 @@ fn opening_round(sight: Sight) -> Round {
 fn suspect_first(sight: Sight, round: Round) -> List<Seat> {
   sight.seats().sorted_by(sender => {
     is_forged = sight.ending is some(ending) and ending.letters[round][sender].is_forged()
-    not is_forged and stories.disputes(sight.trail(round, sender)).is_empty()
+    not is_forged and sight.disputes(round, sender).is_empty()
   })
 }
 
 view RoundLabel(sight: Sight, round: Round) {
   "Round {round + 1}"
   if round < sight.stories.size {
-    count = sight.seats().sum(sender => stories.disputes(sight.trail(round, sender)).size)
+    count = sight.seats().sum(sender => sight.disputes(round, sender).size)
     if count > 0 {
       " " <span class="badge danger" title="Disputes">{count}</span>
     }
@@ -72,7 +72,7 @@ view RoundLabel(sight: Sight, round: Round) {
 
 view LetterTrail(sight: Sight, round: Round, sender: Seat) {
   live trail = sight.trail(round, sender)
-  live disputes = stories.disputes(@trail)
+  live disputes = sight.disputes(round, sender)
   live names = Post.all.map(post => sight.name_of(sight.handler(round, sender, post)))
   live letter = sight.ending.map(ending => ending.letters[round][sender])
 
@@ -83,7 +83,7 @@ view LetterTrail(sight: Sight, round: Round, sender: Seat) {
     </h3>
     <ol class="stops">
       for post in Post.all {
-        <li class.in-dispute={@disputes.any(it => it.earlier == post or it.later == post)}>
+        <li class.in-dispute={@disputes.any(it => it.involves(post))}>
           <strong><bdi>{@names[Int(post)]}</bdi></strong>
           <Told account={@trail[Int(post)]} post={post}/>
           if @letter is some(real) {
@@ -130,20 +130,16 @@ view Truth(letter: Letter, post: Post, told: Account) {
 }
 
 fn describe(dispute: Dispute, trail: Trail, names: [Text], has_accomplice: Bool) -> Text {
-  Dispute { earlier, later, subject } = dispute
+  Dispute { earlier, later, reason } = dispute
   (first, second) = (trail[Int(earlier)], trail[Int(later)])
   (first_name, second_name) = (names[Int(earlier)], names[Int(later)])
-  gained = stories.wax_gained(trail, earlier, later)
-  couriers = stories.couriers_between(earlier, later)
-  match subject {
-    :wax if 0 <= gained <= couriers => "Too much wax: {first_name} and {second_name} can't both be right, since no letter weighs {drams(first.weight)} so early on its way."
-    :wax => {
-      headline = if gained > 0 { "Too much wax" } else { "Too little wax" }
-      limit = if gained > 0 { beyond_limit(couriers) } else { "" }
-      "{headline}: it left {first_name} at {drams(first.weight_after(earlier))}, but reached {second_name} at {second.weight}.{limit}"
-    }
-    :gate => {
-      between = trail[Int(earlier) + 1..Int(later)]
+  between = trail[Int(earlier) + 1..Int(later)]
+  weights = "it left {first_name} at {drams(first.weight_after(earlier))}, but reached {second_name} at {second.weight}."
+  match reason {
+    :too_little_wax => "Too little wax: {weights}"
+    :too_much_wax => "Too much wax: {weights}{beyond_limit(between.size)}"
+    :impossible_weight => "Too much wax: {first_name} and {second_name} can't both be right, since no letter weighs {drams(first.weight)} so early on its way."
+    :different_gates => {
       is_said_sealed = between.all(it => it == Account { weight: second.weight, gate: none })
       "{first_name} and {second_name} name different gates, {why_no_forgery(is_said_sealed, has_accomplice)} in between."
     }

@@ -23,6 +23,6 @@ li :global(.avatar) { width: var(--face); height: var(--face); font-size: calc(v
 .mark.stand-in { background: #6b5f55 }
 .mark.forger { background: var(--wax) }
 .mark :global(svg) { width: .8rem; height: .8rem; color: inherit; stroke-width: 3 }
-.clashes { margin: .5rem 0 0; padding: 0; list-style: none; color: var(--primary-text); font-size: .88rem; text-align: center }
-.clashes li { margin: 0 }
+.dispute-counts { margin: .5rem 0 0; padding: 0; list-style: none; color: var(--primary-text); font-size: .88rem; text-align: center }
+.dispute-counts li { margin: 0 }
 .crowded .mark { top: -.55rem; right: -.65rem }

@@ -53,7 +53,7 @@ data Thread { first: Int, second: Int, count: Int }
 
 fn threads(sight: Sight) -> List<Thread> {
   var counts = Map<(Int, Int), Int>()
-  for (a, b) in sight.clashes() { counts.get_or_insert((min(a, b), max(a, b)), 0) += 1 }
+  for (a, b) in sight.disputing_pairs() { counts.get_or_insert((min(a, b), max(a, b)), 0) += 1 }
   counts.map(((first, second), count) => Thread { first, second, count })
 }
 
@@ -93,7 +93,7 @@ pub view GameRing(sight: Sight) {
       }
     }
   </Ring>
-  <ul class="clashes">
+  <ul class="dispute-counts">
     for thread in @all_threads key (thread.first, thread.second) {
       <li>
         <bdi>{sight.name_of(thread.first)}</bdi>
