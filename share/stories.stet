@@ -60,14 +60,10 @@ pub fn disputes(trail: Trail) -> List<Dispute> {
   }))
 }
 
+// ## What the marks promise
+
 spec fn is_honest_and_truthful(letter: Letter, trail: Trail, post: Post) -> Bool {
   trail[Int(post)] == letter.account_at(post) and letter.handling_at(post) is not :forged(_)
-}
-
-// This holds whatever the other two handlers did and say, as when they're forger and accomplice.
-pub proof fn no_lies_set_the_truthful_at_odds(letter: Letter, trail: Trail, a: Post, b: Post) {
-  require is_honest_and_truthful(letter, trail, a) and is_honest_and_truthful(letter, trail, b)
-  claim every dispute in disputes(trail) { dispute.earlier != a or dispute.later != b }
 }
 
 // Whether there's any letter, whatever the others did to it, of which these two accounts are honest
@@ -78,20 +74,28 @@ spec fn could_both_be_true(trail: Trail, a: Post, b: Post) -> Bool {
   }
 }
 
-pub proof fn every_dispute_is_marked_once(trail: Trail, a: Post, b: Post) {
-  require trail[0].gate is not none and trail[3].gate is not none
-  claim disputes(trail).count(it => it.earlier == a and it.later == b)
-    == if Int(a) < Int(b) and not could_both_be_true(trail, a, b) { 1 } else { 0 }
+// Every Story names these two gates.
+spec fn can_be_told(trail: Trail) -> Bool {
+  trail[0].gate is not none and trail[3].gate is not none
+}
 
-  if Int(a) < Int(b) and reason_between(trail, a, b) is none {
+pub proof fn every_dispute_is_marked_once(trail: Trail, a: Post, b: Post) {
+  spec marks = disputes(trail).count(it => it.earlier == a and it.later == b)
+  spec is_dispute = Int(a) < Int(b) and not could_both_be_true(trail, a, b)
+  claim if is_dispute and can_be_told(trail) { marks == 1 }
+
+  // So no lies set two honest and truthful courtiers at odds, and if only the forger lies, the
+  // forger is one side of every dispute.
+  claim if not is_dispute { marks == 0 }
+
+  if can_be_told(trail) and Int(a) < Int(b) and reason_between(trail, a, b) is none {
     spec letter = likely_letter(trail, a, b)
     prove is_honest_and_truthful(letter, trail, a) and is_honest_and_truthful(letter, trail, b)
   }
 
-  prove (reason_between(trail, a, b) is not none)
-    == (Int(a) < Int(b) and not could_both_be_true(trail, a, b))
-  prove disputes(trail).count(it => it.earlier == a and it.later == b)
-    == if reason_between(trail, a, b) is none { 0 } else { 1 }
+  prove if can_be_told(trail) and is_dispute { reason_between(trail, a, b) is not none }
+  prove if not is_dispute { reason_between(trail, a, b) is none }
+  prove marks == if reason_between(trail, a, b) is none { 0 } else { 1 }
 }
 
 // For that proof, a letter that fits two accounts which aren't in dispute. Any wax that it gains
@@ -122,16 +126,10 @@ spec fn likely_handling(trail: Trail, a: Post, b: Post, post: Post) -> Handling 
 }
 
 // Everyone but the forger is honest, and gives a true account. The forger says anything at all.
-spec fn only_forger_lies(letter: Letter, trail: Trail, forger: Post?) -> Bool {
-  trail[0].gate is not none and trail[3].gate is not none and every post: Post {
+spec fn only_forger_lies(letter: Letter, trail: Trail, forger: Post) -> Bool {
+  can_be_told(trail) and every post: Post {
     forger == post or is_honest_and_truthful(letter, trail, post)
   }
-}
-
-// `forger` is none if they didn't handle this letter.
-pub proof fn the_honest_never_clash(letter: Letter, trail: Trail, forger: Post?) {
-  require only_forger_lies(letter, trail, forger)
-  claim every dispute in disputes(trail) { forger == dispute.earlier or forger == dispute.later }
 }
 
 pub proof fn no_story_hides_a_forgery(letter: Letter, trail: Trail, forger: Post) {
