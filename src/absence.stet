@@ -1,6 +1,7 @@
 // What keeps a game going when someone has wandered off. A courtier who is waiting rings the bell.
 // If a minute passes and nobody answers it, stand-ins take over for those who are late. So that
-// nobody can stall for ever, a step's last bell can't be answered.
+// nobody can stall for ever, a step's last bell can't be answered. Someone can also choose to step
+// away, and either way they can come back.
 part of game
 
 pub fn Game.ring_bell(edit self, seat: Seat, step: Step, now: Now) {
@@ -89,41 +90,4 @@ pub fn Game.set_away(edit self, seat: Seat, is_away: Bool) {
   }
 
   @players[seat].is_away = is_away
-}
-
-// ## Quiet time
-// Nothing calls these proofs.
-
-// However long anyone has been quiet, a request is refused in the same words, or leaves the same
-// bell, the same moves and the same stand-in to move next.
-pub proof fn quiet_time_only_informs(a: Game, b: Game, seat: Seat, request: Request, now: Now) {
-  require seat < a.players.size and a.only_quiet_times_differ(b)
-  claim a.waiting_stand_in() == b.waiting_stand_in()
-  claim if a.after(seat, request, now) returns in_a and b.after(seat, request, now) returns in_b {
-    identical(in_a.1, in_b.1) and in_a.0.only_quiet_times_differ(in_b.0)
-  } by {
-    cases request
-  }
-
-  if request is :make_move(step, move) { moves_ignore_quiet_time(a, b, seat, step, move, now) }
-}
-
-// The search is only short enough if this case is taken by itself.
-proof fn moves_ignore_quiet_time(a: Game, b: Game, seat: Seat, step: Step, move: Move, now: Now) {
-  require seat < a.players.size and a.only_quiet_times_differ(b)
-
-  spec request = Request.make_move(step, move)
-  claim if a.after(seat, request, now) returns in_a and b.after(seat, request, now) returns in_b {
-    identical(in_a.1, in_b.1) and in_a.0.only_quiet_times_differ(in_b.0)
-  }
-}
-
-// This follows from the store's rule of fair play, so it holds for any mutation.
-pub proof fn nobody_restarts_anothers_time(was: Game, game: Game, user_id: Str, now: Moment) {
-  require game.is_fair_change(was, user_id, now)
-
-  about game.is_fair_change(was, user_id, now)
-  claim every seat, player in game.players {
-    player.courtier.id == user_id or game.counts_quiet(was, seat, false, now)
-  }
 }

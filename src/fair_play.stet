@@ -178,53 +178,3 @@ fn Player.keeps_past(self, was: Player) -> Bool {
 fn keeps_handling(was: Handling, now: Handling, is_passed: Bool) -> Bool {
   now == was or (not is_passed and now is not :unopened)
 }
-
-// What one move does to the mover's own deeds.
-spec fn only_held_letter_changes(game: Game, seat: Seat, move: Move, moved: Player) -> Bool {
-  is_forger = seat == game.forger
-  every round: Round {
-    (was, now) = (game.players[seat].rounds[round], moved.rounds[round])
-    holds_first = game.step == step_at(round, 1)
-    holds_second = game.step == step_at(round, 2)
-    (was.original is none or now.original == was.original)
-      and is_handled(was.first, now.first, move, holds_first, is_forger)
-      and is_handled(was.second, now.second, move, holds_second, is_forger)
-  }
-}
-
-spec fn is_handled(
-  was: Handling,
-  now: Handling,
-  move: Move,
-  is_held: Bool,
-  is_forger: Bool,
-) -> Bool {
-  if not is_held { return now == was }
-  if move is :open { return now is :opened and was is not :forged(_) }
-  now == was or (is_forger and was is :opened and now is :forged(_))
-}
-
-// What one move does to one letter. Only the courier who holds it can change it at all.
-spec fn letter_is_treated_fairly(
-  was: Game,
-  now: Game,
-  seat: Seat,
-  move: Move,
-  round: Round,
-  sender: Seat,
-) -> Bool {
-  opaque
-
-  if was.sealed(round, sender) is none { return true }
-
-  place = was.step - step_at(round, 0)
-  is_held = 1 <= place <= 2 and was.along(round, sender, place) == seat
-  is_open = was.done_to(round, sender, place) is not :unopened
-  added_wax = if is_held and not is_open and move is :open { 1 } else { 0 }
-
-  now.sealed(round, sender) == was.sealed(round, sender)
-    and now.weight_on_arrival(round, sender, 3)
-      == was.weight_on_arrival(round, sender, 3) + added_wax
-    and (now.gate_on_arrival(round, sender, 3) == was.gate_on_arrival(round, sender, 3)
-      or (is_held and is_open and seat == was.forger))
-}

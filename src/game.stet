@@ -1,9 +1,10 @@
 // One game, from the first seal to the verdict. Its fields are private, since most are secret.
 part absence
 part fair_play
+part player_view
+part quiet_time
 part rule_book
 part secrecy
-part secrets
 
 import calls
 import server/backend { Now }
@@ -156,22 +157,6 @@ pub fn Game.carry_out(edit self, seat: Seat, request: Request, now: Now) {
   }
 
   if is_heard and @players[seat].is_late(@step) { @players[seat].last_heard = now }
-}
-
-// Whether this request restarts its courtier's quiet time, which everyone sees.
-fn Game.breaks_quiet(self, seat: Seat, request: Request) -> Bool {
-  require seat < @players.size
-
-  match request {
-    :speak => true
-
-    // Someone else's answer may have just stopped the bell, and this one counts all the same.
-    :answer_bell => @first_rung is not none and not @is_last_bell()
-    :set_away(is_away) => @players[seat].is_away and not is_away
-
-    // An opening is secret, and after any of the others they aren't late.
-    :make_move(_, _) | :ring_bell(_) | :go_on(_) => false
-  }
 }
 
 // `step` is the one that the courtier saw. Without it, a press on an old screen could open a letter

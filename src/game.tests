@@ -327,15 +327,3 @@ test "a game that was saved with no time for its first bell counts from the next
     expect (game.bell_ends is not none) == is_last
   }
 }
-
-// ## Quiet time
-
-test "a game that was saved with no time for its step shows no quiet times until the next" {
-  var game = game_at(5)
-  game.step_began = none
-  game.carry_out(2, :speak, Now(epoch + 1m))
-  expect game.sight(0).faces.all(face => face.quiet_since is none)
-
-  for seat in 0..5 { game.make_move(seat, 5, lying_move(5, seat), epoch + 1h) }
-  expect game.sight(0).faces.all(face => face.quiet_since == epoch + 1h)
-}

@@ -106,7 +106,7 @@ export mutation make_move(
 ) {
   claim if succeeds { is_saved_fairly(old db, db, user, now, code, number) }
 
-  carry_out(edit db, user, now, code, number, :make_move(step, move))
+  submit(edit db, user, now, code, number, :make_move(step, move))
 }
 
 export mutation ring_bell(
@@ -117,11 +117,11 @@ export mutation ring_bell(
   number: Int,
   step: Step,
 ) {
-  carry_out(edit db, user, now, code, number, :ring_bell(step))
+  submit(edit db, user, now, code, number, :ring_bell(step))
 }
 
 export mutation answer_bell(user: User, edit db: State, now: Now, code: Text, number: Int) {
-  carry_out(edit db, user, now, code, number, :answer_bell)
+  submit(edit db, user, now, code, number, :answer_bell)
 }
 
 export mutation go_on(user: User, edit db: State, now: Now, code: Text, number: Int, step: Step) {
@@ -133,7 +133,7 @@ export mutation go_on(user: User, edit db: State, now: Now, code: Text, number: 
     db.games.row((code, number))?.read(reader)?.is_further_on(was) == true
   }
 
-  carry_out(edit db, user, now, code, number, :go_on(step))
+  submit(edit db, user, now, code, number, :go_on(step))
 }
 
 export mutation set_away(
@@ -144,11 +144,12 @@ export mutation set_away(
   number: Int,
   is_away: Bool,
 ) {
-  carry_out(edit db, user, now, code, number, :set_away(is_away))
+  submit(edit db, user, now, code, number, :set_away(is_away))
 }
 
-// This is the only way for a mutation to get at a game, so a new one needs a case in `Request`.
-pub fn carry_out(edit db: State, user: User, now: Now, code: Text, number: Int, request: Request) {
+// Hands a request to the user's game, and saves what comes of it. This is the only way for a
+// mutation to get at a game, so a new one needs a case in `Request`.
+pub fn submit(edit db: State, user: User, now: Now, code: Text, number: Int, request: Request) {
   var (game, seat) = access.own_game(db, user, code, number)
   game.carry_out(seat, request, now)
   save(edit db, now, code, number, game)

@@ -33,7 +33,7 @@ claim never uses access.game_at_court except [
   access.finished_games,
 ]
 
-claim never uses access.own_game except [access.sight, games.carry_out]
+claim never uses access.own_game except [access.sight, games.submit]
 
 // A mutation that fails is undone, so one that moved and then looked could read a letter and leave
 // no wax on it. Only a query may look.
@@ -41,19 +41,19 @@ claim before access.sight(_, _, _, _) inside saved_state.Database.read { true }
 claim before access.finished_games(_, _, _) inside saved_state.Database.read { true }
 
 // A second Request's refusal could do the same. List each new mutation that makes one here.
-claim before games.carry_out(_, _, _, _, _, _) inside games.make_move,
+claim before games.submit(_, _, _, _, _, _) inside games.make_move,
     games.ring_bell,
     games.answer_bell,
     games.go_on,
     games.set_away,
     talk.say {
-  not games.carry_out called
+  not games.submit called
 }
 
 // Each of these could tell one game's secrets from another's, so nothing else may try them out.
 claim never uses game.Game.new except [games.begin]
 claim never uses game.Game.after
-claim never uses game.Game.make_move except [games.carry_out, stand_in.catch_up]
+claim never uses game.Game.make_move except [games.submit, stand_in.catch_up]
 claim never uses game.Game.may_follow except [state.State.rules]
 claim never uses game.Game.begins_with except [state.State.rules]
 

@@ -131,7 +131,7 @@ fn send(
       :answer_bell => games.answer_bell(user, edit db, now, code, number)
       :go_on(step) => games.go_on(user, edit db, now, code, number, step)
       :set_away(is_away) => games.set_away(user, edit db, now, code, number, is_away)
-      :speak => games.carry_out(edit db, user, now, code, number, :speak)  // as talk.say does
+      :speak => games.submit(edit db, user, now, code, number, :speak)  // as talk.say does
     }
   } catch refusal {
     return match refusal {

@@ -30,6 +30,6 @@ export mutation say(user: User, edit db: State, edit tx: Tx, code: Text, words: 
 
   // The game keeps when they spoke, since their remark may be dropped before its step ends.
   if access.game_in_play(db, user, code) is some(number) {
-    games.carry_out(edit db, user, tx.now, code, number, :speak)
+    games.submit(edit db, user, tx.now, code, number, :speak)
   }
 }

@@ -48,11 +48,6 @@ fn Game.face(self, player: Player) -> Face {
   }
 }
 
-fn Game.quiet_start(self, player: Player) -> Moment? {
-  began = try @step_began
-  player.last_heard else began
-}
-
 // A note has the letter as it was when it came, so it says nothing of what later hands did.
 fn Game.note(self, seat: Seat, round: Round, post: Post) -> Note? {
   require seat < @players.size

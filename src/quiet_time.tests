@@ -2,10 +2,10 @@
 import tasks
 import test_tabs { BrowserTab, css }
 import server/scenarios { kill, start, wait }
-import ../share/steps { Step }
 import ./courts
 import ./games
 import ./main { play, play_with_wrong_clocks }
+import ./moves { lying_move }
 import ./parties { Party, begun_party, party_of, waiting_for_di }
 import ./talk
 
@@ -56,6 +56,16 @@ test "opening a letter doesn't restart its courier's time, which would give the 
     party.move(2, :open)
     expect party.minutes_quiet() == [3, 3, 3, 3]
   })
+}
+
+test "a game that was saved with no time for its step shows no quiet times until the next" {
+  var game = game_at(5)
+  game.step_began = none
+  game.carry_out(2, :speak, Now(epoch + 1m))
+  expect game.sight(0).faces.all(face => face.quiet_since is none)
+
+  for seat in 0..5 { game.make_move(seat, 5, lying_move(5, seat), epoch + 1h) }
+  expect game.sight(0).faces.all(face => face.quiet_since == epoch + 1h)
 }
 
 // ## Breaking the quiet
