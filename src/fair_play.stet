@@ -175,6 +175,6 @@ fn Player.keeps_past(self, was: Player) -> Bool {
 }
 
 // Wax can't be scraped off, and a letter that's been passed on is out of reach.
-fn keeps_handling(was: Handling, now: Handling, is_passed: Bool) -> Bool {
-  now == was or (not is_passed and now is not :unopened)
+fn keeps_handling(was: Handling, handling: Handling, is_passed: Bool) -> Bool {
+  handling == was or (not is_passed and handling is not :unopened)
 }

@@ -146,9 +146,11 @@ test "a game can't be saved with an accomplice who is the forger, has no seat, o
 
 test "no player can change who the accomplice is, or whether there is one" {
   was = game_with_accomplice()
-  var now = copy was
-  now.accomplice = each(none, some(Seat(5)))
-  expect was.follows(was, "Ed") and not now.follows(was, "Ed") and not was.follows(now, "Ed")
+  var changed = copy was
+  changed.accomplice = each(none, some(Seat(5)))
+  expect was.follows(was, "Ed")
+    and not changed.follows(was, "Ed")
+    and not was.follows(changed, "Ed")
 }
 
 test "a game can't be saved with a forgery by an honest courtier" {
@@ -162,19 +164,19 @@ test "a game can't be saved with a forgery by an honest courtier" {
 test "not even its own player can take back an opening, or change a move that's been made" {
   var was = game_at(6)
   was.make_move(1, 6, :open, epoch)
-  var now = copy was
-  expect now.follows(was, "Bo")
+  var changed = copy was
+  expect changed.follows(was, "Bo")
   match each(0..5) {
-    0 => now.players[1].rounds[1].first = :unopened
-    1 => now.players[1].rounds[0].second = :opened
-    2 => now.players[1].rounds[1].original = Original { gate: :raven, wax: 2 }
-    3 => now.players[1].rounds[0].story = Story {
+    0 => changed.players[1].rounds[1].first = :unopened
+    1 => changed.players[1].rounds[0].second = :opened
+    2 => changed.players[1].rounds[1].original = Original { gate: :raven, wax: 2 }
+    3 => changed.players[1].rounds[0].story = Story {
       accounts: [Account { weight: 2, gate: :rose }; 4],
     }
-    else => now.forger = 1
+    else => changed.forger = 1
   }
 
-  expect not now.follows(was, "Bo")
+  expect not changed.follows(was, "Bo")
 }
 
 // ## A plain model

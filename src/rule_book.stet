@@ -166,31 +166,31 @@ spec fn Game.has_taken_turn(self, was: Game, seat: Seat, move: Move) -> Bool {
 spec fn only_held_letter_changes(game: Game, seat: Seat, move: Move, moved: Player) -> Bool {
   is_forger = seat == game.forger
   every round: Round {
-    (was, now) = (game.players[seat].rounds[round], moved.rounds[round])
+    (was, deeds) = (game.players[seat].rounds[round], moved.rounds[round])
     holds_first = game.step == step_at(round, 1)
     holds_second = game.step == step_at(round, 2)
-    (was.original is none or now.original == was.original)
-      and is_handled(was.first, now.first, move, holds_first, is_forger)
-      and is_handled(was.second, now.second, move, holds_second, is_forger)
+    (was.original is none or deeds.original == was.original)
+      and is_handled(was.first, deeds.first, move, holds_first, is_forger)
+      and is_handled(was.second, deeds.second, move, holds_second, is_forger)
   }
 }
 
 spec fn is_handled(
   was: Handling,
-  now: Handling,
+  handling: Handling,
   move: Move,
   is_held: Bool,
   is_forger: Bool,
 ) -> Bool {
-  if not is_held { return now == was }
-  if move is :open { return now is :opened and was is not :forged(_) }
-  now == was or (is_forger and was is :opened and now is :forged(_))
+  if not is_held { return handling == was }
+  if move is :open { return handling is :opened and was is not :forged(_) }
+  handling == was or (is_forger and was is :opened and handling is :forged(_))
 }
 
 // What one move does to one letter. Only the courier who holds it can change it at all.
 spec fn letter_is_treated_fairly(
   was: Game,
-  now: Game,
+  game: Game,
   seat: Seat,
   move: Move,
   round: Round,
@@ -205,10 +205,10 @@ spec fn letter_is_treated_fairly(
   is_open = was.done_to(round, sender, place) is not :unopened
   added_wax = if is_held and not is_open and move is :open { 1 } else { 0 }
 
-  now.sealed(round, sender) == was.sealed(round, sender)
-    and now.weight_on_arrival(round, sender, 3)
+  game.sealed(round, sender) == was.sealed(round, sender)
+    and game.weight_on_arrival(round, sender, 3)
       == was.weight_on_arrival(round, sender, 3) + added_wax
-    and (now.gate_on_arrival(round, sender, 3) == was.gate_on_arrival(round, sender, 3)
+    and (game.gate_on_arrival(round, sender, 3) == was.gate_on_arrival(round, sender, 3)
       or (is_held and is_open and seat == was.forger))
 }
 

@@ -173,6 +173,8 @@ test "a closed court's games and talk go with it" {
   })
 }
 
+// ## Fair play
+
 fn may_save_game(user_id: Str, game: Game) -> Bool {
   is_allowed_in_game(user_id, db => db.games.put(("FRIDAY", 1), Private("FRIDAY", game)))
 }
@@ -210,7 +212,7 @@ test "a bell gives a full minute, and only someone who is late stops it" {
   hurried.ring_bell(0, 1, Moment.epoch() - 1s)
   var answered = copy ringing
   answered.answer_bell(1)
-  for (was, user_id, now, is_fair) in [
+  for (was, user_id, game, is_fair) in [
     (silent, "ann", ringing, true),
     (silent, "ann", hurried, false),
     (ringing, "ann", hurried, false),
@@ -219,7 +221,7 @@ test "a bell gives a full minute, and only someone who is late stops it" {
     (ringing, "di", answered, false),
   ] {
     expect is_fair == is_allowed_after(was, 1, user_id, db => {
-      db.games.put(("FRIDAY", 1), Private("FRIDAY", now))
+      db.games.put(("FRIDAY", 1), Private("FRIDAY", game))
     })
   }
 }
@@ -234,7 +236,7 @@ test "nobody stops the last bell, or changes when the first was rung" {
   var ringing = copy answered
   ringing.ring_bell(0, 1, Moment.epoch())
   afresh.ring_bell(0, 1, Moment.epoch())
-  for (was, now, is_fair) in [
+  for (was, game, is_fair) in [
     (answered, ringing, true),
     (ringing, answered, not is_last),
     (ringing, silent, false),
@@ -243,7 +245,7 @@ test "nobody stops the last bell, or changes when the first was rung" {
     (ringing, afresh, false),
   ] {
     expect is_fair == is_allowed_after(was, 1, "bo", db => {
-      db.games.put(("FRIDAY", 1), Private("FRIDAY", now))
+      db.games.put(("FRIDAY", 1), Private("FRIDAY", game))
     })
   }
 }
@@ -264,6 +266,8 @@ test "a step begins when it's saved, and nobody changes that afterwards" {
     })
   }
 }
+
+// ## Talk
 
 fn may_speak(user_id: Str, speaker: Courtier) -> Bool {
   is_allowed(user_id, db => db.remarks.put(("FRIDAY", "1"), Remark { speaker, words: "Aye" }))
