@@ -1,15 +1,14 @@
 // How an automaton plays. It's given only its own seat's Sight, so it knows no more than a person
 // in that seat would.
+part lies
+
 import ../share/letters { Account, Gate, Original, Post, Wax, Weight, max_wax }
 import ../share/ring { Seat, all_rounds, is_clockwise, round_count }
-import ../share/sight { Note, Sight }
+import ../share/sight { Sight }
 import ../share/steps { Move }
 import ../share/stories { Story }
 import ../share/verdict { forgeries_needed }
 import ./game { Game }
-
-// As many as the forger's forgeries, so that counting disputes doesn't tell the two apart.
-const accomplice_lies = 2
 
 // Makes every move that's due from a stand-in, which may take the game through several steps.
 pub fn catch_up(edit game: Game, now: Moment) {
@@ -77,84 +76,11 @@ fn carry(sight: Sight) -> Move {
   if needed >= chances_left or coin_toss() { :open } else { :pass(none) }
 }
 
-// Unless it's the accomplice, it tells the truth about every letter that it didn't forge.
 fn tell(sight: Sight) -> Story {
-  if sight.role is :accomplice(forger) and should_lie(sight) { return decoy_story(sight, forger) }
-
-  var accounts = sight.true_story().accounts
-  blames_earlier = should_blame_earlier(sight)
-  for post in [Post.first_courier, Post.second_courier] {
-    if sight.note(sight.round(), post) is some(note) and note.forged_gate is some(forged) {
-      accounts[Int(post)] = cover_story(note.account, forged, blames_earlier)
-    }
-  }
-
-  Story { accounts }
-}
-
-fn should_lie(sight: Sight) -> Bool {
-  needed = accomplice_lies - sight.my_lies()
-  needed >= round_count - sight.round() or (needed > 0 and coin_toss())
-}
-
-// It makes a letter look forged by one of its couriers.
-fn decoy_story(sight: Sight, forger: Seat) -> Story {
-  post = decoy_post(sight, forger)
-  var accounts = sight.true_story().accounts
-  edit account = accounts[Int(post)]
-  account.gate = one_of(Gate.all.filter(other => account.gate != other))
-
-  // A courier may not have read the real gate, so only a lie about the wax is sure to be disputed.
-  if post.is_courier() or coin_toss() {
-    extra_wax = if post is :sender { -1 } else { 1 }
-    is_possible = 1 <= account.weight + extra_wax <= post.heaviest()
-    account.weight = Weight(account.weight + (if is_possible { extra_wax } else { -extra_wax }))
-  }
-
-  Story { accounts }
-}
-
-// A lie can start a dispute with any of a letter's handlers, so the forger mustn't be one. In a
-// ring of six, a forger who sits opposite handles both the letter that it seals and the one that it
-// receives.
-fn decoy_post(sight: Sight, forger: Seat) -> Post {
-  match (shares_letter(sight, forger, :sender), shares_letter(sight, forger, :recipient)) {
-    (true, true) => :second_courier
-    (true, false) => :recipient
-    (false, true) => :sender
-    (false, false) => if should_blame_earlier(sight) { :recipient } else { :sender }
-  }
-}
-
-// Whether `seat` handles the letter that this courtier has at `my_post`.
-fn shares_letter(sight: Sight, seat: Seat, my_post: Post) -> Bool {
-  sender = sight.sender_to_me(sight.round(), my_post)
-  Post.all.any(post => sight.handler(sight.round(), sender, post) == seat)
-}
-
-// Disputes on both sides would give a forger away, so it keeps to the side that it began with.
-fn should_blame_earlier(sight: Sight) -> Bool {
-  for round in all_rounds[..sight.stories.size] {
-    for post in Post.all {
-      disputes = sight.disputes(round, sight.sender_to_me(round, post))
-      dispute = disputes.first_where(it => it.involves(post)) else continue
-      is_same_way = is_clockwise(round) == is_clockwise(sight.round())
-      return (dispute.later == post) == is_same_way
-    }
-  }
-
-  coin_toss()
-}
-
-// It says that the extra dram, or the new gate, was there before it had the letter or came after.
-fn cover_story(truth: Account, forged: Gate, blames_earlier: Bool) -> Account {
-  if truth.weight < max_wax and coin_toss() {
-    Account {
-      weight: if blames_earlier { Weight(truth.weight + 1) } else { truth.weight },
-      gate: none,
-    }
-  } else {
-    Account { weight: truth.weight, gate: if blames_earlier { forged } else { truth.gate } }
+  match sight.role {
+    :honest => sight.true_story()
+    :forger => forgers_story(sight)
+    :accomplice(forger) => accomplices_story(sight, forger)
   }
 }
 
