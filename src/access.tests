@@ -33,6 +33,8 @@ fn set_up_users(name: Str) -> Customer {
   Party { code, people } = party
   for guest in ["a", "b"] { joined("{name}-{guest}").send(Server.seating.knock(code)) }
   people[0].send(Server.seating.dismiss(code, hall_of(people[0], code).door[0].id))
+  leaver = joined("{name}-c")
+  for call in [Server.seating.knock(code), Server.seating.leave(code)] { leaver.send(call) }
   stall_a_game(people, name)
 
   signed_out = joined("old-{name}")
@@ -40,17 +42,24 @@ fn set_up_users(name: Str) -> Customer {
   Customer { people, refused: [(signed_out, "/_calls/account/my_name")] }
 }
 
-// Stand-ins play for all but the host, which takes far fewer calls.
+// One guest steps away, and the host goes on without the rest. Stand-ins then play for them all,
+// which takes far fewer calls.
 fn finish_a_game(party: Party) {
   party.begin()
-  for seat in 1..party.people.size { party.set_away(seat, true) }
+  party.set_away(1, true)
+  ring_out(party)
+  party.go_on(0)
   Party { code: party.code, people: [party.people[0]] }.play_until(15)
 }
 
-// Only the host has moved, and the bell has run out.
 fn stall_a_game(people: [TestClient], name: Str) {
   party = new_court_of(people, name: "{name}'s slow court")
   party.begin()
+  ring_out(party)
+}
+
+// Only the host moves, and the bell runs out.
+fn ring_out(party: Party) {
   party.move_truthfully([0])
   party.ring(0)
   wait(1m)
